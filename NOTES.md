@@ -1,0 +1,14 @@
+# Notes
+
+## Open questions about the spec
+- **How large is "too large"?** By default, more bytes than one full refresh would take, or more than 4,096 waiting updates. Both are options.
+- **How near is "near the pointer"?** By default, an update that draws within 64 pixels of it, across and down. That's an option too.
+- **Does "always finished" cover the full refresh?** It's read so. The refresh is one update, so nothing overtakes it once it has begun, and on a slow link the pointer's area waits for it.
+
+## Rules that must always hold
+1. Once the queue drains, my screen matches the source pixel for pixel.
+2. I don't wait for pixels that a newer update has covered, unless a queued copy still needs them.
+3. What's near my pointer comes first, but only when that can't change the final picture.
+4. An update that has begun sending is always finished, unchanged, before another begins.
+5. A backlog that gets too large becomes one full refresh.
+6. A queue takes all of its memory when it's made, however much is drawn later.
