@@ -1,0 +1,32 @@
+// Rectangles of pixels. The origin is the screen's top left corner, and y grows downward.
+
+pub data Point { x: Int, y: Int }
+
+// A rectangle as a caller gives it, which may be empty or off the screen.
+pub data Rect { x: Int, y: Int, width: Int, height: Int }
+
+// A rectangle that has at least one pixel. It stops just short of `right` and `bottom`.
+pub data Area { left: u16, top: u16, right: u16, bottom: u16 } where left < right and top < bottom
+
+// The top left corner of an Area.
+pub data Corner { x: u16, y: u16 }
+
+// Returns none if the edges have no pixel between them, or are outside any screen.
+pub fn Area.between(left: Int, top: Int, right: Int, bottom: Int) -> Area? {
+  if not (0 <= left < right <= 0xffff and 0 <= top < bottom <= 0xffff) { return none }
+  Area { left: u16(left), top: u16(top), right: u16(right), bottom: u16(bottom) }
+}
+
+pub fn Area.width(self) -> Size { Int(@right) - @left }
+pub fn Area.height(self) -> Size { Int(@bottom) - @top }
+pub fn Area.pixel_count(self) -> Size { @width() * @height() }
+pub fn Area.corner(self) -> Corner { Corner { x: @left, y: @top } }
+
+pub fn Area.contains(self, other: Area) -> Bool {
+  @left <= other.left and other.right <= @right and @top <= other.top and other.bottom <= @bottom
+}
+
+// Returns an area of the same size at another corner, or none if that's outside any screen.
+pub fn Area.moved_to(self, corner: Corner) -> Area? {
+  Area.between(corner.x, corner.y, corner.x + @width(), corner.y + @height())
+}

@@ -1,0 +1,62 @@
+// A frame buffer. The source and the viewer each have one.
+
+import ./area { Area, Corner }
+
+// The package never looks inside a pixel, so any format of up to 32 bits will do.
+pub type Pixel = u32
+
+// A screen's width or height. The wire format has 16 bits for a coordinate.
+pub type Side = Int where 1 <= it <= 0xffff
+
+// The pixels are stored row by row, from the top.
+pub type Screen {
+  pub readonly width: Side,
+  pub readonly height: Side,
+  pub readonly pixels: List<Pixel>,
+} where pixels.size == width * height
+
+// Every pixel starts as 0.
+pub fn Screen.new(width: Side, height: Side) -> Screen {
+  Screen { width, height, pixels: List.filled(width * height, Pixel(0)) }
+}
+
+// Returns none for a point that's off the screen.
+pub fn Screen.get(self, x: Int, y: Int) -> Pixel? {
+  if 0 <= x < @width and 0 <= y < @height { @pixels[y * @width + x] } else { none }
+}
+
+internal fn Screen.area(self) -> Area {
+  Area { left: 0, top: 0, right: u16(@width), bottom: u16(@height) }
+}
+
+// Returns one row of an area, counted from the area's top.
+internal fn Screen.row(self, area: Area, row: Size) -> edit [Pixel] {
+  require area.right <= @width
+
+  start = (area.top + row) * @width + area.left
+  @pixels[start..start + area.width()]
+}
+
+internal simd fn Screen.fill(edit self, area: Area, color: Pixel) {
+  for row in 0..area.height() { @row(area, row).fill(color) }
+}
+
+// Each row of `pixels` starts `stride` pixels after the one above it.
+internal fn Screen.put(edit self, area: Area, pixels: [Pixel], stride: Size) {
+  for row in 0..area.height() {
+    @row(area, row).copy_from(pixels[row * stride..][..area.width()])
+  }
+}
+
+// The two places may overlap. `to` gets what was at `from` before the call.
+internal fn Screen.copy_area(edit self, from: Corner, to: Area) {
+  for step in 0..to.height() {
+    // A copy downward starts at the bottom, so that each row is read before it's overwritten.
+    row = if from.y < to.top { to.height() - 1 - step } else { step }
+    @pixels.copy_items(
+      (from.y + row) * @width + from.x,
+      (to.top + row) * @width + to.left,
+      to.width(),
+    )
+  }
+}
