@@ -4,9 +4,12 @@ pub module
 
 import ./src/area
 import ./src/screen
+import ./src/viewer
 
 pub type Point = area.Point
 pub type Rect = area.Rect
 pub type Pixel = screen.Pixel
 pub type Side = screen.Side
 pub type Screen = screen.Screen
+pub type Viewer = viewer.Viewer
+pub type Damaged = viewer.Damaged
