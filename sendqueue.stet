@@ -3,6 +3,7 @@
 pub module
 
 import ./src/area
+import ./src/queue
 import ./src/screen
 import ./src/viewer
 
@@ -11,5 +12,8 @@ pub type Rect = area.Rect
 pub type Pixel = screen.Pixel
 pub type Side = screen.Side
 pub type Screen = screen.Screen
+pub type Queue = queue.Queue
+pub type Options = queue.Options
+pub type Refused = queue.Refused
 pub type Viewer = viewer.Viewer
 pub type Damaged = viewer.Damaged

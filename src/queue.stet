@@ -1,0 +1,150 @@
+// The source's end of the link. It draws on the source screen, and queues what the viewer needs in
+// order to do the same.
+
+import ./area { Area, Point, Rect }
+import ./backlog { Backlog }
+import ./outbox { Outbox }
+import ./screen { Pixel, Screen, Side }
+import ./update { Rows, Update }
+import ./wire { Header }
+
+pub data Options {
+  // A backlog of more updates than this becomes a full refresh.
+  max_updates: Size = 4096,
+
+  // So does one that would take more bytes than this to send. The default is a refresh's own size.
+  max_bytes: Size? = none,
+}
+
+// Why a queue refused to draw. Nothing has changed.
+pub type Refused = off_screen(Rect) | wrong_pixel_count
+
+Refused is Shown {
+  fn text(self) -> Text {
+    match self {
+      :off_screen(rect) => "{rect.width} by {rect.height} at ({rect.x}, {rect.y}) is off the screen"
+      :wrong_pixel_count => "the pixels don't match the block's size and stride"
+    }
+  }
+}
+
+pub type Queue {
+  // What the viewer will show once the queue has drained.
+  pub readonly source: Screen,
+  backlog: Backlog,
+  outbox: Outbox,
+
+  // A refresh shows the source as it is when the refresh begins, so while one is due, the backlog
+  // stays empty.
+  pub readonly is_refresh_due: Bool = false,
+}
+
+// Takes all of the memory that the queue will ever use. Every pixel starts as 0.
+pub fn Queue.new(width: Side, height: Side, options: Options = Options {}) -> Queue {
+  source = Screen(width, height)
+  refresh_size = wire.size_with_pixels(source.area())
+  Queue {
+    source,
+    backlog: Backlog(options.max_updates, options.max_bytes else refresh_size),
+    outbox: Outbox(refresh_size),
+  }
+}
+
+pub fn Queue.fill(edit self, rect: Rect, color: Pixel) fails Refused {
+  claim never allocates
+
+  area = area_on(@source, rect) else return
+  @source.fill(area, color)
+  @add(Update { area, paint: :fill(color) })
+}
+
+// Draws a block of pixels, given row by row. To take them from inside a wider picture, start
+// `pixels` at the block's first pixel, and pass that picture's width as `stride`.
+pub fn Queue.put(edit self, rect: Rect, pixels: [Pixel], stride: Size? = none) fails Refused {
+  claim never allocates
+
+  area = area_on(@source, rect) else return
+  if not is_block_for(area, pixels.size, stride) { fail Refused.wrong_pixel_count }
+  @source.put(area, pixels, stride else area.width())
+  @add(Update { area, paint: :block(rows_of(@source, area)) })
+}
+
+// Copies part of the screen so that its top left corner is at `to`. The two places may overlap.
+pub fn Queue.copy_rect(edit self, from: Rect, to: Point) fails Refused {
+  claim never allocates
+
+  source = area_on(@source, from) else return
+  area = area_on(@source, Rect { ..from, x: to.x, y: to.y }) else return
+  if area == source { return }
+  @source.copy_area(source.corner(), area)
+  @add(Update { area, paint: :copy_from(source.corner()) })
+}
+
+// Replaces everything that hasn't begun sending with one full refresh.
+pub fn Queue.refresh(edit self) {
+  claim never allocates
+
+  @backlog.clear()
+  @is_refresh_due = true
+}
+
+// Writes the next bytes for the viewer to the start of `out`, and returns their count. It fills
+// `out` unless the queue drains. Bytes can't be trimmed once they're handed out, so ask for no more
+// than the link can take now.
+pub fn Queue.send(edit self, edit out: [u8]) -> Size {
+  claim never allocates
+
+  var count: Size = 0
+  while count < out.size and not @is_drained() {
+    if @outbox.is_empty() { @begin_next() }
+    count += @outbox.send(edit out[count..])
+  }
+
+  count
+}
+
+pub fn Queue.is_drained(self) -> Bool {
+  @outbox.is_empty() and not @is_refresh_due and @backlog.size == 0
+}
+
+// Returns how many bytes it would take to drain the queue, if nothing more were drawn.
+pub fn Queue.unsent_bytes(self) -> Size {
+  waiting = if @is_refresh_due { wire.size_with_pixels(@source.area()) } else { @backlog.bytes }
+  @outbox.unsent().size + waiting
+}
+
+// The source already shows the update, and a block's rows are the source's.
+fn Queue.add(edit self, update: Update) {
+  if @is_refresh_due { return }
+  if not @backlog.add(update, @source.pixels) { @refresh() }
+}
+
+fn Queue.begin_next(edit self) {
+  proved require @outbox.is_empty()
+
+  if @is_refresh_due {
+    area = @source.area()
+    @outbox.begin(Header { area, kind: :refresh }, rows_of(@source, area), @source.pixels)
+    @is_refresh_due = false
+  } else {
+    update = @backlog.remove(0)
+    @outbox.begin(update.header(), update.rows(), @backlog.pool.pixels)
+  }
+}
+
+// Returns none for a rectangle that's on the screen but has no pixels.
+fn area_on(screen: Screen, rect: Rect) -> Area? fails Refused {
+  fits_across = 0 <= rect.x <= screen.width and 0 <= rect.width <= screen.width - rect.x
+  fits_down = 0 <= rect.y <= screen.height and 0 <= rect.height <= screen.height - rect.y
+  if not (fits_across and fits_down) { fail Refused.off_screen(rect) }
+  Area.between(rect.x, rect.y, rect.x + rect.width, rect.y + rect.height)
+}
+
+fn is_block_for(area: Area, pixel_count: Size, stride: Size?) -> Bool {
+  step = stride else return pixel_count == area.pixel_count()
+  step >= area.width() and i128(step) * (area.height() - 1) + area.width() <= pixel_count
+}
+
+fn rows_of(screen: Screen, area: Area) -> Rows {
+  Rows { start: area.top * screen.width + area.left, stride: u16(screen.width) }
+}

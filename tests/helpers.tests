@@ -1,0 +1,54 @@
+// Ways to drive a queue, and to read what it sent without the package's own viewer.
+
+import ../sendqueue { Point, Queue, Rect }
+import ./plain { Draw }
+
+pub fn rect(x: Int, y: Int, width: Int, height: Int) -> Rect { Rect { x, y, width, height } }
+
+// Returns `count` pixels that go up from `first`.
+pub fn counting(first: Int, count: Int) -> List<u32> { List.filled_by(count, i => u32(first + i)) }
+
+pub fn draw_on(edit queue: Queue, draw: Draw) {
+  match draw {
+    :fill(area, color) => queue.fill(area, color)
+    :put(area, pixels) => queue.put(area, pixels)
+    :copy_rect(from, to) => queue.copy_rect(from, to)
+  }
+}
+
+pub fn send_up_to(edit queue: Queue, limit: Size) -> List<u8> {
+  var bytes = List.filled(limit, u8(0))
+  count = queue.send(edit bytes)
+  bytes.truncate(count)
+  bytes
+}
+
+pub fn drain(edit queue: Queue) -> List<u8> {
+  bytes = send_up_to(edit queue, queue.unsent_bytes() + 1)
+  expect queue.is_drained()
+  bytes
+}
+
+// Reads a stream of whole updates. A refresh comes out as a block that covers the screen.
+pub fn parse(stream: [u8]) -> List<Draw> {
+  var draws = List<Draw>(), at = 0
+  while at < stream.size {
+    kind = stream[at]
+    field = List.filled_by(6, i => Int(stream.load_le16(at + 1 + 2 * i)))
+    area = rect(field[0], field[1], field[2], field[3])
+    count = if kind is 2 | 4 { area.width * area.height } else { 0 }
+    draws.push(match kind {
+      1 => :fill(area, stream.load_le32(at + 9))
+      2 | 4 => :put(area, List.filled_by(count, i => stream.load_le32(at + 13 + 4 * i)))
+      3 => :copy_rect(Rect { ..area, x: field[4], y: field[5] }, Point { x: area.x, y: area.y })
+      else => panic("the stream has an update of an unknown kind")
+    })
+
+    at += 13 + 4 * count
+  }
+
+  draws
+}
+
+// Drains a queue that's between updates, and returns what it sent.
+pub fn sent(edit queue: Queue) -> List<Draw> { parse(drain(edit queue)) }

@@ -1,0 +1,42 @@
+// Random sessions, which are checked against a plain screen.
+
+import random
+import ../sendqueue { Options, Queue, Viewer }
+import ./helpers { drain, draw_on, parse, send_up_to }
+import ./plain { PlainScreen, random_draw }
+
+test "whenever the queue drains, the viewer matches the source" (seed: u32) {
+  var rng = random.new(seed)
+  width = rng.between(1, 12)
+  height = rng.between(1, 12)
+  options = Options {
+    max_updates: if rng.chance(0.3) { rng.below(8) } else { 100 },
+    max_bytes: if rng.chance(0.2) { none } else { some(rng.below(2000)) },
+  }
+
+  var queue = Queue(width, height, options), viewer = Viewer(width, height)
+  var expected = PlainScreen(width, height), stream = List<u8>()
+  link_speed = rng.between(1, 150)
+  for _ in 0..4 {
+    for _ in 0..rng.below(40) {
+      draw = random_draw(edit rng, width, height)
+      draw_on(edit queue, draw)
+      expected.draw(draw)
+      bytes = send_up_to(edit queue, rng.below(link_speed))
+      viewer.receive(bytes)
+      stream.extend(bytes)
+    }
+
+    promised = queue.unsent_bytes()
+    bytes = drain(edit queue)
+    viewer.receive(bytes)
+    stream.extend(bytes)
+    expect bytes.size == promised and not viewer.is_mid_update()
+    expect queue.source.pixels == expected.pixels and viewer.screen.pixels == expected.pixels
+  }
+
+  // The stream means the same to a reader that shares nothing with the package.
+  var replayed = PlainScreen(width, height)
+  for draw in parse(stream) { replayed.draw(draw) }
+  expect replayed == expected
+}
