@@ -30,3 +30,37 @@ pub fn Area.contains(self, other: Area) -> Bool {
 pub fn Area.moved_to(self, corner: Corner) -> Area? {
   Area.between(corner.x, corner.y, corner.x + @width(), corner.y + @height())
 }
+
+pub fn Area.overlaps(self, other: Area) -> Bool {
+  @left < other.right and other.left < @right and @top < other.bottom and other.top < @bottom
+}
+
+// Returns what's outside a hole: the whole rows above it, the parts to its left and to its right,
+// and the whole rows below it.
+pub fn Area.without(self, hole: Area) -> [Area?; 4] {
+  // Each pixel that's outside the hole is in exactly one piece, and no other pixel is in any.
+  claim every point: Point {
+    times_in(result[0], point)
+        + times_in(result[1], point)
+        + times_in(result[2], point)
+        + times_in(result[3], point)
+      == if @has(point) and not hole.has(point) { 1 } else { 0 }
+  }
+
+  top = max(@top, hole.top)
+  bottom = min(@bottom, hole.bottom)
+  [
+    Area.between(@left, @top, @right, min(hole.top, @bottom)),
+    Area.between(@left, top, min(hole.left, @right), bottom),
+    Area.between(max(hole.right, @left), top, @right, bottom),
+    Area.between(@left, max(hole.bottom, @top), @right, @bottom),
+  ]
+}
+
+pub spec fn Area.has(self, point: Point) -> Bool {
+  @left <= point.x < @right and @top <= point.y < @bottom
+}
+
+spec fn times_in(piece: Area?, point: Point) -> Int {
+  if piece is some(area) and area.has(point) { 1 } else { 0 }
+}
