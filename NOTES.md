@@ -12,3 +12,9 @@
 4. An update that has begun sending is always finished, unchanged, before another begins.
 5. A backlog that gets too large becomes one full refresh.
 6. A queue takes all of its memory when it's made, however much is drawn later.
+
+## Other rules that a user would notice
+- Trimming happens when an update is added. Pixels that were kept for a copy stay queued if that copy is dropped later, until something covers them again.
+- If the sources of queued copies cut a new update's area into more than 64 rectangles, the extra ones trim nothing.
+- The limits count what's left after trimming, with each slice as an update. They don't count the update that's being sent.
+- A rectangle with no pixels, or a copy to its own place, draws and sends nothing.

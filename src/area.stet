@@ -17,6 +17,9 @@ pub fn Area.between(left: Int, top: Int, right: Int, bottom: Int) -> Area? {
   Area { left: u16(left), top: u16(top), right: u16(right), bottom: u16(bottom) }
 }
 
+// Any area will do to fill a slot that isn't in use.
+pub fn Area.first_pixel() -> Area { Area { left: 0, top: 0, right: 1, bottom: 1 } }
+
 pub fn Area.width(self) -> Size { Int(@right) - @left }
 pub fn Area.height(self) -> Size { Int(@bottom) - @top }
 pub fn Area.pixel_count(self) -> Size { @width() * @height() }

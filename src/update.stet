@@ -41,6 +41,10 @@ pub fn Update.source(self) -> Area? {
   if @paint is :copy_from(corner) { @area.moved_to(corner) } else { none }
 }
 
+pub fn Update.reads(self, area: Area) -> Bool {
+  @source() is some(source) and source.overlaps(area)
+}
+
 // Returns updates that, in this order, draw all that this one does outside a hole. No pixels are
 // moved, since a block's pieces are slices of its rows.
 pub fn Update.without(self, hole: Area) -> [Update?; 4] {

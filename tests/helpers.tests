@@ -1,12 +1,15 @@
 // Ways to drive a queue, and to read what it sent without the package's own viewer.
 
-import ../sendqueue { Point, Queue, Rect }
+import ../sendqueue { Options, Point, Queue, Rect }
 import ./plain { Draw }
 
 pub fn rect(x: Int, y: Int, width: Int, height: Int) -> Rect { Rect { x, y, width, height } }
 
 // Returns `count` pixels that go up from `first`.
 pub fn counting(first: Int, count: Int) -> List<u32> { List.filled_by(count, i => u32(first + i)) }
+
+// Limits that a test on a small screen won't reach.
+pub const roomy = Options { max_updates: 1000, max_bytes: 20_000 }
 
 pub fn draw_on(edit queue: Queue, draw: Draw) {
   match draw {
@@ -39,7 +42,7 @@ pub fn parse(stream: [u8]) -> List<Draw> {
     count = if kind is 2 | 4 { area.width * area.height } else { 0 }
     draws.push(match kind {
       1 => :fill(area, stream.load_le32(at + 9))
-      2 | 4 => :put(area, List.filled_by(count, i => stream.load_le32(at + 13 + 4 * i)))
+      2 | 4 => :put(area, stream[at + 13..][..4 * count].load_le32s(pixel => pixel))
       3 => :copy_rect(Rect { ..area, x: field[4], y: field[5] }, Point { x: area.x, y: area.y })
       else => panic("the stream has an update of an unknown kind")
     })

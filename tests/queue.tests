@@ -52,6 +52,7 @@ test "drawing nothing sends nothing" {
   var queue = Queue(8, 8)
   queue.fill(rect(8, 0, 0, 8), 1)
   queue.put(rect(2, 2, 3, 0), [])
+  queue.copy_rect(rect(1, 1, 0, 4), Point { x: 2, y: 2 })
   queue.copy_rect(rect(1, 1, 4, 4), Point { x: 1, y: 1 })
   expect queue.is_drained() and drain(edit queue) == []
 }
