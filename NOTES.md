@@ -18,3 +18,4 @@
 - If the sources of queued copies cut a new update's area into more than 64 rectangles, the extra ones trim nothing.
 - The limits count what's left after trimming, with each slice as an update. They don't count the update that's being sent.
 - A rectangle with no pixels, or a copy to its own place, draws and sends nothing.
+- If every update near the pointer has to wait, what the oldest of them is waiting for goes ahead of the rest.

@@ -3,6 +3,7 @@
 
 import ./area { Area, Point, Rect }
 import ./backlog { Backlog }
+import ./order
 import ./outbox { Outbox }
 import ./screen { Pixel, Screen, Side }
 import ./update { Rows, Update }
@@ -14,6 +15,9 @@ pub data Options {
 
   // So does one that would take more bytes than this to send. The default is a refresh's own size.
   max_bytes: Size? = none,
+
+  // An update is near the pointer if it draws within this many pixels of it, across and down.
+  pointer_radius: u16 = 64,
 }
 
 // Why a queue refused to draw. Nothing has changed.
@@ -33,6 +37,8 @@ pub type Queue {
   pub readonly source: Screen,
   backlog: Backlog,
   outbox: Outbox,
+  pointer_radius: u16,
+  near_pointer: Area? = none,
 
   // A refresh shows the source as it is when the refresh begins, so while one is due, the backlog
   // stays empty.
@@ -47,6 +53,7 @@ pub fn Queue.new(width: Side, height: Side, options: Options = Options {}) -> Qu
     source,
     backlog: Backlog(options.max_updates, options.max_bytes else refresh_size),
     outbox: Outbox(refresh_size),
+    pointer_radius: options.pointer_radius,
   }
 }
 
@@ -78,6 +85,18 @@ pub fn Queue.copy_rect(edit self, from: Rect, to: Point) fails Refused {
   if area == source { return }
   @source.copy_area(source.corner(), area)
   @add(Update { area, paint: :copy_from(source.corner()) })
+}
+
+// Says where the pointer is, which may be off the screen. With none, as at the start, no area is
+// favored.
+pub fn Queue.move_pointer(edit self, pointer: Point?) {
+  claim never allocates
+
+  @near_pointer = if pointer is some(point) {
+    area_around(@source, point, @pointer_radius)
+  } else {
+    none
+  }
 }
 
 // Replaces everything that hasn't begun sending with one full refresh.
@@ -127,7 +146,13 @@ fn Queue.begin_next(edit self) {
     @outbox.begin(Header { area, kind: :refresh }, rows_of(@source, area), @source.pixels)
     @is_refresh_due = false
   } else {
-    update = @backlog.remove(0)
+    index = if @near_pointer is some(near) {
+      order.choose_next(@backlog.updates(), near)
+    } else {
+      0
+    }
+
+    update = @backlog.remove(index)
     @outbox.begin(update.header(), update.rows(), @backlog.pool.pixels)
   }
 }
@@ -138,6 +163,18 @@ fn area_on(screen: Screen, rect: Rect) -> Area? fails Refused {
   fits_down = 0 <= rect.y <= screen.height and 0 <= rect.height <= screen.height - rect.y
   if not (fits_across and fits_down) { fail Refused.off_screen(rect) }
   Area.between(rect.x, rect.y, rect.x + rect.width, rect.y + rect.height)
+}
+
+// Returns the part of the screen that's within `radius` of a point.
+fn area_around(screen: Screen, point: Point, radius: Size) -> Area? {
+  if not (-radius <= point.x < screen.width + radius) { return none }
+  if not (-radius <= point.y < screen.height + radius) { return none }
+  Area.between(
+    max(point.x - radius, 0),
+    max(point.y - radius, 0),
+    min(point.x + radius + 1, screen.width),
+    min(point.y + radius + 1, screen.height),
+  )
 }
 
 fn is_block_for(area: Area, pixel_count: Size, stride: Size?) -> Bool {

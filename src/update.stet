@@ -45,6 +45,11 @@ pub fn Update.reads(self, area: Area) -> Bool {
   @source() is some(source) and source.overlaps(area)
 }
 
+// Whether the picture may depend on which of the two is drawn first.
+pub fn Update.conflicts(self, other: Update) -> Bool {
+  @area.overlaps(other.area) or @reads(other.area) or other.reads(@area)
+}
+
 // Returns updates that, in this order, draw all that this one does outside a hole. No pixels are
 // moved, since a block's pieces are slices of its rows.
 pub fn Update.without(self, hole: Area) -> [Update?; 4] {

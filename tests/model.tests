@@ -1,7 +1,7 @@
 // Random sessions, which are checked against a plain screen.
 
 import random
-import ../sendqueue { Options, Queue, Viewer }
+import ../sendqueue { Options, Point, Queue, Viewer }
 import ./helpers { drain, draw_on, parse, send_up_to }
 import ./plain { PlainScreen, random_draw }
 
@@ -12,6 +12,7 @@ test "whenever the queue drains, the viewer matches the source" (seed: u32) {
   options = Options {
     max_updates: if rng.chance(0.3) { rng.below(8) } else { 100 },
     max_bytes: if rng.chance(0.2) { none } else { some(rng.below(2000)) },
+    pointer_radius: u16(rng.below(3)),
   }
 
   var queue = Queue(width, height, options), viewer = Viewer(width, height)
@@ -19,6 +20,10 @@ test "whenever the queue drains, the viewer matches the source" (seed: u32) {
   link_speed = rng.between(1, 150)
   for _ in 0..4 {
     for _ in 0..rng.below(40) {
+      if rng.chance(0.3) {
+        queue.move_pointer(Point { x: rng.between(-2, width + 1), y: rng.between(-2, height + 1) })
+      }
+
       draw = random_draw(edit rng, width, height)
       draw_on(edit queue, draw)
       expected.draw(draw)

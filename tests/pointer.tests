@@ -1,0 +1,60 @@
+import ../sendqueue { Options, Point, Queue }
+import ./helpers { counting, drain, draw_on, parse, rect, roomy, send_up_to, sent }
+import ./plain { Draw }
+
+const options = Options { ..roomy, pointer_radius: 1 }
+const pointer = Point { x: 10, y: 10 }
+const near = Draw.fill(rect(10, 10, 2, 2), 1)
+const far = Draw.fill(rect(0, 0, 2, 2), 2)
+
+// Returns the positions in `draws` of the updates, in the order that they're sent.
+fn order_for(draws: [Draw], at: Point? = pointer) -> List<Int?> {
+  var queue = Queue(20, 20, options)
+  for draw in draws { draw_on(edit queue, draw) }
+  queue.move_pointer(at)
+  sent(edit queue).map(draw => draws.find(draw))
+}
+
+test "updates near the pointer go first, and each group keeps its order" {
+  expect order_for([far, near, :fill(rect(4, 4, 1, 1), 3), :fill(rect(9, 9, 1, 1), 4)])
+    == [1, 3, 0, 2]
+}
+
+test "near means within the radius, across and down" {
+  x = each(7..=13)
+  y = each(7..=13)
+  is_near = 9 <= x <= 11 and 9 <= y <= 11
+  expect order_for([far, :fill(rect(x, y, 1, 1), 1)]) == if is_near { [1, 0] } else { [0, 1] }
+}
+
+test "a pointer just off the screen favors its edge, and one that's far off favors nothing" {
+  draws = [far, :fill(rect(19, 19, 1, 1), 1)]
+  expect order_for(draws, Point { x: 20, y: 20 }) == [1, 0]
+  expect order_for(draws, Point { x: 21, y: 20 }) == [0, 1]
+  expect order_for(draws, Point { x: Int.max_value(), y: Int.min_value() }) == [0, 1]
+  expect order_for(draws, none) == [0, 1]
+}
+
+test "a near copy waits for what it reads, which goes ahead of the rest" {
+  picture = Draw.put(rect(4, 4, 2, 2), counting(1, 4))
+  expect order_for([far, picture, :copy_rect(rect(4, 4, 2, 2), pointer)]) == [1, 2, 0]
+}
+
+test "a near update waits for a copy that reads its area" {
+  moved = Draw.copy_rect(rect(10, 10, 2, 2), Point { x: 4, y: 4 })
+  expect order_for([far, moved, near]) == [1, 2, 0]
+}
+
+test "a near update that's free doesn't wait for one that's held up" {
+  moved = Draw.copy_rect(rect(10, 10, 2, 2), Point { x: 4, y: 4 })
+  expect order_for([far, moved, near, :fill(rect(9, 9, 1, 1), 4)]) == [3, 1, 2, 0]
+}
+
+test "a near update doesn't interrupt one that has begun" {
+  var queue = Queue(20, 20, options)
+  queue.move_pointer(pointer)
+  draw_on(edit queue, far)
+  start = send_up_to(edit queue, 1)
+  draw_on(edit queue, near)
+  expect parse(start + drain(edit queue)) == [far, near]
+}
