@@ -19,3 +19,4 @@
 - The limits count what's left after trimming, with each slice as an update. They don't count the update that's being sent.
 - A rectangle with no pixels, or a copy to its own place, draws and sends nothing.
 - If every update near the pointer has to wait, what the oldest of them is waiting for goes ahead of the rest.
+- An update that wholly replaces others takes the oldest one's place in line, as far as that's safe. So an area that's redrawn all the time still gets its turn.

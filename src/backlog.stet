@@ -46,7 +46,7 @@ pub fn Backlog.clear(edit self) {
 // Adds an update, and trims those that it covers. If it's a block, its rows are copied from
 // `buffer`. Returns false if the backlog would be too large, and then the caller has to clear it.
 pub fn Backlog.add(edit self, update: Update, buffer: [Pixel]) -> Bool {
-  if not @trim(update) { return false }
+  inherited = @trim(update) else return false
   if @size >= @max_updates or @bytes + update.wire_size() > @max_bytes { return false }
 
   // Starting the pool over keeps a queue that isn't busy in the processor's cache.
@@ -56,7 +56,9 @@ pub fn Backlog.add(edit self, update: Update, buffer: [Pixel]) -> Bool {
     stored.paint = :block(@pool.store(update.area, rows, buffer, edit @slots[..@size]))
   }
 
-  @slots[@size] = stored
+  index = @place_for(update, inherited)
+  @slots.copy_items(index, index + 1, @size - index)
+  @slots[index] = stored
   @size += 1
   @bytes += update.wire_size()
   true
@@ -73,15 +75,34 @@ pub fn Backlog.remove(edit self, index: Size) -> Update {
   update
 }
 
+// Returns the first place from `wanted` on where a new update gives the same picture as at the
+// back.
+fn Backlog.place_for(self, update: Update, wanted: Size) -> Size {
+  require wanted <= @size <= @slots.size
+
+  claim wanted <= result <= @size
+  claim every index in result..@size { not @slots[index].conflicts(update) }
+
+  blocker = @slots[wanted..@size].find_last_where(other => other.conflicts(update))
+  if blocker is some(offset) { wanted + offset + 1 } else { wanted }
+}
+
 // Cuts away what `newer` will paint over, unless a copy reads it first. A copy only needs the
 // updates ahead of it, so this goes from the back to the front, and each copy that's left on the
-// way protects its source. Returns false if it runs out of slots.
-fn Backlog.trim(edit self, newer: Update) -> Bool {
+// way protects its source.
+//
+// Returns the place of the oldest update that was dropped, or the back if none was. `newer` should
+// inherit it, or an area that's redrawn faster than the link can send might never reach the front.
+// Returns none if it runs out of slots.
+fn Backlog.trim(edit self, newer: Update) -> Size? {
   @obsolete.reset(newer.area)
   if newer.source() is some(source) { @obsolete.remove(source) }
-  var end = @size
+
+  // The place is counted from the back, where cuts that are nearer the front don't move it.
+  var end = @size, behind_place: Size = 0
   while not @obsolete.is_empty() and @find_last_touching(newer.area, end) is some(index) {
-    pieces_end = @cut_out_obsolete(index) else return false
+    pieces_end = try @cut_out_obsolete(index)
+    if pieces_end == index { behind_place = @size - index }
     for piece in @slots[index..pieces_end] {
       if piece.source() is some(source) { @obsolete.remove(source) }
     }
@@ -89,7 +110,7 @@ fn Backlog.trim(edit self, newer: Update) -> Bool {
     end = index
   }
 
-  true
+  @size - behind_place
 }
 
 // Finds the last update before `end` that draws on the area or reads it.
