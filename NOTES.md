@@ -4,6 +4,7 @@
 - **How large is "too large"?** By default, more bytes than one full refresh would take, or more than 4,096 waiting updates. Both are options.
 - **How near is "near the pointer"?** By default, an update that draws within 64 pixels of it, across and down. That's an option too.
 - **Does "always finished" cover the full refresh?** It's read so. The refresh is one update, so nothing overtakes it once it has begun, and on a slow link the pointer's area waits for it.
+- **May the pointer's area starve the rest?** It's read as no. Once the bytes that overtook others are `max_bytes` ahead of those sent in turn, the two share the link about evenly, until the backlog empties.
 
 ## Rules that must always hold
 1. Once the queue drains, my screen matches the source pixel for pixel.

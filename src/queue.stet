@@ -3,7 +3,7 @@
 
 import ./area { Area, Point, Rect }
 import ./backlog { Backlog }
-import ./order
+import ./order { Priority }
 import ./outbox { Outbox }
 import ./screen { Pixel, Screen, Side }
 import ./update { Rows, Update }
@@ -38,7 +38,7 @@ pub type Queue {
   backlog: Backlog,
   outbox: Outbox,
   pointer_radius: u16,
-  near_pointer: Area? = none,
+  priority: Priority,
 
   // A refresh shows the source as it is when the refresh begins, so while one is due, the backlog
   // stays empty.
@@ -49,11 +49,15 @@ pub type Queue {
 pub fn Queue.new(width: Side, height: Side, options: Options = Options {}) -> Queue {
   source = Screen(width, height)
   refresh_size = wire.size_with_pixels(source.area())
+  max_bytes = options.max_bytes else refresh_size
   Queue {
     source,
-    backlog: Backlog(options.max_updates, options.max_bytes else refresh_size),
+    backlog: Backlog(options.max_updates, max_bytes),
     outbox: Outbox(refresh_size),
     pointer_radius: options.pointer_radius,
+
+    // With this much of a head start, all that's near the pointer in any one backlog goes first.
+    priority: Priority(max_bytes),
   }
 }
 
@@ -92,7 +96,7 @@ pub fn Queue.copy_rect(edit self, from: Rect, to: Point) fails Refused {
 pub fn Queue.move_pointer(edit self, pointer: Point?) {
   claim never allocates
 
-  @near_pointer = if pointer is some(point) {
+  @priority.near = if pointer is some(point) {
     area_around(@source, point, @pointer_radius)
   } else {
     none
@@ -146,15 +150,11 @@ fn Queue.begin_next(edit self) {
     @outbox.begin(Header { area, kind: :refresh }, rows_of(@source, area), @source.pixels)
     @is_refresh_due = false
   } else {
-    index = if @near_pointer is some(near) {
-      order.choose_next(@backlog.updates(), near)
-    } else {
-      0
-    }
-
-    update = @backlog.remove(index)
+    update = @backlog.remove(@priority.next(@backlog.updates()))
     @outbox.begin(update.header(), update.rows(), @backlog.pool.pixels)
   }
+
+  if @backlog.size == 0 { @priority.reset_lead() }
 }
 
 // Returns none for a rectangle that's on the screen but has no pixels.

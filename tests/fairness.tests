@@ -1,7 +1,7 @@
 // A link that can't keep up must not leave part of the screen frozen for good.
 
 import ../sendqueue { Options, Point, Queue }
-import ./helpers { counting, parse, rect, roomy, send_up_to, sent }
+import ./helpers { counting, drain, parse, rect, roomy, send_up_to, sent }
 import ./plain { Draw }
 
 test "two videos share a link that can only send one frame in three" {
@@ -23,4 +23,36 @@ test "an update that takes another's place still waits for a copy that reads its
   queue.fill(rect(5, 5, 1, 1), 2)
   queue.fill(rect(0, 0, 3, 1), 3)
   expect sent(edit queue) == [moved, :fill(rect(0, 0, 3, 1), 3), :fill(rect(5, 5, 1, 1), 2)]
+}
+
+test "a video under the pointer doesn't freeze the rest of the screen" {
+  video = rect(0, 0, 2, 2)
+  message = rect(7, 7, 1, 1)
+  var queue = Queue(8, 8, Options { max_bytes: 5 * 29, pointer_radius: 1 })
+  queue.move_pointer(Point { x: 0, y: 0 })
+
+  // The second time shows that the pointer gets its whole head start again after a drain.
+  for _ in 0..2 {
+    queue.fill(message, 1)
+    var stream = List<u8>()
+    for frame in 0..8 {
+      queue.put(video, counting(frame, 4))
+      stream.extend(send_up_to(edit queue, 29))
+    }
+
+    draws = parse(stream + drain(edit queue))
+    expect draws.find_where(draw => draw.target() == message) == 5
+  }
+}
+
+test "once its head start is used up, the pointer's area gets half of the link" {
+  var queue = Queue(20, 2, Options { max_bytes: 20 * 13, pointer_radius: 0 }), stream = List<u8>()
+  queue.move_pointer(Point { x: 0, y: 0 })
+  for x in 0..10 { queue.fill(rect(x, 1, 1, 1), 1) }
+  for color in 0..30 {
+    queue.fill(rect(0, 0, 1, 1), u32(color))
+    stream.extend(send_up_to(edit queue, 13))
+  }
+
+  expect parse(stream).map(draw => draw.target().y) == [0].repeat(20) + [1, 0].repeat(5)
 }
