@@ -3,6 +3,7 @@
 pub module
 
 import ./src/area
+import ./src/link
 import ./src/queue
 import ./src/screen
 import ./src/viewer
@@ -17,3 +18,4 @@ pub type Options = queue.Options
 pub type Refused = queue.Refused
 pub type Viewer = viewer.Viewer
 pub type Damaged = viewer.Damaged
+pub type Link = link.Link
