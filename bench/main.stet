@@ -1,0 +1,99 @@
+// Times the queue on a large screen, and checks that the viewer ends up with the right picture.
+// Its arguments are the screen's width and height, which are 1920 and 1080 if they're left out.
+
+import random
+import sendqueue { Link, Point, Queue, Rect, Side, Viewer }
+
+type Usage {}
+
+Usage is Shown {
+  fn text(self) -> Text { "usage: bench [WIDTH HEIGHT], each from 1000 to 65535" }
+}
+
+// Calls `draw` many times, while the link carries `bytes_per_draw` for each call.
+fn measure(
+  title: Str,
+  size: (Side, Side),
+  draws: Int,
+  bytes_per_draw: Size,
+  draw: fn(edit Queue, Int) fails sendqueue.Refused,
+) {
+  var queue = Queue(size.0, size.1), viewer = Viewer(size.0, size.1), link = Link(bytes_per_draw)
+  var refreshes = 0
+  queue.move_pointer(Point { x: 500, y: 500 })
+  start = Clock.monotonic()
+  for n in 0..draws {
+    was_due = queue.is_refresh_due
+    draw(edit queue, n)
+    if queue.is_refresh_due and not was_due { refreshes += 1 }
+    if n % 16 == 15 { _ = link.run(16s, edit queue, edit viewer) }
+  }
+
+  link.bytes_per_second = queue.unsent_bytes()
+  _ = link.run(1s, edit queue, edit viewer)
+  nanos = (Clock.monotonic() - start).micros() * 1000 / draws
+  if viewer.screen.pixels != queue.source.pixels { panic("the screens differ") }
+  Console.print(
+    "{title.pad_end(44)}{nanos.with_commas().pad_start(10)} ns a draw, {refreshes} refreshes"
+  )
+}
+
+// Returns a cell of a grid that's `columns` wide.
+fn cell(number: Int, columns: Int, width: Int, height: Int) -> Rect {
+  Rect { x: number % columns * width, y: number / columns * height, width, height }
+}
+
+fn parse_side(text: Str) -> Side {
+  number = text.to_int() else fail Usage {}
+  if number < 1000 { fail Usage {} }
+  Side.of(number) else fail Usage {}
+}
+
+fn main() {
+  size: (Side, Side) = match Env.args() {
+    [] => (1920, 1080)
+    [width, height] => (parse_side(width.utf8_lossy()), parse_side(height.utf8_lossy()))
+    else => fail Usage {}
+  }
+
+  var rng = random.new(1)
+  noise = List.filled_by(1 << 20, _ => u32.wrap(rng.next()))
+
+  measure("8x16 glyphs, and the link keeps up", size, 1_000_000, 600, (edit queue, n) => {
+    queue.put(cell(n % 4000, 100, 8, 16), noise[n % 1000..][..128])
+  })
+
+  measure("8x16 glyphs in turn, 4,000 waiting", size, 200_000, 10, (edit queue, n) => {
+    queue.put(cell(n % 4000, 100, 8, 16), noise[n % 1000..][..128])
+  })
+
+  measure("8x16 glyphs at random, 4,000 waiting", size, 200_000, 10, (edit queue, n) => {
+    queue.put(cell(rng.below(4000), 100, 8, 16), noise[n % 1000..][..128])
+  })
+
+  measure("64x64 blocks that overlap at random", size, 50_000, 500, (edit queue, n) => {
+    rect = Rect { x: rng.below(900), y: rng.below(900), width: 64, height: 64 }
+    queue.put(rect, noise[n % 1000..][..64 * 64])
+  })
+
+  measure("960x540 video frames", size, 500, 50_000, (edit queue, n) => {
+    queue.put(cell(0, 1, 960, 540), noise[n..][..960 * 540])
+  })
+
+  measure("an 800x600 window that scrolls", size, 2000, 20_000, (edit queue, n) => {
+    if n % 2 == 0 {
+      queue.copy_rect(Rect { x: 0, y: 16, width: 800, height: 584 }, Point { x: 0, y: 0 })
+    } else {
+      queue.put(Rect { x: 0, y: 584, width: 800, height: 16 }, noise[n..][..800 * 16])
+    }
+  })
+
+  measure("small fills and copies at random", size, 200_000, 12, (edit queue, n) => {
+    rect = Rect { x: rng.below(960), y: rng.below(960), width: 24, height: 24 }
+    if n % 2 == 0 {
+      queue.fill(rect, noise[n])
+    } else {
+      queue.copy_rect(rect, Point { x: rng.below(960), y: rng.below(960) })
+    }
+  })
+}
