@@ -1,6 +1,6 @@
 // The updates that haven't begun sending, in an order that gives the right picture.
 
-import ./area { Area }
+import ./lineup { Lineup }
 import ./pool { Pool }
 import ./region { Region }
 import ./screen { Pixel }
@@ -10,10 +10,7 @@ import ./wire
 pub type Backlog {
   max_updates: Size,
   max_bytes: Size,
-
-  // There are spare slots, since trimming may split some updates before it drops others.
-  slots: List<Update>,
-  pub readonly size: Size = 0,
+  pub readonly lineup: Lineup,
 
   // What the updates would take on the wire.
   pub readonly bytes: Size = 0,
@@ -23,22 +20,22 @@ pub type Backlog {
   obsolete: Region,
 }
 
-const unused_slot = Update { area: Area.first_pixel(), paint: :fill(0) }
-
 pub fn Backlog.new(max_updates: Size, max_bytes: Size) -> Backlog {
   Backlog {
     max_updates,
     max_bytes,
-    slots: List.filled(2 * max_updates + 4, unused_slot),
+
+    // There are spare places, since trimming may split some updates before it drops others.
+    lineup: Lineup(2 * max_updates + 4),
     pool: Pool(max_bytes / wire.pixel_size),
     obsolete: Region(),
   }
 }
 
-pub fn Backlog.updates(self) -> [Update] { @slots[..@size] }
+pub fn Backlog.is_empty(self) -> Bool { @lineup.size == 0 }
 
 pub fn Backlog.clear(edit self) {
-  @size = 0
+  @lineup.clear()
   @bytes = 0
   @pool.clear()
 }
@@ -47,30 +44,28 @@ pub fn Backlog.clear(edit self) {
 // `buffer`. Returns false if the backlog would be too large, and then the caller has to clear it.
 pub fn Backlog.add(edit self, update: Update, buffer: [Pixel]) -> Bool {
   inherited = @trim(update) else return false
-  if @size >= @max_updates or @bytes + update.wire_size() > @max_bytes { return false }
+  if @lineup.size >= @max_updates or @bytes + update.wire_size() > @max_bytes { return false }
 
   // Starting the pool over keeps a queue that isn't busy in the processor's cache.
-  if @size == 0 { @pool.clear() }
+  if @is_empty() { @pool.clear() }
   var stored = update
   if update.paint is :block(rows) {
-    stored.paint = :block(@pool.store(update.area, rows, buffer, edit @slots[..@size]))
+    stored.paint = :block(@pool.store(update.area, rows, buffer, edit @lineup))
   }
 
   index = @place_for(update, inherited)
-  @slots.copy_items(index, index + 1, @size - index)
-  @slots[index] = stored
-  @size += 1
+  @lineup.open(index, 1)
+  @lineup.set(index, stored)
   @bytes += update.wire_size()
   true
 }
 
 // A block's rows stay in the pool until the next `add`.
 pub fn Backlog.remove(edit self, index: Size) -> Update {
-  require index < @size
+  require index < @lineup.size
 
-  update = @slots[index]
-  @slots.copy_items(index + 1, index, @size - index - 1)
-  @size -= 1
+  update = @lineup.updates()[index]
+  @lineup.remove(index)
   @bytes -= update.wire_size()
   update
 }
@@ -78,13 +73,16 @@ pub fn Backlog.remove(edit self, index: Size) -> Update {
 // Returns the first place from `wanted` on where a new update gives the same picture as at the
 // back.
 fn Backlog.place_for(self, update: Update, wanted: Size) -> Size {
-  require wanted <= @size <= @slots.size
+  require wanted <= @lineup.size
 
-  claim wanted <= result <= @size
-  claim every index in result..@size { not @slots[index].conflicts(update) }
+  claim wanted <= result <= @lineup.size
+  claim every index in result..@lineup.size { not @lineup.updates()[index].conflicts(update) }
 
-  blocker = @slots[wanted..@size].find_last_where(other => other.conflicts(update))
-  if blocker is some(offset) { wanted + offset + 1 } else { wanted }
+  if @lineup.find_last_conflict(update, wanted, @lineup.size) is some(last) {
+    last + 1
+  } else {
+    wanted
+  }
 }
 
 // Cuts away what `newer` will paint over, unless a copy reads it first. A copy only needs the
@@ -93,40 +91,38 @@ fn Backlog.place_for(self, update: Update, wanted: Size) -> Size {
 //
 // Returns the place of the oldest update that was dropped, or the back if none was. `newer` should
 // inherit it, or an area that's redrawn faster than the link can send might never reach the front.
-// Returns none if it runs out of slots.
+// Returns none if it runs out of places.
 fn Backlog.trim(edit self, newer: Update) -> Size? {
   @obsolete.reset(newer.area)
   if newer.source() is some(source) { @obsolete.remove(source) }
 
+  // What conflicts with a fill is what draws on its area or reads it.
+  cover = Update { area: newer.area, paint: :fill(0) }
+
   // The place is counted from the back, where cuts that are nearer the front don't move it.
-  var end = @size, behind_place: Size = 0
-  while not @obsolete.is_empty() and @find_last_touching(newer.area, end) is some(index) {
+  var end = @lineup.size, behind_place: Size = 0
+  while not @obsolete.is_empty() and @lineup.find_last_conflict(cover, 0, end) is some(index) {
     pieces_end = try @cut_out_obsolete(index)
-    if pieces_end == index { behind_place = @size - index }
-    for piece in @slots[index..pieces_end] {
+    if pieces_end == index { behind_place = @lineup.size - index }
+    for piece in @lineup.updates()[index..pieces_end] {
       if piece.source() is some(source) { @obsolete.remove(source) }
     }
 
     end = index
   }
 
-  @size - behind_place
-}
-
-// Finds the last update before `end` that draws on the area or reads it.
-fn Backlog.find_last_touching(self, area: Area, end: Size) -> Size? {
-  @slots[..end].find_last_where(update => update.area.overlaps(area) or update.reads(area))
+  @lineup.size - behind_place
 }
 
 // Replaces one update by its pieces that aren't obsolete. Returns the index that follows them, or
-// none if it runs out of slots.
+// none if it runs out of places.
 fn Backlog.cut_out_obsolete(edit self, index: Size) -> Size? {
   var end: Size = index + 1
   for number in 0..@obsolete.areas().size {
     hole = @obsolete.areas()[number]
     for at in reverse index..end {
-      if not @slots[at].area.overlaps(hole) { continue }
-      count = try @replace(at, @slots[at].without(hole))
+      if not @lineup.updates()[at].area.overlaps(hole) { continue }
+      count = try @replace(at, @lineup.updates()[at].without(hole))
       end = end + count - 1
     }
   }
@@ -134,20 +130,16 @@ fn Backlog.cut_out_obsolete(edit self, index: Size) -> Size? {
   end
 }
 
-// Puts pieces in an update's place. Returns their count, or none if there are too few slots.
+// Puts pieces in an update's place. Returns their count, or none if there are too few places.
 fn Backlog.replace(edit self, index: Size, pieces: [Update?; 4]) -> Size? {
   count = pieces.count(piece => piece is not none)
-  if @size - 1 + count > @slots.size { return none }
-  @bytes -= @slots[index].wire_size()
-  if count != 1 {
-    @slots.copy_items(index + 1, index + count, @size - index - 1)
-  }
-
-  @size = @size - 1 + count
+  if count - 1 > @lineup.room() { return none }
+  @bytes -= @lineup.updates()[index].wire_size()
+  if count == 0 { @lineup.remove(index) } else if count > 1 { @lineup.open(index, count - 1) }
   var at = index
   for piece in pieces {
     update = piece else continue
-    @slots[at] = update
+    @lineup.set(at, update)
     @bytes += update.wire_size()
     at += 1
   }

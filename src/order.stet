@@ -1,6 +1,7 @@
 // Chooses which waiting update to send next.
 
 import ./area { Area }
+import ./lineup { Lineup }
 import ./update { Update }
 
 // Favors the area near the pointer, without letting it starve the rest of the screen.
@@ -15,18 +16,18 @@ pub type Priority {
 pub fn Priority.new(max_lead: Size) -> Priority { Priority { max_lead } }
 
 // Returns the index of the update to send, and counts it as sent.
-pub fn Priority.next(edit self, updates: [Update]) -> Size {
-  require updates.size > 0
+pub fn Priority.next(edit self, waiting: Lineup) -> Size {
+  require waiting.size > 0
 
-  claim can_go_first(updates, result)
+  claim can_go_first(waiting.updates(), result)
   claim if @near is some(near) and old @lead < @max_lead {
-    is_best_for(near, updates, result)
+    is_best_for(near, waiting.updates(), result)
   } else {
     result == 0
   }
 
-  index = if @near is some(near) and @lead < @max_lead { choose_next(updates, near) } else { 0 }
-  size = updates[index].wire_size()
+  index = if @near is some(near) and @lead < @max_lead { choose_next(waiting, near) } else { 0 }
+  size = waiting.updates()[index].wire_size()
   @lead = if index > 0 { @lead + size } else { max(@lead - size, 0) }
   index
 }
@@ -36,29 +37,62 @@ pub fn Priority.reset_lead(edit self) { @lead = 0 }
 
 // Returns the oldest update that draws in `near` and can go first. If all of those have to wait,
 // it returns something that the oldest of them is waiting for, and if there are none, the front.
-fn choose_next(updates: [Update], near: Area) -> Size {
-  if find_free(updates, near) is some(index) { return index }
-  var index: Size = updates.find_where(update => update.area.overlaps(near)) else return 0
-  while find_blocker(updates, index) is some(blocker) { index = blocker }
+fn choose_next(waiting: Lineup, near: Area) -> Size {
+  require waiting.size > 0
+
+  claim can_go_first(waiting.updates(), result) and is_best_for(near, waiting.updates(), result)
+
+  oldest = waiting.find_drawing_on(near, 0) else return 0
+  if find_free(waiting, near, oldest) is some(index) { return index }
+  var index = oldest
+  while find_blocker(waiting, index) is some(blocker) {
+    decreases index
+
+    index = blocker
+  }
+
   index
 }
 
-fn find_free(updates: [Update], near: Area) -> Size? {
-  // One copy often holds up many updates, so the last blocker is tried before a search.
-  var suspect: Size = 0
-  for index, update in updates {
-    if not update.area.overlaps(near) { continue }
-    if suspect < index and updates[suspect].conflicts(update) { continue }
-    suspect = find_blocker(updates, index) else return index
+// Finds the first update that draws in `near` and can go first. `oldest` is the first candidate.
+fn find_free(waiting: Lineup, near: Area, oldest: Size) -> Size? {
+  require oldest < waiting.size and waiting.updates()[oldest].area.overlaps(near)
+
+  claim if result is some(found) {
+    can_go_first(waiting.updates(), found) and waiting.updates()[found].area.overlaps(near)
   }
 
-  none
+  claim every index in oldest..(result else waiting.size) {
+    not (waiting.updates()[index].area.overlaps(near) and can_go_first(waiting.updates(), index))
+  }
+
+  var blocker = find_blocker(waiting, oldest) else return oldest
+  var index = oldest
+  loop {
+    invariant blocker < index < waiting.size
+    invariant every passed in oldest..index + 1 {
+      not (waiting.updates()[passed].area.overlaps(near)
+        and can_go_first(waiting.updates(), passed))
+    }
+
+    decreases waiting.size - index
+
+    index = try waiting.find_drawing_on(near, index + 1)
+
+    // One copy often holds up many updates, so the last blocker is tried before a search.
+    if waiting.updates()[blocker].conflicts(waiting.updates()[index]) { continue }
+    blocker = find_blocker(waiting, index) else return index
+  }
 }
 
 // Finds the closest earlier update that this one mustn't overtake.
-fn find_blocker(updates: [Update], index: Size) -> Size? {
-  update = updates[index]
-  updates[..index].find_last_where(earlier => earlier.conflicts(update))
+fn find_blocker(waiting: Lineup, index: Size) -> Size? {
+  require index < waiting.size
+
+  claim (result is none) == can_go_first(waiting.updates(), index)
+  claim if result is some(found) { found < index }
+
+  waiting.find_last_conflict(waiting.updates()[index], 0, index)
 }
 
 spec fn can_go_first(updates: [Update], index: Int) -> Bool {

@@ -4,6 +4,7 @@
 // that are still wanted are packed into a spare buffer, and the two buffers change places.
 
 import ./area { Area }
+import ./lineup { Lineup }
 import ./screen { Pixel }
 import ./update { Rows, Update }
 
@@ -20,17 +21,18 @@ pub fn Pool.clear(edit self) { @used = 0 }
 
 // Copies a block in from `buffer`, and returns where it is now. `live` has to have every update
 // whose rows are still wanted, since those may be moved to make room.
-pub fn Pool.store(edit self, area: Area, rows: Rows, buffer: [Pixel], edit live: [Update]) -> Rows {
+pub fn Pool.store(edit self, area: Area, rows: Rows, buffer: [Pixel], edit live: Lineup) -> Rows {
   if @used + area.pixel_count() > @pixels.size { @pack(edit live) }
   append(area, rows, buffer, edit @pixels, edit @used)
 }
 
-fn Pool.pack(edit self, edit live: [Update]) {
+fn Pool.pack(edit self, edit live: Lineup) {
   @used = 0
-  for edit update in live {
-    if update.paint is :block(rows) {
-      update.paint = :block(append(update.area, rows, @pixels, edit @spare, edit @used))
-    }
+  for index in 0..live.size {
+    update = live.updates()[index]
+    rows = update.rows() else continue
+    packed = append(update.area, rows, @pixels, edit @spare, edit @used)
+    live.set(index, Update { ..update, paint: :block(packed) })
   }
 
   swap(edit @pixels, edit @spare)

@@ -127,7 +127,7 @@ pub fn Queue.send(edit self, edit out: [u8]) -> Size {
 }
 
 pub fn Queue.is_drained(self) -> Bool {
-  @outbox.is_empty() and not @is_refresh_due and @backlog.size == 0
+  @outbox.is_empty() and not @is_refresh_due and @backlog.is_empty()
 }
 
 // Returns how many bytes it would take to drain the queue, if nothing more were drawn.
@@ -150,11 +150,11 @@ fn Queue.begin_next(edit self) {
     @outbox.begin(Header { area, kind: :refresh }, rows_of(@source, area), @source.pixels)
     @is_refresh_due = false
   } else {
-    update = @backlog.remove(@priority.next(@backlog.updates()))
+    update = @backlog.remove(@priority.next(@backlog.lineup))
     @outbox.begin(update.header(), update.rows(), @backlog.pool.pixels)
   }
 
-  if @backlog.size == 0 { @priority.reset_lead() }
+  if @backlog.is_empty() { @priority.reset_lead() }
 }
 
 // Returns none for a rectangle that's on the screen but has no pixels.

@@ -6,18 +6,26 @@ import ./helpers { drain, draw_on, parse, send_up_to }
 import ./plain { PlainScreen, random_draw }
 
 test "whenever the queue drains, the viewer matches the source" (seed: u32) {
+  check_session(seed, 1 + seed % 12, 1 + seed / 12 % 12)
+}
+
+test "that also holds on a screen with more strips than a footprint has bits" (seed: u32) {
+  (width, height) = each((1100, 2), (2, 1100))
+  check_session(seed, width, height)
+}
+
+fn check_session(seed: u32, width: Int, height: Int) {
   var rng = random.new(seed)
-  width = rng.between(1, 12)
-  height = rng.between(1, 12)
+  screen_bytes = 13 + 4 * width * height
   options = Options {
     max_updates: if rng.chance(0.3) { rng.below(8) } else { 100 },
-    max_bytes: if rng.chance(0.2) { none } else { some(rng.below(2000)) },
+    max_bytes: if rng.chance(0.2) { none } else { some(rng.below(2000 + 3 * screen_bytes)) },
     pointer_radius: u16(rng.below(3)),
   }
 
   var queue = Queue(width, height, options), viewer = Viewer(width, height)
   var expected = PlainScreen(width, height), stream = List<u8>()
-  link_speed = rng.between(1, 150)
+  link_speed = rng.between(1, 100 + screen_bytes / 8)
   for _ in 0..4 {
     for _ in 0..rng.below(40) {
       if rng.chance(0.3) {
