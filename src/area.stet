@@ -42,12 +42,14 @@ pub fn Area.overlaps(self, other: Area) -> Bool {
 // and the whole rows below it.
 pub fn Area.without(self, hole: Area) -> [Area?; 4] {
   // Each pixel that's outside the hole is in exactly one piece, and no other pixel is in any.
-  claim every point: Point {
-    times_in(result[0], point)
-        + times_in(result[1], point)
-        + times_in(result[2], point)
-        + times_in(result[3], point)
-      == if @has(point) and not hole.has(point) { 1 } else { 0 }
+  claim every x: Int {
+    every y: Int {
+      times_in(result[0], x, y)
+          + times_in(result[1], x, y)
+          + times_in(result[2], x, y)
+          + times_in(result[3], x, y)
+        == if @has(x, y) and not hole.has(x, y) { 1 } else { 0 }
+    }
   }
 
   top = max(@top, hole.top)
@@ -60,10 +62,8 @@ pub fn Area.without(self, hole: Area) -> [Area?; 4] {
   ]
 }
 
-pub spec fn Area.has(self, point: Point) -> Bool {
-  @left <= point.x < @right and @top <= point.y < @bottom
-}
+pub spec fn Area.has(self, x: Int, y: Int) -> Bool { @left <= x < @right and @top <= y < @bottom }
 
-spec fn times_in(piece: Area?, point: Point) -> Int {
-  if piece is some(area) and area.has(point) { 1 } else { 0 }
+spec fn times_in(piece: Area?, x: Int, y: Int) -> Int {
+  if piece is some(area) and area.has(x, y) { 1 } else { 0 }
 }

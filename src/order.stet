@@ -95,7 +95,7 @@ fn find_blocker(waiting: Lineup, index: Size) -> Size? {
   waiting.find_last_conflict(waiting.updates()[index], 0, index)
 }
 
-spec fn can_go_first(updates: [Update], index: Int) -> Bool {
+pub spec fn can_go_first(updates: [Update], index: Int) -> Bool {
   0 <= index < updates.size
     and every earlier in 0..index { not updates[earlier].conflicts(updates[index]) }
 }

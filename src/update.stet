@@ -53,6 +53,22 @@ pub fn Update.conflicts(self, other: Update) -> Bool {
 // Returns updates that, in this order, draw all that this one does outside a hole. No pixels are
 // moved, since a block's pieces are slices of its rows.
 pub fn Update.without(self, hole: Area) -> [Update?; 4] {
+  claim every x: Int {
+    every y: Int {
+      origin_after(result, x, y)
+        == if hole.has(x, y) { Origin.before(x, y) } else { origin(self, x, y) }
+    }
+  }
+
+  // No piece reads what an earlier one has drawn.
+  claim every later in 1..4 {
+    every earlier in 0..later {
+      not (result[later] is some(reader)
+        and result[earlier] is some(writer)
+        and reader.reads(writer.area))
+    }
+  }
+
   var pieces = @area.without(hole)
 
   // A copy may overlap its own source, as in a scroll. Starting from the side that it moves toward
@@ -66,6 +82,17 @@ pub fn Update.without(self, hole: Area) -> [Update?; 4] {
 }
 
 fn Update.slice(self, piece: Area?) -> Update? {
+  require if piece is some(area) { @area.contains(area) }
+
+  claim (result is none) == (piece is none)
+  claim if result is some(part) {
+    piece == part.area and every x: Int {
+      every y: Int {
+        if part.area.has(x, y) { origin(part, x, y) == origin(self, x, y) }
+      }
+    }
+  }
+
   area = try piece
   across = area.left - @area.left
   down = area.top - @area.top
@@ -76,4 +103,31 @@ fn Update.slice(self, piece: Area?) -> Update? {
   }
 
   Update { area, paint }
+}
+
+// Where a pixel's color comes from: a fill, a place in the pool, or the screen as it was before.
+pub spec type Origin = color(Int) | stored(Int) | before(Int, Int)
+
+// Says what drawing an update does to one pixel.
+pub spec fn origin(update: Update, x: Int, y: Int) -> Origin {
+  if not update.area.has(x, y) { return :before(x, y) }
+  across = x - update.area.left
+  down = y - update.area.top
+  match update.paint {
+    :fill(color) => :color(color)
+    :block(rows) => :stored(rows.start + down * rows.stride + across)
+    :copy_from(from) => :before(from.x + across, from.y + down)
+  }
+}
+
+// Says what drawing the pieces in order does to one pixel. It follows a copy back from the last.
+spec fn origin_after(pieces: [Update?; 4], x: Int, y: Int) -> Origin {
+  look_behind(
+    pieces[0],
+    look_behind(pieces[1], look_behind(pieces[2], look_behind(pieces[3], :before(x, y)))),
+  )
+}
+
+spec fn look_behind(piece: Update?, so_far: Origin) -> Origin {
+  if piece is some(update) and so_far is :before(x, y) { origin(update, x, y) } else { so_far }
 }
