@@ -102,6 +102,8 @@ fn Backlog.trim(edit self, newer: Update) -> Size? {
   // The place is counted from the back, where cuts that are nearer the front don't move it.
   var end = @lineup.size, behind_place: Size = 0
   while not @obsolete.is_empty() and @lineup.find_last_conflict(cover, 0, end) is some(index) {
+    decreases end
+
     pieces_end = try @cut_out_obsolete(index)
     if pieces_end == index { behind_place = @lineup.size - index }
     for piece in @lineup.updates()[index..pieces_end] {

@@ -31,8 +31,8 @@ pub fn Link.run(edit self, elapsed: Duration, edit queue: Queue, edit viewer: Vi
   millionths = i128(@bytes_per_second) * elapsed.micros() + @leftover
   allowed = Size(min(millionths / micros_per_second, queue.unsent_bytes()))
   var carried: Size = 0
-  while carried < allowed {
-    count = queue.send(edit @packet[..min(packet_size, allowed - carried)])
+  for start in 0..allowed by packet_size {
+    count = queue.send(edit @packet[..min(packet_size, allowed - start)])
     viewer.receive(@packet[..count])
     carried += count
   }

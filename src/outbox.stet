@@ -18,6 +18,8 @@ pub fn Outbox.begin(edit self, header: Header, rows: Rows?, pixels: [Pixel]) {
   // No update is ever dropped for another.
   proved require @is_empty()
 
+  claim not @is_empty()
+
   @buffer[..header_size].copy_from(header.encode())
   var end: Size = header_size
   if rows is some(block) {

@@ -62,6 +62,10 @@ pub fn Queue.new(width: Side, height: Side, options: Options = Options {}) -> Qu
 }
 
 pub fn Queue.fill(edit self, rect: Rect, color: Pixel) fails Refused {
+  claim fails == (not is_on(@source, rect))
+  claim if fails { identical(self, old self) }
+  claim identical(@outbox, old @outbox)
+  claim terminates
   claim never allocates
 
   area = area_on(@source, rect) else return
@@ -72,6 +76,10 @@ pub fn Queue.fill(edit self, rect: Rect, color: Pixel) fails Refused {
 // Draws a block of pixels, given row by row. To take them from inside a wider picture, start
 // `pixels` at the block's first pixel, and pass that picture's width as `stride`.
 pub fn Queue.put(edit self, rect: Rect, pixels: [Pixel], stride: Size? = none) fails Refused {
+  claim if succeeds { is_on(@source, rect) }
+  claim if fails { identical(self, old self) }
+  claim identical(@outbox, old @outbox)
+  claim terminates
   claim never allocates
 
   area = area_on(@source, rect) else return
@@ -82,10 +90,14 @@ pub fn Queue.put(edit self, rect: Rect, pixels: [Pixel], stride: Size? = none) f
 
 // Copies part of the screen so that its top left corner is at `to`. The two places may overlap.
 pub fn Queue.copy_rect(edit self, from: Rect, to: Point) fails Refused {
+  claim fails == (not is_on(@source, from) or not is_on(@source, Rect { ..from, x: to.x, y: to.y }))
+  claim if fails { identical(self, old self) }
+  claim identical(@outbox, old @outbox)
+  claim terminates
   claim never allocates
 
-  source = area_on(@source, from) else return
-  area = area_on(@source, Rect { ..from, x: to.x, y: to.y }) else return
+  places = (area_on(@source, from), area_on(@source, Rect { ..from, x: to.x, y: to.y }))
+  (some(source), some(area)) = places else return
   if area == source { return }
   @source.copy_area(source.corner(), area)
   @add(Update { area, paint: :copy_from(source.corner()) })
@@ -94,6 +106,7 @@ pub fn Queue.copy_rect(edit self, from: Rect, to: Point) fails Refused {
 // Says where the pointer is, which may be off the screen. With none, as at the start, no area is
 // favored.
 pub fn Queue.move_pointer(edit self, pointer: Point?) {
+  claim identical(@outbox, old @outbox)
   claim never allocates
 
   @priority.near = if pointer is some(point) {
@@ -105,6 +118,8 @@ pub fn Queue.move_pointer(edit self, pointer: Point?) {
 
 // Replaces everything that hasn't begun sending with one full refresh.
 pub fn Queue.refresh(edit self) {
+  claim @is_refresh_due and @backlog.is_empty()
+  claim identical(@outbox, old @outbox)
   claim never allocates
 
   @backlog.clear()
@@ -115,10 +130,29 @@ pub fn Queue.refresh(edit self) {
 // `out` unless the queue drains. Bytes can't be trimmed once they're handed out, so ask for no more
 // than the link can take now.
 pub fn Queue.send(edit self, edit out: [u8]) -> Size {
+  // The rest of an update that has begun comes first, and what doesn't fit is kept for next time.
+  spec begun = (old @outbox).unsent()
+  spec first = min(begun.size, out.size)
+
+  claim first <= result <= out.size and out[..first] == begun[..first]
+  claim if first < begun.size { @outbox.unsent() == begun[first..] }
+  claim result == out.size or @is_drained()
+  claim terminates
   claim never allocates
 
   var count: Size = 0
   while count < out.size and not @is_drained() {
+    invariant count <= out.size
+    invariant if count == 0 {
+      @outbox.unsent() == begun
+    } else {
+      first <= count
+        and out[..first] == begun[..first]
+        and if first < begun.size { @outbox.unsent() == begun[first..] }
+    }
+
+    decreases out.size - count
+
     if @outbox.is_empty() { @begin_next() }
     count += @outbox.send(edit out[count..])
   }
@@ -144,6 +178,8 @@ fn Queue.add(edit self, update: Update) {
 
 fn Queue.begin_next(edit self) {
   proved require @outbox.is_empty()
+
+  claim not @outbox.is_empty()
 
   if @is_refresh_due {
     area = @source.area()
@@ -184,4 +220,9 @@ fn is_block_for(area: Area, pixel_count: Size, stride: Size?) -> Bool {
 
 fn rows_of(screen: Screen, area: Area) -> Rows {
   Rows { start: area.top * screen.width + area.left, stride: u16(screen.width) }
+}
+
+spec fn is_on(screen: Screen, rect: Rect) -> Bool {
+  0 <= rect.x <= rect.x + rect.width <= screen.width
+    and 0 <= rect.y <= rect.y + rect.height <= screen.height
 }

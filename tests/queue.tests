@@ -38,6 +38,7 @@ test "a rectangle that isn't on the screen is refused" {
   expect queue.put(bad, [1, 2, 3, 4]) fails :off_screen(_)
   expect queue.copy_rect(bad, Point { x: 0, y: 0 }) fails :off_screen(_)
   expect queue.copy_rect(rect(0, 0, 2, 2), Point { x: 7, y: far }) fails :off_screen(_)
+  expect queue.copy_rect(rect(0, 0, 0, 2), Point { x: 9, y: 0 }) fails :off_screen(_)
   expect queue.is_drained() and queue.source.pixels.all(pixel => pixel == 0)
 }
 
