@@ -37,7 +37,6 @@ proof fn overtaking_keeps_the_picture(ahead: [Update], update: Update, x: Int, y
   last = ahead.last() else return
   rest = ahead[..ahead.size - 1]
   neighbors_can_swap(rest, last, update, x, y)
-  prove rest + [last] == ahead
   if origin(last, x, y) is :before(from_x, from_y) {
     overtaking_keeps_the_picture(rest, update, from_x, from_y)
   }

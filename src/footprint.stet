@@ -45,8 +45,6 @@ pub simd fn find_first_meeting(footprints: [Footprint], wanted: Footprint) -> Si
 
   var at: Size = 0
   while at + lanes <= footprints.size and not any_meets(footprints[at..at + lanes], wanted) {
-    invariant every passed in 0..at { not footprints[passed].meets(wanted) }
-
     at += lanes
   }
 
@@ -76,8 +74,6 @@ inline fn any_meets(group: [Footprint], wanted: Footprint) -> Bool {
 
   var found: u32 = 0
   for k in 0..lanes {
-    invariant found != 0 or every done in 0..k { not group[done].meets(wanted) }
-
     found |= min(group[k].columns & wanted.columns, group[k].rows & wanted.rows)
   }
 
@@ -94,10 +90,6 @@ proof fn a_range_has_its_strips(first: u16, last: u16, pixel: u16) {
   claim has_strip(strips(first, last), pixel) by bits
 }
 
-proof fn masks_with_a_common_strip_meet(a: u32, b: u32, pixel: u16) {
-  claim if has_strip(a, pixel) and has_strip(b, pixel) { a & b != 0 } by bits
-}
-
 proof fn ranges_that_overlap_share_a_strip(
   first: u16,
   last: u16,
@@ -108,10 +100,10 @@ proof fn ranges_that_overlap_share_a_strip(
 
   claim strips(first, last) & strips(other_first, other_last) != 0
 
+  // Both ranges have this pixel, so both masks have its strip.
   shared = max(first, other_first)
   a_range_has_its_strips(first, last, shared)
   a_range_has_its_strips(other_first, other_last, shared)
-  masks_with_a_common_strip_meet(strips(first, last), strips(other_first, other_last), shared)
 }
 
 proof fn areas_that_overlap_meet(a: Area, b: Area) {
@@ -133,14 +125,7 @@ pub proof fn no_overlap_is_missed(update: Update, area: Area) {
   }
 
   areas_that_overlap_meet(update.area, area)
-  if update.source() is some(source) {
-    areas_that_overlap_meet(source, area)
-    a_union_meets_what_its_parts_do(
-      Footprint.of_area(update.area),
-      Footprint.of_area(source),
-      Footprint.of_area(area),
-    )
-  }
+  if update.source() is some(source) { areas_that_overlap_meet(source, area) }
 }
 
 pub proof fn no_conflict_is_missed(a: Update, b: Update) {

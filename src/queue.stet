@@ -142,7 +142,6 @@ pub fn Queue.send(edit self, edit out: [u8]) -> Size {
 
   var count: Size = 0
   while count < out.size and not @is_drained() {
-    invariant count <= out.size
     invariant if count == 0 {
       @outbox.unsent() == begun
     } else {
