@@ -14,6 +14,11 @@ test "that also holds on a screen with more strips than a footprint has bits" (s
   check_session(seed, width, height)
 }
 
+test "and on the widest and the tallest screens" {
+  (width, height) = each((0xffff, 1), (1, 0xffff))
+  check_session(each(1, 2), width, height)
+}
+
 fn check_session(seed: u32, width: Int, height: Int) {
   var rng = random.new(seed)
   screen_bytes = 13 + 4 * width * height
@@ -35,6 +40,10 @@ fn check_session(seed: u32, width: Int, height: Int) {
       draw = random_draw(edit rng, width, height)
       draw_on(edit queue, draw)
       expected.draw(draw)
+
+      // At most one update has begun, and behind it there's a refresh or a backlog within its
+      // limit.
+      expect queue.unsent_bytes() < screen_bytes + max(screen_bytes, options.max_bytes else 0)
       bytes = send_up_to(edit queue, rng.below(link_speed))
       viewer.receive(bytes)
       stream.extend(bytes)
