@@ -19,5 +19,6 @@
 - If the sources of queued copies cut a new update's area into more than 64 rectangles, the extra ones trim nothing.
 - The limits count what's left after trimming, with each slice as an update. They don't count the update that's being sent.
 - A rectangle with no pixels, or a copy to its own place, draws and sends nothing.
-- If every update near the pointer has to wait, what the oldest of them is waiting for goes ahead of the rest.
+- An update that's only partly near the pointer moves ahead whole.
+- The 16 oldest updates near the pointer are tried. If they all have to wait, what the oldest is waiting for goes ahead of the rest.
 - An update that wholly replaces others takes the oldest one's place in line, as far as that's safe. So an area that's redrawn all the time still gets its turn.

@@ -96,4 +96,14 @@ fn main() {
       queue.copy_rect(rect, Point { x: rng.below(960), y: rng.below(960) })
     }
   })
+
+  // Each fill is near the pointer, and is held up by a copy of its own.
+  measure("2,000 near updates held up by 2,000 copies", size, 4000, 0, (edit queue, n) => {
+    dot = Rect { x: 450 + n % 100, y: 490 + n % 2000 / 100, width: 1, height: 1 }
+    if n < 2000 {
+      queue.copy_rect(dot, Point { x: dot.x, y: dot.y + 200 })
+    } else {
+      queue.fill(dot, 1)
+    }
+  })
 }

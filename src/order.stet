@@ -4,6 +4,10 @@ import ./area { Area }
 import ./lineup { Lineup }
 import ./update { Update }
 
+// How many of the oldest updates near the pointer are tried. Each takes a search, so trying them
+// all would take seconds to drain a backlog in which thousands are held up by different copies.
+const max_candidates = 16
+
 // Favors the area near the pointer, without letting it starve the rest of the screen.
 pub type Priority {
   pub near: Area? = none,
@@ -35,16 +39,15 @@ pub fn Priority.next(edit self, waiting: Lineup) -> Size {
 // Call this when nothing is left that was overtaken.
 pub fn Priority.reset_lead(edit self) { @lead = 0 }
 
-// Returns the oldest update that draws in `near` and can go first. If all of those have to wait,
-// it returns something that the oldest of them is waiting for, and if there are none, the front.
+// Returns the oldest candidate that can go first. If they all have to wait, it returns something
+// that the oldest is waiting for, and if there are none, the front.
 fn choose_next(waiting: Lineup, near: Area) -> Size {
   require waiting.size > 0
 
   claim can_go_first(waiting.updates(), result) and is_best_for(near, waiting.updates(), result)
 
-  oldest = waiting.find_drawing_on(near, 0) else return 0
-  if find_free(waiting, near, oldest) is some(index) { return index }
-  var index = oldest
+  var index = waiting.find_drawing_on(near, 0) else return 0
+  if find_free(waiting, near) is some(free) { return free }
   while find_blocker(waiting, index) is some(blocker) {
     decreases index
 
@@ -54,35 +57,31 @@ fn choose_next(waiting: Lineup, near: Area) -> Size {
   index
 }
 
-// Finds the first update that draws in `near` and can go first. `oldest` is the first candidate.
-fn find_free(waiting: Lineup, near: Area, oldest: Size) -> Size? {
-  require oldest < waiting.size and waiting.updates()[oldest].area.overlaps(near)
+// Finds the first of the candidates in `near` that can go first.
+fn find_free(waiting: Lineup, near: Area) -> Size? {
+  spec updates = waiting.updates()
 
   claim if result is some(found) {
-    can_go_first(waiting.updates(), found) and waiting.updates()[found].area.overlaps(near)
+    can_go_first(updates, found) and updates[found].area.overlaps(near)
   }
 
-  claim every index in oldest..(result else waiting.size) {
-    not (waiting.updates()[index].area.overlaps(near) and can_go_first(waiting.updates(), index))
+  claim every index in 0..(result else waiting.size) {
+    not (is_candidate(near, updates, index) and can_go_first(updates, index))
   }
 
-  var blocker = find_blocker(waiting, oldest) else return oldest
-  var index = oldest
-  loop {
-    invariant blocker < index < waiting.size
-    invariant every passed in oldest..index + 1 {
-      not (waiting.updates()[passed].area.overlaps(near)
-        and can_go_first(waiting.updates(), passed))
+  var next: Size = 0
+  for tried in 0..max_candidates {
+    invariant next <= waiting.size and count_drawing_on(near, updates[..next]) == tried
+    invariant every passed in 0..next {
+      not (updates[passed].area.overlaps(near) and can_go_first(updates, passed))
     }
 
-    decreases waiting.size - index
-
-    index = try waiting.find_drawing_on(near, index + 1)
-
-    // One copy often holds up many updates, so the last blocker is tried before a search.
-    if waiting.updates()[blocker].conflicts(waiting.updates()[index]) { continue }
-    blocker = find_blocker(waiting, index) else return index
+    index = try waiting.find_drawing_on(near, next)
+    if find_blocker(waiting, index) is none { return index }
+    next = index + 1
   }
+
+  none
 }
 
 // Finds the closest earlier update that this one mustn't overtake.
@@ -100,14 +99,24 @@ pub spec fn can_go_first(updates: [Update], index: Int) -> Bool {
     and every earlier in 0..index { not updates[earlier].conflicts(updates[index]) }
 }
 
-// If an update near the pointer can go first, the oldest such update is chosen. If there's no
-// update near the pointer at all, the front is.
+// If a candidate can go first, the oldest such one is chosen. If there's no update near the pointer
+// at all, the front is.
 spec fn is_best_for(near: Area, updates: [Update], chosen: Int) -> Bool {
   0 <= chosen < updates.size
     and (chosen == 0 or any update in updates { update.area.overlaps(near) })
     and every index in 0..updates.size {
-      if updates[index].area.overlaps(near) and can_go_first(updates, index) {
+      if is_candidate(near, updates, index) and can_go_first(updates, index) {
         chosen <= index and updates[chosen].area.overlaps(near)
       }
     }
+}
+
+spec fn is_candidate(near: Area, updates: [Update], index: Int) -> Bool {
+  0 <= index < updates.size
+    and updates[index].area.overlaps(near)
+    and count_drawing_on(near, updates[..index]) < max_candidates
+}
+
+spec fn count_drawing_on(area: Area, updates: [Update]) -> Int {
+  updates.count(update => update.area.overlaps(area))
 }

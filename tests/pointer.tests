@@ -58,3 +58,15 @@ test "a near update doesn't interrupt one that has begun" {
   draw_on(edit queue, near)
   expect parse(start + drain(edit queue)) == [far, near]
 }
+
+test "behind sixteen near updates that are held up, a free one waits for the first to be released" {
+  held = each(15, 16)
+  moved = Draw.copy_rect(rect(0, 10, 20, 1), Point { x: 0, y: 19 })
+  free = Draw.fill(rect(10, 11, 1, 1), 99)
+  var queue = Queue(20, 20, Options { ..roomy, pointer_radius: 8 })
+  queue.move_pointer(pointer)
+  draw_on(edit queue, moved)
+  for x in 0..held { queue.fill(rect(2 + x, 10, 1, 1), 1) }
+  draw_on(edit queue, free)
+  expect sent(edit queue)[0] == if held == 15 { free } else { moved }
+}
