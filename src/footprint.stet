@@ -58,11 +58,7 @@ pub simd fn find_last_meeting(footprints: [Footprint], wanted: Footprint) -> Siz
   }
 
   var end = footprints.size
-  while end >= lanes and not any_meets(footprints[end - lanes..end], wanted) {
-    invariant every passed in end..footprints.size { not footprints[passed].meets(wanted) }
-
-    end -= lanes
-  }
+  while end >= lanes and not any_meets(footprints[end - lanes..end], wanted) { end -= lanes }
 
   footprints[..end].find_last_where(footprint => footprint.meets(wanted))
 }
@@ -100,8 +96,9 @@ proof fn ranges_that_overlap_share_a_strip(
 
   claim strips(first, last) & strips(other_first, other_last) != 0
 
-  // Both ranges have this pixel, so both masks have its strip.
   shared = max(first, other_first)
+
+  // Both ranges have that pixel, so both masks have its strip.
   a_range_has_its_strips(first, last, shared)
   a_range_has_its_strips(other_first, other_last, shared)
 }
