@@ -1,7 +1,7 @@
 // A link that can't keep up must not leave part of the screen frozen for good.
 
 import ../sendqueue { Options, Point, Queue }
-import ./helpers { counting, drain, parse, rect, roomy, send_up_to, sent }
+import ./helpers { counting, drain, draw_on, parse, rect, roomy, send_up_to, sent }
 import ./plain { Draw }
 
 test "two videos share a link that can only send one frame in three" {
@@ -13,6 +13,30 @@ test "two videos share a link that can only send one frame in three" {
   }
 
   expect parse(stream).map(draw => draw.target()) == videos.repeat(5)
+}
+
+test "an update that replaces several takes the place of the oldest" {
+  between = Draw.fill(rect(5, 5, 1, 1), 2)
+  cover = each(
+    Draw.fill(rect(0, 0, 2, 1), 4),
+    :put(rect(0, 0, 2, 1), [4, 5]),
+    :copy_rect(rect(6, 0, 2, 1), Point { x: 0, y: 0 }),
+  )
+
+  var queue = Queue(8, 8, roomy)
+  for draw in [:fill(rect(0, 0, 1, 1), 1), between, :fill(rect(1, 0, 1, 1), 3), cover] {
+    draw_on(edit queue, draw)
+  }
+
+  expect sent(edit queue) == [cover, between]
+}
+
+test "an update that only trims another goes to the back" {
+  between = Draw.fill(rect(5, 5, 1, 1), 2)
+  cover = Draw.fill(rect(0, 0, 1, 1), 3)
+  var queue = Queue(8, 8, roomy)
+  for draw in [:fill(rect(0, 0, 2, 1), 1), between, cover] { draw_on(edit queue, draw) }
+  expect sent(edit queue) == [:fill(rect(1, 0, 1, 1), 1), between, cover]
 }
 
 test "an update that takes another's place still waits for a copy that reads its area" {

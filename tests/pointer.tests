@@ -1,6 +1,7 @@
-import ../sendqueue { Options, Point, Queue }
+import random
+import ../sendqueue { Options, Point, Queue, Rect }
 import ./helpers { counting, drain, draw_on, parse, rect, roomy, send_up_to, sent }
-import ./plain { Draw }
+import ./plain { Draw, random_draw }
 
 const options = Options { ..roomy, pointer_radius: 1 }
 const pointer = Point { x: 10, y: 10 }
@@ -69,4 +70,71 @@ test "behind sixteen near updates that are held up, a free one waits for the fir
   for x in 0..held { queue.fill(rect(2 + x, 10, 1, 1), 1) }
   draw_on(edit queue, free)
   expect sent(edit queue)[0] == if held == 15 { free } else { moved }
+}
+
+test "by default, near means within 64 pixels" {
+  (across, down) = each((1, 0), (-1, 0), (0, 1), (0, -1), (1, 1))
+  distance = each(64, 65)
+  dot = Draw.fill(rect(100 + across * distance, 100 + down * distance, 1, 1), 1)
+  var queue = Queue(200, 200)
+  queue.move_pointer(Point { x: 100, y: 100 })
+  for draw in [far, dot] { draw_on(edit queue, draw) }
+  expect sent(edit queue) == if distance == 64 { [dot, far] } else { [far, dot] }
+}
+
+test "an area is no longer favored once the pointer has left it" {
+  var queue = Queue(20, 20, options)
+  queue.move_pointer(pointer)
+  for draw in [far, near] { draw_on(edit queue, draw) }
+  queue.move_pointer(each(none, some(Point { x: 17, y: 3 }), some(Point { x: -50, y: 10 })))
+  expect sent(edit queue) == [far, near]
+}
+
+test "when what a near update waits for is held up too, the whole chain goes ahead of the rest" {
+  picture = Draw.put(rect(4, 4, 2, 2), counting(1, 4))
+  first_hop = Draw.copy_rect(rect(4, 4, 2, 2), Point { x: 15, y: 4 })
+  second_hop = Draw.copy_rect(rect(15, 4, 2, 2), pointer)
+  expect order_for([far, picture, first_hop, second_hop]) == [1, 2, 3, 0]
+}
+
+// The plain version of the order, from NOTES.md.
+fn overlap(a: Rect, b: Rect) -> Bool {
+  max(a.x, b.x) < min(a.x + a.width, b.x + b.width)
+    and max(a.y, b.y) < min(a.y + a.height, b.y + b.height)
+}
+
+fn touches(draw: Draw, area: Rect) -> Bool {
+  overlap(draw.target(), area) or (draw is :copy_rect(from, _) and overlap(from, area))
+}
+
+fn waits_for(waiting: [Draw], index: Int) -> Int? {
+  draw = waiting[index]
+  waiting[..index].find_last_where(other => {
+    touches(other, draw.target()) or touches(draw, other.target())
+  })
+}
+
+fn choose_plainly(waiting: [Draw], favored: Rect) -> Int {
+  indexes = List.filled_by(waiting.size, index => index)
+  nearby = indexes.filter(index => overlap(waiting[index].target(), favored))
+  if nearby.first_items(16).first_where(index => waits_for(waiting, index) is none) is some(free) {
+    return free
+  }
+
+  var chosen = nearby.first() else 0
+  while waits_for(waiting, chosen) is some(blocker) { chosen = blocker }
+  chosen
+}
+
+test "a backlog is sent in the order that a plain version chooses" (seed: u32) {
+  var rng = random.new(seed), queue = Queue(20, 20, Options { ..roomy, pointer_radius: 3 })
+  for _ in 0..rng.below(30) { draw_on(edit queue, random_draw(edit rng, 20, 20)) }
+  var unfavored = copy queue, expected = List<Draw>()
+  var waiting = sent(edit unfavored)
+  while not waiting.is_empty() {
+    expected.push(waiting.remove(choose_plainly(waiting, rect(7, 7, 7, 7))))
+  }
+
+  queue.move_pointer(pointer)
+  expect sent(edit queue) == expected
 }
