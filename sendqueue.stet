@@ -3,6 +3,7 @@
 pub module
 
 import ./src/area
+import ./src/backlog
 import ./src/link
 import ./src/queue
 import ./src/screen
@@ -14,6 +15,7 @@ pub type Pixel = screen.Pixel
 pub type Side = screen.Side
 pub type Screen = screen.Screen
 pub type Queue = queue.Queue
+pub type Limit = backlog.Limit
 pub type Options = queue.Options
 pub type Refused = queue.Refused
 pub type Viewer = viewer.Viewer

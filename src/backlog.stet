@@ -7,9 +7,13 @@ import ./screen { Pixel }
 import ./update { Update }
 import ./wire
 
+// A limit on a backlog's updates or bytes. Memory is taken for all of it at once, so the top of the
+// range is already terabytes. It's there so that no size that's worked out from it can overflow.
+pub type Limit = Int where 0 <= it <= 1 << 40
+
 pub type Backlog {
-  max_updates: Size,
-  max_bytes: Size,
+  max_updates: Limit,
+  max_bytes: Limit,
   pub readonly lineup: Lineup,
 
   // What the updates would take on the wire.
@@ -20,7 +24,7 @@ pub type Backlog {
   obsolete: Region,
 }
 
-pub fn Backlog.new(max_updates: Size, max_bytes: Size) -> Backlog {
+pub fn Backlog.new(max_updates: Limit, max_bytes: Limit) -> Backlog {
   Backlog {
     max_updates,
     max_bytes,

@@ -1,8 +1,9 @@
 // The source's end of the link. It draws on the source screen, and queues what the viewer needs in
 // order to do the same.
 
+import cost
 import ./area { Area, Point, Rect }
-import ./backlog { Backlog }
+import ./backlog { Backlog, Limit }
 import ./order { Priority }
 import ./outbox { Outbox }
 import ./screen { Pixel, Screen, Side }
@@ -11,10 +12,10 @@ import ./wire { Header }
 
 pub data Options {
   // A backlog of more updates than this becomes a full refresh.
-  max_updates: Size = 4096,
+  max_updates: Limit = 4096,
 
   // So does one that would take more bytes than this to send. The default is a refresh's own size.
-  max_bytes: Size? = none,
+  max_bytes: Limit? = none,
 
   // An update is near the pointer if it draws within this many pixels of it, across and down.
   pointer_radius: u16 = 64,
@@ -47,6 +48,12 @@ pub type Queue {
 
 // Takes all of the memory that the queue will ever use. Every pixel starts as 0.
 pub fn Queue.new(width: Side, height: Side, options: Options = Options {}) -> Queue {
+  spec byte_limit = options.max_bytes else (13 + 4 * width * height)
+
+  // This is twice README.md's figure, since Stet's model counts about twice what a build takes.
+  claim cost.memory() <= 2 * (8 * width * height + 3 * byte_limit + 80 * options.max_updates) + 4096
+  claim never panics
+
   source = Screen(width, height)
   refresh_size = wire.size_with_pixels(source.area())
   max_bytes = options.max_bytes else refresh_size

@@ -2,7 +2,7 @@
 // no sooner.
 
 import random
-import ../sendqueue { Options, Point, Queue }
+import ../sendqueue { Limit, Options, Point, Queue }
 import ./helpers { draw_on, rect, roomy, sent }
 import ./plain { Draw, random_draw }
 
@@ -64,3 +64,5 @@ test "a backlog becomes a refresh just when an unlimited one passes the limits" 
     if is_too_large { return }
   }
 }
+
+expect Limit.of(1 << 40) is not none and Limit.of(1 << 56) is none and Limit.of(-1) is none
