@@ -64,6 +64,9 @@ pub fn Area.without(self, hole: Area) -> [Area?; 4] {
 
 pub spec fn Area.has(self, x: Int, y: Int) -> Bool { @left <= x < @right and @top <= y < @bottom }
 
+// A pixel's position among the area's, counted row by row.
+pub spec fn Area.index_of(self, x: Int, y: Int) -> Int { (y - @top) * @width() + (x - @left) }
+
 spec fn times_in(piece: Area?, x: Int, y: Int) -> Int {
   if piece is some(area) and area.has(x, y) { 1 } else { 0 }
 }
