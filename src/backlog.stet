@@ -4,7 +4,7 @@ import ./lineup { Lineup }
 import ./pool { Pool }
 import ./region { Region }
 import ./screen { Pixel }
-import ./update { Update }
+import ./update { Update, present, wire_size_of }
 import ./wire
 
 // A limit on a backlog's updates or bytes. Memory is taken for all of it at once, so the top of the
@@ -12,8 +12,8 @@ import ./wire
 pub type Limit = Int where 0 <= it <= 1 << 40
 
 pub type Backlog {
-  max_updates: Limit,
-  max_bytes: Limit,
+  pub readonly max_updates: Limit,
+  pub readonly max_bytes: Limit,
   pub readonly lineup: Lineup,
 
   // What the updates would take on the wire.
@@ -23,6 +23,8 @@ pub type Backlog {
   // Scratch space for `trim`.
   obsolete: Region,
 }
+  claim @bytes == wire_size_of(@lineup.updates())
+  claim @lineup.capacity() == 2 * @max_updates + 4
 
 pub fn Backlog.new(max_updates: Limit, max_bytes: Limit) -> Backlog {
   Backlog {
@@ -38,6 +40,10 @@ pub fn Backlog.new(max_updates: Limit, max_bytes: Limit) -> Backlog {
 
 pub fn Backlog.is_empty(self) -> Bool { @lineup.size == 0 }
 
+pub spec fn Backlog.is_within_limits(self) -> Bool {
+  @lineup.size <= @max_updates and @bytes <= @max_bytes
+}
+
 pub fn Backlog.clear(edit self) {
   @lineup.clear()
   @bytes = 0
@@ -47,6 +53,12 @@ pub fn Backlog.clear(edit self) {
 // Adds an update, and trims those that it covers. If it's a block, its rows are copied from
 // `buffer`. Returns false if the backlog would be too large, and then the caller has to clear it.
 pub fn Backlog.add(edit self, update: Update, buffer: [Pixel]) -> Bool {
+  claim if result {
+    @is_within_limits()
+  } else {
+    @lineup.size >= @max_updates or @bytes + update.wire_size() > @max_bytes
+  }
+
   inherited = @trim(update) else return false
   if @lineup.size >= @max_updates or @bytes + update.wire_size() > @max_bytes { return false }
 
@@ -57,9 +69,7 @@ pub fn Backlog.add(edit self, update: Update, buffer: [Pixel]) -> Bool {
     stored.paint = :block(@pool.store(update.area, rows, buffer, edit @lineup))
   }
 
-  index = @place_for(update, inherited)
-  @lineup.open(index, 1)
-  @lineup.set(index, stored)
+  @lineup.insert(@place_for(update, inherited), stored)
   @bytes += update.wire_size()
   true
 }
@@ -67,6 +77,10 @@ pub fn Backlog.add(edit self, update: Update, buffer: [Pixel]) -> Bool {
 // A block's rows stay in the pool until the next `add`.
 pub fn Backlog.remove(edit self, index: Size) -> Update {
   require index < @lineup.size
+
+  claim result == (old @lineup).updates()[index]
+  claim @lineup.updates() == (old @lineup).updates().without(index)
+  claim @bytes == old @bytes - result.wire_size()
 
   update = @lineup.updates()[index]
   @lineup.remove(index)
@@ -97,6 +111,8 @@ fn Backlog.place_for(self, update: Update, wanted: Size) -> Size {
 // inherit it, or an area that's redrawn faster than the link can send might never reach the front.
 // Returns none if it runs out of places.
 fn Backlog.trim(edit self, newer: Update) -> Size? {
+  claim if result is some(place) { place <= @lineup.size } else { @lineup.size > 2 * @max_updates }
+
   @obsolete.reset(newer.area)
   if newer.source() is some(source) { @obsolete.remove(source) }
 
@@ -123,10 +139,22 @@ fn Backlog.trim(edit self, newer: Update) -> Size? {
 // Replaces one update by its pieces that aren't obsolete. Returns the index that follows them, or
 // none if it runs out of places.
 fn Backlog.cut_out_obsolete(edit self, index: Size) -> Size? {
+  proved require index < @lineup.size
+
+  claim if result is some(end) {
+    index <= end <= @lineup.size
+  } else {
+    @lineup.size > 2 * @max_updates
+  }
+
   var end: Size = index + 1
   for number in 0..@obsolete.areas().size {
+    invariant index <= end <= @lineup.size
+
     hole = @obsolete.areas()[number]
     for at in reverse index..end {
+      invariant at <= end <= @lineup.size
+
       if not @lineup.updates()[at].area.overlaps(hole) { continue }
       count = try @replace(at, @lineup.updates()[at].without(hole))
       end = end + count - 1
@@ -138,12 +166,31 @@ fn Backlog.cut_out_obsolete(edit self, index: Size) -> Size? {
 
 // Puts pieces in an update's place. Returns their count, or none if there are too few places.
 fn Backlog.replace(edit self, index: Size, pieces: [Update?; 4]) -> Size? {
+  proved require index < @lineup.size
+
+  spec before = (old @lineup).updates()
+
+  claim if result is some(count) {
+    count == present(pieces).size
+      and @lineup.updates() == before[..index] + present(pieces) + before[index + 1..]
+  } else {
+    @lineup.size > 2 * @max_updates
+  }
+
   count = pieces.count(piece => piece is not none)
   if count - 1 > @lineup.room() { return none }
   @bytes -= @lineup.updates()[index].wire_size()
   if count == 0 { @lineup.remove(index) } else if count > 1 { @lineup.open(index, count - 1) }
   var at = index
-  for piece in pieces {
+  for done, piece in pieces {
+    invariant at == index + present(pieces[..done]).size
+    invariant @lineup.size == before.size + count - 1
+      and @lineup.capacity() == (old @lineup).capacity()
+    invariant @lineup.updates()[..at] == before[..index] + present(pieces[..done])
+    invariant @lineup.updates()[index + count..] == before[index + 1..]
+    invariant @bytes
+      == old @bytes - before[index].wire_size() + wire_size_of(present(pieces[..done]))
+
     update = piece else continue
     @lineup.set(at, update)
     @bytes += update.wire_size()

@@ -17,6 +17,8 @@ pub type Lineup {
 
 // It's fastest when it's at most half full.
 pub fn Lineup.new(capacity: Size) -> Lineup {
+  claim result.size == 0 and result.capacity() == capacity
+
   unused = Update { area: Area.first_pixel(), paint: :fill(0) }
   Lineup {
     slots: List.filled(capacity, unused),
@@ -25,11 +27,15 @@ pub fn Lineup.new(capacity: Size) -> Lineup {
 }
 
 pub fn Lineup.updates(self) -> [Update] { @slots[@start..@start + @size] }
+pub spec fn Lineup.capacity(self) -> Int { @slots.size }
 pub fn Lineup.room(self) -> Size { @slots.size - @size }
 pub fn Lineup.clear(edit self) { @size = 0 }
 
 pub fn Lineup.set(edit self, index: Size, update: Update) {
   require index < @size
+
+  claim @updates() == (old self).updates().with_item_at(index, update)
+  claim @capacity() == (old self).capacity()
 
   @slots[@start + index] = update
   @footprints[@start + index] = Footprint.of(update)
@@ -38,6 +44,10 @@ pub fn Lineup.set(edit self, index: Size, update: Update) {
 // Opens `count` places before `index`, which the caller then has to set.
 pub fn Lineup.open(edit self, index: Size, count: Size) {
   require index <= @size, count <= @room()
+
+  claim @size == old @size + count and @capacity() == (old self).capacity()
+  claim @updates()[..index] == (old self).updates()[..index]
+  claim @updates()[index + count..] == (old self).updates()[index..]
 
   if @start + @size + count > @slots.size {
     middle = (@room() - count) / 2
@@ -55,8 +65,23 @@ pub fn Lineup.open(edit self, index: Size, count: Size) {
   @size += count
 }
 
+pub fn Lineup.insert(edit self, index: Size, update: Update) {
+  require index <= @size, @room() > 0
+
+  spec before = (old self).updates()
+
+  claim @updates() == before[..index] + [update] + before[index..]
+  claim @capacity() == (old self).capacity()
+
+  @open(index, 1)
+  @set(index, update)
+}
+
 pub fn Lineup.remove(edit self, index: Size) {
   require index < @size
+
+  claim @updates() == (old self).updates().without(index)
+  claim @capacity() == (old self).capacity()
 
   @size -= 1
   if index < @size - index {

@@ -6,7 +6,7 @@
 import ./area { Area }
 import ./lineup { Lineup }
 import ./screen { Pixel }
-import ./update { Rows, Update }
+import ./update { Rows, Update, wire_size_of }
 
 pub type Pool { pub readonly pixels: List<Pixel>, spare: List<Pixel>, used: Size = 0 }
 
@@ -22,6 +22,9 @@ pub fn Pool.clear(edit self) { @used = 0 }
 // Copies a block in from `buffer`, and returns where it is now. `live` has to have every update
 // whose rows are still wanted, since those may be moved to make room.
 pub fn Pool.store(edit self, area: Area, rows: Rows, buffer: [Pixel], edit live: Lineup) -> Rows {
+  claim live.size == old live.size and live.capacity() == (old live).capacity()
+  claim wire_size_of(live.updates()) == wire_size_of((old live).updates())
+
   if @used + area.pixel_count() > @pixels.size { @pack(edit live) }
   append(area, rows, buffer, edit @pixels, edit @used)
 }

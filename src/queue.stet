@@ -45,10 +45,20 @@ pub type Queue {
   // stays empty.
   pub readonly is_refresh_due: Bool = false,
 }
+  claim @backlog.is_within_limits()
+  claim if @is_refresh_due { @backlog.is_empty() }
+  claim every method {
+    @backlog.max_updates == old @backlog.max_updates
+      and @backlog.max_bytes == old @backlog.max_bytes
+  }
 
 // Takes all of the memory that the queue will ever use. Every pixel starts as 0.
 pub fn Queue.new(width: Side, height: Side, options: Options = Options {}) -> Queue {
   spec byte_limit = options.max_bytes else (13 + 4 * width * height)
+
+  claim result.backlog.max_updates == options.max_updates and result.backlog.max_bytes == byte_limit
+  claim result.pointer_radius == options.pointer_radius and result.priority.near is none
+  claim result.is_drained()
 
   // This is twice README.md's figure, since Stet's model counts about twice what a build takes.
   claim cost.memory() <= 2 * (8 * width * height + 3 * byte_limit + 80 * options.max_updates) + 4096
@@ -113,6 +123,17 @@ pub fn Queue.copy_rect(edit self, from: Rect, to: Point) fails Refused {
 // Says where the pointer is, which may be off the screen. With none, as at the start, no area is
 // favored.
 pub fn Queue.move_pointer(edit self, pointer: Point?) {
+  // The area that's favored is the part of the screen within the radius, and nothing from before.
+  claim every x: Int {
+    every y: Int {
+      (@priority.near is some(near) and near.has(x, y))
+        == (pointer is some(point)
+          and @source.area().has(x, y)
+          and -Int(@pointer_radius) <= x - point.x <= @pointer_radius
+          and -Int(@pointer_radius) <= y - point.y <= @pointer_radius)
+    }
+  }
+
   claim identical(@outbox, old @outbox)
   claim never allocates
 
@@ -179,7 +200,10 @@ pub fn Queue.unsent_bytes(self) -> Size {
 // The source already shows the update, and a block's rows are the source's.
 fn Queue.add(edit self, update: Update) {
   if @is_refresh_due { return }
-  if not @backlog.add(update, @source.pixels) { @refresh() }
+  if not @backlog.add(update, @source.pixels) {
+    @backlog.clear()
+    @is_refresh_due = true
+  }
 }
 
 fn Queue.begin_next(edit self) {

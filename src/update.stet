@@ -131,3 +131,12 @@ spec fn origin_after(pieces: [Update?; 4], x: Int, y: Int) -> Origin {
 spec fn look_behind(piece: Update?, so_far: Origin) -> Origin {
   if piece is some(update) and so_far is :before(x, y) { origin(update, x, y) } else { so_far }
 }
+
+pub spec fn wire_size_of(updates: [Update]) -> Int { updates.sum(update => update.wire_size()) }
+
+pub spec fn present(pieces: [Update?]) -> [Update] {
+  claim result.size == pieces.count(piece => piece is not none)
+
+  last = pieces.last() else return []
+  present(pieces[..pieces.size - 1]) + if last is some(piece) { [piece] } else { [] }
+}
