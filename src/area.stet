@@ -52,6 +52,10 @@ pub fn Area.without(self, hole: Area) -> [Area?; 4] {
     }
   }
 
+  claim every piece in result {
+    if piece is some(area) { @contains(area) and not area.overlaps(hole) }
+  }
+
   top = max(@top, hole.top)
   bottom = min(@bottom, hole.bottom)
   [

@@ -1,10 +1,12 @@
 // The updates that haven't begun sending, in an order that gives the right picture.
 
+import ./area { Area }
 import ./lineup { Lineup }
+import ./picture { picture }
 import ./pool { Pool }
 import ./region { Region }
 import ./screen { Pixel }
-import ./update { Update, present, wire_size_of }
+import ./update { Update, are_independent, present, wire_size_of }
 import ./wire
 
 // A limit on a backlog's updates or bytes. Memory is taken for all of it at once, so the top of the
@@ -111,7 +113,16 @@ fn Backlog.place_for(self, update: Update, wanted: Size) -> Size {
 // inherit it, or an area that's redrawn faster than the link can send might never reach the front.
 // Returns none if it runs out of places.
 fn Backlog.trim(edit self, newer: Update) -> Size? {
+  spec before = (old @lineup).updates()
+
   claim if result is some(place) { place <= @lineup.size } else { @lineup.size > 2 * @max_updates }
+  claim if result is not none {
+    every x: Int {
+      every y: Int {
+        newer.hides(x, y) or picture(@lineup.updates(), x, y) == picture(before, x, y)
+      }
+    }
+  }
 
   @obsolete.reset(newer.area)
   if newer.source() is some(source) { @obsolete.remove(source) }
@@ -122,11 +133,25 @@ fn Backlog.trim(edit self, newer: Update) -> Size? {
   // The place is counted from the back, where cuts that are nearer the front don't move it.
   var end = @lineup.size, behind_place: Size = 0
   while not @obsolete.is_empty() and @lineup.find_last_conflict(cover, 0, end) is some(index) {
+    invariant end + behind_place <= @lineup.size
+    invariant @obsolete.is_inside(newer.area) and spares(@obsolete, newer)
+    invariant every later in end..@lineup.size { spares(@obsolete, @lineup.updates()[later]) }
+    invariant every x: Int {
+      every y: Int {
+        newer.hides(x, y) or picture(@lineup.updates(), x, y) == picture(before, x, y)
+      }
+    }
+
     decreases end
 
     pieces_end = try @cut_out_obsolete(index)
     if pieces_end == index { behind_place = @lineup.size - index }
-    for piece in @lineup.updates()[index..pieces_end] {
+    for done, piece in @lineup.updates()[index..pieces_end] {
+      invariant @obsolete.is_inside(newer.area) and spares(@obsolete, newer)
+      invariant every later in index..@lineup.size {
+        index + done <= later < pieces_end or spares(@obsolete, @lineup.updates()[later])
+      }
+
       if piece.source() is some(source) { @obsolete.remove(source) }
     }
 
@@ -139,29 +164,88 @@ fn Backlog.trim(edit self, newer: Update) -> Size? {
 // Replaces one update by its pieces that aren't obsolete. Returns the index that follows them, or
 // none if it runs out of places.
 fn Backlog.cut_out_obsolete(edit self, index: Size) -> Size? {
-  proved require index < @lineup.size
+  spec before = (old @lineup).updates()
+
+  proved require index < before.size
+  proved require every later in index + 1..before.size { spares(@obsolete, before[later]) }
 
   claim if result is some(end) {
-    index <= end <= @lineup.size
+    index <= end <= @lineup.size and @lineup.updates()[end..] == before[index + 1..]
   } else {
     @lineup.size > 2 * @max_updates
   }
 
+  claim if result is not none {
+    every x: Int {
+      every y: Int {
+        @obsolete.has(x, y) or picture(@lineup.updates(), x, y) == picture(before, x, y)
+      }
+    }
+  }
+
   var end: Size = index + 1
   for number in 0..@obsolete.areas().size {
-    invariant index <= end <= @lineup.size
+    invariant index <= end <= @lineup.size and @lineup.updates()[end..] == before[index + 1..]
+    invariant are_independent(@lineup.updates(), index, end)
+    invariant every x: Int {
+      every y: Int {
+        @obsolete.has(x, y) or picture(@lineup.updates(), x, y) == picture(before, x, y)
+      }
+    }
 
     hole = @obsolete.areas()[number]
     for at in reverse index..end {
-      invariant at <= end <= @lineup.size
+      invariant at <= end <= @lineup.size and @lineup.updates()[end..] == before[index + 1..]
+      invariant are_independent(@lineup.updates(), index, end)
+      invariant every x: Int {
+        every y: Int {
+          @obsolete.has(x, y) or picture(@lineup.updates(), x, y) == picture(before, x, y)
+        }
+      }
 
       if not @lineup.updates()[at].area.overlaps(hole) { continue }
-      count = try @replace(at, @lineup.updates()[at].without(hole))
+      count = try @cut(at, hole)
       end = end + count - 1
     }
   }
 
   end
+}
+
+// Cuts a hole in one update. Returns the count of its pieces, or none if there are too few places.
+fn Backlog.cut(edit self, index: Size, hole: Area) -> Size? {
+  spec before = (old @lineup).updates()
+
+  proved require index < before.size
+  proved require every later in index + 1..before.size {
+    not (before[later].reads(hole) and before[later].reads(before[index].area))
+  }
+
+  claim if result is some(count) {
+    is_split(before, index, count, @lineup.updates())
+  } else {
+    @lineup.size > 2 * @max_updates
+  }
+
+  claim if result is not none {
+    every x: Int {
+      every y: Int {
+        hole.has(x, y) or picture(@lineup.updates(), x, y) == picture(before, x, y)
+      }
+    }
+  }
+
+  pieces = @lineup.updates()[index].without(hole)
+  count = try @replace(index, pieces)
+  prove every x: Int {
+    every y: Int {
+      hole.has(x, y) or picture(@lineup.updates(), x, y) == picture(before, x, y)
+    }
+  } by {
+    picture.cutting_keeps_the_picture(before, index, pieces, hole, x, y)
+  }
+
+  count
 }
 
 // Puts pieces in an update's place. Returns their count, or none if there are too few places.
@@ -198,4 +282,20 @@ fn Backlog.replace(edit self, index: Size, pieces: [Update?; 4]) -> Size? {
   }
 
   count
+}
+
+// Whether the region leaves out all that an update reads.
+spec fn spares(obsolete: Region, update: Update) -> Bool {
+  if update.source() is some(source) { obsolete.avoids(source) } else { true }
+}
+
+// One update has been replaced by `count` parts of it, and the others are as they were.
+spec fn is_split(before: [Update], index: Int, count: Int, after: [Update]) -> Bool {
+  0 <= index < before.size
+    and count >= 0
+    and after.size == before.size + count - 1
+    and after[..index] == before[..index]
+    and after[index + count..] == before[index + 1..]
+    and (every at in index..index + count { after[at].is_part_of(before[index]) })
+    and are_independent(after, index, index + count)
 }

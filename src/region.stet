@@ -4,13 +4,16 @@ import ./area { Area }
 
 pub const max_areas = 64
 
-pub type Region { slots: List<Area>, size: Size = 0 } where size <= slots.size
+pub type Region { slots: List<Area>, size: Size = 0 }
+  where size <= slots.size and slots.size == max_areas
 
 pub fn Region.new() -> Region { Region { slots: List.filled(max_areas, Area.first_pixel()) } }
 pub fn Region.areas(self) -> [Area] { @slots[..@size] }
 pub fn Region.is_empty(self) -> Bool { @size == 0 }
 
 pub fn Region.reset(edit self, area: Area) {
+  claim @areas() == [area]
+
   @slots[0] = area
   @size = 1
 }
@@ -18,7 +21,26 @@ pub fn Region.reset(edit self, area: Area) {
 // Takes out a hole. If the rest needs more than `max_areas`, some of that is taken out too, which
 // is safe because a smaller region only means that less is trimmed.
 pub fn Region.remove(edit self, hole: Area) {
+  claim @avoids(hole)
+  claim every other: Area {
+    if (old self).avoids(other) { @avoids(other) }
+  }
+
+  claim every other: Area {
+    if (old self).is_inside(other) { @is_inside(other) }
+  }
+
   for index in reverse 0..@size {
+    invariant index <= @size
+    invariant every done in index..@size { not @slots[done].overlaps(hole) }
+    invariant every other: Area {
+      if (old self).avoids(other) { @avoids(other) }
+    }
+
+    invariant every other: Area {
+      if (old self).is_inside(other) { @is_inside(other) }
+    }
+
     area = @slots[index]
     if not area.overlaps(hole) { continue }
     @size -= 1
@@ -30,4 +52,16 @@ pub fn Region.remove(edit self, hole: Area) {
       }
     }
   }
+}
+
+pub spec fn Region.has(self, x: Int, y: Int) -> Bool {
+  any area in @areas() { area.has(x, y) }
+}
+
+pub spec fn Region.avoids(self, other: Area) -> Bool {
+  every area in @areas() { not area.overlaps(other) }
+}
+
+pub spec fn Region.is_inside(self, other: Area) -> Bool {
+  every area in @areas() { other.contains(area) }
 }

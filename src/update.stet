@@ -53,11 +53,9 @@ pub fn Update.conflicts(self, other: Update) -> Bool {
 // Returns updates that, in this order, draw all that this one does outside a hole. No pixels are
 // moved, since a block's pieces are slices of its rows.
 pub fn Update.without(self, hole: Area) -> [Update?; 4] {
-  claim every x: Int {
-    every y: Int {
-      origin_after(result, x, y)
-        == if hole.has(x, y) { Origin.before(x, y) } else { origin(self, x, y) }
-    }
+  claim is_cut(result, self, hole)
+  claim every piece in result {
+    if piece is some(part) { part.is_part_of(self) }
   }
 
   // No piece reads what an earlier one has drawn.
@@ -85,6 +83,7 @@ fn Update.slice(self, piece: Area?) -> Update? {
   require if piece is some(area) { @area.contains(area) }
 
   claim (result is none) == (piece is none)
+  claim if result is some(part) { part.is_part_of(self) }
   claim if result is some(part) {
     piece == part.area and every x: Int {
       every y: Int {
@@ -120,8 +119,18 @@ pub spec fn origin(update: Update, x: Int, y: Int) -> Origin {
   }
 }
 
+// The pieces draw just what the update does outside the hole, and nothing inside it.
+pub spec fn is_cut(pieces: [Update?; 4], update: Update, hole: Area) -> Bool {
+  every x: Int {
+    every y: Int {
+      origin_after(pieces, x, y)
+        == if hole.has(x, y) { Origin.before(x, y) } else { origin(update, x, y) }
+    }
+  }
+}
+
 // Says what drawing the pieces in order does to one pixel. It follows a copy back from the last.
-spec fn origin_after(pieces: [Update?; 4], x: Int, y: Int) -> Origin {
+pub spec fn origin_after(pieces: [Update?; 4], x: Int, y: Int) -> Origin {
   look_behind(
     pieces[0],
     look_behind(pieces[1], look_behind(pieces[2], look_behind(pieces[3], :before(x, y)))),
@@ -139,4 +148,22 @@ pub spec fn present(pieces: [Update?]) -> [Update] {
 
   last = pieces.last() else return []
   present(pieces[..pieces.size - 1]) + if last is some(piece) { [piece] } else { [] }
+}
+
+// A part draws and reads nothing that the whole doesn't.
+pub spec fn Update.is_part_of(self, whole: Update) -> Bool {
+  whole.area.contains(@area)
+    and if @source() is some(source) { whole.source() is some(all) and all.contains(source) }
+}
+
+// No update reads what an earlier one has drawn.
+pub spec fn are_independent(updates: [Update], from: Int, to: Int) -> Bool {
+  0 <= from and to <= updates.size and every later in from..to {
+    every earlier in from..later { not updates[later].reads(updates[earlier].area) }
+  }
+}
+
+// Whether an update paints over a pixel without reading it, so that its color doesn't matter.
+pub spec fn Update.hides(self, x: Int, y: Int) -> Bool {
+  @area.has(x, y) and not (@source() is some(source) and source.has(x, y))
 }

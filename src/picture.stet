@@ -1,0 +1,98 @@
+// Laws about the picture that a list of updates draws. This file is only for proofs, and none of it
+// is built.
+
+import ./area { Area }
+import ./order { can_go_first }
+import ./update { Origin, Update, origin, origin_after, present }
+
+// Returns the origin of one pixel after the updates have been drawn in order.
+pub spec fn picture(updates: [Update], x: Int, y: Int) -> Origin {
+  last = updates.last() else return :before(x, y)
+  match origin(last, x, y) {
+    :before(from_x, from_y) => picture(updates[..updates.size - 1], from_x, from_y)
+    else => origin(last, x, y)
+  }
+}
+
+pub proof fn drawing_in_two_parts(first: [Update], second: [Update], x: Int, y: Int) {
+  claim picture(first + second, x, y) == match picture(second, x, y) {
+    :before(from_x, from_y) => picture(first, from_x, from_y)
+    else => picture(second, x, y)
+  }
+
+  last = second.last() else return
+  if origin(last, x, y) is :before(from_x, from_y) {
+    drawing_in_two_parts(first, second[..second.size - 1], from_x, from_y)
+  }
+}
+
+// An update can be replaced by its pieces around a hole, if nothing later reads what was cut out.
+pub proof fn cutting_keeps_the_picture(
+  updates: [Update],
+  index: Int,
+  pieces: [Update?; 4],
+  hole: Area,
+  x: Int,
+  y: Int,
+) {
+  require 0 <= index < updates.size
+  require update.is_cut(pieces, updates[index], hole)
+  require every later in index + 1..updates.size {
+    not (updates[later].reads(hole) and updates[later].reads(updates[index].area))
+  }
+
+  require not (hole.has(x, y) and updates[index].area.has(x, y))
+
+  claim picture(updates[..index] + present(pieces) + updates[index + 1..], x, y)
+    == picture(updates, x, y)
+
+  last = updates.size - 1
+  if index == last {
+    drawing_in_two_parts(updates[..index], present(pieces), x, y)
+    pieces_draw_in_order(pieces, x, y)
+  } else if origin(updates[last], x, y) is :before(from_x, from_y) {
+    cutting_keeps_the_picture(updates[..last], index, pieces, hole, from_x, from_y)
+  }
+}
+
+proof fn pieces_draw_in_order(pieces: [Update?; 4], x: Int, y: Int) {
+  claim picture(present(pieces), x, y) == origin_after(pieces, x, y)
+
+  unfold present(pieces) 5
+}
+
+// Sending an update early leaves every pixel of the final picture as it was. Priority.next claims
+// that its choice meets this `require`.
+pub proof fn going_first_keeps_the_picture(updates: [Update], index: Int, x: Int, y: Int) {
+  require can_go_first(updates, index)
+
+  claim picture([updates[index]] + updates[..index] + updates[index + 1..], x, y)
+    == picture(updates, x, y)
+
+  last = updates.size - 1
+  if index == last {
+    overtaking_keeps_the_picture(updates[..index], updates[index], x, y)
+    prove updates[..index] + [updates[index]] == updates
+  } else if origin(updates[last], x, y) is :before(from_x, from_y) {
+    going_first_keeps_the_picture(updates[..last], index, from_x, from_y)
+  }
+}
+
+proof fn overtaking_keeps_the_picture(ahead: [Update], update: Update, x: Int, y: Int) {
+  require every other in ahead { not other.conflicts(update) }
+
+  claim picture([update] + ahead, x, y) == picture(ahead + [update], x, y)
+
+  last = ahead.last() else return
+  rest = ahead[..ahead.size - 1]
+  neighbors_can_swap(rest, last, update, x, y)
+  if origin(last, x, y) is :before(from_x, from_y) {
+    overtaking_keeps_the_picture(rest, update, from_x, from_y)
+  }
+}
+
+proof fn neighbors_can_swap(earlier: [Update], a: Update, b: Update, x: Int, y: Int) {
+  require not a.conflicts(b)
+
+  claim picture(earlier + [a] + [b], x, y) == picture(earlier + [b] + [a], x, y)
+}
