@@ -6,7 +6,7 @@ import ./picture { picture }
 import ./pool { Pool }
 import ./region { Region }
 import ./screen { Pixel }
-import ./update { Update, are_independent, present, wire_size_of }
+import ./update { Origin, Update, are_independent, draw_alike, origin, present, wire_size_of }
 import ./wire
 
 // A limit on a backlog's updates or bytes. Memory is taken for all of it at once, so the top of the
@@ -24,11 +24,18 @@ pub type Backlog {
 
   // Scratch space for `trim`.
   obsolete: Region,
+
+  // The whole screen's area. This is only for proofs.
+  pub readonly screen: ProofOnly<Area>,
 }
+  claim @pool.pixels.size >= @max_bytes / wire.pixel_size
+  claim every update in @lineup.updates() {
+    update.is_on(@screen) and update.rows_end() <= @pool.used
+  }
   claim @bytes == wire_size_of(@lineup.updates())
   claim @lineup.capacity() == 2 * @max_updates + 4
 
-pub fn Backlog.new(max_updates: Limit, max_bytes: Limit) -> Backlog {
+pub fn Backlog.new(max_updates: Limit, max_bytes: Limit, screen: ProofOnly<Area>) -> Backlog {
   Backlog {
     max_updates,
     max_bytes,
@@ -37,6 +44,7 @@ pub fn Backlog.new(max_updates: Limit, max_bytes: Limit) -> Backlog {
     lineup: Lineup(2 * max_updates + 4),
     pool: Pool(max_bytes / wire.pixel_size),
     obsolete: Region(),
+    screen,
   }
 }
 
@@ -44,6 +52,11 @@ pub fn Backlog.is_empty(self) -> Bool { @lineup.size == 0 }
 
 pub spec fn Backlog.is_within_limits(self) -> Bool {
   @lineup.size <= @max_updates and @bytes <= @max_bytes
+}
+
+// Says what sending all of the updates would do to one pixel. It's never `stored`.
+pub spec fn Backlog.effect(self, x: Int, y: Int) -> Origin {
+  picture(@lineup.updates(), x, y).resolved(@pool.pixels)
 }
 
 pub fn Backlog.clear(edit self) {
@@ -55,6 +68,20 @@ pub fn Backlog.clear(edit self) {
 // Adds an update, and trims those that it covers. If it's a block, its rows are copied from
 // `buffer`. Returns false if the backlog would be too large, and then the caller has to clear it.
 pub fn Backlog.add(edit self, update: Update, buffer: [Pixel]) -> Bool {
+  proved require update.is_on(@screen) and update.rows_end() <= buffer.size
+
+  // It has the effect of the old backlog, followed by the update.
+  claim if result {
+    every x: Int {
+      every y: Int {
+        @effect(x, y) == match origin(update, x, y) {
+          :before(from_x, from_y) => (old self).effect(from_x, from_y)
+          else => origin(update, x, y).resolved(buffer)
+        }
+      }
+    }
+  }
+
   claim if result {
     @is_within_limits()
   } else {
@@ -66,12 +93,33 @@ pub fn Backlog.add(edit self, update: Update, buffer: [Pixel]) -> Bool {
 
   // Starting the pool over keeps a queue that isn't busy in the processor's cache.
   if @is_empty() { @pool.clear() }
+  spec trimmed = @lineup.updates()
   var stored = update
   if update.paint is :block(rows) {
     stored.paint = :block(@pool.store(update.area, rows, buffer, edit @lineup))
   }
 
-  @lineup.insert(@place_for(update, inherited), stored)
+  spec moved = @lineup.updates()
+  prove draw_alike(stored, @pool.pixels, update, buffer)
+  prove every x: Int {
+    every y: Int {
+      picture(moved, x, y).resolved(@pool.pixels)
+        == picture(trimmed, x, y).resolved(old @pool.pixels)
+    }
+  } by {
+    picture.moving_rows_keeps_the_picture(moved, @pool.pixels, trimmed, old @pool.pixels, x, y)
+  }
+
+  index = @place_for(stored, inherited)
+  @lineup.insert(index, stored)
+  prove every x: Int {
+    every y: Int {
+      picture(@lineup.updates(), x, y) == picture(moved + [stored], x, y)
+    }
+  } by {
+    picture.inserting_keeps_the_picture(moved, index, stored, x, y)
+  }
+
   @bytes += update.wire_size()
   true
 }
@@ -250,9 +298,10 @@ fn Backlog.cut(edit self, index: Size, hole: Area) -> Size? {
 
 // Puts pieces in an update's place. Returns their count, or none if there are too few places.
 fn Backlog.replace(edit self, index: Size, pieces: [Update?; 4]) -> Size? {
-  proved require index < @lineup.size
-
   spec before = (old @lineup).updates()
+
+  proved require index < before.size
+  proved require every piece in present(pieces) { piece.is_part_of(before[index]) }
 
   claim if result is some(count) {
     count == present(pieces).size

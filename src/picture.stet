@@ -3,7 +3,8 @@
 
 import ./area { Area }
 import ./order { can_go_first }
-import ./update { Origin, Update, origin, origin_after, present }
+import ./screen { Pixel }
+import ./update { Origin, Update, draw_alike, origin, origin_after, present }
 
 // Returns the origin of one pixel after the updates have been drawn in order.
 pub spec fn picture(updates: [Update], x: Int, y: Int) -> Origin {
@@ -75,6 +76,52 @@ pub proof fn going_first_keeps_the_picture(updates: [Update], index: Int, x: Int
     prove updates[..index] + [updates[index]] == updates
   } else if origin(updates[last], x, y) is :before(from_x, from_y) {
     going_first_keeps_the_picture(updates[..last], index, from_x, from_y)
+  }
+}
+
+// A new update can be put ahead of any that it doesn't conflict with.
+pub proof fn inserting_keeps_the_picture(
+  updates: [Update],
+  index: Int,
+  update: Update,
+  x: Int,
+  y: Int,
+) {
+  require 0 <= index <= updates.size
+  require every later in index..updates.size { not updates[later].conflicts(update) }
+
+  claim picture(updates[..index] + [update] + updates[index..], x, y)
+    == picture(updates + [update], x, y)
+
+  overtaking_keeps_the_picture(updates[index..], update, x, y)
+  drawing_in_two_parts(updates[..index], [update] + updates[index..], x, y)
+  drawing_in_two_parts(updates[..index], updates[index..] + [update], x, y)
+  prove updates[..index] + (updates[index..] + [update]) == updates + [update]
+}
+
+pub proof fn moving_rows_keeps_the_picture(
+  a: [Update],
+  a_buffer: [Pixel],
+  b: [Update],
+  b_buffer: [Pixel],
+  x: Int,
+  y: Int,
+) {
+  require a.size == b.size
+  require every at in 0..a.size { draw_alike(a[at], a_buffer, b[at], b_buffer) }
+
+  claim picture(a, x, y).resolved(a_buffer) == picture(b, x, y).resolved(b_buffer)
+
+  last = a.last() else return
+  if origin(last, x, y) is :before(from_x, from_y) {
+    moving_rows_keeps_the_picture(
+      a[..a.size - 1],
+      a_buffer,
+      b[..b.size - 1],
+      b_buffer,
+      from_x,
+      from_y,
+    )
   }
 }
 

@@ -45,7 +45,7 @@ pub type Queue {
   // stays empty.
   pub readonly is_refresh_due: Bool = false,
 }
-  claim @backlog.is_within_limits()
+  claim @backlog.is_within_limits() and @backlog.screen == @source.area()
   claim if @is_refresh_due { @backlog.is_empty() }
   claim every method {
     @backlog.max_updates == old @backlog.max_updates
@@ -65,11 +65,12 @@ pub fn Queue.new(width: Side, height: Side, options: Options = Options {}) -> Qu
   claim never panics
 
   source = Screen(width, height)
-  refresh_size = wire.size_with_pixels(source.area())
+  whole = source.area()
+  refresh_size = wire.size_with_pixels(whole)
   max_bytes = options.max_bytes else refresh_size
   Queue {
     source,
-    backlog: Backlog(options.max_updates, max_bytes),
+    backlog: Backlog(options.max_updates, max_bytes, proof_only(whole)),
     outbox: Outbox(refresh_size),
     pointer_radius: options.pointer_radius,
 
@@ -199,6 +200,8 @@ pub fn Queue.unsent_bytes(self) -> Size {
 
 // The source already shows the update, and a block's rows are the source's.
 fn Queue.add(edit self, update: Update) {
+  proved require update.is_on(@source.area()) and update.rows_end() <= @source.pixels.size
+
   if @is_refresh_due { return }
   if not @backlog.add(update, @source.pixels) {
     @backlog.clear()

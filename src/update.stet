@@ -1,7 +1,7 @@
 // An update that's waiting to be sent.
 
 import ./area { Area, Corner }
-import ./screen { Pixel }
+import ./screen { Pixel, pixel_at }
 import ./wire { Header }
 
 // Rows of pixels in a buffer. Each starts `stride` pixels after the one above it.
@@ -119,6 +119,20 @@ pub spec fn origin(update: Update, x: Int, y: Int) -> Origin {
   }
 }
 
+// Replaces a place in a buffer by the color that's there.
+pub spec fn Origin.resolved(self, buffer: [Pixel]) -> Origin {
+  if self is :stored(index) { :color(pixel_at(buffer, index)) } else { self }
+}
+
+// Two updates are the same, apart from where a block's rows are kept.
+pub spec fn draw_alike(a: Update, a_buffer: [Pixel], b: Update, b_buffer: [Pixel]) -> Bool {
+  a.header() == b.header() and every x: Int {
+    every y: Int {
+      origin(a, x, y).resolved(a_buffer) == origin(b, x, y).resolved(b_buffer)
+    }
+  }
+}
+
 // The pieces draw just what the update does outside the hole, and nothing inside it.
 pub spec fn is_cut(pieces: [Update?; 4], update: Update, hole: Area) -> Bool {
   every x: Int {
@@ -150,9 +164,10 @@ pub spec fn present(pieces: [Update?]) -> [Update] {
   present(pieces[..pieces.size - 1]) + if last is some(piece) { [piece] } else { [] }
 }
 
-// A part draws and reads nothing that the whole doesn't.
+// A part draws, reads and stores nothing that the whole doesn't.
 pub spec fn Update.is_part_of(self, whole: Update) -> Bool {
   whole.area.contains(@area)
+    and @rows_end() <= whole.rows_end()
     and if @source() is some(source) { whole.source() is some(all) and all.contains(source) }
 }
 
@@ -166,4 +181,24 @@ pub spec fn are_independent(updates: [Update], from: Int, to: Int) -> Bool {
 // Whether an update paints over a pixel without reading it, so that its color doesn't matter.
 pub spec fn Update.hides(self, x: Int, y: Int) -> Bool {
   @area.has(x, y) and not (@source() is some(source) and source.has(x, y))
+}
+
+// The index that follows a block's last pixel.
+pub spec fn Rows.end(self, area: Area) -> Int {
+  @start + (area.height() - 1) * @stride + area.width()
+}
+
+pub spec fn Update.rows_end(self) -> Int {
+  if @paint is :block(rows) { rows.end(@area) } else { 0 }
+}
+
+pub spec fn Update.is_on(self, screen: Area) -> Bool {
+  screen.contains(@area) and if @source() is some(source) { screen.contains(source) }
+}
+
+// A block doesn't depend on what's stored after it.
+pub proof fn Update.later_pixels_are_ignored(self, a: [Pixel], b: [Pixel], used: Int) {
+  require 0 <= @rows_end() <= used <= min(a.size, b.size) and a[..used] == b[..used]
+
+  claim draw_alike(self, a, self, b)
 }
