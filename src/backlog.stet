@@ -2,6 +2,7 @@
 
 import ./area { Area }
 import ./lineup { Lineup }
+import ./order { can_go_first }
 import ./picture { picture }
 import ./pool { Pool }
 import ./region { Region }
@@ -127,7 +128,19 @@ pub fn Backlog.add(edit self, update: Update, buffer: [Pixel]) -> Bool {
 // A block's rows stay in the pool until the next `add`.
 pub fn Backlog.remove(edit self, index: Size) -> Update {
   require index < @lineup.size
+  proved require can_go_first(@lineup.updates(), index)
 
+  // Sending the update and then the rest has the effect that the whole backlog had.
+  claim every x: Int {
+    every y: Int {
+      (old self).effect(x, y) == match @effect(x, y) {
+        :before(from_x, from_y) => origin(result, from_x, from_y).resolved(@pool.pixels)
+        else => @effect(x, y)
+      }
+    }
+  }
+
+  claim result.is_on(@screen) and result.rows_end() <= @pool.pixels.size
   claim result == (old @lineup).updates()[index]
   claim @lineup.updates() == (old @lineup).updates().without(index)
   claim @bytes == old @bytes - result.wire_size()
@@ -135,6 +148,20 @@ pub fn Backlog.remove(edit self, index: Size) -> Update {
   update = @lineup.updates()[index]
   @lineup.remove(index)
   @bytes -= update.wire_size()
+  spec before = (old @lineup).updates()
+  prove every x: Int {
+    every y: Int {
+      picture(before, x, y) == match picture(@lineup.updates(), x, y) {
+        :before(from_x, from_y) => origin(update, from_x, from_y)
+        else => picture(@lineup.updates(), x, y)
+      }
+    }
+  } by {
+    picture.going_first_keeps_the_picture(before, index, x, y)
+    prove [update] + before[..index] + before[index + 1..] == [update] + @lineup.updates()
+    picture.drawing_in_two_parts([update], @lineup.updates(), x, y)
+  }
+
   update
 }
 

@@ -115,8 +115,7 @@ fn append(area: Area, rows: Rows, from: [Pixel], edit to: [Pixel], edit used: Si
     invariant every x: Int {
       every y: Int {
         if area.has(x, y) and y < area.top + row {
-          pixel_at(to, start + area.index_of(x, y))
-            == pixel_at(from, rows.start + (y - area.top) * rows.stride + (x - area.left))
+          pixel_at(to, start + area.index_of(x, y)) == pixel_at(from, rows.index_of(area, x, y))
         }
       }
     }

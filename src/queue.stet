@@ -47,6 +47,7 @@ pub type Queue {
 }
   claim @backlog.is_within_limits() and @backlog.screen == @source.area()
   claim if @is_refresh_due { @backlog.is_empty() }
+  claim @outbox.capacity() == wire.size_with_pixels(@source.area())
   claim every method {
     @backlog.max_updates == old @backlog.max_updates
       and @backlog.max_bytes == old @backlog.max_bytes
