@@ -6,8 +6,9 @@ import ./area { Area, Point, Rect }
 import ./backlog { Backlog, Limit }
 import ./order { Priority }
 import ./outbox { Outbox }
-import ./screen { Pixel, Screen, Side }
-import ./update { Rows, Update }
+import ./screen { Pixel, Screen, Side, pixel_at }
+import ./transcript { Message, Reading, color_after, read }
+import ./update { Origin, Rows, Update, origin }
 import ./wire { Header }
 
 pub data Options {
@@ -45,9 +46,13 @@ pub type Queue {
   // stays empty.
   pub readonly is_refresh_due: Bool = false,
 }
+  // What has begun sending is whole updates, and those with the backlog draw the source.
+  claim begun(@source, @outbox).is_between_updates()
+  claim @is_refresh_due or draws(@source, begun(@source, @outbox).whole, @backlog)
   claim @backlog.is_within_limits() and @backlog.screen == @source.area()
   claim if @is_refresh_due { @backlog.is_empty() }
   claim @outbox.capacity() == wire.size_with_pixels(@source.area())
+  claim every method { @source.area() == (old @source).area() }
   claim every method {
     @backlog.max_updates == old @backlog.max_updates
       and @backlog.max_bytes == old @backlog.max_bytes
@@ -59,7 +64,8 @@ pub fn Queue.new(width: Side, height: Side, options: Options = Options {}) -> Qu
 
   claim result.backlog.max_updates == options.max_updates and result.backlog.max_bytes == byte_limit
   claim result.pointer_radius == options.pointer_radius and result.priority.near is none
-  claim result.is_drained()
+  claim result.source.width == width and result.source.height == height
+  claim result.is_drained() and result.sent().size == 0
 
   // This is twice README.md's figure, since Stet's model counts about twice what a build takes.
   claim cost.memory() <= 2 * (8 * width * height + 3 * byte_limit + 80 * options.max_updates) + 4096
@@ -88,8 +94,7 @@ pub fn Queue.fill(edit self, rect: Rect, color: Pixel) fails Refused {
   claim never allocates
 
   area = area_on(@source, rect) else return
-  @source.fill(area, color)
-  @add(Update { area, paint: :fill(color) })
+  @draw(Update { area, paint: :fill(color) })
 }
 
 // Draws a block of pixels, given row by row. To take them from inside a wider picture, start
@@ -103,8 +108,7 @@ pub fn Queue.put(edit self, rect: Rect, pixels: [Pixel], stride: Size? = none) f
 
   area = area_on(@source, rect) else return
   if not is_block_for(area, pixels.size, stride) { fail Refused.wrong_pixel_count }
-  @source.put(area, pixels, stride else area.width())
-  @add(Update { area, paint: :block(rows_of(@source, area)) })
+  @draw(Update { area, paint: :block(rows_of(@source, area)) }, pixels, stride else area.width())
 }
 
 // Copies part of the screen so that its top left corner is at `to`. The two places may overlap.
@@ -118,8 +122,7 @@ pub fn Queue.copy_rect(edit self, from: Rect, to: Point) fails Refused {
   places = (area_on(@source, from), area_on(@source, Rect { ..from, x: to.x, y: to.y }))
   (some(source), some(area)) = places else return
   if area == source { return }
-  @source.copy_area(source.corner(), area)
-  @add(Update { area, paint: :copy_from(source.corner()) })
+  @draw(Update { area, paint: :copy_from(source.corner()) })
 }
 
 // Says where the pointer is, which may be off the screen. With none, as at the start, no area is
@@ -167,6 +170,8 @@ pub fn Queue.send(edit self, edit out: [u8]) -> Size {
   claim first <= result <= out.size and out[..first] == begun[..first]
   claim if first < begun.size { @outbox.unsent() == begun[first..] }
   claim result == out.size or @is_drained()
+  claim @sent() == (old self).sent() + out[..result]
+  claim identical(@source, old @source)
   claim terminates
   claim never allocates
 
@@ -180,6 +185,7 @@ pub fn Queue.send(edit self, edit out: [u8]) -> Size {
         and if first < begun.size { @outbox.unsent() == begun[first..] }
     }
 
+    invariant count <= out.size and @sent() == (old self).sent() + out[..count]
     decreases out.size - count
 
     if @outbox.is_empty() { @begin_next() }
@@ -188,6 +194,9 @@ pub fn Queue.send(edit self, edit out: [u8]) -> Size {
 
   count
 }
+
+// Every byte that `send` has handed out.
+pub spec fn Queue.sent(self) -> [u8] { @outbox.given }
 
 pub fn Queue.is_drained(self) -> Bool {
   @outbox.is_empty() and not @is_refresh_due and @backlog.is_empty()
@@ -199,9 +208,33 @@ pub fn Queue.unsent_bytes(self) -> Size {
   @outbox.unsent().size + waiting
 }
 
-// The source already shows the update, and a block's rows are the source's.
-fn Queue.add(edit self, update: Update) {
-  proved require update.is_on(@source.area()) and update.rows_end() <= @source.pixels.size
+// Draws on the source, and queues the same for the viewer. A block is drawn from `pixels`, and its
+// rows have to say where that puts it in the source.
+fn Queue.draw(edit self, update: Update, pixels: [Pixel] = [], stride: Size = 0) {
+  spec area = update.area
+
+  proved require update.is_on(@source.area())
+  proved require if update.paint is :block(rows) {
+    rows == rows_of(@source, area) and (area.height() - 1) * stride + area.width() <= pixels.size
+  }
+
+  claim identical(@outbox, old @outbox)
+
+  match update.paint {
+    :fill(color) => @source.fill(update.area, color)
+    :block(_) => @source.put(update.area, pixels, stride)
+    :copy_from(from) => @source.copy_area(from, update.area)
+  }
+
+  prove every x: Int {
+    every y: Int {
+      @source.at(x, y) == match origin(update, x, y).resolved(@source.pixels) {
+        :before(from_x, from_y) => (old @source).at(from_x, from_y)
+        :color(color) => color
+        :stored(_) => 0
+      }
+    }
+  }
 
   if @is_refresh_due { return }
   if not @backlog.add(update, @source.pixels) {
@@ -211,17 +244,32 @@ fn Queue.add(edit self, update: Update) {
 }
 
 fn Queue.begin_next(edit self) {
-  proved require @outbox.is_empty()
+  proved require @outbox.is_empty() and not @is_drained()
 
-  claim not @outbox.is_empty()
+  claim not @outbox.is_empty() and @sent() == (old self).sent()
 
+  spec earlier = begun(@source, @outbox).whole
   if @is_refresh_due {
     area = @source.area()
-    @outbox.begin(Header { area, kind: :refresh }, rows_of(@source, area), @source.pixels)
+    header = Header { area, kind: :refresh }
+    @outbox.begin(header, rows_of(@source, area), @source.pixels)
     @is_refresh_due = false
+    proof transcript.reading_a_whole_update(area, @outbox.given, header, @outbox.unsent())
   } else {
     update = @backlog.remove(@priority.next(@backlog.lineup))
     @outbox.begin(update.header(), update.rows(), @backlog.pool.pixels)
+    proof transcript.reading_a_whole_update(
+      @source.area(),
+      @outbox.given,
+      update.header(),
+      @outbox.unsent(),
+    )
+    prove every x: Int {
+      every y: Int {
+        color_after(begun(@source, @outbox).whole, x, y)
+          == color_of(origin(update, x, y).resolved(@backlog.pool.pixels), earlier)
+      }
+    }
   }
 
   if @backlog.is_empty() { @priority.reset_lead() }
@@ -259,4 +307,35 @@ fn rows_of(screen: Screen, area: Area) -> Rows {
 spec fn is_on(screen: Screen, rect: Rect) -> Bool {
   0 <= rect.x <= rect.x + rect.width <= screen.width
     and 0 <= rect.y <= rect.y + rect.height <= screen.height
+}
+
+// What a viewer will have read once the outbox is empty.
+spec fn begun(source: Screen, outbox: Outbox) -> Reading {
+  read(source.area(), outbox.given + outbox.unsent())
+}
+
+// Whether the messages, followed by the backlog, give each pixel the color that it has on a screen.
+spec fn draws(screen: Screen, messages: [Message], backlog: Backlog) -> Bool {
+  every x: Int {
+    every y: Int {
+      if screen.area().has(x, y) { screen.at(x, y) == color_of(backlog.effect(x, y), messages) }
+    }
+  }
+}
+
+spec fn color_of(effect: Origin, earlier: [Message]) -> Int {
+  match effect {
+    :color(color) => color
+    :before(x, y) => color_after(earlier, x, y)
+
+    // An effect is never this, and no pixel has this color.
+    :stored(_) => -1
+  }
+}
+
+// The queue's half of the rule that the viewer matches the source.
+pub proof fn Queue.has_sent_its_picture(self, x: Int, y: Int) {
+  require @is_drained() and @source.area().has(x, y)
+
+  claim read(@source.area(), @sent()).color(x, y) == @source.at(x, y)
 }

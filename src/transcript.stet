@@ -115,3 +115,19 @@ pub proof fn pixels_arrive(
       reading.color(x, y)
     }
 }
+
+pub proof fn reading_a_whole_update(screen: Area, earlier: [u8], header: Header, bytes: [u8]) {
+  require read(screen, earlier).is_between_updates() and fits(header, screen)
+  require bytes.size == header_size + header.body_size()
+    and header_in(bytes[..header_size]) == header
+
+  spec message = Message { header, body: bytes[header_size..] }
+
+  claim read(screen, earlier + bytes) == Reading { whole: read(screen, earlier).whole + [message] }
+
+  reading_in_one_go(screen, earlier, bytes[..header_size])
+  if header.body_size() > 0 {
+    reading_in_one_go(screen, earlier + bytes[..header_size], bytes[header_size..])
+    prove earlier + bytes[..header_size] + bytes[header_size..] == earlier + bytes
+  }
+}
