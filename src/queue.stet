@@ -334,8 +334,18 @@ spec fn color_of(effect: Origin, earlier: [Message]) -> Int {
 }
 
 // The queue's half of the rule that the viewer matches the source.
-pub proof fn Queue.has_sent_its_picture(self, x: Int, y: Int) {
-  require @is_drained() and @source.area().has(x, y)
+pub proof fn Queue.has_sent_its_picture(self) {
+  require @is_drained()
 
-  claim read(@source.area(), @sent()).color(x, y) == @source.at(x, y)
+  spec reading = read(@source.area(), @sent())
+
+  claim reading.is_between_updates() and reading.is_shown_on(@source)
+}
+
+pub proof fn Queue.has_sent_no_damage(self) {
+  claim not read(@source.area(), @sent()).is_damaged()
+
+  if read(@source.area(), @sent()).is_damaged() {
+    transcript.damage_is_final(@source.area(), @sent(), @outbox.unsent())
+  }
 }

@@ -2,7 +2,7 @@
 // here. This file is only for proofs, and none of it is built.
 
 import ./area { Area }
-import ./screen { Pixel }
+import ./screen { Pixel, Screen }
 import ./wire { Header, header_in, header_size, pixel_in }
 
 // One update as it's sent. A block or a refresh has its pixels in `body`.
@@ -73,6 +73,14 @@ pub spec fn Reading.color(self, x: Int, y: Int) -> Pixel {
     pixel_in(@pending, header.area.index_of(x, y))
   } else {
     color_after(@whole, x, y)
+  }
+}
+
+pub spec fn Reading.is_shown_on(self, screen: Screen) -> Bool {
+  every x: Int {
+    every y: Int {
+      if screen.area().has(x, y) { screen.at(x, y) == @color(x, y) }
+    }
   }
 }
 

@@ -33,7 +33,7 @@ pub type Viewer {
   pub readonly received: ProofOnly<List<u8>> = proof_only([]),
 }
   // The screen shows what the stream says, however that was cut.
-  claim shows(@screen, read(@screen.area(), @received))
+  claim read(@screen.area(), @received).is_shown_on(@screen)
   claim is_in_step(read(@screen.area(), @received), @arriving, @held)
   claim if @arriving is some(block) { @screen.area().contains(block.area) }
 
@@ -214,14 +214,6 @@ fn Held.add(edit self, bytes: [u8], wanted: Size) -> Size {
   @bytes[@size..@size + count].copy_from(bytes[..count])
   @size += count
   count
-}
-
-spec fn shows(screen: Screen, reading: Reading) -> Bool {
-  every x: Int {
-    every y: Int {
-      if screen.area().has(x, y) { screen.at(x, y) == reading.color(x, y) }
-    }
-  }
 }
 
 // The viewer has got just as far as the reading, and holds the bytes that it hasn't drawn.
