@@ -53,6 +53,7 @@ pub type Queue {
   claim if @is_refresh_due { @backlog.is_empty() }
   claim @outbox.capacity() == wire.size_with_pixels(@source.area())
   claim every method { @source.area() == (old @source).area() }
+  claim every pub method except [fill, put, copy_rect] { identical(@source, old @source) }
   claim every method {
     @backlog.max_updates == old @backlog.max_updates
       and @backlog.max_bytes == old @backlog.max_bytes
@@ -65,6 +66,7 @@ pub fn Queue.new(width: Side, height: Side, options: Options = Options {}) -> Qu
   claim result.backlog.max_updates == options.max_updates and result.backlog.max_bytes == byte_limit
   claim result.pointer_radius == options.pointer_radius and result.priority.near is none
   claim result.source.width == width and result.source.height == height
+  claim every pixel in result.source.pixels { pixel == 0 }
   claim result.is_drained() and result.sent().size == 0
 
   // This is twice README.md's figure, since Stet's model counts about twice what a build takes.
@@ -88,6 +90,14 @@ pub fn Queue.new(width: Side, height: Side, options: Options = Options {}) -> Qu
 
 pub fn Queue.fill(edit self, rect: Rect, color: Pixel) fails Refused {
   claim fails == (not is_on(@source, rect))
+  claim if succeeds {
+    every x: Int {
+      every y: Int {
+        @source.at(x, y) == if is_in(rect, x, y) { color } else { (old @source).at(x, y) }
+      }
+    }
+  }
+
   claim if fails { identical(self, old self) }
   claim identical(@outbox, old @outbox)
   claim terminates
@@ -100,7 +110,22 @@ pub fn Queue.fill(edit self, rect: Rect, color: Pixel) fails Refused {
 // Draws a block of pixels, given row by row. To take them from inside a wider picture, start
 // `pixels` at the block's first pixel, and pass that picture's width as `stride`.
 pub fn Queue.put(edit self, rect: Rect, pixels: [Pixel], stride: Size? = none) fails Refused {
-  claim if succeeds { is_on(@source, rect) }
+  spec step = stride else rect.width
+
+  claim fails == not (is_on(@source, rect) and has_pixels_for(rect, pixels.size, stride))
+  claim if succeeds {
+    every x: Int {
+      every y: Int {
+        @source.at(x, y)
+          == if is_in(rect, x, y) {
+            pixel_at(pixels, (y - rect.y) * step + x - rect.x)
+          } else {
+            (old @source).at(x, y)
+          }
+      }
+    }
+  }
+
   claim if fails { identical(self, old self) }
   claim identical(@outbox, old @outbox)
   claim terminates
@@ -114,6 +139,19 @@ pub fn Queue.put(edit self, rect: Rect, pixels: [Pixel], stride: Size? = none) f
 // Copies part of the screen so that its top left corner is at `to`. The two places may overlap.
 pub fn Queue.copy_rect(edit self, from: Rect, to: Point) fails Refused {
   claim fails == (not is_on(@source, from) or not is_on(@source, Rect { ..from, x: to.x, y: to.y }))
+  claim if succeeds {
+    every x: Int {
+      every y: Int {
+        @source.at(x, y)
+          == if is_in(Rect { ..from, x: to.x, y: to.y }, x, y) {
+            (old @source).at(x - to.x + from.x, y - to.y + from.y)
+          } else {
+            (old @source).at(x, y)
+          }
+      }
+    }
+  }
+
   claim if fails { identical(self, old self) }
   claim identical(@outbox, old @outbox)
   claim terminates
@@ -171,7 +209,10 @@ pub fn Queue.send(edit self, edit out: [u8]) -> Size {
   claim if first < begun.size { @outbox.unsent() == begun[first..] }
   claim result == out.size or @is_drained()
   claim @sent() == (old self).sent() + out[..result]
-  claim identical(@source, old @source)
+
+  // So a queue drains after just the bytes that `unsent_bytes` promised.
+  claim result == min(out.size, (old self).unsent_bytes())
+  claim @unsent_bytes() == (old self).unsent_bytes() - result
   claim terminates
   claim never allocates
 
@@ -186,6 +227,7 @@ pub fn Queue.send(edit self, edit out: [u8]) -> Size {
     }
 
     invariant count <= out.size and @sent() == (old self).sent() + out[..count]
+    invariant @unsent_bytes() == (old self).unsent_bytes() - count
     decreases out.size - count
 
     if @outbox.is_empty() { @begin_next() }
@@ -204,6 +246,8 @@ pub fn Queue.is_drained(self) -> Bool {
 
 // Returns how many bytes it would take to drain the queue, if nothing more were drawn.
 pub fn Queue.unsent_bytes(self) -> Size {
+  claim (result == 0) == @is_drained()
+
   waiting = if @is_refresh_due { wire.size_with_pixels(@source.area()) } else { @backlog.bytes }
   @outbox.unsent().size + waiting
 }
@@ -247,6 +291,7 @@ fn Queue.begin_next(edit self) {
   proved require @outbox.is_empty() and not @is_drained()
 
   claim not @outbox.is_empty() and @sent() == (old self).sent()
+  claim @unsent_bytes() == (old self).unsent_bytes()
 
   spec earlier = begun(@source, @outbox).whole
   if @is_refresh_due {
@@ -307,6 +352,16 @@ fn rows_of(screen: Screen, area: Area) -> Rows {
 spec fn is_on(screen: Screen, rect: Rect) -> Bool {
   0 <= rect.x <= rect.x + rect.width <= screen.width
     and 0 <= rect.y <= rect.y + rect.height <= screen.height
+}
+
+spec fn is_in(rect: Rect, x: Int, y: Int) -> Bool {
+  rect.x <= x < rect.x + rect.width and rect.y <= y < rect.y + rect.height
+}
+
+spec fn has_pixels_for(rect: Rect, count: Int, stride: Size?) -> Bool {
+  if rect.width == 0 or rect.height == 0 { return true }
+  step = stride else return count == rect.width * rect.height
+  step >= rect.width and (rect.height - 1) * step + rect.width <= count
 }
 
 // What a viewer will have read once the outbox is empty.
