@@ -2,6 +2,9 @@
 
 pub module
 
+// No input can crash a program that uses this, not even the bytes that a viewer is sent.
+must not panic
+
 import ./src/area
 import ./src/backlog
 import ./src/link

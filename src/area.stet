@@ -56,14 +56,31 @@ pub fn Area.without(self, hole: Area) -> [Area?; 4] {
     if piece is some(area) { @contains(area) and not area.overlaps(hole) }
   }
 
+  claim pixels_in(result[0]) + pixels_in(result[1]) + pixels_in(result[2]) + pixels_in(result[3])
+    <= @pixel_count()
+
   top = max(@top, hole.top)
   bottom = min(@bottom, hole.bottom)
-  [
+  pieces = [
     Area.between(@left, @top, @right, min(hole.top, @bottom)),
     Area.between(@left, top, min(hole.left, @right), bottom),
     Area.between(max(hole.right, @left), top, @right, bottom),
     Area.between(@left, max(hole.bottom, @top), @right, @bottom),
   ]
+
+  proof {
+    above = max(min(hole.top, @bottom) - @top, 0)
+    beside = max(bottom - top, 0)
+    below = max(@bottom - max(hole.bottom, @top), 0)
+    to_left = max(min(hole.left, @right) - @left, 0)
+    to_right = max(@right - max(hole.right, @left), 0)
+    prove pixels_in(pieces[0]) == @width() * above and pixels_in(pieces[3]) == @width() * below
+    prove pixels_in(pieces[1]) == to_left * beside and pixels_in(pieces[2]) == to_right * beside
+    mul_monotonic(to_left + to_right, @width(), beside)
+    mul_monotonic(above + beside + below, @height(), @width())
+  }
+
+  pieces
 }
 
 pub spec fn Area.has(self, x: Int, y: Int) -> Bool { @left <= x < @right and @top <= y < @bottom }
@@ -73,4 +90,8 @@ pub spec fn Area.index_of(self, x: Int, y: Int) -> Int { (y - @top) * @width() +
 
 spec fn times_in(piece: Area?, x: Int, y: Int) -> Int {
   if piece is some(area) and area.has(x, y) { 1 } else { 0 }
+}
+
+pub spec fn pixels_in(piece: Area?) -> Int {
+  if piece is some(area) { area.pixel_count() } else { 0 }
 }

@@ -7,7 +7,9 @@ import ./picture { picture }
 import ./pool { Pool }
 import ./region { Region }
 import ./screen { Pixel }
-import ./update { Origin, Update, are_independent, draw_alike, origin, present, wire_size_of }
+import ./update {
+  Origin, Update, are_independent, draw_alike, origin, pixel_bytes_of, present, wire_size_of,
+}
 import ./wire
 
 // A limit on a backlog's updates or bytes. Memory is taken for all of it at once, so the top of the
@@ -34,6 +36,9 @@ pub type Backlog {
     update.is_on(@screen) and update.rows_end() <= @pool.used
   }
   claim @bytes == wire_size_of(@lineup.updates())
+
+  // Trimming can pass the limits by adding headers, but it never adds pixels.
+  claim pixel_bytes_of(@lineup.updates()) <= @max_bytes
   claim @lineup.capacity() == 2 * @max_updates + 4
 
 pub fn Backlog.new(max_updates: Limit, max_bytes: Limit, screen: ProofOnly<Area>) -> Backlog {
@@ -329,6 +334,7 @@ fn Backlog.replace(edit self, index: Size, pieces: [Update?; 4]) -> Size? {
 
   proved require index < before.size
   proved require every piece in present(pieces) { piece.is_part_of(before[index]) }
+  proved require pixel_bytes_of(present(pieces)) <= pixel_bytes_of([before[index]])
 
   claim if result is some(count) {
     count == present(pieces).size

@@ -93,6 +93,8 @@ pub fn Lineup.remove(edit self, index: Size) {
 }
 
 fn Lineup.move(edit self, from: Size, to: Size, count: Size) {
+  proved require max(from, to) + count <= @slots.size
+
   if count == 0 { return }
   @slots.copy_items(from, to, count)
   @footprints.copy_items(from, to, count)

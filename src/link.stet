@@ -33,6 +33,7 @@ pub fn Link.run(edit self, elapsed: Duration, edit queue: Queue, edit viewer: Vi
   claim if was_connected { succeeds and is_connected(queue, viewer) }
   claim if was_connected and queue.is_drained() { viewer.screen.pixels == queue.source.pixels }
   claim identical(queue.source, (old queue).source)
+  claim terminates
   claim never allocates
 
   millionths = i128(@bytes_per_second) * elapsed.micros() + @leftover

@@ -1,6 +1,7 @@
 // Chooses which waiting update to send next.
 
 import ./area { Area }
+import ./backlog { Limit }
 import ./lineup { Lineup }
 import ./update { Update }
 
@@ -11,13 +12,13 @@ const max_candidates = 16
 // Favors the area near the pointer, without letting it starve the rest of the screen.
 pub type Priority {
   pub near: Area? = none,
-  max_lead: Size,
+  max_lead: Limit,
 
   // The bytes that were sent out of turn, less those that have been sent in turn since.
   lead: Size = 0,
 }
 
-pub fn Priority.new(max_lead: Size) -> Priority { Priority { max_lead } }
+pub fn Priority.new(max_lead: Limit) -> Priority { Priority { max_lead } }
 
 // Returns the index of the update to send, and counts it as sent.
 pub fn Priority.next(edit self, waiting: Lineup) -> Size {

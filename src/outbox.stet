@@ -12,10 +12,14 @@ pub type Outbox {
 
   // Every byte that has been handed out, of this update and earlier ones. This is only for proofs.
   pub readonly given: ProofOnly<List<u8>> = proof_only([]),
-} where sent <= end <= buffer.size
+} where sent <= end <= buffer.size and header_size <= buffer.size
 
 // `capacity` is the wire size of the largest update.
-pub fn Outbox.new(capacity: Size) -> Outbox { Outbox { buffer: List.filled(capacity, u8(0)) } }
+pub fn Outbox.new(capacity: Size) -> Outbox {
+  require capacity >= header_size
+
+  Outbox { buffer: List.filled(capacity, u8(0)) }
+}
 
 pub spec fn Outbox.capacity(self) -> Int { @buffer.size }
 pub fn Outbox.unsent(self) -> [u8] { @buffer[@sent..@end] }
@@ -61,6 +65,7 @@ pub fn Outbox.begin(edit self, header: Header, rows: Rows?, pixels: [Pixel]) {
         }
       }
 
+      proof mul_monotonic(row + 1, header.area.height(), width)
       wire.encode_pixels(block.row(pixels, row, width), edit @buffer[end..end + pixel_size * width])
       end += pixel_size * width
     }

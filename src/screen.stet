@@ -45,7 +45,7 @@ internal fn Screen.area(self) -> Area {
 
 // Returns one row of an area, counted from the area's top.
 internal fn Screen.row(self, area: Area, row: Size) -> edit [Pixel] {
-  require area.right <= @width
+  require area.right <= @width, area.top + row < @height
 
   start = (area.top + row) * @width + area.left
   @pixels[start..start + area.width()]

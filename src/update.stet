@@ -1,6 +1,6 @@
 // An update that's waiting to be sent.
 
-import ./area { Area, Corner }
+import ./area { Area, Corner, pixels_in }
 import ./screen { Pixel, pixel_at }
 import ./wire { Header }
 
@@ -14,6 +14,8 @@ pub data Update { area: Area, paint: Paint }
 
 // Returns one row of a block that's `width` pixels wide.
 pub fn Rows.row(self, buffer: [Pixel], row: Size, width: Size) -> [Pixel] {
+  proved require @start + row * @stride + width <= buffer.size
+
   buffer[@start + row * @stride..][..width]
 }
 
@@ -53,7 +55,10 @@ pub fn Update.conflicts(self, other: Update) -> Bool {
 // Returns updates that, in this order, draw all that this one does outside a hole. No pixels are
 // moved, since a block's pieces are slices of its rows.
 pub fn Update.without(self, hole: Area) -> [Update?; 4] {
+  proved require @rows_end() <= 1 << 56
+
   claim is_cut(result, self, hole)
+  claim pixel_bytes_of(present(result)) <= pixel_bytes_of([self])
   claim every piece in result {
     if piece is some(part) { part.is_part_of(self) }
   }
@@ -76,13 +81,17 @@ pub fn Update.without(self, hole: Area) -> [Update?; 4] {
     if from.x < @area.left { pieces.swap(1, 2) }
   }
 
-  [@slice(pieces[0]), @slice(pieces[1]), @slice(pieces[2]), @slice(pieces[3])]
+  parts = [@slice(pieces[0]), @slice(pieces[1]), @slice(pieces[2]), @slice(pieces[3])]
+  proof pixel_bytes_add_up(parts)
+  parts
 }
 
 fn Update.slice(self, piece: Area?) -> Update? {
   require if piece is some(area) { @area.contains(area) }
+  proved require @rows_end() <= 1 << 56
 
   claim (result is none) == (piece is none)
+  claim pixel_bytes_in(result) == if @paint is :block(_) { 4 * pixels_in(piece) } else { 0 }
   claim if result is some(part) { part.is_part_of(self) }
   claim if result is some(part) {
     piece == part.area and every x: Int {
@@ -156,6 +165,24 @@ spec fn look_behind(piece: Update?, so_far: Origin) -> Origin {
 }
 
 pub spec fn wire_size_of(updates: [Update]) -> Int { updates.sum(update => update.wire_size()) }
+
+pub spec fn pixel_bytes_of(updates: [Update]) -> Int {
+  wire_size_of(updates) - wire.header_size * updates.size
+}
+
+spec fn pixel_bytes_in(piece: Update?) -> Int {
+  if piece is some(update) { update.wire_size() - wire.header_size } else { 0 }
+}
+
+proof fn pixel_bytes_add_up(pieces: [Update?; 4]) {
+  claim pixel_bytes_of(present(pieces))
+    == pixel_bytes_in(pieces[0])
+      + pixel_bytes_in(pieces[1])
+      + pixel_bytes_in(pieces[2])
+      + pixel_bytes_in(pieces[3])
+
+  unfold present(pieces) 5
+}
 
 pub spec fn present(pieces: [Update?]) -> [Update] {
   claim result.size == pieces.count(piece => piece is not none)
