@@ -24,8 +24,6 @@ pub fn every_session_ends_in_the_same_picture(
 
   var queue = Queue(width, height, options), viewer = Viewer(width, height)
   for step in steps {
-    invariant is_connected(queue, viewer)
-
     take_step(edit queue, edit viewer, step) catch Refused(_) {}
   }
 

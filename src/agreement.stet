@@ -17,6 +17,7 @@ pub proof fn a_drained_queue_matches_its_viewer(queue: Queue, viewer: Viewer) {
 
   claim viewer.screen.pixels == queue.source.pixels and not viewer.is_mid_update()
 
+  // The source shows what the bytes say, and by a Viewer's own claim, so does the viewer.
   queue.has_sent_its_picture()
   width = queue.source.width
   prove every index in 0..queue.source.pixels.size {

@@ -213,9 +213,10 @@ fn Backlog.trim(edit self, newer: Update) -> Size? {
   // The place is counted from the back, where cuts that are nearer the front don't move it.
   var end = @lineup.size, behind_place: Size = 0
   while not @obsolete.is_empty() and @lineup.find_last_conflict(cover, 0, end) is some(index) {
-    invariant end + behind_place <= @lineup.size
     invariant @obsolete.is_inside(newer.area) and spares(@obsolete, newer)
     invariant every later in end..@lineup.size { spares(@obsolete, @lineup.updates()[later]) }
+
+    // So a cut only ever changes pixels that `newer` hides.
     invariant every x: Int {
       every y: Int {
         newer.hides(x, y) or picture(@lineup.updates(), x, y) == picture(before, x, y)
@@ -227,7 +228,6 @@ fn Backlog.trim(edit self, newer: Update) -> Size? {
     pieces_end = try @cut_out_obsolete(index)
     if pieces_end == index { behind_place = @lineup.size - index }
     for done, piece in @lineup.updates()[index..pieces_end] {
-      invariant @obsolete.is_inside(newer.area) and spares(@obsolete, newer)
       invariant every later in index..@lineup.size {
         index + done <= later < pieces_end or spares(@obsolete, @lineup.updates()[later])
       }

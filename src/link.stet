@@ -40,8 +40,6 @@ pub fn Link.run(edit self, elapsed: Duration, edit queue: Queue, edit viewer: Vi
   allowed = Size(min(millionths / micros_per_second, queue.unsent_bytes()))
   var carried: Size = 0
   for start in 0..allowed by packet_size {
-    invariant if was_connected { is_connected(queue, viewer) }
-
     count = queue.send(edit @packet[..min(packet_size, allowed - start)])
     proof queue.has_sent_no_damage()
     viewer.receive(@packet[..count])

@@ -55,7 +55,6 @@ pub fn Outbox.begin(edit self, header: Header, rows: Rows?, pixels: [Pixel]) {
     width = header.area.width()
     for row in 0..header.area.height() {
       invariant end == header_size + pixel_size * row * width and end <= @buffer.size
-      invariant header_in(@buffer[..header_size]) == header
       invariant every x: Int {
         every y: Int {
           if header.area.has(x, y) and y < header.area.top + row {
@@ -65,7 +64,6 @@ pub fn Outbox.begin(edit self, header: Header, rows: Rows?, pixels: [Pixel]) {
         }
       }
 
-      proof mul_monotonic(row + 1, header.area.height(), width)
       wire.encode_pixels(block.row(pixels, row, width), edit @buffer[end..end + pixel_size * width])
       end += pixel_size * width
     }

@@ -96,7 +96,6 @@ pub proof fn inserting_keeps_the_picture(
   overtaking_keeps_the_picture(updates[index..], update, x, y)
   drawing_in_two_parts(updates[..index], [update] + updates[index..], x, y)
   drawing_in_two_parts(updates[..index], updates[index..] + [update], x, y)
-  prove updates[..index] + (updates[index..] + [update]) == updates + [update]
 }
 
 pub proof fn moving_rows_keeps_the_picture(

@@ -70,7 +70,6 @@ fn Pool.pack(edit self, edit live: Lineup) {
 
   @used = 0
   for index in 0..live.size {
-    invariant live.size == before.size and live.capacity() == (old live).capacity()
     invariant live.updates()[index..] == before[index..]
     invariant wire_size_of(live.updates()) == wire_size_of(before)
     invariant 4 * @used <= wire_size_of(before[..index])
@@ -111,7 +110,6 @@ fn append(area: Area, rows: Rows, from: [Pixel], edit to: [Pixel], edit used: Si
   width = area.width()
   start = used
   for row in 0..area.height() {
-    invariant to[..start] == (old to)[..start]
     invariant every x: Int {
       every y: Int {
         if area.has(x, y) and y < area.top + row {

@@ -32,7 +32,6 @@ pub fn Region.remove(edit self, hole: Area) {
 
   for index in reverse 0..@size {
     invariant index <= @size
-    invariant every done in index..@size { not @slots[done].overlaps(hole) }
     invariant every other: Area {
       if (old self).avoids(other) { @avoids(other) }
     }

@@ -70,7 +70,6 @@ pub fn Viewer.receive(edit self, bytes: [u8]) fails Damaged {
   var at: Size = 0
   while at < bytes.size {
     invariant at <= bytes.size and @received == old @received + bytes[..at]
-    invariant @screen.area() == whole
     invariant at == 0 or not read(whole, @received).is_damaged()
     decreases bytes.size - at
 
