@@ -88,6 +88,18 @@ pub fn Backlog.add(edit self, update: Update, buffer: [Pixel]) -> Bool {
     }
   }
 
+  // Unless a copy reads from its area, it's the only update left that draws there.
+  claim if result
+      and is_unread(update.area, (old @lineup).updates())
+      and not update.reads(update.area) {
+    every later in 0..@lineup.size {
+      every earlier in 0..later {
+        not (@lineup.updates()[earlier].area.overlaps(update.area)
+          and @lineup.updates()[later].area.overlaps(update.area))
+      }
+    }
+  }
+
   claim if result {
     @is_within_limits()
   } else {
@@ -194,6 +206,11 @@ fn Backlog.place_for(self, update: Update, wanted: Size) -> Size {
 // Returns none if it runs out of places.
 fn Backlog.trim(edit self, newer: Update) -> Size? {
   spec before = (old @lineup).updates()
+  spec is_unprotected = is_unread(newer.area, before) and not newer.reads(newer.area)
+
+  claim if result is not none and is_unprotected {
+    is_undrawn(newer.area, @lineup.updates(), 0, @lineup.size)
+  }
 
   claim if result is some(place) { place <= @lineup.size } else { @lineup.size > 2 * @max_updates }
   claim if result is not none {
@@ -215,6 +232,11 @@ fn Backlog.trim(edit self, newer: Update) -> Size? {
   while not @obsolete.is_empty() and @lineup.find_last_conflict(cover, 0, end) is some(index) {
     invariant @obsolete.is_inside(newer.area) and spares(@obsolete, newer)
     invariant every later in end..@lineup.size { spares(@obsolete, @lineup.updates()[later]) }
+    invariant if is_unprotected {
+      @obsolete.areas() == [newer.area]
+        and is_unread(newer.area, @lineup.updates())
+        and is_undrawn(newer.area, @lineup.updates(), end, @lineup.size)
+    }
 
     // So a cut only ever changes pixels that `newer` hides.
     invariant every x: Int {
@@ -228,6 +250,7 @@ fn Backlog.trim(edit self, newer: Update) -> Size? {
     pieces_end = try @cut_out_obsolete(index)
     if pieces_end == index { behind_place = @lineup.size - index }
     for done, piece in @lineup.updates()[index..pieces_end] {
+      invariant if is_unprotected { @obsolete.areas() == [newer.area] }
       invariant every later in index..@lineup.size {
         index + done <= later < pieces_end or spares(@obsolete, @lineup.updates()[later])
       }
@@ -250,7 +273,8 @@ fn Backlog.cut_out_obsolete(edit self, index: Size) -> Size? {
   proved require every later in index + 1..before.size { spares(@obsolete, before[later]) }
 
   claim if result is some(end) {
-    index <= end <= @lineup.size and @lineup.updates()[end..] == before[index + 1..]
+    is_split(before, index, end - index, @lineup.updates())
+      and every hole in @obsolete.areas() { is_undrawn(hole, @lineup.updates(), index, end) }
   } else {
     @lineup.size > 2 * @max_updates
   }
@@ -265,8 +289,11 @@ fn Backlog.cut_out_obsolete(edit self, index: Size) -> Size? {
 
   var end: Size = index + 1
   for number in 0..@obsolete.areas().size {
-    invariant index <= end <= @lineup.size and @lineup.updates()[end..] == before[index + 1..]
-    invariant are_independent(@lineup.updates(), index, end)
+    invariant is_split(before, index, end - index, @lineup.updates())
+    invariant every done in 0..number {
+      is_undrawn(@obsolete.areas()[done], @lineup.updates(), index, end)
+    }
+
     invariant every x: Int {
       every y: Int {
         @obsolete.has(x, y) or picture(@lineup.updates(), x, y) == picture(before, x, y)
@@ -275,8 +302,12 @@ fn Backlog.cut_out_obsolete(edit self, index: Size) -> Size? {
 
     hole = @obsolete.areas()[number]
     for at in reverse index..end {
-      invariant at <= end <= @lineup.size and @lineup.updates()[end..] == before[index + 1..]
-      invariant are_independent(@lineup.updates(), index, end)
+      invariant at <= end and is_split(before, index, end - index, @lineup.updates())
+      invariant every done in 0..number {
+        is_undrawn(@obsolete.areas()[done], @lineup.updates(), index, end)
+      }
+
+      invariant is_undrawn(hole, @lineup.updates(), at, end)
       invariant every x: Int {
         every y: Int {
           @obsolete.has(x, y) or picture(@lineup.updates(), x, y) == picture(before, x, y)
@@ -303,6 +334,7 @@ fn Backlog.cut(edit self, index: Size, hole: Area) -> Size? {
 
   claim if result is some(count) {
     is_split(before, index, count, @lineup.updates())
+      and is_undrawn(hole, @lineup.updates(), index, index + count)
   } else {
     @lineup.size > 2 * @max_updates
   }
@@ -363,6 +395,9 @@ fn Backlog.replace(edit self, index: Size, pieces: [Update?; 4]) -> Size? {
     at += 1
   }
 
+  prove @lineup.updates() == before[..index] + present(pieces) + before[index + 1..]
+  prove wire_size_of(before)
+    == wire_size_of(before[..index]) + before[index].wire_size() + wire_size_of(before[index + 1..])
   count
 }
 
@@ -380,4 +415,13 @@ spec fn is_split(before: [Update], index: Int, count: Int, after: [Update]) -> B
     and after[index + count..] == before[index + 1..]
     and (every at in index..index + count { after[at].is_part_of(before[index]) })
     and are_independent(after, index, index + count)
+}
+
+spec fn is_unread(area: Area, updates: [Update]) -> Bool {
+  every update in updates { not update.reads(area) }
+}
+
+// None of the updates in `from..to` draws on the area.
+spec fn is_undrawn(area: Area, updates: [Update], from: Int, to: Int) -> Bool {
+  0 <= from and to <= updates.size and every at in from..to { not updates[at].area.overlaps(area) }
 }

@@ -22,6 +22,7 @@ pub fn Region.reset(edit self, area: Area) {
 // is safe because a smaller region only means that less is trimmed.
 pub fn Region.remove(edit self, hole: Area) {
   claim @avoids(hole)
+  claim if (old self).avoids(hole) { @areas() == (old self).areas() }
   claim every other: Area {
     if (old self).avoids(other) { @avoids(other) }
   }
@@ -32,6 +33,7 @@ pub fn Region.remove(edit self, hole: Area) {
 
   for index in reverse 0..@size {
     invariant index <= @size
+    invariant if (old self).avoids(hole) { identical(self, old self) }
     invariant every other: Area {
       if (old self).avoids(other) { @avoids(other) }
     }

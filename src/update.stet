@@ -60,7 +60,7 @@ pub fn Update.without(self, hole: Area) -> [Update?; 4] {
   claim is_cut(result, self, hole)
   claim pixel_bytes_of(present(result)) <= pixel_bytes_of([self])
   claim every piece in result {
-    if piece is some(part) { part.is_part_of(self) }
+    if piece is some(part) { part.is_part_of(self) and not part.area.overlaps(hole) }
   }
 
   // No piece reads what an earlier one has drawn.
