@@ -14,7 +14,7 @@ pub type Pool { pub readonly pixels: List<Pixel>, spare: List<Pixel>, pub readon
 // `max_live` is the most pixels that are ever wanted at once. The buffers are half as large again,
 // so packing moves at most about two pixels for each one that's stored.
 pub fn Pool.new(max_live: Size) -> Pool {
-  claim result.pixels.size >= max_live
+  claim result.pixels.size >= max_live + max_live / 2
 
   size = max_live + max_live / 2
   Pool { pixels: List.filled(size, Pixel(0)), spare: List.filled(size, Pixel(0)) }

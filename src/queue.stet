@@ -53,6 +53,8 @@ pub type Queue {
   claim if @is_refresh_due { @backlog.is_empty() }
   claim @outbox.capacity() == wire.size_with_pixels(@source.area())
   claim every method { @source.area() == (old @source).area() }
+  claim every method { @pointer_radius == old @pointer_radius }
+  claim every method except [move_pointer] { @priority.near == old @priority.near }
   claim every pub method except [fill, put, copy_rect] { identical(@source, old @source) }
   claim every method {
     @backlog.max_updates == old @backlog.max_updates

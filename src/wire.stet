@@ -22,6 +22,7 @@ pub fn Header.encode(self) -> [u8; header_size] {
   // The viewer reads the header that was sent.
   claim Header.decode(result) == self
   claim header_in(result) == self
+  claim if @kind is :block | :refresh { u32_in(result, 9) == 0 }
 
   var bytes = [u8(0); header_size]
   bytes.store_le16(1, @area.left)

@@ -23,12 +23,15 @@ test "an update that replaces several takes the place of the oldest" {
     :copy_rect(rect(6, 0, 2, 1), Point { x: 0, y: 0 }),
   )
 
+  behind = each(List<Draw>(), [Draw.fill(rect(7, 7, 1, 1), 5)])
   var queue = Queue(8, 8, roomy)
-  for draw in [:fill(rect(0, 0, 1, 1), 1), between, :fill(rect(1, 0, 1, 1), 3), cover] {
+  for draw in [:fill(rect(0, 0, 1, 1), 1), between, :fill(rect(1, 0, 1, 1), 3)] {
     draw_on(edit queue, draw)
   }
 
-  expect sent(edit queue) == [cover, between]
+  for draw in behind { draw_on(edit queue, draw) }
+  draw_on(edit queue, cover)
+  expect sent(edit queue) == [cover, between] + behind
 }
 
 test "an update that only trims another goes to the back" {

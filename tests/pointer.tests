@@ -90,6 +90,15 @@ test "an area is no longer favored once the pointer has left it" {
   expect sent(edit queue) == [far, near]
 }
 
+test "the pointer's area is still favored after a refresh" {
+  var queue = Queue(20, 20, options)
+  queue.move_pointer(pointer)
+  queue.refresh()
+  _ = drain(edit queue)
+  for draw in [far, near] { draw_on(edit queue, draw) }
+  expect sent(edit queue) == [near, far]
+}
+
 test "when what a near update waits for is held up too, the whole chain goes ahead of the rest" {
   picture = Draw.put(rect(4, 4, 2, 2), counting(1, 4))
   first_hop = Draw.copy_rect(rect(4, 4, 2, 2), Point { x: 15, y: 4 })

@@ -34,8 +34,8 @@ test "a rectangle that isn't on the screen is refused" {
   )
 
   var queue = Queue(8, 8)
-  expect queue.fill(bad, 1) fails :off_screen(_)
-  expect queue.put(bad, [1, 2, 3, 4]) fails :off_screen(_)
+  expect queue.fill(bad, 1) fails :off_screen(bad)
+  expect queue.put(bad, [1, 2, 3, 4]) fails :off_screen(bad)
   expect queue.copy_rect(bad, Point { x: 0, y: 0 }) fails :off_screen(_)
   expect queue.copy_rect(rect(0, 0, 2, 2), Point { x: 7, y: far }) fails :off_screen(_)
   expect queue.copy_rect(rect(0, 0, 0, 2), Point { x: 9, y: 0 }) fails :off_screen(_)
