@@ -1,7 +1,7 @@
 # Notes
 
 ## Open questions about the spec
-- **How large is "too large"?** By default, more bytes than one full refresh would take, or more than 4,096 waiting updates. Both are options.
+- **How large is "too large"?** By default, more bytes than one full refresh would take, or more than 4,096 waiting updates. Both are options, which go up to 2^40.
 - **How near is "near the pointer"?** By default, an update that draws within 64 pixels of it, across and down. That's an option too.
 - **Does "always finished" cover the full refresh?** It's read so. The refresh is one update, so nothing overtakes it once it has begun, and on a slow link the pointer's area waits for it.
 - **May the pointer's area starve the rest?** It's read as no. Once the bytes that overtook others are `max_bytes` ahead of those sent in turn, the two share the link about evenly, until the backlog empties.
@@ -18,7 +18,8 @@
 - Trimming happens when an update is added. Pixels that were kept for a copy stay queued if that copy is dropped later, until something covers them again.
 - If the sources of queued copies cut a new update's area into more than 64 rectangles, the extra ones trim nothing.
 - The limits count what's left after trimming, with each slice as an update. They don't count the update that's being sent.
-- A rectangle with no pixels, or a copy to its own place, draws and sends nothing.
+- A trim has room for twice `max_updates` and four more while it works. If it needs more, the backlog becomes a refresh.
+- A rectangle with no pixels, or a copy to its own place, draws and sends nothing. An empty block isn't refused, whatever pixels come with it.
 - An update that's only partly near the pointer moves ahead whole.
 - The 16 oldest updates near the pointer are tried. If they all have to wait, what the oldest is waiting for goes ahead of the rest.
 - An update that wholly replaces others takes the oldest one's place in line, as far as that's safe. So an area that's redrawn all the time still gets its turn.
