@@ -38,6 +38,7 @@ pub fn Region.remove(edit self, hole: Area) {
       if (old self).avoids(other) { @avoids(other) }
     }
 
+    // The region only ever shrinks.
     invariant every other: Area {
       if (old self).is_inside(other) { @is_inside(other) }
     }
