@@ -1,7 +1,6 @@
 // The source's end of the link. It draws on the source screen, and queues what the viewer needs in
 // order to do the same.
 
-import cost
 import ./area { Area, Point, Rect }
 import ./backlog { Backlog, Limit }
 import ./order { Priority }
@@ -71,8 +70,10 @@ pub fn Queue.new(width: Side, height: Side, options: Options = Options {}) -> Qu
   claim every pixel in result.source.pixels { pixel == 0 }
   claim result.is_drained() and result.sent().size == 0
 
-  // This is twice README.md's figure, since Stet's model counts about twice what a build takes.
-  claim cost.memory() <= 2 * (8 * width * height + 3 * byte_limit + 80 * options.max_updates) + 4096
+  // These are README.md's figures for memory. The pool has two buffers of 4-byte pixels.
+  claim 4 * result.source.pixels.size + result.outbox.capacity() == 8 * width * height + 13
+  claim 2 * 4 * result.backlog.pool.pixels.size <= 3 * byte_limit
+  claim result.backlog.lineup.capacity() == 2 * options.max_updates + 4
   claim never panics
 
   source = Screen(width, height)
