@@ -1,6 +1,6 @@
 // A link that can't keep up must not leave part of the screen frozen for good.
 
-import ../sendqueue { Options, Point, Queue }
+import ../sendqueue { Options, Point, Queue, Viewer }
 import ./helpers { counting, drain, draw_on, parse, rect, roomy, send_up_to, sent }
 import ./plain { Draw }
 
@@ -13,6 +13,21 @@ test "two videos share a link that can only send one frame in three" {
   }
 
   expect parse(stream).map(draw => draw.target()) == videos.repeat(5)
+}
+
+test "a video with a subtitle doesn't freeze the rest of the screen, or its own lower part" {
+  var queue = Queue(8, 8, roomy), viewer = Viewer(8, 8)
+  for frame in 1..=30 {
+    queue.put(rect(0, 0, 3, 3), counting(frame, 9))
+    queue.fill(rect(1, 1, 1, 1), 77)
+    if frame == 1 { queue.fill(rect(7, 7, 1, 1), 99) }
+
+    // The link has time for one row of each frame.
+    viewer.receive(send_up_to(edit queue, 25))
+  }
+
+  expect viewer.screen.get(7, 7) == 99
+  expect viewer.screen.get(1, 1) != 0 and viewer.screen.get(0, 2) != 0
 }
 
 test "an update that replaces several takes the place of the oldest" {
