@@ -33,6 +33,16 @@ pub fn Draw.target(self) -> Rect {
   }
 }
 
+pub fn overlap(a: Rect, b: Rect) -> Bool {
+  max(a.x, b.x) < min(a.x + a.width, b.x + b.width)
+    and max(a.y, b.y) < min(a.y + a.height, b.y + b.height)
+}
+
+// Whether a draw paints on an area or reads it.
+pub fn touches(draw: Draw, area: Rect) -> Bool {
+  overlap(draw.target(), area) or (draw is :copy_rect(from, _) and overlap(from, area))
+}
+
 pub fn random_rect(edit rng: random.Rng, width: Int, height: Int) -> Rect {
   // Half of them are small, or else few would survive the next draw.
   divisor = if rng.chance(0.5) { 3 } else { 1 }

@@ -1,7 +1,7 @@
 import random
 import ../sendqueue { Options, Point, Queue, Rect }
 import ./helpers { counting, drain, draw_on, parse, rect, roomy, send_up_to, sent }
-import ./plain { Draw, random_draw }
+import ./plain { Draw, overlap, random_draw, touches }
 
 const options = Options { ..roomy, pointer_radius: 1 }
 const pointer = Point { x: 10, y: 10 }
@@ -107,15 +107,6 @@ test "when what a near update waits for is held up too, the whole chain goes ahe
 }
 
 // The plain version of the order, from NOTES.md.
-fn overlap(a: Rect, b: Rect) -> Bool {
-  max(a.x, b.x) < min(a.x + a.width, b.x + b.width)
-    and max(a.y, b.y) < min(a.y + a.height, b.y + b.height)
-}
-
-fn touches(draw: Draw, area: Rect) -> Bool {
-  overlap(draw.target(), area) or (draw is :copy_rect(from, _) and overlap(from, area))
-}
-
 fn waits_for(waiting: [Draw], index: Int) -> Int? {
   draw = waiting[index]
   waiting[..index].find_last_where(other => {
