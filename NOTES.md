@@ -21,5 +21,7 @@
 - A trim has room for twice `max_updates` and four more while it works. If it needs more, the backlog becomes a refresh.
 - A rectangle with no pixels, or a copy to its own place, draws and sends nothing. An empty block isn't refused, whatever pixels come with it.
 - An update that's only partly near the pointer moves ahead whole.
-- The 16 oldest updates near the pointer are tried. If they all have to wait, what the oldest is waiting for goes ahead of the rest.
-- An update that wholly replaces others takes the oldest one's place in line, as far as that's safe. So an area that's redrawn all the time still gets its turn.
+- If the update whose turn it is draws near the pointer, it goes next. Otherwise the 16 oldest updates near the pointer are tried, oldest first. If they all have to wait, what the oldest is waiting for goes ahead of the rest.
+- An update that wholly replaces others takes the oldest one's place in line, as far as that's safe.
+- Sending goes in rounds. A round gives a turn to the area of each update that was waiting when it began, in their order, whatever is drawn there in the meantime. So no part of the screen is frozen by a busy one.
+- An area loses its turn until the next round if the 16 oldest updates there all have to wait for others, or if the round has been cut into more than twice `max_updates` and four rectangles.

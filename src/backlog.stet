@@ -202,7 +202,7 @@ fn Backlog.place_for(self, update: Update, wanted: Size) -> Size {
 // way protects its source.
 //
 // Returns the place of the oldest update that was dropped, or the back if none was. `newer` should
-// inherit it, or an area that's redrawn faster than the link can send might never reach the front.
+// inherit it, since its area has been out of date for that long.
 // Returns none if it runs out of places.
 fn Backlog.trim(edit self, newer: Update) -> Size? {
   spec before = (old @lineup).updates()

@@ -3,51 +3,97 @@
 import ./area { Area }
 import ./backlog { Limit }
 import ./lineup { Lineup }
+import ./round { Round }
 import ./update { Update }
 
-// How many of the oldest updates near the pointer are tried. Each takes a search, so trying them
-// all would take seconds to drain a backlog in which thousands are held up by different copies.
+// How many of the oldest updates in an area are tried. Each takes a search, so trying them all
+// would take seconds to drain a backlog in which thousands are held up by different copies.
 const max_candidates = 16
 
-// Favors the area near the pointer, without letting it starve the rest of the screen.
+// Gives each part of the screen its turn, and favors the area near the pointer without letting it
+// starve the rest.
 pub type Priority {
   pub near: Area? = none,
+  pub readonly round: Round,
   max_lead: Limit,
 
   // The bytes that were sent out of turn, less those that have been sent in turn since.
   lead: Size = 0,
 }
 
-pub fn Priority.new(max_lead: Limit) -> Priority { Priority { max_lead } }
+// `capacity` is the most areas that a round can hold.
+pub fn Priority.new(max_lead: Limit, capacity: Size) -> Priority {
+  Priority { round: Round(capacity), max_lead }
+}
 
 // Returns the index of the update to send, and counts it as sent.
 pub fn Priority.next(edit self, waiting: Lineup) -> Size {
   require waiting.size > 0
 
   claim can_go_first(waiting.updates(), result)
-  claim if @near is some(near) and old @lead < @max_lead {
-    is_best_for(near, waiting.updates(), result)
+  claim if @near is some(near) and old @lead < @max_lead { favors(near, waiting.updates(), result) }
+
+  turn = find_turn(edit @round, waiting)
+  index = if @near is some(near) and @lead < @max_lead {
+    choose_next(waiting, near, turn)
   } else {
-    result == 0
+    turn
   }
 
-  index = if @near is some(near) and @lead < @max_lead { choose_next(waiting, near) } else { 0 }
-  size = waiting.updates()[index].wire_size()
-  @lead = if index > 0 { @lead + size } else { max(@lead - size, 0) }
+  update = waiting.updates()[index]
+  @round.mark_sent(update.area)
+  @lead = if index == turn {
+    max(@lead - update.wire_size(), 0)
+  } else {
+    @lead + update.wire_size()
+  }
+
   index
 }
 
 // Call this when nothing is left that was overtaken.
-pub fn Priority.reset_lead(edit self) { @lead = 0 }
+pub fn Priority.start_over(edit self) {
+  @lead = 0
+  @round.clear()
+}
 
-// Returns the oldest candidate that can go first. If they all have to wait, it returns something
-// that the oldest is waiting for, and if there are none, the front.
-fn choose_next(waiting: Lineup, near: Area) -> Size {
+// Finds the update whose turn it is. An area loses its turn if what's there has to wait, since new
+// copies could keep it waiting for good, and all the others with it.
+fn find_turn(edit round: Round, waiting: Lineup) -> Size {
   require waiting.size > 0
 
-  claim can_go_first(waiting.updates(), result) and is_best_for(near, waiting.updates(), result)
+  claim can_go_first(waiting.updates(), result)
 
-  var index = waiting.find_drawing_on(near, 0) else return 0
+  while round.current() is some(area) {
+    decreases round.turns_left()
+
+    if find_free(waiting, area) is some(free) { return free }
+    round.skip_current()
+  }
+
+  round.begin(waiting)
+  0
+}
+
+// Returns `turn` if that's near the pointer, or nothing is. Otherwise it returns the oldest
+// candidate that can go first, or if they all have to wait, something that the oldest is waiting
+// for.
+fn choose_next(waiting: Lineup, near: Area, turn: Size) -> Size {
+  spec updates = waiting.updates()
+
+  proved require can_go_first(updates, turn)
+
+  claim can_go_first(updates, result) and favors(near, updates, result)
+  claim if updates[turn].area.overlaps(near) or count_drawing_on(near, updates) == 0 {
+    result == turn
+  } else {
+    every older in 0..result {
+      not (is_candidate(near, updates, older) and can_go_first(updates, older))
+    }
+  }
+
+  if waiting.updates()[turn].area.overlaps(near) { return turn }
+  var index = waiting.find_drawing_on(near, 0) else return turn
   if find_free(waiting, near) is some(free) { return free }
   while find_blocker(waiting, index) is some(blocker) {
     decreases index
@@ -58,26 +104,26 @@ fn choose_next(waiting: Lineup, near: Area) -> Size {
   index
 }
 
-// Finds the first of the candidates in `near` that can go first.
-fn find_free(waiting: Lineup, near: Area) -> Size? {
+// Finds the first of the candidates in an area that can go first.
+fn find_free(waiting: Lineup, area: Area) -> Size? {
   spec updates = waiting.updates()
 
   claim if result is some(found) {
-    can_go_first(updates, found) and updates[found].area.overlaps(near)
+    can_go_first(updates, found) and updates[found].area.overlaps(area)
   }
 
   claim every index in 0..(result else waiting.size) {
-    not (is_candidate(near, updates, index) and can_go_first(updates, index))
+    not (is_candidate(area, updates, index) and can_go_first(updates, index))
   }
 
   var next: Size = 0
   for tried in 0..max_candidates {
-    invariant next <= waiting.size and count_drawing_on(near, updates[..next]) == tried
+    invariant next <= waiting.size and count_drawing_on(area, updates[..next]) == tried
     invariant every passed in 0..next {
-      not (updates[passed].area.overlaps(near) and can_go_first(updates, passed))
+      not (updates[passed].area.overlaps(area) and can_go_first(updates, passed))
     }
 
-    index = try waiting.find_drawing_on(near, next)
+    index = try waiting.find_drawing_on(area, next)
     if find_blocker(waiting, index) is none { return index }
     next = index + 1
   }
@@ -100,22 +146,19 @@ pub spec fn can_go_first(updates: [Update], index: Int) -> Bool {
     and every earlier in 0..index { not updates[earlier].conflicts(updates[index]) }
 }
 
-// If a candidate can go first, the oldest such one is chosen. If there's no update near the pointer
-// at all, the front is.
-spec fn is_best_for(near: Area, updates: [Update], chosen: Int) -> Bool {
-  0 <= chosen < updates.size
-    and (chosen == 0 or any update in updates { update.area.overlaps(near) })
-    and every index in 0..updates.size {
-      if is_candidate(near, updates, index) and can_go_first(updates, index) {
-        chosen <= index and updates[chosen].area.overlaps(near)
-      }
+// If a candidate can go first, the chosen update is near the pointer.
+spec fn favors(near: Area, updates: [Update], chosen: Int) -> Bool {
+  0 <= chosen < updates.size and every index in 0..updates.size {
+    if is_candidate(near, updates, index) and can_go_first(updates, index) {
+      updates[chosen].area.overlaps(near)
     }
+  }
 }
 
-spec fn is_candidate(near: Area, updates: [Update], index: Int) -> Bool {
+spec fn is_candidate(area: Area, updates: [Update], index: Int) -> Bool {
   0 <= index < updates.size
-    and updates[index].area.overlaps(near)
-    and count_drawing_on(near, updates[..index]) < max_candidates
+    and updates[index].area.overlaps(area)
+    and count_drawing_on(area, updates[..index]) < max_candidates
 }
 
 spec fn count_drawing_on(area: Area, updates: [Update]) -> Int {

@@ -74,6 +74,7 @@ pub fn Queue.new(width: Side, height: Side, options: Options = Options {}) -> Qu
   claim 4 * result.source.pixels.size + result.outbox.capacity() == 8 * width * height + 13
   claim 2 * 4 * result.backlog.pool.pixels.size <= 3 * byte_limit
   claim result.backlog.lineup.capacity() == 2 * options.max_updates + 4
+  claim result.priority.round.capacity() == 2 * options.max_updates + 4
   claim never panics
 
   source = Screen(width, height)
@@ -87,7 +88,7 @@ pub fn Queue.new(width: Side, height: Side, options: Options = Options {}) -> Qu
     pointer_radius: options.pointer_radius,
 
     // With this much of a head start, all that's near the pointer in any one backlog goes first.
-    priority: Priority(max_bytes),
+    priority: Priority(max_bytes, 2 * options.max_updates + 4),
   }
 }
 
@@ -320,7 +321,7 @@ fn Queue.begin_next(edit self) {
     }
   }
 
-  if @backlog.is_empty() { @priority.reset_lead() }
+  if @backlog.is_empty() { @priority.start_over() }
 }
 
 // Returns none for a rectangle that's on the screen but has no pixels.

@@ -1,7 +1,7 @@
 // A link that can't keep up must not leave part of the screen frozen for good.
 
 import random
-import ../sendqueue { Options, Point, Queue, Viewer }
+import ../sendqueue { Options, Point, Queue, Rect, Viewer }
 import ./helpers { counting, drain, draw_on, parse, rect, roomy, send_up_to, sent }
 import ./plain { Draw, overlap, random_draw, touches }
 
@@ -29,6 +29,19 @@ test "a video with a subtitle doesn't freeze the rest of the screen, or its own 
 
   expect viewer.screen.get(7, 7) == 99
   expect viewer.screen.get(1, 1) != 0 and viewer.screen.get(0, 2) != 0
+}
+
+test "the slices of a video take turns, with or without the pointer over them" {
+  var queue = Queue(3, 3, roomy), turns = List<Rect>()
+  queue.move_pointer(each(none, some(Point { x: 1, y: 1 })))
+  for frame in 0..10 {
+    queue.fill(rect(0, 0, 3, 3), u32(frame))
+    queue.fill(rect(1, 1, 1, 1), 77)
+    turns.push(parse(send_up_to(edit queue, 13))[0].target())
+  }
+
+  slices = [rect(0, 0, 3, 1), rect(0, 1, 1, 1), rect(2, 1, 1, 1), rect(0, 2, 3, 1)]
+  expect turns == (slices[..] + [rect(1, 1, 1, 1)]).repeat(2)
 }
 
 test "an update that replaces several takes the place of the oldest" {
