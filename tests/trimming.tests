@@ -49,6 +49,29 @@ test "a copy that's covered no longer protects its source" {
   expect sent_for([:fill(rect(0, 0, 2, 2), 1), moved, cover]) == [cover]
 }
 
+test "a copy needs only the last of the frames that were drawn on its source" {
+  video = rect(0, 0, 2, 2)
+  var draws = List<Draw>()
+  for n in 0..20 {
+    draws.extend([:put(video, counting(n, 4)), :copy_rect(video, Point { x: 5, y: 5 })])
+  }
+
+  draws.push(:put(video, counting(20, 4)))
+  expect sent_for(draws) == draws.last_items(3)
+}
+
+test "lines that have scrolled out of a window aren't sent" {
+  var draws = List<Draw>()
+  for line in 0..20 {
+    draws.push(:copy_rect(rect(0, 1, 1, 3), Point { x: 0, y: 0 }))
+    draws.push(:put(rect(0, 3, 1, 1), [u32(line)]))
+  }
+
+  lines =
+    sent_for(draws).filter_map(draw => if draw is :put(_, [line]) { some(line) } else { none })
+  expect lines == [16, 17, 18, 19]
+}
+
 test "the limits apply to what's left after trimming" {
   var queue = Queue(8, 8, Options { max_updates: 1, max_bytes: 13 + 4 * 4 })
   for n in 0..20 { queue.put(rect(0, 0, 2, 2), counting(n, 4)) }
