@@ -1,7 +1,7 @@
 import random
 import ../sendqueue { Options, Point, Queue, Viewer }
 import ./helpers { counting, drain, draw_on, rect, roomy, sent }
-import ./plain { Draw, random_draw }
+import ./plain { Draw, overlap, random_draw }
 
 fn sent_for(draws: [Draw]) -> List<Draw> {
   var queue = Queue(8, 8, roomy)
@@ -163,4 +163,36 @@ test "exactly the pixels that a plain version keeps are sent" (seed: u32) {
   draws = List.filled_by(rng.below(30), _ => random_draw(edit rng, 8, 8))
   for draw in draws { add_plainly(edit waiting, draw) }
   expect histories(sent_for(draws).map(dots_of)) == histories(waiting)
+}
+
+// Plays the updates as a viewer would, and returns the pixels that are painted over before any copy
+// has read them.
+fn wasted_points(updates: [Draw]) -> List<(Int, Int)> {
+  var unread = Set<(Int, Int)>(), wasted = List<(Int, Int)>()
+  for dots in updates.map(dots_of) {
+    for dot in dots {
+      if dot.ink is :from(x, y) { _ = unread.swap_remove((x, y)) }
+    }
+
+    for dot in dots {
+      if unread.has((dot.x, dot.y)) { wasted.push((dot.x, dot.y)) }
+      unread.add((dot.x, dot.y))
+    }
+  }
+
+  wasted
+}
+
+test "nothing under a new update is sent only to be painted over" (seed: u32) {
+  var rng = random.new(seed), queue = Queue(8, 8, roomy)
+  for _ in 0..30 {
+    draw = random_draw(edit rng, 8, 8)
+    draw_on(edit queue, draw)
+
+    // A copy to its own place does nothing.
+    if draw is :copy_rect(from, _) and from == draw.target() { continue }
+    var drained = copy queue
+    wasted = wasted_points(sent(edit drained))
+    expect wasted.filter(((x, y)) => overlap(draw.target(), rect(x, y, 1, 1))) == []
+  }
 }
