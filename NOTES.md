@@ -15,6 +15,8 @@
 6. A queue takes all of its memory when it's made, however much is drawn later.
 
 ## Other rules that a user would notice
+- A copy needs only what was drawn last on its source, and not what's under that.
+- A scroll, which is a copy that overlaps its own source, doesn't trim the copies that were waiting when the current round began. So a window that scrolls faster than the link still catches up in each round.
 - Trimming happens when an update is added. Pixels that were kept for a copy stay queued if that copy is dropped later, until something covers them again.
 - If the sources of queued copies cut a new update's area into more than 64 rectangles, the extra ones trim nothing.
 - The limits count what's left after trimming, with each slice as an update. They don't count the update that's being sent.

@@ -38,6 +38,31 @@ pub fn Area.overlaps(self, other: Area) -> Bool {
   @left < other.right and other.left < @right and @top < other.bottom and other.top < @bottom
 }
 
+// Returns none if the two don't overlap.
+pub fn Area.overlap_with(self, other: Area) -> Area? {
+  Area.between(
+    max(@left, other.left),
+    max(@top, other.top),
+    min(@right, other.right),
+    min(@bottom, other.bottom),
+  )
+}
+
+// Returns the two as one area, or none unless they share a whole side.
+pub fn Area.joined_to(self, other: Area) -> Area? {
+  is_stacked =
+    @left == other.left and @right == other.right and (@bottom == other.top or other.bottom == @top)
+  is_beside =
+    @top == other.top and @bottom == other.bottom and (@right == other.left or other.right == @left)
+  if not (is_stacked or is_beside) { return none }
+  Area.between(
+    min(@left, other.left),
+    min(@top, other.top),
+    max(@right, other.right),
+    max(@bottom, other.bottom),
+  )
+}
+
 // Returns what's outside a hole: the whole rows above it, the parts to its left and to its right,
 // and the whole rows below it.
 pub fn Area.without(self, hole: Area) -> [Area?; 4] {

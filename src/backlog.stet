@@ -7,6 +7,7 @@ import ./picture { picture }
 import ./pool { Pool }
 import ./region { Region }
 import ./screen { Pixel }
+import ./unseen { is_unseen }
 import ./update {
   Origin, Update, are_independent, draw_alike, origin, pixel_bytes_of, present, wire_size_of,
 }
@@ -198,8 +199,8 @@ fn Backlog.place_for(self, update: Update, wanted: Size) -> Size {
 }
 
 // Cuts away what `newer` will paint over, unless a copy reads it first. A copy only needs the
-// updates ahead of it, so this goes from the back to the front, and each copy that's left on the
-// way protects its source.
+// updates ahead of it, so this goes from the back to the front. Each copy that's left on the
+// way protects its source, but only as far back as the update that last draws there.
 //
 // Returns the place of the oldest update that was dropped, or the back if none was. `newer` should
 // inherit it, since its area has been out of date for that long.
@@ -229,9 +230,9 @@ fn Backlog.trim(edit self, newer: Update) -> Size? {
 
   // The place is counted from the back, where cuts that are nearer the front don't move it.
   var end = @lineup.size, behind_place: Size = 0
-  while not @obsolete.is_empty() and @lineup.find_last_conflict(cover, 0, end) is some(index) {
-    invariant @obsolete.is_inside(newer.area) and spares(@obsolete, newer)
-    invariant every later in end..@lineup.size { spares(@obsolete, @lineup.updates()[later]) }
+  while @lineup.find_last_conflict(cover, 0, end) is some(index) {
+    invariant @obsolete.is_inside(newer.area)
+    invariant is_unseen(@obsolete, @lineup.updates()[end..], newer)
     invariant if is_unprotected {
       @obsolete.areas() == [newer.area]
         and is_unread(newer.area, @lineup.updates())
@@ -247,15 +248,29 @@ fn Backlog.trim(edit self, newer: Update) -> Size? {
 
     decreases end
 
-    pieces_end = try @cut_out_obsolete(index)
+    spec uncut = @lineup.updates()
+    proof unseen.past_updates_that_spare_it(@obsolete, uncut, index + 1, end, newer)
+    is_left_whole = newer.lets_finish(@lineup.updates()[index])
+    pieces_end: Size = if is_left_whole { index + 1 } else { try @cut_out_obsolete(index) }
+    proof unseen.changes_dont_show(
+      @obsolete,
+      uncut,
+      index + 1,
+      @lineup.updates(),
+      pieces_end,
+      newer,
+    )
     if pieces_end == index { behind_place = @lineup.size - index }
-    for done, piece in @lineup.updates()[index..pieces_end] {
+    for at in reverse index..pieces_end {
       invariant if is_unprotected { @obsolete.areas() == [newer.area] }
-      invariant every later in index..@lineup.size {
-        index + done <= later < pieces_end or spares(@obsolete, @lineup.updates()[later])
-      }
+      invariant @obsolete.is_inside(newer.area)
+      invariant is_unseen(@obsolete, @lineup.updates()[at..], newer)
 
+      piece = @lineup.updates()[at]
+      spec behind = @obsolete
+      if piece.area.overlap_with(newer.area) is some(covered) { @obsolete.add(covered) }
       if piece.source() is some(source) { @obsolete.remove(source) }
+      proof unseen.past_one_more(@obsolete, behind, @lineup.updates(), at, newer)
     }
 
     end = index
@@ -270,7 +285,6 @@ fn Backlog.cut_out_obsolete(edit self, index: Size) -> Size? {
   spec before = (old @lineup).updates()
 
   proved require index < before.size
-  proved require every later in index + 1..before.size { spares(@obsolete, before[later]) }
 
   claim if result is some(end) {
     is_split(before, index, end - index, @lineup.updates())
@@ -279,10 +293,11 @@ fn Backlog.cut_out_obsolete(edit self, index: Size) -> Size? {
     @lineup.size > 2 * @max_updates
   }
 
-  claim if result is not none {
+  claim if result is some(end) {
     every x: Int {
       every y: Int {
-        @obsolete.has(x, y) or picture(@lineup.updates(), x, y) == picture(before, x, y)
+        @obsolete.has(x, y)
+          or picture(@lineup.updates()[..end], x, y) == picture(before[..index + 1], x, y)
       }
     }
   }
@@ -296,7 +311,8 @@ fn Backlog.cut_out_obsolete(edit self, index: Size) -> Size? {
 
     invariant every x: Int {
       every y: Int {
-        @obsolete.has(x, y) or picture(@lineup.updates(), x, y) == picture(before, x, y)
+        @obsolete.has(x, y)
+          or picture(@lineup.updates()[..end], x, y) == picture(before[..index + 1], x, y)
       }
     }
 
@@ -310,12 +326,13 @@ fn Backlog.cut_out_obsolete(edit self, index: Size) -> Size? {
       invariant is_undrawn(hole, @lineup.updates(), at, end)
       invariant every x: Int {
         every y: Int {
-          @obsolete.has(x, y) or picture(@lineup.updates(), x, y) == picture(before, x, y)
+          @obsolete.has(x, y)
+            or picture(@lineup.updates()[..end], x, y) == picture(before[..index + 1], x, y)
         }
       }
 
       if not @lineup.updates()[at].area.overlaps(hole) { continue }
-      count = try @cut(at, hole)
+      count = try @cut(at, hole, proof_only(end))
       end = end + count - 1
     }
   }
@@ -324,13 +341,12 @@ fn Backlog.cut_out_obsolete(edit self, index: Size) -> Size? {
 }
 
 // Cuts a hole in one update. Returns the count of its pieces, or none if there are too few places.
-fn Backlog.cut(edit self, index: Size, hole: Area) -> Size? {
+// The claims are about the updates before `end`.
+fn Backlog.cut(edit self, index: Size, hole: Area, end: ProofOnly<Size>) -> Size? {
   spec before = (old @lineup).updates()
 
-  proved require index < before.size
-  proved require every later in index + 1..before.size {
-    not (before[later].reads(hole) and before[later].reads(before[index].area))
-  }
+  proved require index < end <= before.size
+  proved require every later in index + 1..end { not before[later].reads(before[index].area) }
 
   claim if result is some(count) {
     is_split(before, index, count, @lineup.updates())
@@ -339,10 +355,11 @@ fn Backlog.cut(edit self, index: Size, hole: Area) -> Size? {
     @lineup.size > 2 * @max_updates
   }
 
-  claim if result is not none {
+  claim if result is some(count) {
     every x: Int {
       every y: Int {
-        hole.has(x, y) or picture(@lineup.updates(), x, y) == picture(before, x, y)
+        hole.has(x, y)
+          or picture(@lineup.updates()[..end + count - 1], x, y) == picture(before[..end], x, y)
       }
     }
   }
@@ -351,10 +368,13 @@ fn Backlog.cut(edit self, index: Size, hole: Area) -> Size? {
   count = try @replace(index, pieces)
   prove every x: Int {
     every y: Int {
-      hole.has(x, y) or picture(@lineup.updates(), x, y) == picture(before, x, y)
+      hole.has(x, y)
+        or picture(@lineup.updates()[..end + count - 1], x, y) == picture(before[..end], x, y)
     }
   } by {
-    picture.cutting_keeps_the_picture(before, index, pieces, hole, x, y)
+    picture.cutting_keeps_the_picture(before[..end], index, pieces, hole, x, y)
+    prove @lineup.updates()[..end + count - 1]
+      == before[..end][..index] + present(pieces) + before[..end][index + 1..]
   }
 
   count
@@ -399,11 +419,6 @@ fn Backlog.replace(edit self, index: Size, pieces: [Update?; 4]) -> Size? {
   prove wire_size_of(before)
     == wire_size_of(before[..index]) + before[index].wire_size() + wire_size_of(before[index + 1..])
   count
-}
-
-// Whether the region leaves out all that an update reads.
-spec fn spares(obsolete: Region, update: Update) -> Bool {
-  if update.source() is some(source) { obsolete.avoids(source) } else { true }
 }
 
 // One update has been replaced by `count` parts of it, and the others are as they were.

@@ -8,6 +8,11 @@ import ./update { Origin, Update, draw_alike, origin, origin_after, present }
 
 // Returns the origin of one pixel after the updates have been drawn in order.
 pub spec fn picture(updates: [Update], x: Int, y: Int) -> Origin {
+  // A copy only reads from a screen, so an `every x: Int` covers the point that this leads back to.
+  claim if result is :before(from_x, from_y) {
+    (from_x == x and from_y == y) or (0 <= from_x <= 0xffff and 0 <= from_y <= 0xffff)
+  }
+
   last = updates.last() else return :before(x, y)
   match origin(last, x, y) {
     :before(from_x, from_y) => picture(updates[..updates.size - 1], from_x, from_y)
@@ -25,6 +30,19 @@ pub proof fn drawing_in_two_parts(first: [Update], second: [Update], x: Int, y: 
   if origin(last, x, y) is :before(from_x, from_y) {
     drawing_in_two_parts(first, second[..second.size - 1], from_x, from_y)
   }
+}
+
+pub proof fn drawing_up_to(updates: [Update], end: Int, x: Int, y: Int) {
+  require 0 <= end <= updates.size
+
+  claim picture(updates, x, y) == match picture(updates[end..], x, y) {
+    :before(from_x, from_y) => picture(updates[..end], from_x, from_y)
+    else => picture(updates[end..], x, y)
+  }
+
+  prove updates[..end] + updates[end..] == updates
+
+  drawing_in_two_parts(updates[..end], updates[end..], x, y)
 }
 
 // An update can be replaced by its pieces around a hole, if nothing later reads what was cut out.

@@ -164,7 +164,7 @@ pub fn Queue.copy_rect(edit self, from: Rect, to: Point) fails Refused {
   places = (area_on(@source, from), area_on(@source, Rect { ..from, x: to.x, y: to.y }))
   (some(source), some(area)) = places else return
   if area == source { return }
-  @draw(Update { area, paint: :copy_from(source.corner()) })
+  @draw(Update { area, paint: :copy_from(source.corner()), round: @priority.round.number })
 }
 
 // Says where the pointer is, which may be off the screen. With none, as at the start, no area is

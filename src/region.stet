@@ -9,7 +9,6 @@ pub type Region { slots: List<Area>, size: Size = 0 }
 
 pub fn Region.new() -> Region { Region { slots: List.filled(max_areas, Area.first_pixel()) } }
 pub fn Region.areas(self) -> [Area] { @slots[..@size] }
-pub fn Region.is_empty(self) -> Bool { @size == 0 }
 
 pub fn Region.reset(edit self, area: Area) {
   claim @areas() == [area]
@@ -18,13 +17,39 @@ pub fn Region.reset(edit self, area: Area) {
   @size = 1
 }
 
+// Adds an area, if there's room. Joining it to a neighbor keeps a long
+// run of scrolls from using up a rectangle each.
+pub fn Region.add(edit self, area: Area) {
+  claim every x: Int {
+    every y: Int {
+      if @has(x, y) { (old self).has(x, y) or area.has(x, y) }
+    }
+  }
+
+  claim every other: Area {
+    if (old self).is_inside(other) and other.contains(area) { @is_inside(other) }
+  }
+
+  @remove(area)
+  for index in 0..@size {
+    if @slots[index].joined_to(area) is some(joined) {
+      @slots[index] = joined
+      return
+    }
+  }
+
+  @keep(area)
+}
+
 // Takes out a hole. If the rest needs more than `max_areas`, some of that is taken out too, which
 // is safe because a smaller region only means that less is trimmed.
 pub fn Region.remove(edit self, hole: Area) {
   claim @avoids(hole)
   claim if (old self).avoids(hole) { @areas() == (old self).areas() }
-  claim every other: Area {
-    if (old self).avoids(other) { @avoids(other) }
+  claim every x: Int {
+    every y: Int {
+      if @has(x, y) { (old self).has(x, y) }
+    }
   }
 
   claim every other: Area {
@@ -34,11 +59,14 @@ pub fn Region.remove(edit self, hole: Area) {
   for index in reverse 0..@size {
     invariant index <= @size
     invariant if (old self).avoids(hole) { identical(self, old self) }
-    invariant every other: Area {
-      if (old self).avoids(other) { @avoids(other) }
-    }
 
     // The region only ever shrinks.
+    invariant every x: Int {
+      every y: Int {
+        if @has(x, y) { (old self).has(x, y) }
+      }
+    }
+
     invariant every other: Area {
       if (old self).is_inside(other) { @is_inside(other) }
     }
@@ -48,11 +76,15 @@ pub fn Region.remove(edit self, hole: Area) {
     @size -= 1
     @slots[index] = @slots[@size]
     for piece in area.without(hole) {
-      if piece is some(rest) and @size < @slots.size {
-        @slots[@size] = rest
-        @size += 1
-      }
+      if piece is some(rest) { @keep(rest) }
     }
+  }
+}
+
+fn Region.keep(edit self, area: Area) {
+  if @size < @slots.size {
+    @slots[@size] = area
+    @size += 1
   }
 }
 

@@ -9,7 +9,7 @@ import ./lineup { Lineup }
 import ./update { Update }
 
 // Each area is kept as a fill, for the sake of a lineup's quick search.
-pub type Round { areas: Lineup }
+pub type Round { areas: Lineup, pub readonly number: u32 = 0 }
 
 pub fn Round.new(capacity: Size) -> Round { Round { areas: Lineup(capacity) } }
 pub spec fn Round.capacity(self) -> Int { @areas.capacity() }
@@ -17,6 +17,7 @@ pub spec fn Round.turns_left(self) -> Int { @areas.size }
 pub fn Round.clear(edit self) { @areas.clear() }
 
 pub fn Round.begin(edit self, waiting: Lineup) {
+  @number = @number +% 1
   @areas.clear()
   for update in waiting.updates() { _ = @insert(@areas.size, update.area) }
 }

@@ -9,7 +9,8 @@ pub data Rows { start: Size, stride: u16 }
 
 pub type Paint = fill(Pixel) | block(Rows) | copy_from(Corner)
 
-pub data Update { area: Area, paint: Paint }
+// `round` is the number of the round in which it was drawn, which only matters for a copy.
+pub data Update { area: Area, paint: Paint, round: u32 = 0 }
   where if paint is :copy_from(from) { area.moved_to(from) is not none }
 
 // Returns one row of a block that's `width` pixels wide.
@@ -45,6 +46,12 @@ pub fn Update.source(self) -> Area? {
 
 pub fn Update.reads(self, area: Area) -> Bool {
   @source() is some(source) and source.overlaps(area)
+}
+
+// Whether this is a scroll, and the other a copy from before this round. If scrolls trimmed those,
+// a window that scrolls faster than the link can follow would lose each before it was sent.
+pub fn Update.lets_finish(self, older: Update) -> Bool {
+  @reads(@area) and older.paint is :copy_from(_) and older.round != @round
 }
 
 // Whether the picture may depend on which of the two is drawn first.
@@ -110,7 +117,7 @@ fn Update.slice(self, piece: Area?) -> Update? {
     :copy_from(from) => :copy_from(Corner { x: from.x + across, y: from.y + down })
   }
 
-  Update { area, paint }
+  Update { area, paint, round: @round }
 }
 
 // Where a pixel's color comes from: a fill, a place in the pool, or the screen as it was before.

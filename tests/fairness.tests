@@ -44,6 +44,23 @@ test "the slices of a video take turns, with or without the pointer over them" {
   expect turns == (slices[..] + [rect(1, 1, 1, 1)]).repeat(2)
 }
 
+test "a window that scrolls faster than the link is neither frozen nor refreshed" {
+  lines = each(4, 100)
+  bytes_per_line = each(10, 40)
+  var queue = Queue(32, lines), viewer = Viewer(32, lines), seen = List.filled(lines, u32(0))
+  for line in 1..=30 * lines {
+    queue.copy_rect(rect(0, 1, 4, lines - 1), Point { x: 0, y: 0 })
+    queue.put(rect(0, lines - 1, 4, 1), List.filled(4, u32(line)))
+    viewer.receive(send_up_to(edit queue, bytes_per_line))
+    expect not queue.is_refresh_due
+    if line % (10 * lines) == 0 {
+      shown = List.filled_by(lines, row => viewer.screen.pixels[32 * row])
+      for row in 0..lines { expect shown[row] > seen[row] }
+      seen = shown
+    }
+  }
+}
+
 test "an update that replaces several takes the place of the oldest" {
   between = Draw.fill(rect(5, 5, 1, 1), 2)
   cover = each(

@@ -138,10 +138,12 @@ fn dots_of(draw: Draw) -> List<Dot> {
 fn add_plainly(edit waiting: List<List<Dot>>, draw: Draw) {
   // A copy to its own place does nothing.
   dots = dots_of(draw).filter(dot => dot.ink != :from(dot.x, dot.y))
-  var covered = Set.of(dots.map(dot => (dot.x, dot.y)))
+  area = Set.of(dots.map(dot => (dot.x, dot.y)))
+  var covered = Set<(Int, Int)>()
   waiting.push(dots)
   for age in reverse 0..waiting.size {
-    if age < waiting.size - 1 { waiting[age].retain(dot => not covered.has((dot.x, dot.y))) }
+    waiting[age].retain(dot => not covered.has((dot.x, dot.y)))
+    covered.extend(waiting[age].map(dot => (dot.x, dot.y)).filter(point => area.has(point)))
     for dot in waiting[age] {
       if dot.ink is :from(x, y) { _ = covered.swap_remove((x, y)) }
     }
