@@ -47,17 +47,76 @@ test "the slices of a video take turns, with or without the pointer over them" {
 test "a window that scrolls faster than the link is neither frozen nor refreshed" {
   lines = each(4, 100)
   bytes_per_line = each(10, 40)
-  var queue = Queue(32, lines), viewer = Viewer(32, lines), seen = List.filled(lines, u32(0))
+  is_sideways = each(false, true)
+  var queue = Queue(100, 100, Options { max_bytes: 128 * lines }), viewer = Viewer(100, 100)
+  var seen = List.filled(lines, u32(0))
   for line in 1..=30 * lines {
-    queue.copy_rect(rect(0, 1, 4, lines - 1), Point { x: 0, y: 0 })
-    queue.put(rect(0, lines - 1, 4, 1), List.filled(4, u32(line)))
+    queue.copy_rect(strip(1, lines - 1, is_sideways), Point { x: 0, y: 0 })
+    queue.put(strip(lines - 1, 1, is_sideways), List.filled(4, u32(line)))
     viewer.receive(send_up_to(edit queue, bytes_per_line))
     expect not queue.is_refresh_due
     if line % (10 * lines) == 0 {
-      shown = List.filled_by(lines, row => viewer.screen.pixels[32 * row])
-      for row in 0..lines { expect shown[row] > seen[row] }
+      shown =
+        List.filled_by(lines, n => viewer.screen.pixels[if is_sideways { n } else { 100 * n }])
+      for n in 0..lines { expect shown[n] > seen[n] }
       seen = shown
     }
+  }
+}
+
+// Returns some lines of a window, each of 4 pixels.
+fn strip(first: Int, count: Int, is_sideways: Bool) -> Rect {
+  if is_sideways { rect(first, 0, count, 4) } else { rect(0, first, 4, count) }
+}
+
+// Returns a queue in which a round has begun, with these draws still to be sent.
+fn mid_round(draws: [Draw]) -> Queue {
+  var queue = Queue(8, 8, roomy)
+  queue.fill(rect(7, 0, 1, 1), 1)
+  for draw in draws { draw_on(edit queue, draw) }
+  _ = send_up_to(edit queue, 13)
+  queue
+}
+
+test "all of an area keeps its turn when its update is cut" {
+  behind = Draw.fill(rect(5, 5, 1, 1), 2)
+  var queue = mid_round([:fill(rect(0, 0, 3, 1), 1), behind])
+  queue.fill(rect(1, 0, 1, 1), 3)
+  expect sent(edit queue)
+    == [:fill(rect(0, 0, 1, 1), 1), :fill(rect(2, 0, 1, 1), 1), :fill(rect(1, 0, 1, 1), 3), behind]
+}
+
+test "a round trims as usual, unless a scroll covers a copy" {
+  moved = Draw.copy_rect(rect(5, 5, 1, 1), Point { x: 0, y: 0 })
+  scroll = Draw.copy_rect(rect(0, 1, 1, 2), Point { x: 0, y: 0 })
+  dot = Draw.fill(rect(0, 0, 1, 1), 2)
+  older = each(moved, dot)
+  newer = each(moved, dot, scroll)
+  var queue = mid_round([older])
+  draw_on(edit queue, newer)
+  expect sent(edit queue)
+    == if older == moved and newer == scroll { [older, newer] } else { [newer] }
+}
+
+test "a refresh ends the round" {
+  first = Draw.fill(rect(0, 0, 1, 1), 1)
+  second = Draw.fill(rect(5, 5, 1, 1), 2)
+  var queue = mid_round([second, first])
+  queue.refresh()
+  _ = drain(edit queue)
+  for draw in [first, second] { draw_on(edit queue, draw) }
+  expect sent(edit queue) == [first, second]
+}
+
+test "a video's turns don't use up the pointer's head start" {
+  key = Draw.fill(rect(7, 7, 1, 1), 99)
+  var queue = Queue(8, 8, Options { max_bytes: 10 * 13, pointer_radius: 0 })
+  queue.move_pointer(Point { x: 7, y: 7 })
+  for frame in 0..50 {
+    queue.fill(rect(0, 0, 3, 3), u32(frame))
+    queue.fill(rect(1, 1, 1, 1), 77)
+    draw_on(edit queue, key)
+    expect parse(send_up_to(edit queue, 2 * 13))[0] == key
   }
 }
 
