@@ -18,7 +18,7 @@
 - A copy needs only what was drawn last on its source, and not what's under that.
 - A scroll, which is a copy that overlaps its own source, doesn't trim the copies that were waiting when the current round began. So a window that scrolls faster than the link still catches up in each round.
 - Trimming happens when an update is added. Pixels that were kept for a copy stay queued if that copy is dropped later, until something covers them again.
-- If the sources of queued copies cut a new update's area into more than 64 rectangles, the extra ones trim nothing.
+- If queued copies, and what's drawn under their sources, cut a new update's area into more than 64 rectangles, the smallest trim nothing.
 - The limits count what's left after trimming, with each slice as an update. They don't count the update that's being sent.
 - A trim has room for twice `max_updates` and four more while it works. If it needs more, the backlog becomes a refresh.
 - A rectangle with no pixels, or a copy to its own place, draws and sends nothing. An empty block isn't refused, whatever pixels come with it.

@@ -17,7 +17,7 @@ pub fn Region.reset(edit self, area: Area) {
   @size = 1
 }
 
-// Adds an area, if there's room. Joining it to a neighbor keeps a long
+// Adds an area. Joining it to a neighbor keeps a long
 // run of scrolls from using up a rectangle each.
 pub fn Region.add(edit self, area: Area) {
   claim every x: Int {
@@ -81,10 +81,14 @@ pub fn Region.remove(edit self, hole: Area) {
   }
 }
 
+// A region that's full gives up its smallest area, which may be this one.
 fn Region.keep(edit self, area: Area) {
   if @size < @slots.size {
     @slots[@size] = area
     @size += 1
+  } else if @slots.find_min_by(other => other.pixel_count()) is some(smallest)
+      and @slots[smallest].pixel_count() < area.pixel_count() {
+    @slots[smallest] = area
   }
 }
 

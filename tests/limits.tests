@@ -49,6 +49,19 @@ test "copies can cut a new update's area into 64 rectangles, and all of those ar
   expect kept == if copies == 63 { 63 } else { 64 + 1 }
 }
 
+test "past 64 rectangles, it's the smallest that are left untrimmed" {
+  var queue = Queue(200, 20, roomy)
+  queue.fill(rect(0, 0, 200, 10), 1)
+  queue.copy_rect(rect(100, 5, 1, 1), Point { x: 0, y: 19 })
+  for n in 0..100 { queue.fill(rect(2 * n, 0, 1, 1), 2) }
+  queue.copy_rect(rect(0, 0, 200, 1), Point { x: 0, y: 18 })
+  queue.fill(rect(0, 0, 200, 10), 3)
+
+  // The dots fill up the rectangles first. Of the rows below them, only one pixel is needed.
+  kept = sent(edit queue).filter(draw => draw is :fill(area, 1) and area.y > 0)
+  expect kept == [:fill(rect(100, 5, 1, 1), 1)]
+}
+
 test "a backlog becomes a refresh just when an unlimited one passes the limits" (seed: u32) {
   var rng = random.new(seed)
   max_updates = rng.below(20)
