@@ -203,8 +203,8 @@ fn Backlog.place_for(self, update: Update, wanted: Size) -> Size {
 // way protects its source, but only as far back as the update that last draws there.
 //
 // Returns the place of the oldest update that was dropped, or the back if none was. `newer` should
-// inherit it, since its area has been out of date for that long.
-// Returns none if it runs out of places.
+// inherit it, since its area has been out of date for that long. Returns none if it runs out of
+// places.
 fn Backlog.trim(edit self, newer: Update) -> Size? {
   spec before = (old @lineup).updates()
   spec is_unprotected = is_unread(newer.area, before) and not newer.reads(newer.area)
@@ -263,7 +263,8 @@ fn Backlog.trim(edit self, newer: Update) -> Size? {
     if pieces_end == index { behind_place = @lineup.size - index }
     for at in reverse index..pieces_end {
       invariant if is_unprotected { @obsolete.areas() == [newer.area] }
-      invariant @obsolete.is_inside(newer.area)
+
+      // Nothing that's drawn in the region ahead of this piece would be seen.
       invariant is_unseen(@obsolete, @lineup.updates()[at..], newer)
 
       piece = @lineup.updates()[at]

@@ -39,10 +39,6 @@ pub proof fn drawing_up_to(updates: [Update], end: Int, x: Int, y: Int) {
     :before(from_x, from_y) => picture(updates[..end], from_x, from_y)
     else => picture(updates[end..], x, y)
   }
-
-  prove updates[..end] + updates[end..] == updates
-
-  drawing_in_two_parts(updates[..end], updates[end..], x, y)
 }
 
 // An update can be replaced by its pieces around a hole, if nothing later reads what was cut out.

@@ -17,8 +17,7 @@ pub fn Region.reset(edit self, area: Area) {
   @size = 1
 }
 
-// Adds an area. Joining it to a neighbor keeps a long
-// run of scrolls from using up a rectangle each.
+// Joins the area to a neighbor if it can, or a long run of scrolls would use up a rectangle each.
 pub fn Region.add(edit self, area: Area) {
   claim every x: Int {
     every y: Int {
@@ -41,7 +40,7 @@ pub fn Region.add(edit self, area: Area) {
   @keep(area)
 }
 
-// Takes out a hole. If the rest needs more than `max_areas`, some of that is taken out too, which
+// Takes out a hole. If the rest needs more than `max_areas`, the smallest are taken out too, which
 // is safe because a smaller region only means that less is trimmed.
 pub fn Region.remove(edit self, hole: Area) {
   claim @avoids(hole)
@@ -58,17 +57,12 @@ pub fn Region.remove(edit self, hole: Area) {
 
   for index in reverse 0..@size {
     invariant index <= @size
-    invariant if (old self).avoids(hole) { identical(self, old self) }
 
     // The region only ever shrinks.
     invariant every x: Int {
       every y: Int {
         if @has(x, y) { (old self).has(x, y) }
       }
-    }
-
-    invariant every other: Area {
-      if (old self).is_inside(other) { @is_inside(other) }
     }
 
     area = @slots[index]

@@ -8,7 +8,8 @@ import ./area { Area }
 import ./lineup { Lineup }
 import ./update { Update }
 
-// Each area is kept as a fill, for the sake of a lineup's quick search.
+// Each area is kept as a fill, for the sake of a lineup's quick search. `number` is only compared
+// with those of recent rounds, so it may wrap.
 pub type Round { areas: Lineup, pub readonly number: u32 = 0 }
 
 pub fn Round.new(capacity: Size) -> Round { Round { areas: Lineup(capacity) } }

@@ -34,7 +34,6 @@ pub proof fn past_one_more(
   claim is_unseen(region, updates[at..], newer)
 
   later = updates[at + 1..]
-  prove [updates[at]] + later == updates[at..]
   prove every x: Int {
     every y: Int {
       picture(updates[at..], x, y) == match picture(later, x, y) {
@@ -87,10 +86,6 @@ pub proof fn changes_dont_show(
   } by {
     picture.drawing_up_to(a, a_end, x, y)
     picture.drawing_up_to(b, b_end, x, y)
-    if not newer.hides(x, y) and picture(a[a_end..], x, y) is :before(from_x, from_y) {
-      prove not region.has(from_x, from_y)
-      prove picture(b[..b_end], from_x, from_y) == picture(a[..a_end], from_x, from_y)
-    }
   }
 }
 
