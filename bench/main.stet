@@ -88,6 +88,14 @@ fn main() {
     }
   })
 
+  measure("8x16 glyphs in a window that scrolls", size, 50_000, 300, (edit queue, n) => {
+    match n % 42 {
+      0 => queue.copy_rect(Rect { x: 0, y: 16, width: 800, height: 584 }, Point { x: 0, y: 0 })
+      1 => queue.fill(Rect { x: 0, y: 584, width: 800, height: 16 }, 0)
+      else => queue.put(Rect { x: n % 42 * 8, y: 584, width: 8, height: 16 }, noise[n..][..128])
+    }
+  })
+
   measure("small fills and copies at random", size, 200_000, 12, (edit queue, n) => {
     rect = Rect { x: rng.below(960), y: rng.below(960), width: 24, height: 24 }
     if n % 2 == 0 {
