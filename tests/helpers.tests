@@ -26,6 +26,13 @@ pub fn send_up_to(edit queue: Queue, limit: Size) -> List<u8> {
   bytes
 }
 
+// Sends the next update of a queue that's between updates, if it has one.
+pub fn send_one(edit queue: Queue) -> List<u8> {
+  header = send_up_to(edit queue, 13)
+  if header.first() is not some(2 | 4) { return header }
+  header + send_up_to(edit queue, 4 * Int(header.load_le16(5)) * header.load_le16(7))
+}
+
 pub fn drain(edit queue: Queue) -> List<u8> {
   bytes = send_up_to(edit queue, queue.unsent_bytes() + 1)
   expect queue.is_drained()

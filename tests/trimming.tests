@@ -1,7 +1,7 @@
 import random
 import ../sendqueue { Options, Point, Queue, Viewer }
-import ./helpers { counting, drain, draw_on, rect, roomy, sent }
-import ./plain { Draw, overlap, random_draw }
+import ./helpers { counting, drain, draw_on, rect, roomy, send_one, sent }
+import ./plain { Draw, random_draw }
 
 fn sent_for(draws: [Draw]) -> List<Draw> {
   var queue = Queue(8, 8, roomy)
@@ -138,12 +138,11 @@ fn dots_of(draw: Draw) -> List<Dot> {
 fn add_plainly(edit waiting: List<List<Dot>>, draw: Draw) {
   // A copy to its own place does nothing.
   dots = dots_of(draw).filter(dot => dot.ink != :from(dot.x, dot.y))
-  area = Set.of(dots.map(dot => (dot.x, dot.y)))
   var covered = Set<(Int, Int)>()
   waiting.push(dots)
   for age in reverse 0..waiting.size {
     waiting[age].retain(dot => not covered.has((dot.x, dot.y)))
-    covered.extend(waiting[age].map(dot => (dot.x, dot.y)).filter(point => area.has(point)))
+    covered.extend(waiting[age].map(dot => (dot.x, dot.y)))
     for dot in waiting[age] {
       if dot.ink is :from(x, y) { _ = covered.swap_remove((x, y)) }
     }
@@ -167,34 +166,39 @@ test "exactly the pixels that a plain version keeps are sent" (seed: u32) {
   expect histories(sent_for(draws).map(dots_of)) == histories(waiting)
 }
 
-// Plays the updates as a viewer would, and returns the pixels that are painted over before any copy
+// Plays the updates as a viewer would, and returns the dots that are painted over before any copy
 // has read them.
-fn wasted_points(updates: [Draw]) -> List<(Int, Int)> {
-  var unread = Set<(Int, Int)>(), wasted = List<(Int, Int)>()
+fn wasted_dots(updates: [Draw]) -> List<Dot> {
+  var unread = Map<(Int, Int), Dot>(), wasted = List<Dot>()
   for dots in updates.map(dots_of) {
     for dot in dots {
       if dot.ink is :from(x, y) { _ = unread.swap_remove((x, y)) }
     }
 
     for dot in dots {
-      if unread.has((dot.x, dot.y)) { wasted.push((dot.x, dot.y)) }
-      unread.add((dot.x, dot.y))
+      if unread.get((dot.x, dot.y)) is some(under) { wasted.push(under) }
+      unread[(dot.x, dot.y)] = dot
     }
   }
 
   wasted
 }
 
-test "nothing under a new update is sent only to be painted over" (seed: u32) {
+test "after any draw, nothing that's waiting would be sent only to be painted over" (seed: u32) {
   var rng = random.new(seed), queue = Queue(8, 8, roomy)
   for _ in 0..30 {
-    draw = random_draw(edit rng, 8, 8)
-    draw_on(edit queue, draw)
-
-    // A copy to its own place does nothing.
-    if draw is :copy_rect(from, _) and from == draw.target() { continue }
+    draw_on(edit queue, random_draw(edit rng, 8, 8))
     var drained = copy queue
-    wasted = wasted_points(sent(edit drained))
-    expect wasted.filter(((x, y)) => overlap(draw.target(), rect(x, y, 1, 1))) == []
+    expect wasted_dots(sent(edit drained)) == []
+  }
+}
+
+test "while the link runs, that still holds for fills and blocks" (seed: u32) {
+  var rng = random.new(seed), queue = Queue(8, 8, roomy)
+  for _ in 0..60 {
+    if rng.chance(0.3) { _ = send_one(edit queue) }
+    draw_on(edit queue, random_draw(edit rng, 8, 8))
+    var drained = copy queue
+    expect wasted_dots(sent(edit drained)).filter(dot => dot.ink is :color(_)) == []
   }
 }
