@@ -4,7 +4,6 @@
 The times here are at 1920 by 1080, on a link of 1 MB/s.
 - **May trimming freeze an area that only copies draw on?** The spec has a new update clip what it covers, so today it may. If each frame of a video is copied elsewhere, and the link can't keep up, each copy is replaced before it's sent, and that area waits until the video stops. The alternative is for every copy to leave the current round's copies alone, as a scroll does.
 - **May a scroll leave covered copies queued?** It's read as yes, for those from before the current round. Otherwise a window that scrolls faster than the link would freeze, where now it catches up every 2 or 3 seconds.
-- **Should dropping a copy free what was kept for it?** It's read as no, since the spec only has an update clip what it covers. So a block that's copied, and then painted over in both places, is still sent.
 - **Should a new update trim a refresh that hasn't begun?** It's read as no. So blanking the screen while one is due takes 8 MB, and not 13 bytes.
 - **How large is "too large"?** By default, more bytes than one full refresh would take, or more than 4,096 waiting updates. Both are options, which go up to 2^40.
 - **How near is "near the pointer"?** By default, an update that draws within 64 pixels of it, across and down. That's an option too.
@@ -22,8 +21,8 @@ The times here are at 1920 by 1080, on a link of 1 MB/s.
 ## Other rules that a user would notice
 - A copy needs only what was drawn last on its source, and not what's under that.
 - A scroll, which is a copy that overlaps its own source, doesn't trim the copies that were waiting when the current round began.
-- Trimming happens when an update is added. Pixels that were kept for a copy stay queued if that copy is dropped later, until something covers them again.
-- If queued copies, and what's drawn under their sources, cut a new update's area into more than 64 rectangles, the smallest trim nothing. That starts at about 20 scattered copies, and at 200 most of the area is left untrimmed.
+- When a draw drops or trims a copy, the covered pixels that only the lost part needed go before the draw returns, and so on through a chain of copies.
+- If queued copies, and what's drawn under their sources, cut a new update's area into more than 64 rectangles, the smallest trim nothing. That starts at about 20 scattered copies, and at 200 most of the area is left untrimmed. The same limit applies to each update that a lost copy needed, as later updates cut it up.
 - The limits count what's left after trimming, with each slice as an update. They don't count the update that's being sent.
 - A trim has room for twice `max_updates` and four more while it works. If it needs more, the backlog becomes a refresh.
 - A rectangle with no pixels, or a copy to its own place, draws and sends nothing. An empty block isn't refused, whatever pixels come with it.

@@ -48,19 +48,32 @@ pub fn Area.overlap_with(self, other: Area) -> Area? {
   )
 }
 
+// Returns the smallest area that contains this one, and the other if there is one.
+pub fn Area.around(self, other: Area?) -> Area {
+  second = other else return self
+  Area {
+    left: min(@left, second.left),
+    top: min(@top, second.top),
+    right: max(@right, second.right),
+    bottom: max(@bottom, second.bottom),
+  }
+}
+
+// Moves an area as far as it is from one corner to another. Returns none if that's outside any
+// screen.
+pub fn Area.shifted(self, from: Corner, to: Corner) -> Area? {
+  across = Int(to.x) - from.x
+  down = Int(to.y) - from.y
+  Area.between(@left + across, @top + down, @right + across, @bottom + down)
+}
+
 // Returns the two as one area, or none unless they share a whole side.
 pub fn Area.joined_to(self, other: Area) -> Area? {
   is_stacked =
     @left == other.left and @right == other.right and (@bottom == other.top or other.bottom == @top)
   is_beside =
     @top == other.top and @bottom == other.bottom and (@right == other.left or other.right == @left)
-  if not (is_stacked or is_beside) { return none }
-  Area.between(
-    min(@left, other.left),
-    min(@top, other.top),
-    max(@right, other.right),
-    max(@bottom, other.bottom),
-  )
+  if is_stacked or is_beside { @around(other) } else { none }
 }
 
 // Returns what's outside a hole: the whole rows above it, the parts to its left and to its right,

@@ -1,6 +1,7 @@
 // The updates that haven't begun sending, in an order that gives the right picture.
 
 import ./area { Area }
+import ./cover { Freed, find_covered }
 import ./lineup { Lineup }
 import ./order { can_go_first }
 import ./picture { picture }
@@ -28,6 +29,7 @@ pub type Backlog {
 
   // Scratch space for `trim`.
   obsolete: Region,
+  unread: Region,
 
   // The whole screen's area. This is only for proofs.
   pub readonly screen: ProofOnly<Area>,
@@ -51,6 +53,7 @@ pub fn Backlog.new(max_updates: Limit, max_bytes: Limit, screen: ProofOnly<Area>
     lineup: Lineup(2 * max_updates + 4),
     pool: Pool(max_bytes / wire.pixel_size),
     obsolete: Region(),
+    unread: Region(),
     screen,
   }
 }
@@ -200,7 +203,8 @@ fn Backlog.place_for(self, update: Update, wanted: Size) -> Size {
 
 // Cuts away what `newer` will paint over, unless a copy reads it first. A copy only needs the
 // updates ahead of it, so this goes from the back to the front. Each copy that's left on the
-// way protects its source, but only as far back as the update that last draws there.
+// way protects its source, but only as far back as the update that last draws there. What a trimmed
+// copy protected elsewhere is then released.
 //
 // Returns the place of the oldest update that was dropped, or the back if none was. `newer` should
 // inherit it, since its area has been out of date for that long. Returns none if it runs out of
@@ -226,10 +230,10 @@ fn Backlog.trim(edit self, newer: Update) -> Size? {
   if newer.source() is some(source) { @obsolete.remove(source) }
 
   // What conflicts with a fill is what draws on its area or reads it.
-  cover = Update { area: newer.area, paint: :fill(0) }
+  cover = Update.fill_of(newer.area)
 
-  // The place is counted from the back, where cuts that are nearer the front don't move it.
-  var end = @lineup.size, behind_place: Size = 0
+  // Places are counted from the back, where cuts that are nearer the front don't move them.
+  var end = @lineup.size, behind_place: Size = 0, freed = Freed {}, behind_freed: Size = 0
   while @lineup.find_last_conflict(cover, 0, end) is some(index) {
     invariant @obsolete.is_inside(newer.area)
     invariant is_unseen(@obsolete, @lineup.updates()[end..], newer)
@@ -250,7 +254,12 @@ fn Backlog.trim(edit self, newer: Update) -> Size? {
 
     spec uncut = @lineup.updates()
     proof unseen.past_updates_that_spare_it(@obsolete, uncut, index + 1, end, newer)
-    is_left_whole = newer.lets_finish(@lineup.updates()[index])
+    older = @lineup.updates()[index]
+    is_left_whole = newer.lets_finish(older)
+
+    // What's freed inside `newer`'s area is cut by this loop.
+    if freed.bounds is none { behind_freed = @lineup.size - index - 1 }
+    if not is_left_whole { freed.add(older, @obsolete, newer.area) }
     pieces_end: Size = if is_left_whole { index + 1 } else { try @cut_out_obsolete(index) }
     proof unseen.changes_dont_show(
       @obsolete,
@@ -277,7 +286,29 @@ fn Backlog.trim(edit self, newer: Update) -> Size? {
     end = index
   }
 
-  @lineup.size - behind_place
+  @release(edit freed, @lineup.size - behind_freed, newer, @lineup.size - behind_place)
+}
+
+// Cuts away the covered pixels that were only kept for the lost parts of copies, from the updates
+// before `start`. That may cut more copies, which frees more.
+//
+// Returns where `place` has moved to, or none if it runs out of places.
+fn Backlog.release(edit self, edit freed: Freed, start: Size, newer: Update, place: Size) -> Size? {
+  var end = start, moved = place
+  while freed.bounds is some(bounds)
+      and @lineup.find_last_meeting(freed.footprint, end) is some(index) {
+    decreases end
+
+    end = index
+    older = @lineup.updates()[index]
+    part = older.area.overlap_with(bounds) else continue
+    find_covered(@lineup, index, part, newer, edit @obsolete, edit @unread)
+    freed.add(older, @obsolete)
+    pieces_end = try @cut_out_obsolete(index)
+    if index < moved { moved = moved + pieces_end - index - 1 }
+  }
+
+  moved
 }
 
 // Replaces one update by its pieces that aren't obsolete. Returns the index that follows them, or

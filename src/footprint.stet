@@ -21,7 +21,7 @@ pub fn Footprint.of(update: Update) -> Footprint {
   if update.source() is some(source) { drawn.union(Footprint.of_area(source)) } else { drawn }
 }
 
-fn Footprint.union(self, other: Footprint) -> Footprint {
+pub fn Footprint.union(self, other: Footprint) -> Footprint {
   Footprint { columns: @columns | other.columns, rows: @rows | other.rows }
 }
 

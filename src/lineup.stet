@@ -19,7 +19,7 @@ pub type Lineup {
 pub fn Lineup.new(capacity: Size) -> Lineup {
   claim result.size == 0 and result.capacity() == capacity
 
-  unused = Update { area: Area.first_pixel(), paint: :fill(0) }
+  unused = Update.fill_of(Area.first_pixel())
   Lineup {
     slots: List.filled(capacity, unused),
     footprints: List.filled(capacity, Footprint.of(unused)),
@@ -110,8 +110,27 @@ pub fn Lineup.find_drawing_on(self, area: Area, from: Size) -> Size? {
 
   claim every index in from..(result else @size) { not @updates()[index].area.overlaps(area) }
 
+  var next = from
+  loop {
+    invariant from <= next <= @size
+    invariant every passed in from..next { not @updates()[passed].area.overlaps(area) }
+    decreases @size - next
+
+    index = try @find_touching(area, next)
+    if @updates()[index].area.overlaps(area) { return index }
+    next = index + 1
+  }
+}
+
+// Finds the first update from `from` on that draws on an area or reads it.
+pub fn Lineup.find_touching(self, area: Area, from: Size) -> Size? {
+  require from <= @size
+
+  claim if result is some(found) { from <= found < @size and @updates()[found].touches(area) }
+  claim every index in from..(result else @size) { not @updates()[index].touches(area) }
+
   prove every index in 0..@size {
-    if @updates()[index].area.overlaps(area) {
+    if @updates()[index].touches(area) {
       @footprints[@start + index].meets(Footprint.of_area(area))
     }
   } by {
@@ -122,14 +141,23 @@ pub fn Lineup.find_drawing_on(self, area: Area, from: Size) -> Size? {
   var next = from
   loop {
     invariant from <= next <= @size
-    invariant every passed in from..next { not @updates()[passed].area.overlaps(area) }
+    invariant every passed in from..next { not @updates()[passed].touches(area) }
     decreases @size - next
 
     rest = @footprints[@start + next..@start + @size]
     index = next + try footprint.find_first_meeting(rest, wanted)
-    if @updates()[index].area.overlaps(area) { return index }
+    if @updates()[index].touches(area) { return index }
     next = index + 1
   }
+}
+
+// Finds the last update before `end` that may touch a footprint's areas.
+pub fn Lineup.find_last_meeting(self, wanted: Footprint, end: Size) -> Size? {
+  require end <= @size
+
+  claim if result is some(found) { found < end }
+
+  footprint.find_last_meeting(@footprints[@start..@start + end], wanted)
 }
 
 // Finds the last update in `from..to` that conflicts with the given one.

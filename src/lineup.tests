@@ -38,6 +38,9 @@ test "a lineup holds and finds what a plain list does" (seed: u32) {
     expect lineup.find_drawing_on(wanted.area, from)
       == plain[from..].find_where(other => other.area.overlaps(wanted.area)).map(at => from + at)
 
+    expect lineup.find_touching(wanted.area, from)
+      == plain[from..].find_where(other => other.touches(wanted.area)).map(at => from + at)
+
     expect lineup.find_last_conflict(wanted, from, to)
       == plain[from..to].find_last_where(other => other.conflicts(wanted)).map(at => from + at)
   }

@@ -1,4 +1,4 @@
-// The part of the screen that a new update makes obsolete, as areas that don't overlap.
+// A part of the screen that a trim is working on, as areas that don't overlap.
 
 import ./area { Area }
 
@@ -9,6 +9,7 @@ pub type Region { slots: List<Area>, size: Size = 0 }
 
 pub fn Region.new() -> Region { Region { slots: List.filled(max_areas, Area.first_pixel()) } }
 pub fn Region.areas(self) -> [Area] { @slots[..@size] }
+pub fn Region.clear(edit self) { @size = 0 }
 
 pub fn Region.reset(edit self, area: Area) {
   claim @areas() == [area]

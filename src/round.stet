@@ -56,6 +56,6 @@ fn Round.insert(edit self, index: Size, area: Area) -> Bool {
   require index <= @areas.size
 
   if @areas.room() == 0 { return false }
-  @areas.insert(index, Update { area, paint: :fill(0) })
+  @areas.insert(index, Update.fill_of(area))
   true
 }

@@ -13,6 +13,9 @@ pub type Paint = fill(Pixel) | block(Rows) | copy_from(Corner)
 pub data Update { area: Area, paint: Paint, round: u32 = 0 }
   where if paint is :copy_from(from) { area.moved_to(from) is not none }
 
+// Returns an update that stands for an area, where its color doesn't matter.
+pub fn Update.fill_of(area: Area) -> Update { Update { area, paint: :fill(0) } }
+
 // Returns one row of a block that's `width` pixels wide.
 pub fn Rows.row(self, buffer: [Pixel], row: Size, width: Size) -> [Pixel] {
   proved require @start + row * @stride + width <= buffer.size
@@ -44,9 +47,17 @@ pub fn Update.source(self) -> Area? {
   if @paint is :copy_from(corner) { @area.moved_to(corner) } else { none }
 }
 
+// Returns what a copy reads in order to draw on an area.
+pub fn Update.source_for(self, area: Area) -> Area? {
+  :copy_from(from) = @paint else return none
+  (try area.overlap_with(@area)).shifted(@area.corner(), from)
+}
+
 pub fn Update.reads(self, area: Area) -> Bool {
   @source() is some(source) and source.overlaps(area)
 }
+
+pub fn Update.touches(self, area: Area) -> Bool { @area.overlaps(area) or @reads(area) }
 
 // Whether this is a scroll, and the other a copy from before this round. If scrolls trimmed those,
 // a window that scrolls faster than the link can follow would lose each before it was sent.

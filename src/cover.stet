@@ -1,0 +1,59 @@
+// Finds the covered pixels that no copy needs any more, once a trim has cut some copies.
+
+import ./area { Area }
+import ./footprint { Footprint }
+import ./lineup { Lineup }
+import ./region { Region }
+import ./update { Update }
+
+// What the lost parts of copies would have read. It only says where to look, so it may take in more
+// than that, and its size doesn't depend on how many there are.
+pub data Freed { bounds: Area? = none, footprint: Footprint = Footprint { columns: 0, rows: 0 } }
+
+// Adds what an update reads in order to draw on a region, unless that's all inside `ignored`.
+pub fn Freed.add(edit self, update: Update, lost: Region, ignored: Area? = none) {
+  for hole in lost.areas() {
+    source = update.source_for(hole) else continue
+    if ignored is some(area) and area.contains(source) { continue }
+    @bounds = source.around(@bounds)
+    @footprint = @footprint.union(Footprint.of_area(source))
+  }
+}
+
+// Sets `covered` to the pixels in `part` of the update at `index` that are painted over before any
+// copy has read them. `newer` counts as the last update, and `unread` is scratch space.
+pub fn find_covered(
+  waiting: Lineup,
+  index: Size,
+  part: Area,
+  newer: Update,
+  edit covered: Region,
+  edit unread: Region,
+) {
+  require index < waiting.size
+
+  older = waiting.updates()[index]
+  covered.clear()
+  unread.reset(part)
+  var next = index + 1
+  while not unread.areas().is_empty() and waiting.find_touching(part, next) is some(at) {
+    decreases waiting.size - next
+
+    pass(waiting.updates()[at], older, edit covered, edit unread)
+    next = at + 1
+  }
+
+  pass(newer, older, edit covered, edit unread)
+}
+
+// Settles the pixels of `older` that the next update reads or paints over.
+fn pass(later: Update, older: Update, edit covered: Region, edit unread: Region) {
+  if later.source() is some(source) { unread.remove(source) }
+  if not later.lets_finish(older) {
+    for area in unread.areas() {
+      if area.overlap_with(later.area) is some(hidden) { covered.add(hidden) }
+    }
+  }
+
+  unread.remove(later.area)
+}
