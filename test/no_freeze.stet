@@ -1,0 +1,91 @@
+// Draws busy scenes every 40 ms for a minute, at 1920 by 1080, over a link that can't keep up. No
+// pixel that's drawn on may go 10 seconds without changing on the viewer, and no refresh may become
+// due.
+
+import sendqueue { Link, Point, Queue, Rect, Viewer }
+
+const width = 1920
+const height = 1080
+const tick = 40ms
+const ticks = 1500
+
+type Draw = fill(Rect) | put(Rect) | copy_rect(Rect, Point)
+
+fn fill(x: Int, y: Int, across: Int, down: Int) -> Draw {
+  :fill(Rect { x, y, width: across, height: down })
+}
+
+fn put(x: Int, y: Int, across: Int, down: Int) -> Draw {
+  :put(Rect { x, y, width: across, height: down })
+}
+
+fn copy_rect(x: Int, y: Int, across: Int, down: Int, to: (Int, Int)) -> Draw {
+  :copy_rect(Rect { x, y, width: across, height: down }, Point { x: to.0, y: to.1 })
+}
+
+// Returns the longest that a pixel of the viewer stood still, of those that change on the source.
+fn longest_freeze(title: Str, scene: [Draw]) -> Duration {
+  var queue = Queue(width, height), viewer = Viewer(width, height), link = Link(1_250_000)
+  var shown = copy viewer.screen.pixels, changed_at = List.filled(width * height, u16(0))
+  var colors = List.filled(width * height, u32(0)), color: u32 = 0, longest = 0
+  for now in 1..=ticks {
+    for draw in scene {
+      color += 1
+      match draw {
+        :fill(rect) => queue.fill(rect, color)
+        :put(rect) => {
+          colors[..rect.width * rect.height].fill(color)
+          queue.put(rect, colors[..rect.width * rect.height])
+        }
+        :copy_rect(from, to) => queue.copy_rect(from, to)
+      }
+
+      if queue.is_refresh_due { panic("{title}: a refresh became due after {tick * now}") }
+    }
+
+    _ = link.run(tick, edit queue, edit viewer)
+    for start in 0..shown.size by width {
+      if shown[start..][..width] == viewer.screen.pixels[start..][..width] { continue }
+      for at in start..start + width {
+        if shown[at] == viewer.screen.pixels[at] { continue }
+        longest = max(longest, now - changed_at[at])
+        shown[at] = viewer.screen.pixels[at]
+        changed_at[at] = u16(now)
+      }
+    }
+  }
+
+  for at, pixel in queue.source.pixels {
+    if pixel != 0 { longest = max(longest, ticks - changed_at[at]) }
+  }
+
+  _ = link.run(1h, edit queue, edit viewer)
+  if viewer.screen.pixels != queue.source.pixels { panic("{title}: the screens differ") }
+  tick * longest
+}
+
+fn main() -> u8 {
+  video = put(100, 100, 640, 360)
+  mirror = copy_rect(100, 100, 640, 360, (1000, 600))
+  corner = copy_rect(100, 100, 160, 90, (1000, 600))
+  scroll = copy_rect(100, 116, 1200, 784, (100, 100))
+  new_line = put(100, 884, 1200, 16)
+  lines = List.filled_by(49, i => copy_rect(100, 116 + 16 * i, 1200, 16, (100, 100 + 16 * i)))
+  scenes: List<(Text, List<Draw>)> = [
+    ("a video that's copied", [video, mirror]),
+    ("the same, onto a fill", [video, fill(1000, 600, 640, 360), mirror]),
+    ("a video whose corner is copied", [video, corner]),
+    ("a long scroll", [copy_rect(100, 600, 1200, 300, (100, 100)), put(100, 400, 1200, 500)]),
+    ("a log with a copy for each line", lines + [new_line]),
+    ("a badge over a log", [scroll, new_line, put(1100, 120, 100, 60)]),
+  ]
+
+  var code: u8 = 0
+  for (title, scene) in scenes {
+    longest = longest_freeze(title, scene)
+    Console.print("{title}: stood still for {longest}")
+    if longest >= 10s { code = 1 }
+  }
+
+  code
+}
