@@ -1,0 +1,86 @@
+// Whatever is drawn, each pixel of the viewer soon shows a color that the source has had there
+// since any given moment.
+
+import random
+import ../sendqueue { Options, Point, Queue, Viewer }
+import ./helpers { draw_on, send_up_to }
+import ./plain { Draw, random_draw }
+
+// A queue and its viewer, which fails a test if a pixel is out of date for longer than README.md
+// allows.
+type Session {
+  queue: Queue,
+  viewer: Viewer,
+  bound: Int,
+  color: u32 = 0,
+
+  // For each pixel that the viewer is behind on, the colors that the source has had since the
+  // moment that was picked.
+  behind: Map<Int, List<u32>> = Map(),
+  waited: Int = 0,
+  moments: Int = 0,
+}
+
+fn Session.new(width: Int, height: Int, options: Options, pointer: Point?) -> Session {
+  var queue = Queue(width, height, Options { ..options, pointer_radius: 0 })
+  queue.move_pointer(pointer)
+  refresh = 13 + 4 * width * height
+  bound = ((options.max_bytes else refresh) + refresh) * if pointer is none { 6 } else { 11 }
+  Session { queue, viewer: Viewer(width, height), bound }
+}
+
+// Draws in a color that hasn't been used before.
+fn Session.draw(edit self, draw: Draw) {
+  @color += 1
+  draw_on(edit @queue, match draw {
+    :fill(area, _) => :fill(area, @color)
+    :put(area, _) => :put(area, List.filled(area.width * area.height, @color))
+    :copy_rect(_, _) => draw
+  })
+
+  for at, edit colors in @behind { colors.push_unique(@queue.source.pixels[at]) }
+}
+
+// Sends some bytes. Once the viewer has caught up with one moment, this picks the next.
+fn Session.carry(edit self, limit: Size) {
+  if @behind.is_empty() {
+    for at, color in @queue.source.pixels { @behind[at] = [color] }
+    @waited = 0
+    @moments += 1
+  }
+
+  bytes = send_up_to(edit @queue, limit)
+  @viewer.receive(bytes)
+  @waited += bytes.size
+  @behind.retain((at, colors) => not colors.has(@viewer.screen.pixels[at]))
+  expect @behind.is_empty() or @waited < @bound
+}
+
+// Draws a random scene over and over. After each of its draws, the link carries some bytes, or
+// none.
+fn play_scene(edit session: Session, edit rng: random.Rng, may_refresh: Bool) {
+  side = session.viewer.screen.width
+  scene = List.filled_by(rng.between(2, 7), _ => random_draw(edit rng, side, side))
+  var bytes = scene.map(_ => if rng.chance(0.3) { rng.below(30) } else { 0 })
+  bytes[rng.below(scene.size)] += rng.between(1, 20)
+  while session.moments < 10 {
+    for at, draw in scene {
+      session.draw(draw)
+      expect may_refresh or not session.queue.is_refresh_due
+      if bytes[at] > 0 { session.carry(bytes[at]) }
+    }
+  }
+}
+
+test "no scene freezes any pixel, or needs a refresh not to" (seed: u32) {
+  pointer = each(none, some(Point { x: 2, y: 2 }))
+  var rng = random.new(seed), session = Session(5, 5, Options { max_bytes: 3000 }, pointer)
+  play_scene(edit session, edit rng, false)
+}
+
+test "no scene freezes any pixel under tight limits either" (seed: u32) {
+  var rng = random.new(seed)
+  options = Options { max_updates: rng.below(20), max_bytes: rng.below(600) }
+  var session = Session(6, 6, options, each(none, some(Point { x: 2, y: 2 })))
+  play_scene(edit session, edit rng, true)
+}
