@@ -2,6 +2,7 @@
 
 import ./area { Area }
 import ./cover { Freed, find_covered }
+import ./hold { Hold }
 import ./lineup { Lineup }
 import ./order { can_go_first }
 import ./picture { picture }
@@ -77,7 +78,7 @@ pub fn Backlog.clear(edit self) {
 
 // Adds an update, and trims those that it covers. If it's a block, its rows are copied from
 // `buffer`. Returns false if the backlog would be too large, and then the caller has to clear it.
-pub fn Backlog.add(edit self, update: Update, buffer: [Pixel]) -> Bool {
+pub fn Backlog.add(edit self, update: Update, buffer: [Pixel], hold: Hold) -> Bool {
   proved require update.is_on(@screen) and update.rows_end() <= buffer.size
 
   // It has the effect of the old backlog, followed by the update.
@@ -110,7 +111,7 @@ pub fn Backlog.add(edit self, update: Update, buffer: [Pixel]) -> Bool {
     @lineup.size >= @max_updates or @bytes + update.wire_size() > @max_bytes
   }
 
-  inherited = @trim(update) else return false
+  inherited = @trim(update, hold) else return false
   if @lineup.size >= @max_updates or @bytes + update.wire_size() > @max_bytes { return false }
 
   // Starting the pool over keeps a queue that isn't busy in the processor's cache.
@@ -209,7 +210,7 @@ fn Backlog.place_for(self, update: Update, wanted: Size) -> Size {
 // Returns the place of the oldest update that was dropped, or the back if none was. `newer` should
 // inherit it, since its area has been out of date for that long. Returns none if it runs out of
 // places.
-fn Backlog.trim(edit self, newer: Update) -> Size? {
+fn Backlog.trim(edit self, newer: Update, hold: Hold) -> Size? {
   spec before = (old @lineup).updates()
   spec is_unprotected = is_unread(newer.area, before) and not newer.reads(newer.area)
 
@@ -255,7 +256,7 @@ fn Backlog.trim(edit self, newer: Update) -> Size? {
     spec uncut = @lineup.updates()
     proof unseen.past_updates_that_spare_it(@obsolete, uncut, index + 1, end, newer)
     older = @lineup.updates()[index]
-    is_left_whole = newer.lets_finish(older)
+    is_left_whole = hold.spares(older, newer)
 
     // What's freed inside `newer`'s area is cut by this loop.
     if freed.bounds is none { behind_freed = @lineup.size - index - 1 }
@@ -286,14 +287,21 @@ fn Backlog.trim(edit self, newer: Update) -> Size? {
     end = index
   }
 
-  @release(edit freed, @lineup.size - behind_freed, newer, @lineup.size - behind_place)
+  @release(edit freed, @lineup.size - behind_freed, newer, hold, @lineup.size - behind_place)
 }
 
 // Cuts away the covered pixels that were only kept for the lost parts of copies, from the updates
 // before `start`. That may cut more copies, which frees more.
 //
 // Returns where `place` has moved to, or none if it runs out of places.
-fn Backlog.release(edit self, edit freed: Freed, start: Size, newer: Update, place: Size) -> Size? {
+fn Backlog.release(
+  edit self,
+  edit freed: Freed,
+  start: Size,
+  newer: Update,
+  hold: Hold,
+  place: Size,
+) -> Size? {
   var end = start, moved = place
   while freed.bounds is some(bounds)
       and @lineup.find_last_meeting(freed.footprint, end) is some(index) {
@@ -302,7 +310,7 @@ fn Backlog.release(edit self, edit freed: Freed, start: Size, newer: Update, pla
     end = index
     older = @lineup.updates()[index]
     part = older.area.overlap_with(bounds) else continue
-    find_covered(@lineup, index, part, newer, edit @obsolete, edit @unread)
+    find_covered(@lineup, index, part, newer, hold, edit @obsolete, edit @unread)
     freed.add(older, @obsolete)
     pieces_end = try @cut_out_obsolete(index)
     if index < moved { moved = moved + pieces_end - index - 1 }

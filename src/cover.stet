@@ -2,6 +2,7 @@
 
 import ./area { Area }
 import ./footprint { Footprint }
+import ./hold { Hold }
 import ./lineup { Lineup }
 import ./region { Region }
 import ./update { Update }
@@ -27,6 +28,7 @@ pub fn find_covered(
   index: Size,
   part: Area,
   newer: Update,
+  hold: Hold,
   edit covered: Region,
   edit unread: Region,
 ) {
@@ -39,17 +41,17 @@ pub fn find_covered(
   while not unread.areas().is_empty() and waiting.find_touching(part, next) is some(at) {
     decreases waiting.size - next
 
-    pass(waiting.updates()[at], older, edit covered, edit unread)
+    pass(waiting.updates()[at], older, hold, edit covered, edit unread)
     next = at + 1
   }
 
-  pass(newer, older, edit covered, edit unread)
+  pass(newer, older, hold, edit covered, edit unread)
 }
 
 // Settles the pixels of `older` that the next update reads or paints over.
-fn pass(later: Update, older: Update, edit covered: Region, edit unread: Region) {
+fn pass(later: Update, older: Update, hold: Hold, edit covered: Region, edit unread: Region) {
   if later.source() is some(source) { unread.remove(source) }
-  if not later.lets_finish(older) {
+  if not hold.spares(older, later) {
     for area in unread.areas() {
       if area.overlap_with(later.area) is some(hidden) { covered.add(hidden) }
     }

@@ -41,7 +41,7 @@ pub fn Priority.next(edit self, waiting: Lineup) -> Size {
   }
 
   update = waiting.updates()[index]
-  @round.mark_sent(update.area)
+  @round.mark_sent(update)
   @lead = if index == turn {
     max(@lead - update.wire_size(), 0)
   } else {

@@ -7,7 +7,7 @@ import ./order { Priority }
 import ./outbox { Outbox }
 import ./screen { Pixel, Screen, Side, pixel_at }
 import ./transcript { Message, Reading, color_after, read }
-import ./update { Origin, Rows, Update, origin }
+import ./update { Origin, Rows, Serial, Update, origin }
 import ./wire { Header }
 
 pub data Options {
@@ -40,6 +40,7 @@ pub type Queue {
   outbox: Outbox,
   pointer_radius: u16,
   priority: Priority,
+  last_serial: Serial = 0,
 
   // A refresh shows the source as it is when the refresh begins, so while one is due, the backlog
   // stays empty.
@@ -164,7 +165,7 @@ pub fn Queue.copy_rect(edit self, from: Rect, to: Point) fails Refused {
   places = (area_on(@source, from), area_on(@source, Rect { ..from, x: to.x, y: to.y }))
   (some(source), some(area)) = places else return
   if area == source { return }
-  @draw(Update { area, paint: :copy_from(source.corner()), round: @priority.round.number })
+  @draw(Update { area, paint: :copy_from(source.corner()) })
 }
 
 // Says where the pointer is, which may be off the screen. With none, as at the start, no area is
@@ -285,7 +286,12 @@ fn Queue.draw(edit self, update: Update, pixels: [Pixel] = [], stride: Size = 0)
   }
 
   if @is_refresh_due { return }
-  if not @backlog.add(update, @source.pixels) {
+  @last_serial = @last_serial +% 1
+  if not @backlog.add(
+    Update { ..update, serial: @last_serial },
+    @source.pixels,
+    @priority.round.hold,
+  ) {
     @backlog.clear()
     @is_refresh_due = true
   }

@@ -1,61 +1,75 @@
 // The parts of the screen that haven't had their turn on the link yet.
 //
-// A round begins with the areas of the updates that are waiting. An area keeps its turn when its
-// update is cut up or replaced, and what's drawn later gets no turn until the next round. So
-// however fast the backlog changes, the round ends.
+// A round begins with a turn for each update that's waiting. A pixel of that update has had its
+// turn once it's sent, or a newer update is sent there. What's drawn later gets no turn of its own
+// until the next round.
 
 import ./area { Area }
+import ./hold { Hold }
 import ./lineup { Lineup }
-import ./update { Update }
+import ./update { Serial, Update }
 
-// Each area is kept as a fill, for the sake of a lineup's quick search. `number` is only compared
-// with those of recent rounds, so it may wrap.
-pub type Round { areas: Lineup, pub readonly number: u32 = 0 }
+// Each turn is kept as a fill with its update's serial, for the sake of a lineup's quick search.
+pub type Round { turns: Lineup, pub readonly hold: Hold = Hold {} }
 
-pub fn Round.new(capacity: Size) -> Round { Round { areas: Lineup(capacity) } }
-pub spec fn Round.capacity(self) -> Int { @areas.capacity() }
-pub spec fn Round.turns_left(self) -> Int { @areas.size }
-pub fn Round.clear(edit self) { @areas.clear() }
+pub fn Round.new(capacity: Size) -> Round { Round { turns: Lineup(capacity) } }
+pub spec fn Round.capacity(self) -> Int { @turns.capacity() }
+pub spec fn Round.turns_left(self) -> Int { @turns.size }
+pub fn Round.clear(edit self) { @turns.clear() }
 
 pub fn Round.begin(edit self, waiting: Lineup) {
-  @number = @number +% 1
-  @areas.clear()
-  for update in waiting.updates() { _ = @insert(@areas.size, update.area) }
+  require waiting.size <= @turns.size + @turns.room()
+
+  @turns.clear()
+  for update in waiting.updates() {
+    @turns.insert(@turns.size, turn_for(update.area, update.serial))
+  }
+
+  @hold = Hold { round_serial: newest_serial(waiting) }
 }
 
 // Returns the area whose turn it is, or none if the round is over.
-pub fn Round.current(self) -> Area? { @areas.updates().first()?.area }
+pub fn Round.current(self) -> Area? { @turns.updates().first()?.area }
 
 pub fn Round.skip_current(edit self) {
-  require @areas.size > 0
+  require @turns.size > 0
 
-  @areas.remove(0)
+  @turns.remove(0)
 }
 
-// Counts an area as having had its turn, which may leave parts of others that still wait for
-// theirs.
-pub fn Round.mark_sent(edit self, sent: Area) {
+// Takes an update's area out of its own turn and those of older updates.
+pub fn Round.mark_sent(edit self, sent: Update) {
   var next: Size = 0
-  while @areas.find_drawing_on(sent, next) is some(index) {
-    decreases @areas.size - next
+  while @turns.find_drawing_on(sent.area, next) is some(index) {
+    decreases @turns.size - next
 
-    area = @areas.updates()[index].area
-    @areas.remove(index)
-    next = index
-    for piece in area.without(sent) {
-      if piece is some(rest) and @insert(next, rest) { next += 1 }
-    }
+    turn = @turns.updates()[index]
+    next = if turn.serial <= sent.serial { @cut(index, sent.area) } else { index + 1 }
 
-    // Around a copy, several updates can wait to draw on the same pixels. Each has its own turn.
-    if area.contains(sent) { return }
+    // Turns that overlap are in the order that they were drawn, so the rest are for newer updates.
+    if turn.serial >= sent.serial and turn.area.contains(sent.area) { return }
   }
 }
 
-// Returns false if there's no room, and then the area waits for the next round.
-fn Round.insert(edit self, index: Size, area: Area) -> Bool {
-  require index <= @areas.size
+// Cuts a hole in a turn, and returns the index that follows its pieces.
+fn Round.cut(edit self, index: Size, hole: Area) -> Size {
+  require index < @turns.size
 
-  if @areas.room() == 0 { return false }
-  @areas.insert(index, Update.fill_of(area))
-  true
+  turn = @turns.updates()[index]
+  @turns.remove(index)
+  var next = index
+  for piece in turn.area.without(hole) {
+    if piece is some(rest) and @turns.room() > 0 {
+      @turns.insert(next, turn_for(rest, turn.serial))
+      next += 1
+    }
+  }
+
+  next
+}
+
+fn turn_for(area: Area, serial: Serial) -> Update { Update { area, paint: :fill(0), serial } }
+
+fn newest_serial(waiting: Lineup) -> Serial {
+  waiting.updates().max_by(update => update.serial)?.serial else 0
 }

@@ -9,8 +9,11 @@ pub data Rows { start: Size, stride: u16 }
 
 pub type Paint = fill(Pixel) | block(Rows) | copy_from(Corner)
 
-// `round` is the number of the round in which it was drawn, which only matters for a copy.
-pub data Update { area: Area, paint: Paint, round: u32 = 0 }
+// Draws are numbered from 1, and an update's pieces keep its number. It would take centuries to
+// wrap.
+pub type Serial = u64
+
+pub data Update { area: Area, paint: Paint, serial: Serial = 0 }
   where if paint is :copy_from(from) { area.moved_to(from) is not none }
 
 // Returns an update that stands for an area, where its color doesn't matter.
@@ -58,12 +61,6 @@ pub fn Update.reads(self, area: Area) -> Bool {
 }
 
 pub fn Update.touches(self, area: Area) -> Bool { @area.overlaps(area) or @reads(area) }
-
-// Whether this is a scroll, and the other a copy from before this round. If scrolls trimmed those,
-// a window that scrolls faster than the link can follow would lose each before it was sent.
-pub fn Update.lets_finish(self, older: Update) -> Bool {
-  @reads(@area) and older.paint is :copy_from(_) and older.round != @round
-}
 
 // Whether the picture may depend on which of the two is drawn first.
 pub fn Update.conflicts(self, other: Update) -> Bool {
@@ -128,7 +125,7 @@ fn Update.slice(self, piece: Area?) -> Update? {
     :copy_from(from) => :copy_from(Corner { x: from.x + across, y: from.y + down })
   }
 
-  Update { area, paint, round: @round }
+  Update { area, paint, serial: @serial }
 }
 
 // Where a pixel's color comes from: a fill, a place in the pool, or the screen as it was before.

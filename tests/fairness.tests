@@ -2,7 +2,7 @@
 
 import random
 import ../sendqueue { Options, Point, Queue, Rect, Viewer }
-import ./helpers { counting, drain, draw_on, parse, rect, roomy, send_up_to, sent }
+import ./helpers { counting, drain, draw_on, parse, rect, roomy, send_one, send_up_to, sent }
 import ./plain { Draw, overlap, random_draw, touches }
 
 test "two videos share a link that can only send one frame in three" {
@@ -96,6 +96,17 @@ test "a round trims as usual, unless a scroll covers a copy" {
   draw_on(edit queue, newer)
   expect sent(edit queue)
     == if older == moved and newer == scroll { [older, newer] } else { [newer] }
+}
+
+test "sending a newer update uses up all of the turns under it" {
+  spot = rect(0, 0, 1, 1)
+  behind = Draw.fill(rect(3, 3, 1, 1), 4)
+  var queue =
+    mid_round([:fill(spot, 2), :copy_rect(spot, Point { x: 1, y: 0 }), :fill(spot, 3), behind])
+  queue.fill(rect(0, 0, 2, 1), 5)
+  expect parse(send_one(edit queue)) == [:fill(rect(0, 0, 2, 1), 5)]
+  queue.fill(spot, 6)
+  expect sent(edit queue) == [behind, :fill(spot, 6)]
 }
 
 test "a refresh ends the round" {
