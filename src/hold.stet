@@ -1,12 +1,27 @@
 // Which covered copies stay queued. A copy has to wait for what it reads, so if draws always
 // trimmed them, a busy area would lose each one before it was sent.
 
+import ./area { Area }
 import ./update { Serial, Update }
 
-// `round_serial` is that of the newest update that was waiting when the round began.
-pub data Hold { round_serial: Serial = 0 }
+// An area around the turns that were still held up at the end of a round. `serial` is that of the
+// newest update that was waiting then.
+pub data Overdue { area: Area, serial: Serial }
 
-// Whether `newer` leaves `older` whole. A scroll does so for the copies from before this round.
+// `round_serial` is that of the newest update that was waiting when the round began.
+pub data Hold { round_serial: Serial = 0, overdue: Overdue? = none }
+
+// Whether an update is a copy that an overdue area is waiting for, which no draw trims.
+pub fn Hold.keeps(self, update: Update) -> Bool {
+  update.paint is :copy_from(_)
+    and @overdue is some(overdue)
+    and update.serial <= overdue.serial
+    and update.area.overlaps(overdue.area)
+}
+
+// Whether `newer` leaves `older` whole. A scroll also does so for the copies from before this
+// round.
 pub fn Hold.spares(self, older: Update, newer: Update) -> Bool {
-  older.paint is :copy_from(_) and newer.reads(newer.area) and older.serial <= @round_serial
+  @keeps(older)
+    or (older.paint is :copy_from(_) and newer.reads(newer.area) and older.serial <= @round_serial)
 }

@@ -57,20 +57,21 @@ pub fn Priority.start_over(edit self) {
   @round.clear()
 }
 
-// Finds the update whose turn it is. An area loses its turn if what's there has to wait, since new
-// copies could keep it waiting for good, and all the others with it.
+// Finds the update whose turn it is. A turn is put off if what's there has to wait. When only those
+// are left, what they're waiting for is sent.
 fn find_turn(edit round: Round, waiting: Lineup) -> Size {
   require waiting.size > 0
 
   claim can_go_first(waiting.updates(), result)
 
   while round.current() is some(area) {
-    decreases round.turns_left()
+    decreases round.turns_untried()
 
     if find_free(waiting, area) is some(free) { return free }
-    round.skip_current()
+    round.put_off_current()
   }
 
+  if round.find_overdue(waiting) is some(index) { return find_first_step(waiting, index) }
   round.begin(waiting)
   0
 }
@@ -93,8 +94,17 @@ fn choose_next(waiting: Lineup, near: Area, turn: Size) -> Size {
   }
 
   if waiting.updates()[turn].area.overlaps(near) { return turn }
-  var index = waiting.find_drawing_on(near, 0) else return turn
-  if find_free(waiting, near) is some(free) { return free }
+  oldest = waiting.find_drawing_on(near, 0) else return turn
+  find_free(waiting, near) else find_first_step(waiting, oldest)
+}
+
+// Returns `wanted` if that can go first, or else something that it's waiting for which can.
+fn find_first_step(waiting: Lineup, wanted: Size) -> Size {
+  require wanted < waiting.size
+
+  claim result <= wanted and can_go_first(waiting.updates(), result)
+
+  var index = wanted
   while find_blocker(waiting, index) is some(blocker) {
     decreases index
 

@@ -2,39 +2,74 @@
 //
 // A round begins with a turn for each update that's waiting. A pixel of that update has had its
 // turn once it's sent, or a newer update is sent there. What's drawn later gets no turn of its own
-// until the next round.
+// until the next round. A turn that's held up is put off until the others are over, but the round
+// doesn't end without it. So by the end of a round, the viewer has caught up with its start.
 
 import ./area { Area }
-import ./hold { Hold }
+import ./hold { Hold, Overdue }
 import ./lineup { Lineup }
 import ./update { Serial, Update }
 
-// Each turn is kept as a fill with its update's serial, for the sake of a lineup's quick search.
-pub type Round { turns: Lineup, pub readonly hold: Hold = Hold {} }
+pub type Round {
+  // Each turn is kept as a fill with its update's serial, for the sake of a lineup's quick search.
+  turns: Lineup,
+
+  // This many at the front have been put off.
+  put_off: Size = 0,
+  pub readonly hold: Hold = Hold {},
+} where put_off <= turns.size
 
 pub fn Round.new(capacity: Size) -> Round { Round { turns: Lineup(capacity) } }
 pub spec fn Round.capacity(self) -> Int { @turns.capacity() }
-pub spec fn Round.turns_left(self) -> Int { @turns.size }
-pub fn Round.clear(edit self) { @turns.clear() }
+pub spec fn Round.turns_untried(self) -> Int { @turns.size - @put_off }
+
+pub fn Round.clear(edit self) {
+  @put_off = 0
+  @turns.clear()
+  @hold.overdue = none
+}
 
 pub fn Round.begin(edit self, waiting: Lineup) {
   require waiting.size <= @turns.size + @turns.room()
 
-  @turns.clear()
+  @clear()
   for update in waiting.updates() {
     @turns.insert(@turns.size, turn_for(update.area, update.serial))
   }
 
-  @hold = Hold { round_serial: newest_serial(waiting) }
+  @hold.round_serial = newest_serial(waiting)
 }
 
-// Returns the area whose turn it is, or none if the round is over.
-pub fn Round.current(self) -> Area? { @turns.updates().first()?.area }
+// Returns the area whose turn it is, or none if all that are left have been put off.
+pub fn Round.current(self) -> Area? { @turns.updates().get(@put_off)?.area }
 
-pub fn Round.skip_current(edit self) {
-  require @turns.size > 0
+pub fn Round.put_off_current(edit self) {
+  require @put_off < @turns.size
 
-  @turns.remove(0)
+  @put_off += 1
+}
+
+// Returns the first update that draws on a turn that was put off, or none if the round is over. The
+// first time that there is one, those turns become overdue.
+pub fn Round.find_overdue(edit self, waiting: Lineup) -> Size? {
+  while @put_off > 0 {
+    area = @turns.updates()[0].area
+    if waiting.find_drawing_on(area, 0) is some(index) {
+      if @hold.overdue is none {
+        var all = area
+        for turn in @turns.updates() { all = all.around(turn.area) }
+        @hold.overdue = Overdue { area: all, serial: newest_serial(waiting) }
+      }
+
+      return index
+    }
+
+    // Nothing is waiting there, so the viewer is up to date.
+    @put_off -= 1
+    @turns.remove(0)
+  }
+
+  none
 }
 
 // Takes an update's area out of its own turn and those of older updates.
@@ -47,22 +82,29 @@ pub fn Round.mark_sent(edit self, sent: Update) {
     next = if turn.serial <= sent.serial { @cut(index, sent.area) } else { index + 1 }
 
     // Turns that overlap are in the order that they were drawn, so the rest are for newer updates.
-    if turn.serial >= sent.serial and turn.area.contains(sent.area) { return }
+    if turn.serial >= sent.serial and turn.area.contains(sent.area) { break }
   }
+
+  if @turns.size == 0 { @clear() }
 }
 
-// Cuts a hole in a turn, and returns the index that follows its pieces.
+// Cuts a hole in a turn, and returns the index that follows its pieces. If there's no room for
+// them, the turn is left whole, since its pixels mustn't be forgotten.
 fn Round.cut(edit self, index: Size, hole: Area) -> Size {
   require index < @turns.size
 
   turn = @turns.updates()[index]
+  pieces = turn.area.without(hole)
+  if pieces.count(piece => piece is not none) - 1 > @turns.room() { return index + 1 }
+  is_put_off = index < @put_off
+  if is_put_off { @put_off -= 1 }
   @turns.remove(index)
   var next = index
-  for piece in turn.area.without(hole) {
-    if piece is some(rest) and @turns.room() > 0 {
-      @turns.insert(next, turn_for(rest, turn.serial))
-      next += 1
-    }
+  for piece in pieces {
+    rest = piece else continue
+    @turns.insert(next, turn_for(rest, turn.serial))
+    if is_put_off { @put_off += 1 }
+    next += 1
   }
 
   next
