@@ -4,9 +4,16 @@
 import ./area { Area }
 import ./update { Serial, Update }
 
-// An area around the turns that were still held up at the end of a round. `serial` is that of the
-// newest update that was waiting then.
-pub data Overdue { area: Area, serial: Serial }
+// An area around the turns that were still held up at the end of a round.
+pub data Overdue {
+  area: Area,
+
+  // That of the newest update that was waiting then.
+  serial: Serial,
+
+  // How many more bytes can be sent before waiting has cost more than the area's pixels would.
+  patience: Size,
+}
 
 // `round_serial` is that of the newest update that was waiting when the round began.
 pub data Hold { round_serial: Serial = 0, overdue: Overdue? = none }
@@ -15,6 +22,7 @@ pub data Hold { round_serial: Serial = 0, overdue: Overdue? = none }
 pub fn Hold.keeps(self, update: Update) -> Bool {
   update.paint is :copy_from(_)
     and @overdue is some(overdue)
+    and overdue.patience > 0
     and update.serial <= overdue.serial
     and update.area.overlaps(overdue.area)
 }
@@ -24,4 +32,10 @@ pub fn Hold.keeps(self, update: Update) -> Bool {
 pub fn Hold.spares(self, older: Update, newer: Update) -> Bool {
   @keeps(older)
     or (older.paint is :copy_from(_) and newer.reads(newer.area) and older.serial <= @round_serial)
+}
+
+// Returns the overdue area once its patience has run out. From then on, it gets pixels in place of
+// copies.
+pub fn Hold.starved(self) -> Area? {
+  if @overdue is some(overdue) and overdue.patience == 0 { overdue.area } else { none }
 }

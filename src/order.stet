@@ -42,10 +42,11 @@ pub fn Priority.next(edit self, waiting: Lineup) -> Size {
 
   update = waiting.updates()[index]
   @round.mark_sent(update)
-  @lead = if index == turn {
-    max(@lead - update.wire_size(), 0)
+  if index == turn {
+    @round.spend(update.wire_size())
+    @lead = max(@lead - update.wire_size(), 0)
   } else {
-    @lead + update.wire_size()
+    @lead += update.wire_size()
   }
 
   index

@@ -285,8 +285,8 @@ fn Queue.draw(edit self, update: Update, pixels: [Pixel] = [], stride: Size = 0)
     }
   }
 
-  if @is_refresh_due { return }
   @last_serial = @last_serial +% 1
+  if @is_refresh_due { return }
   if not @backlog.add(
     Update { ..update, serial: @last_serial },
     @source.pixels,
@@ -295,6 +295,29 @@ fn Queue.draw(edit self, update: Update, pixels: [Pixel] = [], stride: Size = 0)
     @backlog.clear()
     @is_refresh_due = true
   }
+
+  if @priority.round.hold.starved() is some(starved) { @keep_clear(starved, update) }
+}
+
+// Stops the update that was just drawn from holding up a starved area. What a copy reads from there
+// or draws there is replaced by its pixels. A fill or a block is split at the area's edge, since a
+// copy may still hold up the part that's outside.
+fn Queue.keep_clear(edit self, starved: Area, update: Update) {
+  claim identical(@outbox, old @outbox)
+
+  if update.target_for(starved) is some(target) { @queue_again(target, update) }
+  inside = update.area.overlap_with(starved) else return
+  if update.paint is :copy_from(_) or inside != update.area { @queue_again(inside, update) }
+}
+
+// Queues part of the update that was just drawn by itself, with no need for a copy.
+fn Queue.queue_again(edit self, part: Area, update: Update) {
+  claim identical(@outbox, old @outbox)
+
+  if @is_refresh_due { return }
+  paint = if update.paint is :fill(_) { update.paint } else { :block(rows_of(@source, part)) }
+  again = Update { area: part, paint, serial: @last_serial }
+  if not @backlog.add(again, @source.pixels, @priority.round.hold) { @refresh() }
 }
 
 fn Queue.begin_next(edit self) {

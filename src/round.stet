@@ -9,6 +9,7 @@ import ./area { Area }
 import ./hold { Hold, Overdue }
 import ./lineup { Lineup }
 import ./update { Serial, Update }
+import ./wire
 
 pub type Round {
   // Each turn is kept as a fill with its update's serial, for the sake of a lineup's quick search.
@@ -58,7 +59,11 @@ pub fn Round.find_overdue(edit self, waiting: Lineup) -> Size? {
       if @hold.overdue is none {
         var all = area
         for turn in @turns.updates() { all = all.around(turn.area) }
-        @hold.overdue = Overdue { area: all, serial: newest_serial(waiting) }
+        @hold.overdue = Overdue {
+          area: all,
+          serial: newest_serial(waiting),
+          patience: wire.size_with_pixels(all) + 1,
+        }
       }
 
       return index
@@ -70,6 +75,11 @@ pub fn Round.find_overdue(edit self, waiting: Lineup) -> Size? {
   }
 
   none
+}
+
+// Counts bytes that were sent in turn.
+pub fn Round.spend(edit self, bytes: Size) {
+  if edit @hold.overdue is some(overdue) { overdue.patience = max(overdue.patience - bytes, 0) }
 }
 
 // Takes an update's area out of its own turn and those of older updates.

@@ -56,6 +56,12 @@ pub fn Update.source_for(self, area: Area) -> Area? {
   (try area.overlap_with(@area)).shifted(@area.corner(), from)
 }
 
+// Returns where a copy draws what it reads from an area.
+pub fn Update.target_for(self, area: Area) -> Area? {
+  source = try @source()
+  (try area.overlap_with(source)).shifted(source.corner(), @area.corner())
+}
+
 pub fn Update.reads(self, area: Area) -> Bool {
   @source() is some(source) and source.overlaps(area)
 }

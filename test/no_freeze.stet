@@ -71,6 +71,8 @@ fn main() -> u8 {
   scroll = copy_rect(100, 116, 1200, 784, (100, 100))
   new_line = put(100, 884, 1200, 16)
   lines = List.filled_by(49, i => copy_rect(100, 116 + 16 * i, 1200, 16, (100, 100 + 16 * i)))
+  rows = List.filled_by(360, y => copy_rect(100, 100 + y, 640, 1, (1000, 959 - y)))
+  wall = [(960, 0), (0, 540), (960, 540)].map(to => copy_rect(0, 0, 960, 540, to))
   scenes: List<(Text, List<Draw>)> = [
     ("a video that's copied", [video, mirror]),
     ("the same, onto a fill", [video, fill(1000, 600, 640, 360), mirror]),
@@ -78,6 +80,9 @@ fn main() -> u8 {
     ("a long scroll", [copy_rect(100, 600, 1200, 300, (100, 100)), put(100, 400, 1200, 500)]),
     ("a log with a copy for each line", lines + [new_line]),
     ("a badge over a log", [scroll, new_line, put(1100, 120, 100, 60)]),
+    ("a corner that's copied before each frame", [corner, video]),
+    ("a video with a copy for each row", [video] + rows),
+    ("a wall of four videos", [put(0, 0, 960, 540)] + wall),
   ]
 
   var code: u8 = 0
