@@ -21,10 +21,7 @@ pub type Priority {
   lead: Size = 0,
 }
 
-// `capacity` is the most areas that a round can hold.
-pub fn Priority.new(max_lead: Limit, capacity: Size) -> Priority {
-  Priority { round: Round(capacity), max_lead }
-}
+pub fn Priority.new(max_lead: Limit, take round: Round) -> Priority { Priority { round, max_lead } }
 
 // Returns the index of the update to send, and counts it as sent.
 pub fn Priority.next(edit self, waiting: Lineup) -> Size {
@@ -55,7 +52,7 @@ pub fn Priority.next(edit self, waiting: Lineup) -> Size {
 // Call this when nothing is left that was overtaken.
 pub fn Priority.start_over(edit self) {
   @lead = 0
-  @round.clear()
+  @round.start_over()
 }
 
 // Finds the update whose turn it is. A turn is put off if what's there has to wait. When only those

@@ -5,6 +5,7 @@ import ./area { Area, Point, Rect }
 import ./backlog { Backlog, Limit }
 import ./order { Priority }
 import ./outbox { Outbox }
+import ./round { Round }
 import ./screen { Pixel, Screen, Side, pixel_at }
 import ./transcript { Message, Reading, color_after, read }
 import ./update { Origin, Rows, Serial, Update, origin }
@@ -82,6 +83,10 @@ pub fn Queue.new(width: Side, height: Side, options: Options = Options {}) -> Qu
   whole = source.area()
   refresh_size = wire.size_with_pixels(whole)
   max_bytes = options.max_bytes else refresh_size
+
+  // A round has time for a full backlog and a whole screen of newer pixels, and as much again for
+  // what's overdue. README.md's bound on how long a pixel can be out of date follows from this.
+  round = Round(2 * options.max_updates + 4, 2 * (max_bytes + refresh_size))
   Queue {
     source,
     backlog: Backlog(options.max_updates, max_bytes, proof_only(whole)),
@@ -89,7 +94,7 @@ pub fn Queue.new(width: Side, height: Side, options: Options = Options {}) -> Qu
     pointer_radius: options.pointer_radius,
 
     // With this much of a head start, all that's near the pointer in any one backlog goes first.
-    priority: Priority(max_bytes, 2 * options.max_updates + 4),
+    priority: Priority(max_bytes, round),
   }
 }
 
@@ -287,11 +292,10 @@ fn Queue.draw(edit self, update: Update, pixels: [Pixel] = [], stride: Size = 0)
 
   @last_serial = @last_serial +% 1
   if @is_refresh_due { return }
-  if not @backlog.add(
-    Update { ..update, serial: @last_serial },
-    @source.pixels,
-    @priority.round.hold,
-  ) {
+  numbered = Update { ..update, serial: @last_serial }
+
+  // As a last resort, a refresh brings up to date what a late round hasn't.
+  if @priority.round.is_late() or not @backlog.add(numbered, @source.pixels, @priority.round.hold) {
     @backlog.clear()
     @is_refresh_due = true
   }

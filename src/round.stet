@@ -18,13 +18,29 @@ pub type Round {
   // This many at the front have been put off.
   put_off: Size = 0,
   pub readonly hold: Hold = Hold {},
+
+  // How many bytes a round may send in turn, and how many of those this one has left.
+  max_bytes: Size,
+  bytes_left: Size,
 } where put_off <= turns.size
 
-pub fn Round.new(capacity: Size) -> Round { Round { turns: Lineup(capacity) } }
+pub fn Round.new(capacity: Size, max_bytes: Size) -> Round {
+  Round { turns: Lineup(capacity), max_bytes, bytes_left: max_bytes }
+}
+
 pub spec fn Round.capacity(self) -> Int { @turns.capacity() }
 pub spec fn Round.turns_untried(self) -> Int { @turns.size - @put_off }
 
-pub fn Round.clear(edit self) {
+// Whether a round has taken too long. That stays so until `start_over`, even if it ends.
+pub fn Round.is_late(self) -> Bool { @bytes_left == 0 }
+
+// Call this when nothing is waiting.
+pub fn Round.start_over(edit self) {
+  @clear()
+  @bytes_left = @max_bytes
+}
+
+fn Round.clear(edit self) {
   @put_off = 0
   @turns.clear()
   @hold.overdue = none
@@ -39,6 +55,7 @@ pub fn Round.begin(edit self, waiting: Lineup) {
   }
 
   @hold.round_serial = newest_serial(waiting)
+  if not @is_late() { @bytes_left = @max_bytes }
 }
 
 // Returns the area whose turn it is, or none if all that are left have been put off.
@@ -79,6 +96,7 @@ pub fn Round.find_overdue(edit self, waiting: Lineup) -> Size? {
 
 // Counts bytes that were sent in turn.
 pub fn Round.spend(edit self, bytes: Size) {
+  @bytes_left = max(@bytes_left - bytes, 0)
   if edit @hold.overdue is some(overdue) { overdue.patience = max(overdue.patience - bytes, 0) }
 }
 

@@ -3,7 +3,7 @@
 
 import random
 import ../sendqueue { Options, Point, Queue, Viewer }
-import ./helpers { draw_on, send_up_to }
+import ./helpers { draw_on, rect, send_up_to }
 import ./plain { Draw, random_draw }
 
 // A queue and its viewer, which fails a test if a pixel is out of date for longer than README.md
@@ -83,4 +83,27 @@ test "no scene freezes any pixel under tight limits either" (seed: u32) {
   options = Options { max_updates: rng.below(20), max_bytes: rng.below(600) }
   var session = Session(6, 6, options, each(none, some(Point { x: 2, y: 2 })))
   play_scene(edit session, edit rng, true)
+}
+
+test "nor do frames that are cut so that each adds only one column to what's been sent" {
+  pointer = each(none, some(Point { x: 0, y: 0 }))
+  var session = Session(200, 4, Options { max_bytes: 4000 }, pointer)
+  for columns in 1..200 {
+    session.draw(:put(rect(0, 0, 200, 4), []))
+    session.draw(:put(rect(columns, 0, 200 - columns, 4), []))
+    session.carry(13 + 4 * 4 * columns)
+  }
+
+  expect session.moments > 5
+}
+
+test "nor does drawing that never repeats" (seed: u32) {
+  var rng = random.new(seed)
+  options = Options { max_updates: rng.below(40), max_bytes: rng.below(1000) }
+  var session = Session(8, 8, options, each(none, some(Point { x: 2, y: 2 })))
+  speed = rng.between(1, 100)
+  while session.moments < 10 {
+    session.draw(random_draw(edit rng, 8, 8))
+    session.carry(rng.between(1, speed))
+  }
 }
