@@ -86,6 +86,25 @@ test "all of an area keeps its turn when its update is cut" {
     == [:fill(rect(0, 0, 1, 1), 1), :fill(rect(2, 0, 1, 1), 1), :fill(rect(1, 0, 1, 1), 3), behind]
 }
 
+test "a round gives a turn to every update that was waiting, however many there are" {
+  count = each(2, 300, 4094)
+  var queue = Queue(200, 200), waiting = List<Draw>()
+  for n in 0..count {
+    waiting.push(:fill(rect(2 * (n % 100), n / 100, 2, 1), 1))
+    draw_on(edit queue, waiting[n])
+  }
+
+  _ = send_one(edit queue)
+
+  // The last one's right half is redrawn, behind an update that has to wait for the next round.
+  last = waiting[count - 1].target()
+  newcomer = Draw.fill(rect(199, 199, 1, 1), 2)
+  redrawn = Draw.fill(rect(last.x + 1, last.y, 1, 1), 3)
+  for draw in [newcomer, redrawn] { draw_on(edit queue, draw) }
+  expect sent(edit queue)
+    == waiting[1..count - 1] + [:fill(rect(last.x, last.y, 1, 1), 1), redrawn, newcomer]
+}
+
 test "a round trims as usual, unless a scroll covers a copy" {
   moved = Draw.copy_rect(rect(5, 5, 1, 1), Point { x: 0, y: 0 })
   scroll = Draw.copy_rect(rect(0, 1, 1, 2), Point { x: 0, y: 0 })
