@@ -93,14 +93,19 @@ pub fn Backlog.add(edit self, update: Update, buffer: [Pixel], hold: Hold) -> Bo
     }
   }
 
-  // Unless a copy reads from its area, it's the only update left that draws there.
+  // Unless a copy reads from its area, the only others left that draw there are the copies that an
+  // overdue area is waiting for.
   claim if result
       and is_unread(update.area, (old @lineup).updates())
       and not update.reads(update.area) {
     every later in 0..@lineup.size {
       every earlier in 0..later {
-        not (@lineup.updates()[earlier].area.overlaps(update.area)
-          and @lineup.updates()[later].area.overlaps(update.area))
+        if @lineup.updates()[earlier].area.overlaps(update.area)
+            and @lineup.updates()[later].area.overlaps(update.area) {
+          @lineup.updates()[earlier].paint is :copy_from(_)
+            and hold.overdue is not none
+            and hold.keeps(@lineup.updates()[earlier])
+        }
       }
     }
   }
@@ -215,7 +220,7 @@ fn Backlog.trim(edit self, newer: Update, hold: Hold) -> Size? {
   spec is_unprotected = is_unread(newer.area, before) and not newer.reads(newer.area)
 
   claim if result is not none and is_unprotected {
-    is_undrawn(newer.area, @lineup.updates(), 0, @lineup.size)
+    is_cleared(newer.area, @lineup.updates(), 0, hold)
   }
 
   claim if result is some(place) { place <= @lineup.size } else { @lineup.size > 2 * @max_updates }
@@ -236,12 +241,13 @@ fn Backlog.trim(edit self, newer: Update, hold: Hold) -> Size? {
   // Places are counted from the back, where cuts that are nearer the front don't move them.
   var end = @lineup.size, behind_place: Size = 0, freed = Freed {}, behind_freed: Size = 0
   while @lineup.find_last_conflict(cover, 0, end) is some(index) {
+    invariant behind_freed <= @lineup.size - end and behind_place <= @lineup.size - end
     invariant @obsolete.is_inside(newer.area)
     invariant is_unseen(@obsolete, @lineup.updates()[end..], newer)
     invariant if is_unprotected {
       @obsolete.areas() == [newer.area]
         and is_unread(newer.area, @lineup.updates())
-        and is_undrawn(newer.area, @lineup.updates(), end, @lineup.size)
+        and is_cleared(newer.area, @lineup.updates(), end, hold)
     }
 
     // So a cut only ever changes pixels that `newer` hides.
@@ -302,17 +308,55 @@ fn Backlog.release(
   hold: Hold,
   place: Size,
 ) -> Size? {
+  spec before = (old @lineup).updates()
+
+  proved require start <= before.size and place <= before.size
+
+  claim if result is some(at) { at <= @lineup.size } else { @lineup.size > 2 * @max_updates }
+  claim if result is not none and is_cleared(newer.area, before, 0, hold) {
+    is_cleared(newer.area, @lineup.updates(), 0, hold)
+  }
+
+  claim if result is not none {
+    every x: Int {
+      every y: Int {
+        newer.hides(x, y) or picture(@lineup.updates(), x, y) == picture(before, x, y)
+      }
+    }
+  }
+
   var end = start, moved = place
   while freed.bounds is some(bounds)
       and @lineup.find_last_meeting(freed.footprint, end) is some(index) {
+    invariant end <= @lineup.size and moved <= @lineup.size
+    invariant if is_cleared(newer.area, before, 0, hold) {
+      is_cleared(newer.area, @lineup.updates(), 0, hold)
+    }
+
+    invariant every x: Int {
+      every y: Int {
+        newer.hides(x, y) or picture(@lineup.updates(), x, y) == picture(before, x, y)
+      }
+    }
+
     decreases end
 
     end = index
     older = @lineup.updates()[index]
     part = older.area.overlap_with(bounds) else continue
+    if hold.keeps(older) { continue }
     find_covered(@lineup, index, part, newer, hold, edit @obsolete, edit @unread)
     freed.add(older, @obsolete)
+    spec uncut = @lineup.updates()
     pieces_end = try @cut_out_obsolete(index)
+    proof unseen.changes_dont_show(
+      @obsolete,
+      uncut,
+      index + 1,
+      @lineup.updates(),
+      pieces_end,
+      newer,
+    )
     if index < moved { moved = moved + pieces_end - index - 1 }
   }
 
@@ -474,6 +518,13 @@ spec fn is_split(before: [Update], index: Int, count: Int, after: [Update]) -> B
 
 spec fn is_unread(area: Area, updates: [Update]) -> Bool {
   every update in updates { not update.reads(area) }
+}
+
+// From `from` on, no update draws on the area, but for copies that have to be kept.
+spec fn is_cleared(area: Area, updates: [Update], from: Int, hold: Hold) -> Bool {
+  0 <= from and every at in from..updates.size {
+    if updates[at].area.overlaps(area) { hold.keeps(updates[at]) }
+  }
 }
 
 // None of the updates in `from..to` draws on the area.

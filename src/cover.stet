@@ -5,6 +5,7 @@ import ./footprint { Footprint }
 import ./hold { Hold }
 import ./lineup { Lineup }
 import ./region { Region }
+import ./unseen { is_unseen, is_untouched }
 import ./update { Update }
 
 // What the lost parts of copies would have read. It only says where to look, so it may take in more
@@ -34,25 +35,67 @@ pub fn find_covered(
 ) {
   require index < waiting.size
 
+  spec later = waiting.updates()[index + 1..]
+
+  claim is_unseen(covered, later, newer)
+
   older = waiting.updates()[index]
   covered.clear()
   unread.reset(part)
   var next = index + 1
   while not unread.areas().is_empty() and waiting.find_touching(part, next) is some(at) {
+    invariant index < next <= waiting.size and unread.is_inside(part)
+    invariant is_unseen(covered, later, newer)
+    invariant every x: Int {
+      every y: Int {
+        if unread.has(x, y) { is_untouched(later[..next - index - 1], x, y) }
+      }
+    }
+
     decreases waiting.size - next
 
+    spec covered_so_far = covered
     pass(waiting.updates()[at], older, hold, edit covered, edit unread)
+    proof unseen.past_what_hides_it(covered, covered_so_far, later, at - index - 1, newer)
     next = at + 1
   }
 
+  spec was_covered = covered
   pass(newer, older, hold, edit covered, edit unread)
+  proof unseen.past_what_hides_it(covered, was_covered, later, later.size, newer)
 }
 
 // Settles the pixels of `older` that the next update reads or paints over.
 fn pass(later: Update, older: Update, hold: Hold, edit covered: Region, edit unread: Region) {
+  claim every x: Int {
+    every y: Int {
+      if covered.has(x, y) {
+        (old covered).has(x, y) or ((old unread).has(x, y) and later.hides(x, y))
+      }
+    }
+  }
+
+  claim every x: Int {
+    every y: Int {
+      if unread.has(x, y) { (old unread).has(x, y) and not later.touches_pixel(x, y) }
+    }
+  }
+
+  claim every other: Area {
+    if (old unread).is_inside(other) { unread.is_inside(other) }
+  }
+
   if later.source() is some(source) { unread.remove(source) }
   if not hold.spares(older, later) {
     for area in unread.areas() {
+      invariant every x: Int {
+        every y: Int {
+          if covered.has(x, y) {
+            (old covered).has(x, y) or (unread.has(x, y) and later.area.has(x, y))
+          }
+        }
+      }
+
       if area.overlap_with(later.area) is some(hidden) { covered.add(hidden) }
     }
   }

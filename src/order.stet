@@ -3,8 +3,8 @@
 import ./area { Area }
 import ./backlog { Limit }
 import ./lineup { Lineup }
-import ./round { Round }
-import ./update { Update }
+import ./round { Round, is_drawn, serves }
+import ./update { Serial, Update }
 
 // How many of the oldest updates in an area are tried. Each takes a search, so trying them all
 // would take seconds to drain a backlog in which thousands are held up by different copies.
@@ -26,9 +26,23 @@ pub fn Priority.new(max_lead: Limit, take round: Round) -> Priority { Priority {
 // Returns the index of the update to send, and counts it as sent.
 pub fn Priority.next(edit self, waiting: Lineup) -> Size {
   require waiting.size > 0
+  proved require waiting.size <= @round.capacity()
 
   claim can_go_first(waiting.updates(), result)
   claim if @near is some(near) and old @lead < @max_lead { favors(near, waiting.updates(), result) }
+  claim @round.capacity() == (old @round).capacity()
+
+  // A round gives a turn to every update that's waiting when it begins, and no pixel loses its
+  // turn.
+  claim every x: Int {
+    every y: Int {
+      every serial: Serial {
+        if is_due(old @round, waiting.updates(), x, y, serial) {
+          @round.owes(x, y, serial) or serves(waiting.updates()[result], x, y, serial)
+        }
+      }
+    }
+  }
 
   turn = find_turn(edit @round, waiting)
   index = if @near is some(near) and @lead < @max_lead {
@@ -59,8 +73,16 @@ pub fn Priority.start_over(edit self) {
 // are left, what they're waiting for is sent.
 fn find_turn(edit round: Round, waiting: Lineup) -> Size {
   require waiting.size > 0
+  proved require waiting.size <= round.capacity()
 
-  claim can_go_first(waiting.updates(), result)
+  claim can_go_first(waiting.updates(), result) and round.capacity() == (old round).capacity()
+  claim every x: Int {
+    every y: Int {
+      every serial: Serial {
+        if is_due(old round, waiting.updates(), x, y, serial) { round.owes(x, y, serial) }
+      }
+    }
+  }
 
   while round.current() is some(area) {
     decreases round.turns_untried()
@@ -152,6 +174,13 @@ fn find_blocker(waiting: Lineup, index: Size) -> Size? {
 pub spec fn can_go_first(updates: [Update], index: Int) -> Bool {
   0 <= index < updates.size
     and every earlier in 0..index { not updates[earlier].conflicts(updates[index]) }
+}
+
+// Whether a pixel of a draw has a turn to come, in this round or the one that's about to begin. It
+// needs none if nothing is waiting to draw there.
+spec fn is_due(round: Round, waiting: [Update], x: Int, y: Int, serial: Serial) -> Bool {
+  if round.turns_left() > 0 { return round.owes(x, y, serial) and is_drawn(waiting, x, y) }
+  any update in waiting { update.area.has(x, y) and update.serial == serial }
 }
 
 // If a candidate can go first, the chosen update is near the pointer.

@@ -133,5 +133,7 @@ spec fn holds(
   original: Update,
   original_buffer: [Pixel],
 ) -> Bool {
-  update.rows_end() <= used and draw_alike(update, buffer, original, original_buffer)
+  update.rows_end() <= used
+    and update.serial == original.serial
+    and draw_alike(update, buffer, original, original_buffer)
 }

@@ -52,6 +52,7 @@ pub type Queue {
   claim @is_refresh_due or draws(@source, begun(@source, @outbox).whole, @backlog)
   claim @backlog.is_within_limits() and @backlog.screen == @source.area()
   claim if @is_refresh_due { @backlog.is_empty() }
+  claim @priority.round.capacity() >= @backlog.max_updates
   claim @outbox.capacity() == wire.size_with_pixels(@source.area())
   claim every method { @source.area() == (old @source).area() }
   claim every method { @pointer_radius == old @pointer_radius }
@@ -307,7 +308,9 @@ fn Queue.draw(edit self, update: Update, pixels: [Pixel] = [], stride: Size = 0)
 // or draws there is replaced by its pixels. A fill or a block is split at the area's edge, since a
 // copy may still hold up the part that's outside.
 fn Queue.keep_clear(edit self, starved: Area, update: Update) {
-  claim identical(@outbox, old @outbox)
+  proved require update.is_on(@source.area()) and shows_fill(@source, update)
+
+  claim identical(@outbox, old @outbox) and identical(@source, old @source)
 
   if update.target_for(starved) is some(target) { @queue_again(target, update) }
   inside = update.area.overlap_with(starved) else return
@@ -316,12 +319,27 @@ fn Queue.keep_clear(edit self, starved: Area, update: Update) {
 
 // Queues part of the update that was just drawn by itself, with no need for a copy.
 fn Queue.queue_again(edit self, part: Area, update: Update) {
-  claim identical(@outbox, old @outbox)
+  proved require update.is_on(@source.area()) and shows_fill(@source, update)
+  proved require update.area.contains(part)
+
+  claim identical(@outbox, old @outbox) and identical(@source, old @source)
 
   if @is_refresh_due { return }
   paint = if update.paint is :fill(_) { update.paint } else { :block(rows_of(@source, part)) }
   again = Update { area: part, paint, serial: @last_serial }
-  if not @backlog.add(again, @source.pixels, @priority.round.hold) { @refresh() }
+
+  // It draws what the source already shows.
+  prove every x: Int {
+    every y: Int {
+      origin(again, x, y).resolved(@source.pixels)
+        == if part.has(x, y) { Origin.color(@source.at(x, y)) } else { :before(x, y) }
+    }
+  }
+
+  if not @backlog.add(again, @source.pixels, @priority.round.hold) {
+    @backlog.clear()
+    @is_refresh_due = true
+  }
 }
 
 fn Queue.begin_next(edit self) {
@@ -399,6 +417,15 @@ spec fn has_pixels_for(rect: Rect, count: Int, stride: Size?) -> Bool {
   if rect.width == 0 or rect.height == 0 { return true }
   step = stride else return count == rect.width * rect.height
   step >= rect.width and (rect.height - 1) * step + rect.width <= count
+}
+
+// If the update is a fill, its area has its color.
+spec fn shows_fill(screen: Screen, update: Update) -> Bool {
+  every x: Int {
+    every y: Int {
+      if update.paint is :fill(color) and update.area.has(x, y) { screen.at(x, y) == color }
+    }
+  }
 }
 
 // What a viewer will have read once the outbox is empty.

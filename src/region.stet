@@ -30,6 +30,9 @@ pub fn Region.add(edit self, area: Area) {
     if (old self).is_inside(other) and other.contains(area) { @is_inside(other) }
   }
 
+  claim if (old self).areas().any(other => other.contains(area)) { @areas() == (old self).areas() }
+
+  if @areas().any(other => other.contains(area)) { return }
   @remove(area)
   for index in 0..@size {
     if @slots[index].joined_to(area) is some(joined) {

@@ -23,13 +23,20 @@ pub type Round {
   max_bytes: Size,
   bytes_left: Size,
 } where put_off <= turns.size
+  claim every method { @capacity() == (old self).capacity() }
 
 pub fn Round.new(capacity: Size, max_bytes: Size) -> Round {
   Round { turns: Lineup(capacity), max_bytes, bytes_left: max_bytes }
 }
 
 pub spec fn Round.capacity(self) -> Int { @turns.capacity() }
+pub spec fn Round.turns_left(self) -> Int { @turns.size }
 pub spec fn Round.turns_untried(self) -> Int { @turns.size - @put_off }
+
+// Whether a pixel of the update with this serial is still waiting for its turn.
+pub spec fn Round.owes(self, x: Int, y: Int, serial: Serial) -> Bool {
+  any turn in @turns.updates() { turn.area.has(x, y) and turn.serial == serial }
+}
 
 // Whether a round has taken too long. That stays so until `start_over`, even if it ends.
 pub fn Round.is_late(self) -> Bool { @bytes_left == 0 }
@@ -47,10 +54,24 @@ fn Round.clear(edit self) {
 }
 
 pub fn Round.begin(edit self, waiting: Lineup) {
-  require waiting.size <= @turns.size + @turns.room()
+  proved require @turns_left() == 0 and waiting.size <= @capacity()
+
+  // Every update that's waiting gets a turn.
+  claim every update in waiting.updates() {
+    every x: Int {
+      every y: Int {
+        if update.area.has(x, y) { @owes(x, y, update.serial) }
+      }
+    }
+  }
 
   @clear()
-  for update in waiting.updates() {
+  for done, update in waiting.updates() {
+    invariant @turns.size == done and @capacity() == (old self).capacity()
+    invariant every at in 0..done {
+      @turns.updates()[at] == turn_for(waiting.updates()[at].area, waiting.updates()[at].serial)
+    }
+
     @turns.insert(@turns.size, turn_for(update.area, update.serial))
   }
 
@@ -70,7 +91,36 @@ pub fn Round.put_off_current(edit self) {
 // Returns the first update that draws on a turn that was put off, or none if the round is over. The
 // first time that there is one, those turns become overdue.
 pub fn Round.find_overdue(edit self, waiting: Lineup) -> Size? {
+  claim if result is some(found) {
+    found < waiting.size
+  } else {
+    @turns_left() == (old self).turns_untried()
+  }
+
+  claim every x: Int {
+    every y: Int {
+      every serial: Serial {
+        if (old self).owes(x, y, serial) and is_drawn(waiting.updates(), x, y) {
+          @owes(x, y, serial)
+        }
+      }
+    }
+  }
+
   while @put_off > 0 {
+    invariant @turns_untried() == (old self).turns_untried()
+    invariant every x: Int {
+      every y: Int {
+        every serial: Serial {
+          if (old self).owes(x, y, serial) and is_drawn(waiting.updates(), x, y) {
+            @owes(x, y, serial)
+          }
+        }
+      }
+    }
+
+    decreases @put_off
+
     area = @turns.updates()[0].area
     if waiting.find_drawing_on(area, 0) is some(index) {
       if @hold.overdue is none {
@@ -102,8 +152,11 @@ pub fn Round.spend(edit self, bytes: Size) {
 
 // Takes an update's area out of its own turn and those of older updates.
 pub fn Round.mark_sent(edit self, sent: Update) {
+  claim @loses_only(old self, sent)
+
   var next: Size = 0
   while @turns.find_drawing_on(sent.area, next) is some(index) {
+    invariant next <= @turns.size and @loses_only(old self, sent)
     decreases @turns.size - next
 
     turn = @turns.updates()[index]
@@ -121,6 +174,19 @@ pub fn Round.mark_sent(edit self, sent: Update) {
 fn Round.cut(edit self, index: Size, hole: Area) -> Size {
   require index < @turns.size
 
+  spec before = (old @turns).updates()
+
+  claim index <= result and @turns.size - result == before.size - index - 1
+  claim every x: Int {
+    every y: Int {
+      every serial: Serial {
+        if (old self).owes(x, y, serial) {
+          @owes(x, y, serial) or (hole.has(x, y) and serial == before[index].serial)
+        }
+      }
+    }
+  }
+
   turn = @turns.updates()[index]
   pieces = turn.area.without(hole)
   if pieces.count(piece => piece is not none) - 1 > @turns.room() { return index + 1 }
@@ -128,7 +194,17 @@ fn Round.cut(edit self, index: Size, hole: Area) -> Size {
   if is_put_off { @put_off -= 1 }
   @turns.remove(index)
   var next = index
-  for piece in pieces {
+  for done, piece in pieces {
+    invariant next == index + pieces[..done].count(other => other is not none)
+    invariant @turns.size - next == before.size - index - 1 and @capacity() == (old self).capacity()
+    invariant @turns.updates()[..index] == before[..index]
+      and @turns.updates()[next..] == before[index + 1..]
+    invariant every earlier in 0..done {
+      if pieces[earlier] is some(area) {
+        @turns.updates()[index..next].has(turn_for(area, turn.serial))
+      }
+    }
+
     rest = piece else continue
     @turns.insert(next, turn_for(rest, turn.serial))
     if is_put_off { @put_off += 1 }
@@ -136,6 +212,26 @@ fn Round.cut(edit self, index: Size, hole: Area) -> Size {
   }
 
   next
+}
+
+// The round still owes all that it did, except where the update, which is no older, was sent.
+pub spec fn Round.loses_only(self, earlier: Round, sent: Update) -> Bool {
+  every x: Int {
+    every y: Int {
+      every serial: Serial {
+        if earlier.owes(x, y, serial) { @owes(x, y, serial) or serves(sent, x, y, serial) }
+      }
+    }
+  }
+}
+
+// Whether sending this brings a pixel up to date with the draw that has this serial.
+pub spec fn serves(sent: Update, x: Int, y: Int, serial: Serial) -> Bool {
+  sent.area.has(x, y) and serial <= sent.serial
+}
+
+pub spec fn is_drawn(updates: [Update], x: Int, y: Int) -> Bool {
+  any update in updates { update.area.has(x, y) }
 }
 
 fn turn_for(area: Area, serial: Serial) -> Update { Update { area, paint: :fill(0), serial } }

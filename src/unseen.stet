@@ -64,6 +64,63 @@ pub proof fn past_updates_that_spare_it(
   }
 }
 
+// A pixel is unseen if the first update to touch it hides it. `newer` is the one at the end.
+pub proof fn past_what_hides_it(
+  region: Region,
+  known: Region,
+  later: [Update],
+  at: Int,
+  newer: Update,
+) {
+  require 0 <= at <= later.size and is_unseen(known, later, newer)
+  require every x: Int {
+    every y: Int {
+      if region.has(x, y) and not known.has(x, y) {
+        is_untouched(later[..at], x, y) and (later.get(at) else newer).hides(x, y)
+      }
+    }
+  }
+
+  claim is_unseen(region, later, newer)
+
+  prove every x: Int {
+    every y: Int {
+      newer.hides(x, y)
+        or not (picture(later, x, y) is :before(from_x, from_y) and region.has(from_x, from_y))
+    }
+  } by {
+    only_a_read_shows_a_pixel(later, at, x, y)
+  }
+}
+
+// If a pixel shows one that the first `count` updates leave alone, the next doesn't hide that.
+proof fn only_a_read_shows_a_pixel(updates: [Update], count: Int, x: Int, y: Int) {
+  require 0 <= count <= updates.size
+
+  claim if picture(updates, x, y) is :before(from_x, from_y)
+      and is_untouched(updates[..count], from_x, from_y) {
+    if count == updates.size {
+      from_x == x and from_y == y
+    } else {
+      not updates[count].hides(from_x, from_y)
+    }
+  }
+
+  last = updates.last() else return
+  if origin(last, x, y) is :before(from_x, from_y) {
+    only_a_read_shows_a_pixel(
+      updates[..updates.size - 1],
+      min(count, updates.size - 1),
+      from_x,
+      from_y,
+    )
+  }
+}
+
+pub spec fn is_untouched(updates: [Update], x: Int, y: Int) -> Bool {
+  every update in updates { not update.touches_pixel(x, y) }
+}
+
 // Two lists that end alike draw the same picture, if their starts differ only in what's unseen.
 pub proof fn changes_dont_show(
   region: Region,

@@ -231,6 +231,10 @@ pub spec fn Update.hides(self, x: Int, y: Int) -> Bool {
   @area.has(x, y) and not (@source() is some(source) and source.has(x, y))
 }
 
+pub spec fn Update.touches_pixel(self, x: Int, y: Int) -> Bool {
+  @area.has(x, y) or (@source() is some(source) and source.has(x, y))
+}
+
 // Where a block keeps the pixel that it draws at a point.
 pub spec fn Rows.index_of(self, area: Area, x: Int, y: Int) -> Int {
   @start + (y - area.top) * @stride + (x - area.left)
