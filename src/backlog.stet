@@ -262,7 +262,7 @@ fn Backlog.trim(edit self, newer: Update, hold: Hold) -> Size? {
     spec uncut = @lineup.updates()
     proof unseen.past_updates_that_spare_it(@obsolete, uncut, index + 1, end, newer)
     older = @lineup.updates()[index]
-    is_left_whole = hold.spares(older, newer)
+    is_left_whole = not older.area.overlaps(newer.area) or hold.spares(older, newer)
 
     // What's freed inside `newer`'s area is cut by this loop.
     if freed.bounds is none { behind_freed = @lineup.size - index - 1 }

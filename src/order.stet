@@ -63,6 +63,8 @@ pub fn Priority.next(edit self, waiting: Lineup) -> Size {
   index
 }
 
+pub fn Priority.count_draw(edit self) -> Serial { @round.count_draw() }
+
 // Call this when nothing is left that was overtaken.
 pub fn Priority.start_over(edit self) {
   @lead = 0

@@ -8,7 +8,7 @@ import ./outbox { Outbox }
 import ./round { Round }
 import ./screen { Pixel, Screen, Side, pixel_at }
 import ./transcript { Message, Reading, color_after, read }
-import ./update { Origin, Rows, Serial, Update, origin }
+import ./update { Origin, Rows, Update, origin }
 import ./wire { Header }
 
 pub data Options {
@@ -41,7 +41,6 @@ pub type Queue {
   outbox: Outbox,
   pointer_radius: u16,
   priority: Priority,
-  last_serial: Serial = 0,
 
   // A refresh shows the source as it is when the refresh begins, so while one is due, the backlog
   // stays empty.
@@ -291,9 +290,8 @@ fn Queue.draw(edit self, update: Update, pixels: [Pixel] = [], stride: Size = 0)
     }
   }
 
-  @last_serial = @last_serial +% 1
   if @is_refresh_due { return }
-  numbered = Update { ..update, serial: @last_serial }
+  numbered = Update { ..update, serial: @priority.count_draw() }
 
   // As a last resort, a refresh brings up to date what a late round hasn't.
   if @priority.round.is_late() or not @backlog.add(numbered, @source.pixels, @priority.round.hold) {
@@ -301,7 +299,7 @@ fn Queue.draw(edit self, update: Update, pixels: [Pixel] = [], stride: Size = 0)
     @is_refresh_due = true
   }
 
-  if @priority.round.hold.starved() is some(starved) { @keep_clear(starved, update) }
+  if @priority.round.hold.starved() is some(starved) { @keep_clear(starved, numbered) }
 }
 
 // Stops the update that was just drawn from holding up a starved area. What a copy reads from there
@@ -326,7 +324,7 @@ fn Queue.queue_again(edit self, part: Area, update: Update) {
 
   if @is_refresh_due { return }
   paint = if update.paint is :fill(_) { update.paint } else { :block(rows_of(@source, part)) }
-  again = Update { area: part, paint, serial: @last_serial }
+  again = Update { area: part, paint, serial: update.serial }
 
   // It draws what the source already shows.
   prove every x: Int {

@@ -22,6 +22,7 @@ pub type Round {
   // How many bytes a round may send in turn, and how many of those this one has left.
   max_bytes: Size,
   bytes_left: Size,
+  last_serial: Serial = 0,
 } where put_off <= turns.size
   claim every method { @capacity() == (old self).capacity() }
 
@@ -44,7 +45,16 @@ pub fn Round.is_late(self) -> Bool { @bytes_left == 0 }
 // Call this when nothing is waiting.
 pub fn Round.start_over(edit self) {
   @clear()
+  @hold = Hold {}
   @bytes_left = @max_bytes
+  @last_serial = 0
+}
+
+// Returns the serial for a new draw. If they've run out, the round is late, so they soon start
+// over.
+pub fn Round.count_draw(edit self) -> Serial {
+  if @last_serial < Serial.max_value() { @last_serial += 1 } else { @bytes_left = 0 }
+  @last_serial
 }
 
 fn Round.clear(edit self) {

@@ -9,9 +9,9 @@ pub data Rows { start: Size, stride: u16 }
 
 pub type Paint = fill(Pixel) | block(Rows) | copy_from(Corner)
 
-// Draws are numbered from 1, and an update's pieces keep its number. It would take centuries to
-// wrap.
-pub type Serial = u64
+// Draws are numbered from 1, starting over whenever nothing is waiting. An update's pieces keep its
+// number. A wider one would make an update a third larger, and drawing a tenth slower.
+pub type Serial = u32
 
 pub data Update { area: Area, paint: Paint, serial: Serial = 0 }
   where if paint is :copy_from(from) { area.moved_to(from) is not none }
