@@ -45,6 +45,8 @@ pub fn find_covered(
   var next = index + 1
   while not unread.areas().is_empty() and waiting.find_touching(part, next) is some(at) {
     invariant index < next <= waiting.size and unread.is_inside(part)
+
+    // What's covered so far never shows, and what's unread hasn't been touched yet.
     invariant is_unseen(covered, later, newer)
     invariant every x: Int {
       every y: Int {
@@ -88,14 +90,6 @@ fn pass(later: Update, older: Update, hold: Hold, edit covered: Region, edit unr
   if later.source() is some(source) { unread.remove(source) }
   if not hold.spares(older, later) {
     for area in unread.areas() {
-      invariant every x: Int {
-        every y: Int {
-          if covered.has(x, y) {
-            (old covered).has(x, y) or (unread.has(x, y) and later.area.has(x, y))
-          }
-        }
-      }
-
       if area.overlap_with(later.area) is some(hidden) { covered.add(hidden) }
     }
   }

@@ -112,7 +112,6 @@ pub fn Lineup.find_drawing_on(self, area: Area, from: Size) -> Size? {
 
   var next = from
   loop {
-    invariant from <= next <= @size
     invariant every passed in from..next { not @updates()[passed].area.overlaps(area) }
     decreases @size - next
 

@@ -118,7 +118,6 @@ pub fn Round.find_overdue(edit self, waiting: Lineup) -> Size? {
   }
 
   while @put_off > 0 {
-    invariant @turns_untried() == (old self).turns_untried()
     invariant every x: Int {
       every y: Int {
         every serial: Serial {
@@ -166,6 +165,7 @@ pub fn Round.mark_sent(edit self, sent: Update) {
 
   var next: Size = 0
   while @turns.find_drawing_on(sent.area, next) is some(index) {
+    // Each cut takes out only pixels that this update brings up to date.
     invariant next <= @turns.size and @loses_only(old self, sent)
     decreases @turns.size - next
 
