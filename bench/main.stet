@@ -105,6 +105,15 @@ fn main() {
     }
   })
 
+  // The glyphs are drawn once. Each copy then has to search them all for what the last one freed.
+  measure("4,000 glyphs, and 4,000 copies of them all", size, 8000, 0, (edit queue, n) => {
+    if n < 4000 {
+      queue.put(cell(n, 100, 4, 16), noise[n..][..64])
+    } else {
+      queue.copy_rect(cell(0, 1, 400, 640), Point { x: 500, y: 0 })
+    }
+  })
+
   // Each fill is near the pointer, and is held up by a copy of its own.
   measure("2,000 near updates held up by 2,000 copies", size, 4000, 0, (edit queue, n) => {
     dot = Rect { x: 450 + n % 100, y: 490 + n % 2000 / 100, width: 1, height: 1 }
