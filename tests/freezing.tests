@@ -57,14 +57,15 @@ fn Session.carry(edit self, limit: Size) {
 }
 
 // Draws a random scene over and over. After each of its draws, the link carries some bytes, or
-// none.
-fn play_scene(edit session: Session, edit rng: random.Rng, may_refresh: Bool) {
+// none. Only a draw onto `large_backlog` bytes or more may make a refresh due.
+fn play_scene(edit session: Session, edit rng: random.Rng, large_backlog: Int) {
   side = session.viewer.screen.width
   scene = List.filled_by(rng.between(2, 7), _ => random_draw(edit rng, side, side))
   var bytes = scene.map(_ => if rng.chance(0.3) { rng.below(30) } else { 0 })
   bytes[rng.below(scene.size)] += rng.between(1, 20)
   while session.moments < 10 {
     for at, draw in scene {
+      may_refresh = session.queue.is_refresh_due or session.queue.unsent_bytes() >= large_backlog
       session.draw(draw)
       expect may_refresh or not session.queue.is_refresh_due
       if bytes[at] > 0 { session.carry(bytes[at]) }
@@ -72,17 +73,22 @@ fn play_scene(edit session: Session, edit rng: random.Rng, may_refresh: Bool) {
   }
 }
 
-test "no scene freezes any pixel, or needs a refresh not to" (seed: u32) {
+// Copies that carry pixels around in a circle are all needed, so they can fill any backlog. Short
+// of that, no refresh may become due.
+fn play_with_room(seed: u32) {
   pointer = each(none, some(Point { x: 2, y: 2 }))
   var rng = random.new(seed), session = Session(5, 5, Options { max_bytes: 3000 }, pointer)
-  play_scene(edit session, edit rng, false)
+  play_scene(edit session, edit rng, large_backlog: 2500)
 }
+
+test "no scene freezes any pixel, or needs a refresh not to" (seed: u32) { play_with_room(seed) }
+test "nor does one whose copies fill the backlog" { play_with_room(3450060635) }
 
 test "no scene freezes any pixel under tight limits either" (seed: u32) {
   var rng = random.new(seed)
   options = Options { max_updates: rng.below(20), max_bytes: rng.below(600) }
   var session = Session(6, 6, options, each(none, some(Point { x: 2, y: 2 })))
-  play_scene(edit session, edit rng, true)
+  play_scene(edit session, edit rng, large_backlog: 0)
 }
 
 test "nor do frames that are cut so that each adds only one column to what's been sent" {
