@@ -23,11 +23,25 @@ fn copy_rect(x: Int, y: Int, across: Int, down: Int, to: (Int, Int)) -> Draw {
   :copy_rect(Rect { x, y, width: across, height: down }, Point { x: to.0, y: to.1 })
 }
 
+// Returns where each row that's drawn on starts and ends among the screen's pixels.
+fn rows_of(draw: Draw) -> List<(Int, Int)> {
+  target = match draw {
+    :fill(rect) | :put(rect) => rect
+    :copy_rect(from, to) => Rect { ..from, x: to.x, y: to.y }
+  }
+
+  List.filled_by(target.height, row => {
+    start = (target.y + row) * width + target.x
+    (start, start + target.width)
+  })
+}
+
 // Returns the longest that a pixel of the viewer stood still, of those that change on the source.
 fn longest_freeze(title: Str, scene: [Draw]) -> Duration {
   var queue = Queue(width, height), viewer = Viewer(width, height), link = Link(1_250_000)
   var shown = copy viewer.screen.pixels, changed_at = List.filled(width * height, u16(0))
   var colors = List.filled(width * height, u32(0)), color: u32 = 0, longest = 0
+  rows = scene.flat_map(rows_of)
   for now in 1..=ticks {
     for draw in scene {
       color += 1
@@ -44,9 +58,9 @@ fn longest_freeze(title: Str, scene: [Draw]) -> Duration {
     }
 
     _ = link.run(tick, edit queue, edit viewer)
-    for start in 0..shown.size by width {
-      if shown[start..][..width] == viewer.screen.pixels[start..][..width] { continue }
-      for at in start..start + width {
+    for (start, end) in rows {
+      if shown[start..end] == viewer.screen.pixels[start..end] { continue }
+      for at in start..end {
         if shown[at] == viewer.screen.pixels[at] { continue }
         longest = max(longest, now - changed_at[at])
         shown[at] = viewer.screen.pixels[at]
