@@ -1,16 +1,18 @@
 # Notes
 
 ## Open questions about the spec
-There are none.
+- May a fill always spare a refresh's pieces? If it did, a screen that's filled, cut up and refreshed over and over could stay frozen. Rule 3 outranks that, so the refresh that's made as a last resort (see "Taking turns") isn't spared.
 
 ## Rules that must always hold
 1. Once the queue drains, my screen matches the source pixel for pixel.
 2. I don't wait for covered pixels that no queued copy needs any more. The exceptions are a refresh, the copies that are left alone (see below), and the limit of 64 rectangles.
-3. However long drawing goes on, no part of my screen stays frozen. README.md gives the bound.
+3. However long drawing and refreshing go on, no part of my screen stays frozen. README.md gives the bound.
 4. What's near my pointer comes first, but only when that can't change the final picture.
-5. An update that has begun sending is always finished, unchanged, before another begins.
+5. An update that has begun sending is always finished, unchanged, before another begins. With a piece size, that's the piece, and the rest of its picture is still waiting.
 6. A backlog that gets too large becomes one full refresh.
 7. A queue takes all of its memory when it's made, however much is drawn later.
+8. With a piece size, no update on the link is ever larger, so a key at my pointer never waits for the whole of a far picture.
+9. The count of unsent bytes is exact, however the pointer moves, and sending never makes a refresh due.
 
 ## Other rules that a user would notice
 **Trimming**
@@ -20,17 +22,29 @@ There are none.
 - If queued copies, and what's drawn under their sources, cut a new update's area into more than 64 rectangles, the smallest trim nothing. That starts at about 20 scattered copies, and at 200 most of the area is left untrimmed. The same limit applies to each update that a lost copy needed, as later updates cut it up.
 - A rectangle with no pixels, or a copy to its own place, draws and sends nothing. An empty block isn't refused, whatever pixels come with it.
 
+**Pieces**
+- The screen is divided into tiles that are about square, and as large as the piece size allows: 64 by 63 for 16,384 bytes. A piece is the part of a block or a refresh that's on one tile.
+- A block that fits goes whole, and so does a slice that fits when a draw has trimmed it. What a piece leaves behind goes on in pieces.
+- A piece only waits for the updates that it touches itself. When an update is waiting for a large block, only the pieces that it needs go ahead.
+- The limits count each slice that a piece leaves behind as an update, so sending can take a backlog past them. Only a draw that leaves it there makes a refresh due.
+- There are places for twice `max_updates` and four more. A piece whose slices would take the last one has to wait, and the oldest update goes in its place, from its top left corner.
+
 **Refreshes**
 - By default, a backlog is too large if it takes more bytes than one full refresh, or has more than 4,096 updates.
 - The limits count what's left after trimming, with each slice as an update. They don't count the update that's being sent.
 - A trim has room for twice `max_updates` and four more while it works. If it needs more, the backlog becomes a refresh.
-- A new update doesn't trim a refresh that's due. So blanking a 1920 by 1080 screen then takes 8 MB, and not 13 bytes.
-- A refresh is one update, so nothing overtakes it once it has begun, and on a slow link the pointer's area waits for it.
+- With no piece size, a new update doesn't trim a refresh that's due. So blanking a 1920 by 1080 screen then takes 8 MB, and not 13 bytes.
+- With no piece size, a refresh is one update, so nothing overtakes it once it has begun, and on a slow link the pointer's area waits for it.
+- With one, each piece of a refresh shows the source as it is when that piece begins. A refresh that fits goes whole.
+- Draws are queued meanwhile, and the limits count just those. Any draw spares the waiting pieces that it wholly covers, and leaves the others whole.
+- A copy that reads from a waiting piece is queued as a block. Other copies stay copies.
 
 **The pointer**
-- By default, an update is near the pointer if it draws within 64 pixels of it, across and down. One that's only partly near moves ahead whole.
-- If the update whose turn it is draws near the pointer, it goes next. Otherwise the 16 oldest updates near the pointer are tried, oldest first. If they all have to wait, what the oldest is waiting for goes ahead of the rest.
+- By default, an update is near the pointer if it draws within 64 pixels of it, across and down. One that's only partly near moves ahead whole, unless it goes in pieces.
+- If the update whose turn it is draws near the pointer, it goes next. Otherwise the 16 oldest updates near the pointer are tried, oldest first. If they all have to wait, what the oldest is waiting for goes ahead of the rest. Of a block that goes in pieces, the first 16 pieces there are tried.
+- The pieces near the pointer take turns, row by row, so that a video there keeps all of them moving and doesn't hold up a key.
 - The pointer's area can't starve the rest. Once the bytes that overtook others are `max_bytes` ahead of those sent in turn, the two share the link about evenly, until the backlog empties. Until then, a video under the pointer can hold up the rest of the screen, for about 10 seconds at 1920 by 1080 and 1 MB/s.
+- With a piece size, that head start is enough to send the tiles around the pointer twice, but no more than a refresh. It's 387 KB for pieces of 16,384 bytes and the default radius.
 
 **Taking turns**
 - An update that wholly replaces others takes the oldest one's place in line, as far as that's safe.
@@ -39,4 +53,5 @@ There are none.
 - At first, every draw leaves alone the copies that were waiting to draw on the overdue area.
 - Once more bytes have been sent in turn since then than that area's pixels would take, it's starved, and those copies are trimmed as usual. What a new copy reads from the area or draws on it is sent as pixels, and a new fill or block is split at its edge.
 - A round keeps track of twice `max_updates` and four rectangles. Past that, pixels that have had their turn may get another.
-- As a last resort, a draw makes a refresh due if a round has sent in turn twice the sum of `max_bytes` and a refresh's size. So does the 2^32nd draw since the backlog was last empty.
+- A refresh in pieces ends the round, and gives each tile a turn, row by row. If its piece has gone or was spared, the turn goes to what's waiting there. Another refresh doesn't start that over: the tiles that were passed come after the last one.
+- As a last resort, a draw makes a refresh due if a round has sent in turn twice the sum of `max_bytes` and a refresh's size. So does the 2^32nd draw since the backlog was last empty. With a piece size, the pieces' headers are added to that sum, and no draw spares that refresh's pieces.
