@@ -7,6 +7,7 @@ must not panic
 
 import ./src/area
 import ./src/backlog
+import ./src/grid
 import ./src/link
 import ./src/queue
 import ./src/screen
@@ -19,6 +20,7 @@ pub type Side = screen.Side
 pub type Screen = screen.Screen
 pub type Queue = queue.Queue
 pub type Limit = backlog.Limit
+pub type PieceSize = grid.PieceSize
 pub type Options = queue.Options
 pub type Refused = queue.Refused
 pub type Viewer = viewer.Viewer

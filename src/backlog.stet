@@ -2,9 +2,10 @@
 
 import ./area { Area }
 import ./cover { Freed, find_covered }
+import ./grid { Grid }
 import ./hold { Hold }
 import ./lineup { Lineup }
-import ./order { can_go_first }
+import ./pick { Pick, can_go_first, can_send }
 import ./picture { picture }
 import ./pool { Pool }
 import ./region { Region }
@@ -22,10 +23,14 @@ pub type Limit = Int where 0 <= it <= 1 << 40
 pub type Backlog {
   pub readonly max_updates: Limit,
   pub readonly max_bytes: Limit,
+  pub readonly grid: Grid,
   pub readonly lineup: Lineup,
 
-  // What the updates would take on the wire.
+  // What the updates would take on the wire if each went whole, which is what `max_bytes` limits.
   pub readonly bytes: Size = 0,
+
+  // What they really take, with a header for each piece.
+  pub readonly bytes_in_pieces: Size = 0,
   pub readonly pool: Pool,
 
   // Scratch space for `trim`.
@@ -45,10 +50,16 @@ pub type Backlog {
   claim pixel_bytes_of(@lineup.updates()) <= @max_bytes
   claim @lineup.capacity() == 2 * @max_updates + 4
 
-pub fn Backlog.new(max_updates: Limit, max_bytes: Limit, screen: ProofOnly<Area>) -> Backlog {
+pub fn Backlog.new(
+  max_updates: Limit,
+  max_bytes: Limit,
+  grid: Grid,
+  screen: ProofOnly<Area>,
+) -> Backlog {
   Backlog {
     max_updates,
     max_bytes,
+    grid,
 
     // There are spare places, since trimming may split some updates before it drops others.
     lineup: Lineup(2 * max_updates + 4),
@@ -73,6 +84,7 @@ pub spec fn Backlog.effect(self, x: Int, y: Int) -> Origin {
 pub fn Backlog.clear(edit self) {
   @lineup.clear()
   @bytes = 0
+  @bytes_in_pieces = 0
   @pool.clear()
 }
 
@@ -149,11 +161,26 @@ pub fn Backlog.add(edit self, update: Update, buffer: [Pixel], hold: Hold) -> Bo
   }
 
   @bytes += update.wire_size()
+  @bytes_in_pieces += @grid.size_of(update)
   true
 }
 
-// A block's rows stay in the pool until the next `add`.
-pub fn Backlog.remove(edit self, index: Size) -> Update {
+// Takes out what's to be sent. A block's rows stay in the pool until the next `add`.
+pub fn Backlog.remove(edit self, pick: Pick) -> Update {
+  proved require can_send(@lineup, @grid, pick)
+
+  is_piece = @grid.cuts(@lineup.updates()[pick.index])
+  if is_piece { @remove_piece(pick) } else { @remove_whole(pick.index) }
+}
+
+// Leaves the rest of a block in its place, as slices.
+fn Backlog.remove_piece(edit self, pick: Pick) -> Update {
+  block = @lineup.updates()[pick.index]
+  _ = @replace(pick.index, block.without(pick.area, is_remnant: true))
+  block.part(pick.area)
+}
+
+fn Backlog.remove_whole(edit self, index: Size) -> Update {
   require index < @lineup.size
   proved require can_go_first(@lineup.updates(), index)
 
@@ -175,6 +202,7 @@ pub fn Backlog.remove(edit self, index: Size) -> Update {
   update = @lineup.updates()[index]
   @lineup.remove(index)
   @bytes -= update.wire_size()
+  @bytes_in_pieces -= update.wire_size()
   spec before = (old @lineup).updates()
   prove every x: Int {
     every y: Int {
@@ -482,6 +510,7 @@ fn Backlog.replace(edit self, index: Size, pieces: [Update?; 4]) -> Size? {
   count = pieces.count(piece => piece is not none)
   if count - 1 > @lineup.room() { return none }
   @bytes -= @lineup.updates()[index].wire_size()
+  @bytes_in_pieces -= @grid.size_of(@lineup.updates()[index])
   if count == 0 { @lineup.remove(index) } else if count > 1 { @lineup.open(index, count - 1) }
   var at = index
   for done, piece in pieces {
@@ -496,6 +525,7 @@ fn Backlog.replace(edit self, index: Size, pieces: [Update?; 4]) -> Size? {
     update = piece else continue
     @lineup.set(at, update)
     @bytes += update.wire_size()
+    @bytes_in_pieces += @grid.size_of(update)
     at += 1
   }
 

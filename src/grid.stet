@@ -4,6 +4,7 @@
 
 import ./area { Area }
 import ./screen { Side }
+import ./update { Update }
 import ./wire { header_size, pixel_size }
 
 // The most bytes that one update may take, with its header. The least is enough for one pixel.
@@ -55,4 +56,14 @@ pub fn Grid.piece(self, area: Area, column: Size, row: Size) -> Area {
 // Returns the bytes that an area's pieces take, with their headers.
 pub fn Grid.size_in_pieces(self, area: Area) -> Size {
   header_size * @tiles_under(area).pixel_count() + pixel_size * area.pixel_count()
+}
+
+// Whether an update goes in pieces.
+pub fn Grid.cuts(self, update: Update) -> Bool {
+  update.paint is :block(_) and (update.is_remnant or update.wire_size() > @max_size)
+}
+
+// Returns the bytes that it takes to send an update.
+pub fn Grid.size_of(self, update: Update) -> Size {
+  if @cuts(update) { @size_in_pieces(update.area) } else { update.wire_size() }
 }

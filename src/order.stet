@@ -2,13 +2,13 @@
 
 import ./area { Area }
 import ./backlog { Limit }
+import ./grid { Grid }
 import ./lineup { Lineup }
+import ./pick {
+  Pick, can_send, count_drawing_on, find_first_step, find_free, is_candidate, is_free,
+}
 import ./round { Round, is_drawn, serves }
 import ./update { Serial, Update }
-
-// How many of the oldest updates in an area are tried. Each takes a search, so trying them all
-// would take seconds to drain a backlog in which thousands are held up by different copies.
-const max_candidates = 16
 
 // Gives each part of the screen its turn, and favors the area near the pointer without letting it
 // starve the rest.
@@ -23,13 +23,13 @@ pub type Priority {
 
 pub fn Priority.new(max_lead: Limit, take round: Round) -> Priority { Priority { round, max_lead } }
 
-// Returns the index of the update to send, and counts it as sent.
-pub fn Priority.next(edit self, waiting: Lineup) -> Size {
+// Returns what to send, and counts it as sent.
+pub fn Priority.next(edit self, waiting: Lineup, grid: Grid) -> Pick {
   require waiting.size > 0
   proved require waiting.size <= @round.capacity()
 
-  claim can_go_first(waiting.updates(), result)
-  claim if @near is some(near) and old @lead < @max_lead { favors(near, waiting.updates(), result) }
+  claim can_send(waiting, grid, result)
+  claim if @near is some(near) and old @lead < @max_lead { favors(near, waiting, grid, result) }
   claim @round.capacity() == (old @round).capacity()
 
   // A round gives a turn to every update that's waiting when it begins, and no pixel loses its
@@ -38,29 +38,29 @@ pub fn Priority.next(edit self, waiting: Lineup) -> Size {
     every y: Int {
       every serial: Serial {
         if is_due(old @round, waiting.updates(), x, y, serial) {
-          @round.owes(x, y, serial) or serves(waiting.updates()[result], x, y, serial)
+          @round.owes(x, y, serial) or serves(result.outline(waiting), x, y, serial)
         }
       }
     }
   }
 
-  turn = find_turn(edit @round, waiting)
-  index = if @near is some(near) and @lead < @max_lead {
-    choose_next(waiting, near, turn)
+  turn = find_turn(edit @round, waiting, grid)
+  chosen = if @near is some(near) and @lead < @max_lead {
+    choose_next(waiting, grid, near, turn)
   } else {
     turn
   }
 
-  update = waiting.updates()[index]
+  update = chosen.outline(waiting)
   @round.mark_sent(update)
-  if index == turn {
+  if chosen == turn {
     @round.spend(update.wire_size())
     @lead = max(@lead - update.wire_size(), 0)
   } else {
     @lead += update.wire_size()
   }
 
-  index
+  chosen
 }
 
 pub fn Priority.count_draw(edit self) -> Serial { @round.count_draw() }
@@ -73,11 +73,11 @@ pub fn Priority.start_over(edit self) {
 
 // Finds the update whose turn it is. A turn is put off if what's there has to wait. When only those
 // are left, what they're waiting for is sent.
-fn find_turn(edit round: Round, waiting: Lineup) -> Size {
+fn find_turn(edit round: Round, waiting: Lineup, grid: Grid) -> Pick {
   require waiting.size > 0
   proved require waiting.size <= round.capacity()
 
-  claim can_go_first(waiting.updates(), result) and round.capacity() == (old round).capacity()
+  claim can_send(waiting, grid, result) and round.capacity() == (old round).capacity()
   claim every x: Int {
     every y: Int {
       every serial: Serial {
@@ -89,93 +89,38 @@ fn find_turn(edit round: Round, waiting: Lineup) -> Size {
   while round.current() is some(area) {
     decreases round.turns_untried()
 
-    if find_free(waiting, area) is some(free) { return free }
+    if find_free(waiting, grid, area) is some(free) { return free }
     round.put_off_current()
   }
 
-  if round.find_overdue(waiting) is some(index) { return find_first_step(waiting, index) }
+  if round.find_overdue(waiting, grid) is some((index, area)) {
+    return find_first_step(waiting, grid, index, area)
+  }
+
   round.begin(waiting)
-  0
+  pick.oldest(waiting, grid)
 }
 
 // Returns `turn` if that's near the pointer, or nothing is. Otherwise it returns the oldest
 // candidate that can go first, or if they all have to wait, something that the oldest is waiting
 // for.
-fn choose_next(waiting: Lineup, near: Area, turn: Size) -> Size {
+fn choose_next(waiting: Lineup, grid: Grid, near: Area, turn: Pick) -> Pick {
   spec updates = waiting.updates()
 
-  proved require can_go_first(updates, turn)
+  proved require can_send(waiting, grid, turn)
 
-  claim can_go_first(updates, result) and favors(near, updates, result)
-  claim if updates[turn].area.overlaps(near) or count_drawing_on(near, updates) == 0 {
+  claim can_send(waiting, grid, result) and favors(near, waiting, grid, result)
+  claim if turn.area.overlaps(near) or count_drawing_on(near, updates) == 0 {
     result == turn
   } else {
-    every older in 0..result {
-      not (is_candidate(near, updates, older) and can_go_first(updates, older))
+    every older in 0..result.index {
+      not (is_candidate(near, updates, older) and is_free(waiting, grid, older))
     }
   }
 
-  if waiting.updates()[turn].area.overlaps(near) { return turn }
+  if turn.area.overlaps(near) { return turn }
   oldest = waiting.find_drawing_on(near, 0) else return turn
-  find_free(waiting, near) else find_first_step(waiting, oldest)
-}
-
-// Returns `wanted` if that can go first, or else something that it's waiting for which can.
-fn find_first_step(waiting: Lineup, wanted: Size) -> Size {
-  require wanted < waiting.size
-
-  claim result <= wanted and can_go_first(waiting.updates(), result)
-
-  var index = wanted
-  while find_blocker(waiting, index) is some(blocker) {
-    decreases index
-
-    index = blocker
-  }
-
-  index
-}
-
-// Finds the first of the candidates in an area that can go first.
-fn find_free(waiting: Lineup, area: Area) -> Size? {
-  spec updates = waiting.updates()
-
-  claim if result is some(found) {
-    can_go_first(updates, found) and updates[found].area.overlaps(area)
-  }
-
-  claim every index in 0..(result else waiting.size) {
-    not (is_candidate(area, updates, index) and can_go_first(updates, index))
-  }
-
-  var next: Size = 0
-  for tried in 0..max_candidates {
-    invariant next <= waiting.size and count_drawing_on(area, updates[..next]) == tried
-    invariant every passed in 0..next {
-      not (updates[passed].area.overlaps(area) and can_go_first(updates, passed))
-    }
-
-    index = try waiting.find_drawing_on(area, next)
-    if find_blocker(waiting, index) is none { return index }
-    next = index + 1
-  }
-
-  none
-}
-
-// Finds the closest earlier update that this one mustn't overtake.
-fn find_blocker(waiting: Lineup, index: Size) -> Size? {
-  require index < waiting.size
-
-  claim (result is none) == can_go_first(waiting.updates(), index)
-  claim if result is some(found) { found < index }
-
-  waiting.find_last_conflict(waiting.updates()[index], 0, index)
-}
-
-pub spec fn can_go_first(updates: [Update], index: Int) -> Bool {
-  0 <= index < updates.size
-    and every earlier in 0..index { not updates[earlier].conflicts(updates[index]) }
+  find_free(waiting, grid, near) else find_first_step(waiting, grid, oldest, near)
 }
 
 // Whether a pixel of a draw has a turn to come, in this round or the one that's about to begin. It
@@ -185,21 +130,11 @@ spec fn is_due(round: Round, waiting: [Update], x: Int, y: Int, serial: Serial) 
   any update in waiting { update.area.has(x, y) and update.serial == serial }
 }
 
-// If a candidate can go first, the chosen update is near the pointer.
-spec fn favors(near: Area, updates: [Update], chosen: Int) -> Bool {
-  0 <= chosen < updates.size and every index in 0..updates.size {
-    if is_candidate(near, updates, index) and can_go_first(updates, index) {
-      updates[chosen].area.overlaps(near)
+// If a candidate can go first, what's chosen is near the pointer.
+spec fn favors(near: Area, waiting: Lineup, grid: Grid, chosen: Pick) -> Bool {
+  every index in 0..waiting.size {
+    if is_candidate(near, waiting.updates(), index) and is_free(waiting, grid, index) {
+      chosen.area.overlaps(near)
     }
   }
-}
-
-spec fn is_candidate(area: Area, updates: [Update], index: Int) -> Bool {
-  0 <= index < updates.size
-    and updates[index].area.overlaps(area)
-    and count_drawing_on(area, updates[..index]) < max_candidates
-}
-
-spec fn count_drawing_on(area: Area, updates: [Update]) -> Int {
-  updates.count(update => update.area.overlaps(area))
 }

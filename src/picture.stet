@@ -2,7 +2,7 @@
 // is built.
 
 import ./area { Area }
-import ./order { can_go_first }
+import ./pick { can_go_first }
 import ./screen { Pixel }
 import ./update { Origin, Update, draw_alike, origin, origin_after, present }
 

@@ -3,6 +3,7 @@
 
 import ./area { Area, Point, Rect }
 import ./backlog { Backlog, Limit }
+import ./grid { Grid, PieceSize }
 import ./order { Priority }
 import ./outbox { Outbox }
 import ./round { Round }
@@ -20,6 +21,9 @@ pub data Options {
 
   // An update is near the pointer if it draws within this many pixels of it, across and down.
   pointer_radius: u16 = 64,
+
+  // No update takes more bytes than this on the link. A larger block or refresh goes in pieces.
+  piece_size: PieceSize? = none,
 }
 
 // Why a queue refused to draw. Nothing has changed.
@@ -83,13 +87,15 @@ pub fn Queue.new(width: Side, height: Side, options: Options = Options {}) -> Qu
   whole = source.area()
   refresh_size = wire.size_with_pixels(whole)
   max_bytes = options.max_bytes else refresh_size
+  grid = Grid(whole, options.piece_size)
 
   // A round has time for a full backlog and a whole screen of newer pixels, and as much again for
   // what's overdue. README.md's bound on how long a pixel can be out of date follows from this.
-  round = Round(2 * options.max_updates + 4, 2 * (max_bytes + refresh_size))
+  with_headers = i128(max_bytes + refresh_size) * grid.size_in_pieces(whole) / refresh_size
+  round = Round(2 * options.max_updates + 4, 2 * Size(with_headers))
   Queue {
     source,
-    backlog: Backlog(options.max_updates, max_bytes, proof_only(whole)),
+    backlog: Backlog(options.max_updates, max_bytes, grid, proof_only(whole)),
     outbox: Outbox(refresh_size),
     pointer_radius: options.pointer_radius,
 
@@ -258,7 +264,12 @@ pub fn Queue.is_drained(self) -> Bool {
 pub fn Queue.unsent_bytes(self) -> Size {
   claim (result == 0) == @is_drained()
 
-  waiting = if @is_refresh_due { wire.size_with_pixels(@source.area()) } else { @backlog.bytes }
+  waiting = if @is_refresh_due {
+    wire.size_with_pixels(@source.area())
+  } else {
+    @backlog.bytes_in_pieces
+  }
+
   @outbox.unsent().size + waiting
 }
 
@@ -354,7 +365,7 @@ fn Queue.begin_next(edit self) {
     @is_refresh_due = false
     proof transcript.reading_a_whole_update(area, @outbox.given, header, @outbox.unsent())
   } else {
-    update = @backlog.remove(@priority.next(@backlog.lineup))
+    update = @backlog.remove(@priority.next(@backlog.lineup, @backlog.grid))
     @outbox.begin(update.header(), update.rows(), @backlog.pool.pixels)
     proof transcript.reading_a_whole_update(
       @source.area(),

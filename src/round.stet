@@ -6,10 +6,10 @@
 // doesn't end without it. So by the end of a round, the viewer has caught up with its start.
 
 import ./area { Area }
+import ./grid { Grid }
 import ./hold { Hold, Overdue }
 import ./lineup { Lineup }
 import ./update { Serial, Update }
-import ./wire
 
 pub type Round {
   // Each turn is kept as a fill with its update's serial, for the sake of a lineup's quick search.
@@ -98,10 +98,10 @@ pub fn Round.put_off_current(edit self) {
   @put_off += 1
 }
 
-// Returns the first update that draws on a turn that was put off, or none if the round is over. The
-// first time that there is one, those turns become overdue.
-pub fn Round.find_overdue(edit self, waiting: Lineup) -> Size? {
-  claim if result is some(found) {
+// Returns the first update that draws on a turn that was put off, with that turn's area, or none if
+// the round is over. The first time that there is one, those turns become overdue.
+pub fn Round.find_overdue(edit self, waiting: Lineup, grid: Grid) -> (Size, Area)? {
+  claim if result is some((found, _)) {
     found < waiting.size
   } else {
     @turns_left() == (old self).turns_untried()
@@ -138,11 +138,11 @@ pub fn Round.find_overdue(edit self, waiting: Lineup) -> Size? {
         @hold.overdue = Overdue {
           area: all,
           serial: newest_serial(waiting),
-          patience: wire.size_with_pixels(all) + 1,
+          patience: grid.size_in_pieces(all) + 1,
         }
       }
 
-      return index
+      return (index, area)
     }
 
     // Nothing is waiting there, so the viewer is up to date.

@@ -20,5 +20,5 @@ test "a turn is left whole when there's no room for its pieces" {
 
   // If nothing is waiting there any more, the turn doesn't keep the round from ending.
   while round.current() is not none { round.put_off_current() }
-  expect round.find_overdue(Lineup(1)) is none and round.turns.size == 0
+  expect round.find_overdue(Lineup(1), Grid(square, none)) is none and round.turns.size == 0
 }

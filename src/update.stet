@@ -13,8 +13,15 @@ pub type Paint = fill(Pixel) | block(Rows) | copy_from(Corner)
 // number. A wider one would make an update a third larger, and drawing a tenth slower.
 pub type Serial = u32
 
-pub data Update { area: Area, paint: Paint, serial: Serial = 0 }
-  where if paint is :copy_from(from) { area.moved_to(from) is not none }
+pub data Update {
+  area: Area,
+  paint: Paint,
+  serial: Serial = 0,
+
+  // Whether it's a slice that a piece left behind. That goes on in pieces even if it would fit, so
+  // that the count of unsent bytes stays exact.
+  is_remnant: Bool = false,
+} where if paint is :copy_from(from) { area.moved_to(from) is not none }
 
 // Returns an update that stands for an area, where its color doesn't matter.
 pub fn Update.fill_of(area: Area) -> Update { Update { area, paint: :fill(0) } }
@@ -75,7 +82,7 @@ pub fn Update.conflicts(self, other: Update) -> Bool {
 
 // Returns updates that, in this order, draw all that this one does outside a hole. No pixels are
 // moved, since a block's pieces are slices of its rows.
-pub fn Update.without(self, hole: Area) -> [Update?; 4] {
+pub fn Update.without(self, hole: Area, is_remnant: Bool = false) -> [Update?; 4] {
   proved require @rows_end() <= 1 << 56
 
   claim is_cut(result, self, hole)
@@ -102,12 +109,18 @@ pub fn Update.without(self, hole: Area) -> [Update?; 4] {
     if from.x < @area.left { pieces.swap(1, 2) }
   }
 
-  parts = [@slice(pieces[0]), @slice(pieces[1]), @slice(pieces[2]), @slice(pieces[3])]
+  parts = [
+    @slice(pieces[0], is_remnant),
+    @slice(pieces[1], is_remnant),
+    @slice(pieces[2], is_remnant),
+    @slice(pieces[3], is_remnant),
+  ]
+
   proof pixel_bytes_add_up(parts)
   parts
 }
 
-fn Update.slice(self, piece: Area?) -> Update? {
+fn Update.slice(self, piece: Area?, is_remnant: Bool) -> Update? {
   require if piece is some(area) { @area.contains(area) }
   proved require @rows_end() <= 1 << 56
 
@@ -122,7 +135,13 @@ fn Update.slice(self, piece: Area?) -> Update? {
     }
   }
 
-  area = try piece
+  Update { ..@part(try piece), is_remnant }
+}
+
+// Returns an update that draws what this one does on part of its area.
+pub fn Update.part(self, area: Area) -> Update {
+  proved require @area.contains(area) and @rows_end() <= 1 << 56
+
   across = area.left - @area.left
   down = area.top - @area.top
   paint: Paint = match @paint {

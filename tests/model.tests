@@ -1,7 +1,7 @@
 // Random sessions, which are checked against a plain screen.
 
 import random
-import ../sendqueue { Options, Point, Queue, Viewer }
+import ../sendqueue { Options, PieceSize, Point, Queue, Viewer }
 import ./helpers { drain, draw_on, parse, send_up_to }
 import ./plain { PlainScreen, random_draw }
 
@@ -19,13 +19,23 @@ test "and on the widest and the tallest screens" {
   check_session(each(1, 2), width, height)
 }
 
-fn check_session(seed: u32, width: Int, height: Int) {
+test "all of that holds with a piece size" (seed: u32) {
+  check_session(seed, 1 + seed % 12, 1 + seed / 12 % 12, 17 + seed / 144 % each(16, 300))
+}
+
+test "and with pieces on the widest and the tallest screens" {
+  (width, height) = each((0xffff, 1), (1, 0xffff))
+  check_session(1, width, height, each(100, 16_384))
+}
+
+fn check_session(seed: u32, width: Int, height: Int, piece_size: PieceSize? = none) {
   var rng = random.new(seed)
   screen_bytes = 13 + 4 * width * height
   options = Options {
     max_updates: if rng.chance(0.3) { rng.below(8) } else { 100 },
     max_bytes: if rng.chance(0.2) { none } else { some(rng.below(2000 + 3 * screen_bytes)) },
     pointer_radius: u16(rng.below(3)),
+    piece_size,
   }
 
   var queue = Queue(width, height, options), viewer = Viewer(width, height)
@@ -43,7 +53,10 @@ fn check_session(seed: u32, width: Int, height: Int) {
 
       // At most one update has begun, and behind it there's a refresh or a backlog within its
       // limit.
-      expect queue.unsent_bytes() < screen_bytes + max(screen_bytes, options.max_bytes else 0)
+      if piece_size is none {
+        expect queue.unsent_bytes() < screen_bytes + max(screen_bytes, options.max_bytes else 0)
+      }
+
       bytes = send_up_to(edit queue, rng.below(link_speed))
       viewer.receive(bytes)
       stream.extend(bytes)

@@ -1,0 +1,157 @@
+// Finds something that can be sent ahead of the updates before it: a whole update, or one piece of
+// a large block.
+
+import ./area { Area }
+import ./grid { Grid }
+import ./lineup { Lineup }
+import ./update { Update }
+
+// How many of the oldest updates in an area are tried, and how many pieces of each. Each takes a
+// search, so trying them all would take seconds to drain a backlog in which thousands are held up
+// by different copies.
+const max_candidates = 16
+
+// The part of the update at `index` that's on `area`.
+pub data Pick { index: Size, area: Area }
+
+// Returns an update that draws and reads where a pick does, and takes as many bytes.
+pub fn Pick.outline(self, waiting: Lineup) -> Update {
+  require @index < waiting.size
+
+  update = waiting.updates()[@index]
+  if update.paint is :block(_) { Update { ..update, area: @area } } else { update }
+}
+
+// Finds the first of the candidates in an area that can go first.
+pub fn find_free(waiting: Lineup, grid: Grid, area: Area) -> Pick? {
+  spec updates = waiting.updates()
+
+  claim if result is some(found) { can_send(waiting, grid, found) and found.area.overlaps(area) }
+  claim every index in 0..(result?.index else waiting.size) {
+    not (is_candidate(area, updates, index) and is_free(waiting, grid, index))
+  }
+
+  var next: Size = 0
+  for tried in 0..max_candidates {
+    invariant next <= waiting.size and count_drawing_on(area, updates[..next]) == tried
+    invariant every passed in 0..next {
+      not (updates[passed].area.overlaps(area) and is_free(waiting, grid, passed))
+    }
+
+    index = try waiting.find_drawing_on(area, next)
+    if find_free_part(waiting, grid, index, area) is some(free) { return free }
+    next = index + 1
+  }
+
+  none
+}
+
+// Returns an update if it can go first, or one of its pieces in an area that can.
+fn find_free_part(waiting: Lineup, grid: Grid, index: Size, area: Area) -> Pick? {
+  proved require index < waiting.size and waiting.updates()[index].area.overlaps(area)
+
+  claim if result is some(found) {
+    found.index == index and can_send(waiting, grid, found) and found.area.overlaps(area)
+  } else {
+    not is_free(waiting, grid, index)
+  }
+
+  update = waiting.updates()[index]
+  if not grid.cuts(update) {
+    whole = Pick { index, area: update.area }
+    return if find_blocker(waiting, whole) is none { whole } else { none }
+  }
+
+  tiles = grid.tiles_under(try update.area.overlap_with(area))
+  for n in 0..min(tiles.pixel_count(), max_candidates) {
+    piece = grid.piece(update.area, tiles.left + n % tiles.width(), tiles.top + n / tiles.width())
+    pick = Pick { index, area: piece }
+    if has_room(waiting, pick) and find_blocker(waiting, pick) is none { return pick }
+  }
+
+  none
+}
+
+// Returns what an update draws first on an area if that can go first, or else something that it's
+// waiting for which can.
+pub fn find_first_step(waiting: Lineup, grid: Grid, wanted: Size, area: Area) -> Pick {
+  require wanted < waiting.size
+
+  claim result.index <= wanted and can_send(waiting, grid, result)
+
+  var pick = first_part(waiting, grid, wanted, area)
+  while find_blocker(waiting, pick) is some(index) {
+    decreases pick.index
+
+    held = pick.outline(waiting)
+    needed = held.source() else held.area
+    is_read = waiting.updates()[index].area.overlaps(needed)
+    pick = first_part(waiting, grid, index, if is_read { needed } else { held.area })
+  }
+
+  if has_room(waiting, pick) { pick } else { oldest(waiting, grid) }
+}
+
+// Returns the oldest update, or the piece at its top left corner. There's always room for that.
+pub fn oldest(waiting: Lineup, grid: Grid) -> Pick {
+  require waiting.size > 0
+
+  claim result.index == 0 and can_send(waiting, grid, result)
+
+  first_part(waiting, grid, 0, waiting.updates()[0].area)
+}
+
+// Returns an update, or if it goes in pieces, its first one in an area.
+fn first_part(waiting: Lineup, grid: Grid, index: Size, area: Area) -> Pick {
+  require index < waiting.size
+
+  update = waiting.updates()[index]
+  if not grid.cuts(update) { return Pick { index, area: update.area } }
+  tiles = grid.tiles_under(update.area.overlap_with(area) else update.area)
+  Pick { index, area: grid.piece(update.area, tiles.left, tiles.top) }
+}
+
+// Whether the slices that a pick leaves behind would leave a place free, which `oldest` may need.
+fn has_room(waiting: Lineup, pick: Pick) -> Bool {
+  require pick.index < waiting.size
+
+  slices = waiting.updates()[pick.index].area.without(pick.area)
+  slices.count(slice => slice is not none) <= waiting.room()
+}
+
+// Finds the closest earlier update that a pick mustn't overtake.
+fn find_blocker(waiting: Lineup, pick: Pick) -> Size? {
+  require pick.index < waiting.size
+
+  claim if result is some(found) { found < pick.index }
+
+  waiting.find_last_conflict(pick.outline(waiting), 0, pick.index)
+}
+
+pub spec fn can_go_first(updates: [Update], index: Int) -> Bool {
+  0 <= index < updates.size
+    and every earlier in 0..index { not updates[earlier].conflicts(updates[index]) }
+}
+
+// A pick overtakes nothing that it overlaps, reads from or is read by.
+pub spec fn can_send(waiting: Lineup, _grid: Grid, pick: Pick) -> Bool {
+  pick.index < waiting.size and every earlier in 0..pick.index {
+    not waiting.updates()[earlier].conflicts(pick.outline(waiting))
+  }
+}
+
+// Whether an update can go first, with room for the slices if it goes in pieces.
+pub spec fn is_free(waiting: Lineup, grid: Grid, index: Int) -> Bool {
+  can_go_first(waiting.updates(), index)
+    and (not grid.cuts(waiting.updates()[index]) or waiting.room() >= 4)
+}
+
+pub spec fn is_candidate(area: Area, updates: [Update], index: Int) -> Bool {
+  0 <= index < updates.size
+    and updates[index].area.overlaps(area)
+    and count_drawing_on(area, updates[..index]) < max_candidates
+}
+
+pub spec fn count_drawing_on(area: Area, updates: [Update]) -> Int {
+  updates.count(update => update.area.overlaps(area))
+}
