@@ -67,3 +67,10 @@ pub fn Grid.cuts(self, update: Update) -> Bool {
 pub fn Grid.size_of(self, update: Update) -> Size {
   if @cuts(update) { @size_in_pieces(update.area) } else { update.wire_size() }
 }
+
+// Returns the most bytes of pieces that can be within a radius of a point.
+pub fn Grid.size_around(self, radius: u16) -> Size {
+  columns = (2 * Int(radius)).ceil_div(@tile_width) + 1
+  rows = (2 * Int(radius)).ceil_div(@tile_height) + 1
+  (columns * @tile_width) * (rows * @tile_height) * pixel_size + columns * rows * header_size
+}

@@ -1,12 +1,12 @@
 // Chooses which waiting update to send next.
 
 import ./area { Area }
-import ./backlog { Limit }
 import ./grid { Grid }
 import ./lineup { Lineup }
 import ./pick {
   Pick, can_send, count_drawing_on, find_first_step, find_free, is_candidate, is_free,
 }
+import ./region { Region }
 import ./round { Round, is_drawn, serves }
 import ./update { Serial, Update }
 
@@ -15,13 +15,18 @@ import ./update { Serial, Update }
 pub type Priority {
   pub near: Area? = none,
   pub readonly round: Round,
-  max_lead: Limit,
+  max_lead: Size,
 
   // The bytes that were sent out of turn, less those that have been sent in turn since.
   lead: Size = 0,
+
+  // What's left of the pointer's area, as its pieces take turns.
+  unserved: Region,
 }
 
-pub fn Priority.new(max_lead: Limit, take round: Round) -> Priority { Priority { round, max_lead } }
+pub fn Priority.new(max_lead: Size, take round: Round) -> Priority {
+  Priority { round, max_lead, unserved: Region() }
+}
 
 // Returns what to send, and counts it as sent.
 pub fn Priority.next(edit self, waiting: Lineup, grid: Grid) -> Pick {
@@ -46,7 +51,7 @@ pub fn Priority.next(edit self, waiting: Lineup, grid: Grid) -> Pick {
 
   turn = find_turn(edit @round, waiting, grid)
   chosen = if @near is some(near) and @lead < @max_lead {
-    choose_next(waiting, grid, near, turn)
+    choose_next(waiting, grid, near, turn, edit @unserved)
   } else {
     turn
   }
@@ -68,6 +73,7 @@ pub fn Priority.count_draw(edit self) -> Serial { @round.count_draw() }
 // Call this when nothing is left that was overtaken.
 pub fn Priority.start_over(edit self) {
   @lead = 0
+  @unserved.clear()
   @round.start_over()
 }
 
@@ -103,8 +109,8 @@ fn find_turn(edit round: Round, waiting: Lineup, grid: Grid) -> Pick {
 
 // Returns `turn` if that's near the pointer, or nothing is. Otherwise it returns the oldest
 // candidate that can go first, or if they all have to wait, something that the oldest is waiting
-// for.
-fn choose_next(waiting: Lineup, grid: Grid, near: Area, turn: Pick) -> Pick {
+// for. Pieces take turns, or the first few of each frame would be all that a video ever showed.
+fn choose_next(waiting: Lineup, grid: Grid, near: Area, turn: Pick, edit unserved: Region) -> Pick {
   spec updates = waiting.updates()
 
   proved require can_send(waiting, grid, turn)
@@ -112,7 +118,7 @@ fn choose_next(waiting: Lineup, grid: Grid, near: Area, turn: Pick) -> Pick {
   claim can_send(waiting, grid, result) and favors(near, waiting, grid, result)
   claim if turn.area.overlaps(near) or count_drawing_on(near, updates) == 0 {
     result == turn
-  } else {
+  } else if every update in updates { not grid.cuts(update) } {
     every older in 0..result.index {
       not (is_candidate(near, updates, older) and is_free(waiting, grid, older))
     }
@@ -120,7 +126,29 @@ fn choose_next(waiting: Lineup, grid: Grid, near: Area, turn: Pick) -> Pick {
 
   if turn.area.overlaps(near) { return turn }
   oldest = waiting.find_drawing_on(near, 0) else return turn
-  find_free(waiting, grid, near) else find_first_step(waiting, grid, oldest, near)
+  free = find_free(waiting, grid, near) else return find_first_step(waiting, grid, oldest, near)
+  if not grid.cuts(waiting.updates()[free.index]) { return free }
+  if find_unserved(waiting, grid, near, edit unserved) is some(next) { return next }
+  unserved.reset(near)
+  unserved.remove(free.area)
+  free
+}
+
+// Finds what can go first in the next part of the pointer's area that hasn't had its turn.
+fn find_unserved(waiting: Lineup, grid: Grid, near: Area, edit unserved: Region) -> Pick? {
+  claim if result is some(found) { can_send(waiting, grid, found) and found.area.overlaps(near) }
+
+  for _ in 0..unserved.areas().size {
+    area = try unserved.areas().min_by(area => (area.top, area.left))
+    if area.overlap_with(near) is some(part) and find_free(waiting, grid, part) is some(free) {
+      unserved.remove(free.area)
+      return free
+    }
+
+    unserved.remove(area)
+  }
+
+  none
 }
 
 // Whether a pixel of a draw has a turn to come, in this round or the one that's about to begin. It

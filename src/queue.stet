@@ -93,14 +93,21 @@ pub fn Queue.new(width: Side, height: Side, options: Options = Options {}) -> Qu
   // what's overdue. README.md's bound on how long a pixel can be out of date follows from this.
   with_headers = i128(max_bytes + refresh_size) * grid.size_in_pieces(whole) / refresh_size
   round = Round(2 * options.max_updates + 4, 2 * Size(with_headers))
+
+  // With this much of a head start, all that's near the pointer in any one backlog goes first. With
+  // pieces, it's enough for two pictures there.
+  head_start = if options.piece_size is none {
+    max_bytes
+  } else {
+    min(2 * grid.size_around(options.pointer_radius), grid.size_in_pieces(whole))
+  }
+
   Queue {
     source,
     backlog: Backlog(options.max_updates, max_bytes, grid, proof_only(whole)),
     outbox: Outbox(refresh_size),
     pointer_radius: options.pointer_radius,
-
-    // With this much of a head start, all that's near the pointer in any one backlog goes first.
-    priority: Priority(max_bytes, round),
+    priority: Priority(head_start, round),
   }
 }
 

@@ -109,7 +109,7 @@ test "a near piece doesn't wait for a copy that only holds up other pieces" {
 }
 
 test "a near copy takes ahead only the pieces that it reads" {
-  var wired = Wired(small, 10, 8)
+  var wired = Wired(Options { ..small, pointer_radius: 1 }, 10, 8)
   wired.put(rect(0, 0, 8, 8))
   wired.queue.copy_rect(rect(3, 4, 2, 1), Point { x: 8, y: 0 })
   wired.queue.move_pointer(Point { x: 9, y: 0 })
@@ -137,4 +137,43 @@ test "when there's no place for a piece's slices, the oldest update goes on from
   areas = wired.finish()
   expect areas[..2] == [rect(4, 1, 1, 1), rect(0, 0, 1, 1)]
   expect areas.find(rect(4, 5, 1, 1)) == 1 + 9 + 4
+}
+
+test "the pointer's area of a whole screen comes first, and again when the pointer moves" {
+  var wired = Wired()
+  middle = wired.point_at(960, 540)
+  wired.put(rect(0, 0, 1920, 1080))
+  expect not wired.queue.is_refresh_due
+  wired.carry(250_000)
+  expect wired.shows(middle)
+  wired.carry(1_000_000)
+  corner = wired.point_at(1800, 1000)
+  wired.carry(270_000)
+  expect wired.shows(corner)
+  _ = wired.finish()
+}
+
+test "the head start is two pictures of the pointer's tiles, and then it gets half of the link" {
+  var wired = Wired(small, 8, 8)
+  wired.queue.move_pointer(Point { x: 7, y: 7 })
+  for _ in 0..8 {
+    wired.put(rect(0, 0, 8, 8))
+    wired.carry(29)
+  }
+
+  expect wired.finish()[..8].map(area => area.x) == [6, 6, 0, 6, 2, 6, 4, 6]
+}
+
+test "the pieces of a video near the pointer take turns, and so does a key beside it" {
+  key = rect(7, 11, 1, 1)
+  var wired = Wired(Options { ..small, pointer_radius: 2 }, 12, 12)
+  wired.queue.move_pointer(Point { x: 9, y: 9 })
+  for frame in 0..6 {
+    wired.put(rect(0, 0, 12, 8))
+    if frame == 0 { wired.put(key) }
+    wired.carry(if frame == 3 { 17 } else { 29 })
+  }
+
+  tiles = [6, 8, 10].map(x => rect(x, 6, 2, 2))
+  expect wired.finish()[..6] == tiles + [key] + tiles[..2]
 }

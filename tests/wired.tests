@@ -1,7 +1,7 @@
 // A queue with a piece size and its viewer, for the tests of pieces.
 
-import ../sendqueue { Options, Queue, Rect, Viewer }
-import ./helpers { counting, parse, send_up_to }
+import ../sendqueue { Options, Point, Queue, Rect, Viewer }
+import ./helpers { counting, parse, rect, send_up_to }
 
 pub const pieces = Options { piece_size: 16_384 }
 
@@ -31,6 +31,12 @@ pub fn Wired.carry(edit self, limit: Int) {
   @stream.extend(bytes)
   expect bytes.size == min(limit, unsent) and @queue.unsent_bytes() == unsent - bytes.size
   expect was_due or not @queue.is_refresh_due
+}
+
+// Moves the pointer, and returns the area that's near it by default.
+pub fn Wired.point_at(edit self, x: Int, y: Int) -> Rect {
+  @queue.move_pointer(Point { x, y })
+  rect(x - 64, y - 64, 129, 129)
 }
 
 // Whether the viewer is right in an area.
