@@ -1,4 +1,5 @@
-// The updates that haven't begun sending, in an order that gives the right picture.
+// The updates that haven't begun sending, in an order that gives the right picture, and the refresh
+// that they're drawn over.
 
 import ./area { Area }
 import ./cover { Freed, find_covered }
@@ -8,6 +9,7 @@ import ./lineup { Lineup }
 import ./pick { Pick, can_go_first, can_send }
 import ./picture { picture }
 import ./pool { Pool }
+import ./refresh { Refresh }
 import ./region { Region }
 import ./screen { Pixel }
 import ./unseen { is_unseen }
@@ -23,7 +25,6 @@ pub type Limit = Int where 0 <= it <= 1 << 40
 pub type Backlog {
   pub readonly max_updates: Limit,
   pub readonly max_bytes: Limit,
-  pub readonly grid: Grid,
   pub readonly lineup: Lineup,
 
   // What the updates would take on the wire if each went whole, which is what `max_bytes` limits.
@@ -33,16 +34,16 @@ pub type Backlog {
   pub readonly bytes_in_pieces: Size = 0,
   pub readonly pool: Pool,
 
+  // The limits don't count this. No copy reads from a tile that's waiting.
+  pub readonly refresh: Refresh,
+
   // Scratch space for `trim`.
   obsolete: Region,
   unread: Region,
-
-  // The whole screen's area. This is only for proofs.
-  pub readonly screen: ProofOnly<Area>,
 }
   claim @pool.pixels.size >= @max_bytes / wire.pixel_size
   claim every update in @lineup.updates() {
-    update.is_on(@screen) and update.rows_end() <= @pool.used
+    update.is_on(@refresh.screen) and update.rows_end() <= @pool.used
   }
   claim @bytes == wire_size_of(@lineup.updates())
 
@@ -50,26 +51,21 @@ pub type Backlog {
   claim pixel_bytes_of(@lineup.updates()) <= @max_bytes
   claim @lineup.capacity() == 2 * @max_updates + 4
 
-pub fn Backlog.new(
-  max_updates: Limit,
-  max_bytes: Limit,
-  grid: Grid,
-  screen: ProofOnly<Area>,
-) -> Backlog {
+pub fn Backlog.new(max_updates: Limit, max_bytes: Limit, take refresh: Refresh) -> Backlog {
   Backlog {
     max_updates,
     max_bytes,
-    grid,
 
     // There are spare places, since trimming may split some updates before it drops others.
     lineup: Lineup(2 * max_updates + 4),
     pool: Pool(max_bytes / wire.pixel_size),
+    refresh,
     obsolete: Region(),
     unread: Region(),
-    screen,
   }
 }
 
+pub fn Backlog.grid(self) -> Grid { @refresh.grid }
 pub fn Backlog.is_empty(self) -> Bool { @lineup.size == 0 }
 
 pub spec fn Backlog.is_within_limits(self) -> Bool {
@@ -81,17 +77,32 @@ pub spec fn Backlog.effect(self, x: Int, y: Int) -> Origin {
   picture(@lineup.updates(), x, y).resolved(@pool.pixels)
 }
 
-pub fn Backlog.clear(edit self) {
+// Replaces all of the updates by a refresh.
+pub fn Backlog.start_refresh(edit self) {
   @lineup.clear()
   @bytes = 0
   @bytes_in_pieces = 0
   @pool.clear()
+  @refresh.start()
+}
+
+// Takes the tiles that are wholly inside an area out of the refresh.
+pub fn Backlog.spare(edit self, area: Area) {
+  proved require @refresh.screen.contains(area)
+
+  @refresh.spare(area)
+}
+
+pub fn Backlog.remove_tile(edit self, tile: Size) {
+  proved require tile < @refresh.is_waiting.size and @refresh.is_waiting[tile]
+
+  @refresh.remove(tile)
 }
 
 // Adds an update, and trims those that it covers. If it's a block, its rows are copied from
-// `buffer`. Returns false if the backlog would be too large, and then the caller has to clear it.
+// `buffer`. Returns false if the backlog would be too large, and then the caller has to refresh it.
 pub fn Backlog.add(edit self, update: Update, buffer: [Pixel], hold: Hold) -> Bool {
-  proved require update.is_on(@screen) and update.rows_end() <= buffer.size
+  proved require update.is_on(@refresh.screen) and update.rows_end() <= buffer.size
 
   // It has the effect of the old backlog, followed by the update.
   claim if result {
@@ -161,15 +172,15 @@ pub fn Backlog.add(edit self, update: Update, buffer: [Pixel], hold: Hold) -> Bo
   }
 
   @bytes += update.wire_size()
-  @bytes_in_pieces += @grid.size_of(update)
+  @bytes_in_pieces += @grid().size_of(update)
   true
 }
 
 // Takes out what's to be sent. A block's rows stay in the pool until the next `add`.
 pub fn Backlog.remove(edit self, pick: Pick) -> Update {
-  proved require can_send(@lineup, @grid, pick)
+  proved require can_send(@lineup, @grid(), pick)
 
-  is_piece = @grid.cuts(@lineup.updates()[pick.index])
+  is_piece = @grid().cuts(@lineup.updates()[pick.index])
   if is_piece { @remove_piece(pick) } else { @remove_whole(pick.index) }
 }
 
@@ -194,7 +205,7 @@ fn Backlog.remove_whole(edit self, index: Size) -> Update {
     }
   }
 
-  claim result.is_on(@screen) and result.rows_end() <= @pool.pixels.size
+  claim result.is_on(@refresh.screen) and result.rows_end() <= @pool.pixels.size
   claim result == (old @lineup).updates()[index]
   claim @lineup.updates() == (old @lineup).updates().without(index)
   claim @bytes == old @bytes - result.wire_size()
@@ -510,7 +521,7 @@ fn Backlog.replace(edit self, index: Size, pieces: [Update?; 4]) -> Size? {
   count = pieces.count(piece => piece is not none)
   if count - 1 > @lineup.room() { return none }
   @bytes -= @lineup.updates()[index].wire_size()
-  @bytes_in_pieces -= @grid.size_of(@lineup.updates()[index])
+  @bytes_in_pieces -= @grid().size_of(@lineup.updates()[index])
   if count == 0 { @lineup.remove(index) } else if count > 1 { @lineup.open(index, count - 1) }
   var at = index
   for done, piece in pieces {
@@ -525,7 +536,7 @@ fn Backlog.replace(edit self, index: Size, pieces: [Update?; 4]) -> Size? {
     update = piece else continue
     @lineup.set(at, update)
     @bytes += update.wire_size()
-    @bytes_in_pieces += @grid.size_of(update)
+    @bytes_in_pieces += @grid().size_of(update)
     at += 1
   }
 

@@ -1,13 +1,11 @@
 // Chooses which waiting update to send next.
 
 import ./area { Area }
-import ./grid { Grid }
-import ./lineup { Lineup }
-import ./pick {
-  Pick, can_send, count_drawing_on, find_first_step, find_free, is_candidate, is_free,
-}
+import ./backlog { Backlog }
+import ./pick { can_send, count_drawing_on, find_first_step, find_free, is_candidate, is_free }
 import ./region { Region }
 import ./round { Round, is_drawn, serves }
+import ./sweep { Choice, Sweep, is_allowed }
 import ./update { Serial, Update }
 
 // Gives each part of the screen its turn, and favors the area near the pointer without letting it
@@ -15,6 +13,7 @@ import ./update { Serial, Update }
 pub type Priority {
   pub near: Area? = none,
   pub readonly round: Round,
+  sweep: Sweep,
   max_lead: Size,
 
   // The bytes that were sent out of turn, less those that have been sent in turn since.
@@ -22,41 +21,48 @@ pub type Priority {
 
   // What's left of the pointer's area, as its pieces take turns.
   unserved: Region,
+
+  // An area that has no tile of the refresh left, which saves searching it for every piece.
+  refreshed: Area? = none,
 }
 
 pub fn Priority.new(max_lead: Size, take round: Round) -> Priority {
-  Priority { round, max_lead, unserved: Region() }
+  Priority { round, sweep: Sweep(), max_lead, unserved: Region() }
 }
 
 // Returns what to send, and counts it as sent.
-pub fn Priority.next(edit self, waiting: Lineup, grid: Grid) -> Pick {
-  require waiting.size > 0
-  proved require waiting.size <= @round.capacity()
+pub fn Priority.next(edit self, backlog: Backlog) -> Choice {
+  spec waiting = backlog.lineup
 
-  claim can_send(waiting, grid, result)
-  claim if @near is some(near) and old @lead < @max_lead { favors(near, waiting, grid, result) }
+  proved require not backlog.is_empty() or backlog.refresh.is_due()
+  proved require waiting.capacity() <= @round.capacity()
+
+  claim is_allowed(result, backlog)
+  claim if @near is some(near) and old @lead < @max_lead { favors(near, backlog, result) }
   claim @round.capacity() == (old @round).capacity()
 
   // A round gives a turn to every update that's waiting when it begins, and no pixel loses its
-  // turn.
-  claim every x: Int {
-    every y: Int {
-      every serial: Serial {
-        if is_due(old @round, waiting.updates(), x, y, serial) {
-          @round.owes(x, y, serial) or serves(result.outline(waiting), x, y, serial)
+  // turn, unless a refresh takes over.
+  claim if (old @sweep).tile is none and not backlog.refresh.is_due() {
+    every x: Int {
+      every y: Int {
+        every serial: Serial {
+          if is_due(old @round, waiting.updates(), x, y, serial) {
+            @round.owes(x, y, serial) or serves(result.outline(backlog), x, y, serial)
+          }
         }
       }
     }
   }
 
-  turn = find_turn(edit @round, waiting, grid)
+  turn = @sweep.find_turn(edit @round, backlog) else find_turn(edit @round, backlog)
   chosen = if @near is some(near) and @lead < @max_lead {
-    choose_next(waiting, grid, near, turn, edit @unserved)
+    @choose_next(backlog, near, turn)
   } else {
     turn
   }
 
-  update = chosen.outline(waiting)
+  update = chosen.outline(backlog)
   @round.mark_sent(update)
   if chosen == turn {
     @round.spend(update.wire_size())
@@ -70,20 +76,24 @@ pub fn Priority.next(edit self, waiting: Lineup, grid: Grid) -> Pick {
 
 pub fn Priority.count_draw(edit self) -> Serial { @round.count_draw() }
 
+// Call this when a refresh replaces the backlog.
+pub fn Priority.count_refresh(edit self) { @refreshed = none }
+
 // Call this when nothing is left that was overtaken.
 pub fn Priority.start_over(edit self) {
   @lead = 0
   @unserved.clear()
   @round.start_over()
+  @sweep = Sweep()
 }
 
-// Finds the update whose turn it is. A turn is put off if what's there has to wait. When only those
-// are left, what they're waiting for is sent.
-fn find_turn(edit round: Round, waiting: Lineup, grid: Grid) -> Pick {
-  require waiting.size > 0
-  proved require waiting.size <= round.capacity()
+// Finds the update whose turn it is, in this round or a new one.
+fn find_turn(edit round: Round, backlog: Backlog) -> Choice {
+  spec waiting = backlog.lineup
 
-  claim can_send(waiting, grid, result) and round.capacity() == (old round).capacity()
+  proved require 0 < waiting.size <= round.capacity()
+
+  claim is_allowed(result, backlog) and round.capacity() == (old round).capacity()
   claim every x: Int {
     every y: Int {
       every serial: Serial {
@@ -92,63 +102,78 @@ fn find_turn(edit round: Round, waiting: Lineup, grid: Grid) -> Pick {
     }
   }
 
-  while round.current() is some(area) {
-    decreases round.turns_untried()
-
-    if find_free(waiting, grid, area) is some(free) { return free }
-    round.put_off_current()
-  }
-
-  if round.find_overdue(waiting, grid) is some((index, area)) {
-    return find_first_step(waiting, grid, index, area)
-  }
-
-  round.begin(waiting)
-  pick.oldest(waiting, grid)
+  if round.find_turn(backlog.lineup, backlog.grid()) is some(turn) { return :queued(turn) }
+  round.begin(backlog.lineup)
+  :queued(pick.oldest(backlog.lineup, backlog.grid()))
 }
 
 // Returns `turn` if that's near the pointer, or nothing is. Otherwise it returns the oldest
-// candidate that can go first, or if they all have to wait, something that the oldest is waiting
-// for. Pieces take turns, or the first few of each frame would be all that a video ever showed.
-fn choose_next(waiting: Lineup, grid: Grid, near: Area, turn: Pick, edit unserved: Region) -> Pick {
-  spec updates = waiting.updates()
+// candidate that can go first, or a tile of the refresh. If there's neither, it returns something
+// that the oldest is waiting for.
+fn Priority.choose_next(edit self, backlog: Backlog, near: Area, turn: Choice) -> Choice {
+  spec updates = backlog.lineup.updates()
 
-  proved require can_send(waiting, grid, turn)
+  proved require is_allowed(turn, backlog)
 
-  claim can_send(waiting, grid, result) and favors(near, waiting, grid, result)
-  claim if turn.area.overlaps(near) or count_drawing_on(near, updates) == 0 {
+  claim is_allowed(result, backlog) and favors(near, backlog, result)
+  claim if turn.outline(backlog).area.overlaps(near)
+      or (count_drawing_on(near, updates) == 0 and not backlog.refresh.is_due()) {
     result == turn
-  } else if every update in updates { not grid.cuts(update) } {
-    every older in 0..result.index {
-      not (is_candidate(near, updates, older) and is_free(waiting, grid, older))
+  } else if result is :queued(pick)
+      and every update in updates { not backlog.grid().cuts(update) } {
+    every older in 0..pick.index {
+      not (is_candidate(near, updates, older) and is_free(backlog.lineup, backlog.grid(), older))
     }
   }
 
-  if turn.area.overlaps(near) { return turn }
-  oldest = waiting.find_drawing_on(near, 0) else return turn
-  free = find_free(waiting, grid, near) else return find_first_step(waiting, grid, oldest, near)
-  if not grid.cuts(waiting.updates()[free.index]) { return free }
-  if find_unserved(waiting, grid, near, edit unserved) is some(next) { return next }
-  unserved.reset(near)
-  unserved.remove(free.area)
-  free
+  if turn.outline(backlog).area.overlaps(near) { return turn }
+  (waiting, grid) = (backlog.lineup, backlog.grid())
+  oldest = waiting.find_drawing_on(near, 0)
+  if oldest is none and not backlog.refresh.is_due() { return turn }
+  free = find_free(waiting, grid, near)
+  if free is some(pick) and not grid.cuts(waiting.updates()[pick.index]) { return :queued(pick) }
+
+  // Pieces take turns, or the first few of each frame would be all that a video ever showed.
+  if find_unserved(backlog, near, edit @unserved) is some(next) { return next }
+  first = free.map(pick => Choice.queued(pick)) else @find_tile(backlog, near)
+  if first is some(piece) {
+    @unserved.reset(near)
+    @unserved.remove(piece.outline(backlog).area)
+    return piece
+  }
+
+  if oldest is some(index) { :queued(find_first_step(waiting, grid, index, near)) } else { turn }
+}
+
+fn Priority.find_tile(edit self, backlog: Backlog, near: Area) -> Choice? {
+  if @refreshed == near { return none }
+  if backlog.refresh.find_in(near) is some(tile) { return :tile(tile) }
+  @refreshed = near
+  none
 }
 
 // Finds what can go first in the next part of the pointer's area that hasn't had its turn.
-fn find_unserved(waiting: Lineup, grid: Grid, near: Area, edit unserved: Region) -> Pick? {
-  claim if result is some(found) { can_send(waiting, grid, found) and found.area.overlaps(near) }
+fn find_unserved(backlog: Backlog, near: Area, edit unserved: Region) -> Choice? {
+  claim if result is some(found) {
+    is_allowed(found, backlog) and found.outline(backlog).area.overlaps(near)
+  }
 
   for _ in 0..unserved.areas().size {
     area = try unserved.areas().min_by(area => (area.top, area.left))
-    if area.overlap_with(near) is some(part) and find_free(waiting, grid, part) is some(free) {
-      unserved.remove(free.area)
-      return free
+    if area.overlap_with(near) is some(part) and find_any(backlog, part) is some(found) {
+      unserved.remove(found.outline(backlog).area)
+      return found
     }
 
     unserved.remove(area)
   }
 
   none
+}
+
+fn find_any(backlog: Backlog, area: Area) -> Choice? {
+  if find_free(backlog.lineup, backlog.grid(), area) is some(pick) { return :queued(pick) }
+  :tile(try backlog.refresh.find_in(area))
 }
 
 // Whether a pixel of a draw has a turn to come, in this round or the one that's about to begin. It
@@ -159,10 +184,11 @@ spec fn is_due(round: Round, waiting: [Update], x: Int, y: Int, serial: Serial) 
 }
 
 // If a candidate can go first, what's chosen is near the pointer.
-spec fn favors(near: Area, waiting: Lineup, grid: Grid, chosen: Pick) -> Bool {
-  every index in 0..waiting.size {
-    if is_candidate(near, waiting.updates(), index) and is_free(waiting, grid, index) {
-      chosen.area.overlaps(near)
+spec fn favors(near: Area, backlog: Backlog, chosen: Choice) -> Bool {
+  is_allowed(chosen, backlog) and every index in 0..backlog.lineup.size {
+    if is_candidate(near, backlog.lineup.updates(), index)
+        and is_free(backlog.lineup, backlog.grid(), index) {
+      chosen.outline(backlog).area.overlaps(near)
     }
   }
 }

@@ -6,6 +6,7 @@ import ./backlog { Backlog, Limit }
 import ./grid { Grid, PieceSize }
 import ./order { Priority }
 import ./outbox { Outbox }
+import ./refresh { Refresh }
 import ./round { Round }
 import ./screen { Pixel, Screen, Side, pixel_at }
 import ./transcript { Message, Reading, color_after, read }
@@ -44,16 +45,18 @@ pub type Queue {
   backlog: Backlog,
   outbox: Outbox,
   pointer_radius: u16,
+  piece_size: PieceSize?,
   priority: Priority,
 
-  // A refresh shows the source as it is when the refresh begins, so while one is due, the backlog
-  // stays empty.
+  // A refresh shows the source as it is when the refresh begins, or with a piece size, when each
+  // piece does. It's due until the last has begun. With no piece size, the backlog stays empty
+  // meanwhile.
   pub readonly is_refresh_due: Bool = false,
 }
   // What has begun sending is whole updates, and those with the backlog draw the source.
   claim begun(@source, @outbox).is_between_updates()
   claim @is_refresh_due or draws(@source, begun(@source, @outbox).whole, @backlog)
-  claim @backlog.is_within_limits() and @backlog.screen == @source.area()
+  claim @backlog.is_within_limits() and @backlog.refresh.screen == @source.area()
   claim if @is_refresh_due { @backlog.is_empty() }
   claim @priority.round.capacity() >= @backlog.max_updates
   claim @outbox.capacity() == wire.size_with_pixels(@source.area())
@@ -104,9 +107,10 @@ pub fn Queue.new(width: Side, height: Side, options: Options = Options {}) -> Qu
 
   Queue {
     source,
-    backlog: Backlog(options.max_updates, max_bytes, grid, proof_only(whole)),
-    outbox: Outbox(refresh_size),
+    backlog: Backlog(options.max_updates, max_bytes, Refresh(whole, grid)),
+    outbox: Outbox(grid.max_size),
     pointer_radius: options.pointer_radius,
+    piece_size: options.piece_size,
     priority: Priority(head_start, round),
   }
 }
@@ -216,7 +220,8 @@ pub fn Queue.refresh(edit self) {
   claim identical(@outbox, old @outbox)
   claim never allocates
 
-  @backlog.clear()
+  @backlog.start_refresh()
+  @priority.count_refresh()
   @is_refresh_due = true
 }
 
@@ -271,13 +276,7 @@ pub fn Queue.is_drained(self) -> Bool {
 pub fn Queue.unsent_bytes(self) -> Size {
   claim (result == 0) == @is_drained()
 
-  waiting = if @is_refresh_due {
-    wire.size_with_pixels(@source.area())
-  } else {
-    @backlog.bytes_in_pieces
-  }
-
-  @outbox.unsent().size + waiting
+  @outbox.unsent().size + @backlog.refresh.bytes + @backlog.bytes_in_pieces
 }
 
 // Draws on the source, and queues the same for the viewer. A block is drawn from `pixels`, and its
@@ -308,15 +307,22 @@ fn Queue.draw(edit self, update: Update, pixels: [Pixel] = [], stride: Size = 0)
     }
   }
 
-  if @is_refresh_due { return }
-  numbered = Update { ..update, serial: @priority.count_draw() }
+  if @is_refresh_due and @piece_size is none { return }
+  var numbered = Update { ..update, serial: @priority.count_draw() }
+
+  // The viewer can't copy what a refresh hasn't sent it yet.
+  if update.source() is some(source) and @backlog.refresh.find_in(source) is not none {
+    numbered.paint = :block(rows_of(@source, update.area))
+  }
 
   // As a last resort, a refresh brings up to date what a late round hasn't.
   if @priority.round.is_late() or not @backlog.add(numbered, @source.pixels, @priority.round.hold) {
-    @backlog.clear()
-    @is_refresh_due = true
+    @refresh()
+    return
   }
 
+  @backlog.spare(update.area)
+  @is_refresh_due = @backlog.refresh.is_due()
   if @priority.round.hold.starved() is some(starved) { @keep_clear(starved, numbered) }
 }
 
@@ -340,7 +346,8 @@ fn Queue.queue_again(edit self, part: Area, update: Update) {
 
   claim identical(@outbox, old @outbox) and identical(@source, old @source)
 
-  if @is_refresh_due { return }
+  // A refresh has just replaced the update.
+  if @backlog.is_empty() { return }
   paint = if update.paint is :fill(_) { update.paint } else { :block(rows_of(@source, part)) }
   again = Update { area: part, paint, serial: update.serial }
 
@@ -352,10 +359,7 @@ fn Queue.queue_again(edit self, part: Area, update: Update) {
     }
   }
 
-  if not @backlog.add(again, @source.pixels, @priority.round.hold) {
-    @backlog.clear()
-    @is_refresh_due = true
-  }
+  if not @backlog.add(again, @source.pixels, @priority.round.hold) { @refresh() }
 }
 
 fn Queue.begin_next(edit self) {
@@ -365,30 +369,39 @@ fn Queue.begin_next(edit self) {
   claim @unsent_bytes() == (old self).unsent_bytes()
 
   spec earlier = begun(@source, @outbox).whole
-  if @is_refresh_due {
-    area = @source.area()
-    header = Header { area, kind: :refresh }
-    @outbox.begin(header, rows_of(@source, area), @source.pixels)
-    @is_refresh_due = false
-    proof transcript.reading_a_whole_update(area, @outbox.given, header, @outbox.unsent())
-  } else {
-    update = @backlog.remove(@priority.next(@backlog.lineup, @backlog.grid))
-    @outbox.begin(update.header(), update.rows(), @backlog.pool.pixels)
-    proof transcript.reading_a_whole_update(
-      @source.area(),
-      @outbox.given,
-      update.header(),
-      @outbox.unsent(),
-    )
-    prove every x: Int {
-      every y: Int {
-        color_after(begun(@source, @outbox).whole, x, y)
-          == color_of(origin(update, x, y).resolved(@backlog.pool.pixels), earlier)
+  match @priority.next(@backlog) {
+    :tile(tile) => {
+      area = @backlog.refresh.area_of(tile)
+      header = Header { area, kind: if area == @source.area() { :refresh } else { :block } }
+      @outbox.begin(header, rows_of(@source, area), @source.pixels)
+      @backlog.remove_tile(tile)
+      @is_refresh_due = @backlog.refresh.is_due()
+      proof transcript.reading_a_whole_update(
+        @source.area(),
+        @outbox.given,
+        header,
+        @outbox.unsent(),
+      )
+    }
+    :queued(pick) => {
+      update = @backlog.remove(pick)
+      @outbox.begin(update.header(), update.rows(), @backlog.pool.pixels)
+      proof transcript.reading_a_whole_update(
+        @source.area(),
+        @outbox.given,
+        update.header(),
+        @outbox.unsent(),
+      )
+      prove every x: Int {
+        every y: Int {
+          color_after(begun(@source, @outbox).whole, x, y)
+            == color_of(origin(update, x, y).resolved(@backlog.pool.pixels), earlier)
+        }
       }
     }
   }
 
-  if @backlog.is_empty() { @priority.start_over() }
+  if @backlog.is_empty() and not @is_refresh_due { @priority.start_over() }
 }
 
 // Returns none for a rectangle that's on the screen but has no pixels.

@@ -9,6 +9,7 @@ import ./area { Area }
 import ./grid { Grid }
 import ./hold { Hold, Overdue }
 import ./lineup { Lineup }
+import ./pick { Pick, can_send, find_first_step, find_free }
 import ./update { Serial, Update }
 
 pub type Round {
@@ -22,7 +23,7 @@ pub type Round {
   // How many bytes a round may send in turn, and how many of those this one has left.
   max_bytes: Size,
   bytes_left: Size,
-  last_serial: Serial = 0,
+  pub readonly last_serial: Serial = 0,
 } where put_off <= turns.size
   claim every method { @capacity() == (old self).capacity() }
 
@@ -32,7 +33,7 @@ pub fn Round.new(capacity: Size, max_bytes: Size) -> Round {
 
 pub spec fn Round.capacity(self) -> Int { @turns.capacity() }
 pub spec fn Round.turns_left(self) -> Int { @turns.size }
-pub spec fn Round.turns_untried(self) -> Int { @turns.size - @put_off }
+spec fn Round.turns_untried(self) -> Int { @turns.size - @put_off }
 
 // Whether a pixel of the update with this serial is still waiting for its turn.
 pub spec fn Round.owes(self, x: Int, y: Int, serial: Serial) -> Bool {
@@ -86,13 +87,54 @@ pub fn Round.begin(edit self, waiting: Lineup) {
   }
 
   @hold.round_serial = newest_serial(waiting)
+  @renew()
+}
+
+// Replaces the turns that are left by one for an area, as part of the same round.
+pub fn Round.begin_with(edit self, area: Area, serial: Serial) {
+  proved require @capacity() > 0
+
+  @clear()
+  @turns.insert(0, turn_for(area, serial))
+}
+
+// Starts counting the next round's bytes.
+pub fn Round.renew(edit self) {
   if not @is_late() { @bytes_left = @max_bytes }
 }
 
-// Returns the area whose turn it is, or none if all that are left have been put off.
-pub fn Round.current(self) -> Area? { @turns.updates().get(@put_off)?.area }
+pub fn Round.is_over(self) -> Bool { @turns.size == 0 }
 
-pub fn Round.put_off_current(edit self) {
+// Finds the update whose turn it is, or none if the round is over. A turn is put off if what's
+// there has to wait. When only those are left, what they're waiting for is sent.
+pub fn Round.find_turn(edit self, waiting: Lineup, grid: Grid) -> Pick? {
+  claim if result is some(found) { can_send(waiting, grid, found) } else { @is_over() }
+  claim if (old self).is_over() { result is none }
+  claim every x: Int {
+    every y: Int {
+      every serial: Serial {
+        if (old self).owes(x, y, serial) and is_drawn(waiting.updates(), x, y) {
+          @owes(x, y, serial)
+        }
+      }
+    }
+  }
+
+  while @current() is some(area) {
+    decreases @turns_untried()
+
+    if find_free(waiting, grid, area) is some(free) { return free }
+    @put_off_current()
+  }
+
+  (index, area) = try @find_overdue(waiting, grid)
+  find_first_step(waiting, grid, index, area)
+}
+
+// Returns the area whose turn it is, or none if all that are left have been put off.
+fn Round.current(self) -> Area? { @turns.updates().get(@put_off)?.area }
+
+fn Round.put_off_current(edit self) {
   require @put_off < @turns.size
 
   @put_off += 1
@@ -100,7 +142,7 @@ pub fn Round.put_off_current(edit self) {
 
 // Returns the first update that draws on a turn that was put off, with that turn's area, or none if
 // the round is over. The first time that there is one, those turns become overdue.
-pub fn Round.find_overdue(edit self, waiting: Lineup, grid: Grid) -> (Size, Area)? {
+fn Round.find_overdue(edit self, waiting: Lineup, grid: Grid) -> (Size, Area)? {
   claim if result is some((found, _)) {
     found < waiting.size
   } else {

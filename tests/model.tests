@@ -19,7 +19,7 @@ test "and on the widest and the tallest screens" {
   check_session(each(1, 2), width, height)
 }
 
-test "all of that holds with a piece size" (seed: u32) {
+test "all of that holds with a piece size, and no update is larger" (seed: u32) {
   check_session(seed, 1 + seed % 12, 1 + seed / 12 % 12, 17 + seed / 144 % each(16, 300))
 }
 
@@ -47,17 +47,24 @@ fn check_session(seed: u32, width: Int, height: Int, piece_size: PieceSize? = no
         queue.move_pointer(Point { x: rng.between(-2, width + 1), y: rng.between(-2, height + 1) })
       }
 
+      if piece_size is not none and rng.chance(0.05) { queue.refresh() }
       draw = random_draw(edit rng, width, height)
       draw_on(edit queue, draw)
       expected.draw(draw)
 
       // At most one update has begun, and behind it there's a refresh or a backlog within its
-      // limit.
-      if piece_size is none {
-        expect queue.unsent_bytes() < screen_bytes + max(screen_bytes, options.max_bytes else 0)
-      }
+      // limit. With pieces there may be both, and each pixel may have a header.
+      unsent = queue.unsent_bytes()
+      expect unsent
+        < if piece_size is some(size) {
+          size + 17 * (screen_bytes + (options.max_bytes else screen_bytes)) / 4
+        } else {
+          screen_bytes + max(screen_bytes, options.max_bytes else 0)
+        }
 
+      was_due = queue.is_refresh_due
       bytes = send_up_to(edit queue, rng.below(link_speed))
+      expect queue.unsent_bytes() == unsent - bytes.size and (was_due or not queue.is_refresh_due)
       viewer.receive(bytes)
       stream.extend(bytes)
     }
@@ -72,6 +79,10 @@ fn check_session(seed: u32, width: Int, height: Int, piece_size: PieceSize? = no
 
   // The stream means the same to a reader that shares nothing with the package.
   var replayed = PlainScreen(width, height)
-  for draw in parse(stream) { replayed.draw(draw) }
+  for draw in parse(stream) {
+    replayed.draw(draw)
+    if draw is :put(_, pixels) and piece_size is some(size) { expect 13 + 4 * pixels.size <= size }
+  }
+
   expect replayed == expected
 }

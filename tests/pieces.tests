@@ -1,13 +1,10 @@
 // With a piece size, a large block goes in pieces.
 
 import ../sendqueue { Options, PieceSize, Point }
-import ./helpers { parse, rect, roomy }
-import ./wired { Wired }
+import ./helpers { parse, rect }
+import ./wired { Wired, screen, small }
 
 const window = rect(100, 50, 1200, 800)
-
-// Its tiles are 2 by 2.
-const small = Options { ..roomy, piece_size: 29, pointer_radius: 0 }
 
 expect PieceSize.of(17) is not none and PieceSize.of(16) is none and PieceSize.of(-1) is none
 
@@ -32,11 +29,11 @@ test "a block that fits goes whole, and so does any fill or copy" {
   wired.put(rect(0, 0, 1000, 4))
   expect wired.queue.unsent_bytes() == 16_013
   _ = wired.finish()
-  wired.queue.fill(rect(0, 0, 1920, 1080), 7)
+  wired.queue.fill(screen, 7)
   expect wired.queue.unsent_bytes() == 13
   _ = wired.finish()
   wired.queue.copy_rect(window, Point { x: 0, y: 0 })
-  expect wired.finish() == [rect(0, 0, 1000, 4), rect(0, 0, 1920, 1080), rect(0, 0, 1200, 800)]
+  expect wired.finish() == [rect(0, 0, 1000, 4), screen, rect(0, 0, 1200, 800)]
 }
 
 test "a block of just the piece size fits, and one pixel more doesn't" {
@@ -142,8 +139,9 @@ test "when there's no place for a piece's slices, the oldest update goes on from
 test "the pointer's area of a whole screen comes first, and again when the pointer moves" {
   var wired = Wired()
   middle = wired.point_at(960, 540)
-  wired.put(rect(0, 0, 1920, 1080))
+  wired.put(screen)
   expect not wired.queue.is_refresh_due
+  if each(false, true) { wired.queue.refresh() }
   wired.carry(250_000)
   expect wired.shows(middle)
   wired.carry(1_000_000)

@@ -1,0 +1,69 @@
+// The turns of a refresh that goes in pieces. It takes the place of a round, and gives each tile a
+// turn, row by row. Another refresh doesn't start it over, or the last tiles might never be sent.
+
+import ./backlog { Backlog }
+import ./pick { Pick, can_send }
+import ./round { Round }
+import ./update { Rows, Serial, Update }
+
+// What to send next: a tile of the refresh, or something that's queued.
+pub type Choice = tile(Size) | queued(Pick)
+
+// Returns an update that draws where a choice does, takes as many bytes, and is as new.
+pub fn Choice.outline(self, backlog: Backlog) -> Update {
+  match self {
+    :tile(tile) => {
+      Update {
+        area: backlog.refresh.area_of(tile),
+        paint: :block(Rows { start: 0, stride: 0 }),
+        serial: Serial.max_value(),
+      }
+    }
+    :queued(pick) => pick.outline(backlog.lineup)
+  }
+}
+
+// Whether a choice can be sent now.
+pub spec fn is_allowed(choice: Choice, backlog: Backlog) -> Bool {
+  match choice {
+    :tile(tile) => tile < backlog.refresh.is_waiting.size and backlog.refresh.is_waiting[tile]
+    :queued(pick) => can_send(backlog.lineup, backlog.grid(), pick)
+  }
+}
+
+pub type Sweep {
+  // The tile whose turn it is, if a sweep is under way. The round has that one turn.
+  pub readonly tile: Size? = none,
+
+  // That of the newest draw when the sweep began.
+  serial: Serial = 0,
+}
+
+pub fn Sweep.new() -> Sweep { Sweep {} }
+
+// Returns none if no sweep is under way and no refresh is due.
+pub fn Sweep.find_turn(edit self, edit round: Round, backlog: Backlog) -> Choice? {
+  if @tile is some(tile) and @go_on(tile, edit round, backlog) is some(turn) { return turn }
+  if not backlog.refresh.is_due() { return none }
+  @serial = round.last_serial
+  round.begin_with(backlog.refresh.area_of(0), @serial)
+  @go_on(0, edit round, backlog)
+}
+
+// Returns none at the end of the screen.
+fn Sweep.go_on(edit self, first: Size, edit round: Round, backlog: Backlog) -> Choice? {
+  refresh = backlog.refresh
+  for tile in first..refresh.is_waiting.size {
+    @tile = tile
+    if tile > first { round.begin_with(refresh.area_of(tile), @serial) }
+    if round.is_over() { continue }
+    if refresh.is_waiting[tile] { return :tile(tile) }
+
+    // A draw that spared the tile has to be sent now, since the next refresh would drop it.
+    if round.find_turn(backlog.lineup, refresh.grid) is some(pick) { return :queued(pick) }
+  }
+
+  @tile = none
+  round.renew()
+  none
+}
