@@ -13,7 +13,7 @@ import ./update { Serial, Update }
 pub type Priority {
   pub near: Area? = none,
   pub readonly round: Round,
-  sweep: Sweep,
+  pub readonly sweep: Sweep,
   max_lead: Size,
 
   // The bytes that were sent out of turn, less those that have been sent in turn since.
@@ -76,8 +76,14 @@ pub fn Priority.next(edit self, backlog: Backlog) -> Choice {
 
 pub fn Priority.count_draw(edit self) -> Serial { @round.count_draw() }
 
-// Call this when a refresh replaces the backlog.
-pub fn Priority.count_refresh(edit self) { @refreshed = none }
+// Call this when a refresh replaces the backlog. After a late round, it's the last resort.
+pub fn Priority.count_refresh(edit self) {
+  @refreshed = none
+  if @round.is_late() {
+    @round.start_over()
+    @sweep.force()
+  }
+}
 
 // Call this when nothing is left that was overtaken.
 pub fn Priority.start_over(edit self) {

@@ -321,7 +321,8 @@ fn Queue.draw(edit self, update: Update, pixels: [Pixel] = [], stride: Size = 0)
     return
   }
 
-  @backlog.spare(update.area)
+  // If draws could spare the last resort's tiles, they could hold those up as well.
+  if not @priority.sweep.is_forced { @backlog.spare(update.area) }
   @is_refresh_due = @backlog.refresh.is_due()
   if @priority.round.hold.starved() is some(starved) { @keep_clear(starved, numbered) }
 }

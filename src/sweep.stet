@@ -37,9 +37,17 @@ pub type Sweep {
 
   // That of the newest draw when the sweep began.
   serial: Serial = 0,
+
+  // Whether it's the last resort, which sends every tile from the source and waits for nothing.
+  pub readonly is_forced: Bool = false,
 }
 
 pub fn Sweep.new() -> Sweep { Sweep {} }
+
+// Makes the refresh that's due the last resort, with a sweep of its own.
+pub fn Sweep.force(edit self) {
+  if not @is_forced { self = Sweep { is_forced: true } }
+}
 
 // Returns none if no sweep is under way and no refresh is due.
 pub fn Sweep.find_turn(edit self, edit round: Round, backlog: Backlog) -> Choice? {
@@ -58,12 +66,13 @@ fn Sweep.go_on(edit self, first: Size, edit round: Round, backlog: Backlog) -> C
     if tile > first { round.begin_with(refresh.area_of(tile), @serial) }
     if round.is_over() { continue }
     if refresh.is_waiting[tile] { return :tile(tile) }
+    if @is_forced { continue }
 
     // A draw that spared the tile has to be sent now, since the next refresh would drop it.
     if round.find_turn(backlog.lineup, refresh.grid) is some(pick) { return :queued(pick) }
   }
 
-  @tile = none
+  self = Sweep()
   round.renew()
   none
 }

@@ -2,7 +2,7 @@
 // since any given moment.
 
 import random
-import ../sendqueue { Options, Point, Queue, Viewer }
+import ../sendqueue { Options, PieceSize, Point, Queue, Viewer }
 import ./helpers { draw_on, rect, send_up_to }
 import ./plain { Draw, random_draw }
 
@@ -25,9 +25,24 @@ fn Session.new(width: Int, height: Int, options: Options, pointer: Point?) -> Se
   var queue = Queue(width, height, Options { ..options, pointer_radius: 0 })
   queue.move_pointer(pointer)
   refresh = 13 + 4 * width * height
-  bound = ((options.max_bytes else refresh) + refresh) * if pointer is none { 6 } else { 11 }
+  both = (options.max_bytes else refresh) + refresh
+  var bound = both * if pointer is none { 6 } else { 11 }
+  if options.piece_size is some(size) {
+    var refreshed = copy queue
+    refreshed.refresh()
+    with_headers = both * refreshed.unsent_bytes() / refresh
+    piece = min(size, refresh)
+    bound = if pointer is none {
+      7 * with_headers + 2 * piece
+    } else {
+      13 * with_headers + 5 * piece
+    }
+  }
+
   Session { queue, viewer: Viewer(width, height), bound }
 }
+
+fn random_piece_size(edit rng: random.Rng) -> PieceSize { rng.between(17, 120) }
 
 // Draws in a color that hasn't been used before.
 fn Session.draw(edit self, draw: Draw) {
@@ -112,4 +127,47 @@ test "nor does drawing that never repeats" (seed: u32) {
     session.draw(random_draw(edit rng, 8, 8))
     session.carry(rng.between(1, speed))
   }
+}
+
+test "with pieces, no scene freezes any pixel, or needs a refresh not to" (seed: u32) {
+  var rng = random.new(seed)
+  options = Options { max_bytes: 3000, piece_size: random_piece_size(edit rng) }
+  var session = Session(5, 5, options, each(none, some(Point { x: 2, y: 2 })))
+  play_scene(edit session, edit rng, large_backlog: 2500)
+}
+
+test "nor with pieces under tight limits, however often a refresh is asked for" (seed: u32) {
+  var rng = random.new(seed)
+  options = Options {
+    max_updates: rng.below(20),
+    max_bytes: rng.below(600),
+    piece_size: random_piece_size(edit rng),
+  }
+
+  var session = Session(6, 6, options, each(none, some(Point { x: 2, y: 2 })))
+  scene = List.filled_by(rng.between(1, 7), _ => random_draw(edit rng, 6, 6))
+  (period, speed) = (rng.between(1, 30), rng.between(1, 60))
+  var step = 0
+  while session.moments < 10 {
+    step += 1
+    if step % period == 0 { session.queue.refresh() }
+    if rng.chance(0.1) and session.queue.is_refresh_due { session.draw(:fill(rect(0, 0, 6, 6), 0)) }
+    session.draw(scene[step % scene.size])
+    if rng.chance(0.5) { session.carry(rng.between(1, speed)) }
+  }
+}
+
+test "nor when every refresh is spared, by frames that each add only a column to what's been sent" {
+  pointer = each(none, some(Point { x: 0, y: 0 }))
+  is_refreshed = each(false, true)
+  var session = Session(400, 2, Options { max_bytes: 4000, piece_size: 1613 }, pointer)
+  for frame in 0..1000 {
+    columns = 1 + frame % 199
+    if is_refreshed { session.queue.refresh() }
+    session.draw(:put(rect(0, 0, 400, 2), []))
+    session.draw(:put(rect(columns, 0, 400 - columns, 2), []))
+    session.carry(13 + 4 * 2 * columns)
+  }
+
+  expect session.moments > 5
 }

@@ -132,3 +132,27 @@ test "the pieces near the pointer take turns, however often a refresh is due" {
 
   expect wired.finish()[..6] == [5, 6, 9, 10, 5, 6].map(tile)
 }
+
+test "no draw spares the refresh that ends a late round, and it ends though drawing goes on" {
+  whole = rect(0, 0, 400, 2)
+  var wired = Wired(Options { max_bytes: 4000, piece_size: 1613 }, 400, 2), columns = 0
+
+  // Each frame is cut so that it adds only one column to what the round has sent.
+  while not wired.queue.is_refresh_due {
+    columns += 1
+    wired.put(whole)
+    wired.put(rect(columns, 0, 400 - columns, 2))
+    wired.carry(if wired.queue.is_refresh_due { 0 } else { 13 + 4 * 2 * columns })
+  }
+
+  for left in [2, 1, 0] {
+    wired.queue.fill(whole, 7)
+    expect wired.queue.unsent_bytes() == left * 1613 + 13
+    wired.carry(1613)
+  }
+
+  wired.queue.refresh()
+  wired.queue.fill(whole, 8)
+  expect wired.queue.unsent_bytes() == 13
+  _ = wired.finish()
+}
