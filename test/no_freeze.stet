@@ -1,15 +1,28 @@
-// Draws busy scenes every 40 ms for a minute, at 1920 by 1080, over a link that can't keep up. No
-// pixel that's drawn on may go 10 seconds without changing on the viewer, and no refresh may become
-// due.
+// Draws busy scenes over and over for a minute, at 1920 by 1080, over a link that can't keep up,
+// with and without pieces. No pixel that's drawn on may stand still on the viewer for long, and no
+// refresh may become due unless it's asked for.
 
-import sendqueue { Link, Point, Queue, Rect, Viewer }
+import sendqueue { Link, Options, PieceSize, Point, Queue, Rect, Viewer }
 
 const width = 1920
 const height = 1080
 const tick = 40ms
 const ticks = 1500
 
-type Draw = fill(Rect) | put(Rect) | copy_rect(Rect, Point)
+const piece_size = 16_384
+
+type Draw = fill(Rect) | put(Rect) | copy_rect(Rect, Point) | refresh
+
+data Scene {
+  title: Text,
+  draws: List<Draw>,
+  piece_size: PieceSize? = piece_size,
+  pointer: Point? = none,
+  ticks_per_frame: Int = 1,
+
+  // No pixel may stand still for this long.
+  limit: Duration = 10s,
+}
 
 fn fill(x: Int, y: Int, across: Int, down: Int) -> Draw {
   :fill(Rect { x, y, width: across, height: down })
@@ -28,6 +41,7 @@ fn rows_of(draw: Draw) -> List<(Int, Int)> {
   target = match draw {
     :fill(rect) | :put(rect) => rect
     :copy_rect(from, to) => Rect { ..from, x: to.x, y: to.y }
+    :refresh => return []
   }
 
   List.filled_by(target.height, row => {
@@ -37,13 +51,18 @@ fn rows_of(draw: Draw) -> List<(Int, Int)> {
 }
 
 // Returns the longest that a pixel of the viewer stood still, of those that change on the source.
-fn longest_freeze(title: Str, scene: [Draw]) -> Duration {
-  var queue = Queue(width, height), viewer = Viewer(width, height), link = Link(1_250_000)
+fn longest_freeze(scene: Scene) -> Duration {
+  title = scene.title
+  var queue = Queue(width, height, Options { piece_size: scene.piece_size })
+  var viewer = Viewer(width, height), link = Link(1_250_000)
   var shown = copy viewer.screen.pixels, changed_at = List.filled(width * height, u16(0))
   var colors = List.filled(width * height, u32(0)), color: u32 = 0, longest = 0
-  rows = scene.flat_map(rows_of)
+  rows = scene.draws.flat_map(rows_of)
+  queue.move_pointer(scene.pointer)
   for now in 1..=ticks {
-    for draw in scene {
+    age = (now - 1) % scene.ticks_per_frame
+    for draw in scene.draws {
+      if age > 0 { break }
       color += 1
       match draw {
         :fill(rect) => queue.fill(rect, color)
@@ -52,12 +71,25 @@ fn longest_freeze(title: Str, scene: [Draw]) -> Duration {
           queue.put(rect, colors[..rect.width * rect.height])
         }
         :copy_rect(from, to) => queue.copy_rect(from, to)
+        :refresh => queue.refresh()
       }
 
-      if queue.is_refresh_due { panic("{title}: a refresh became due after {tick * now}") }
+      if queue.is_refresh_due and not scene.draws.has(:refresh) {
+        panic("{title}: a refresh became due after {tick * now}")
+      }
     }
 
     _ = link.run(tick, edit queue, edit viewer)
+    if scene.pointer is some(at) and tick * (age + 1) == 480ms {
+      for y in at.y - 64..=at.y + 64 {
+        for x in at.x - 64..=at.x + 64 {
+          if viewer.screen.get(x, y) != queue.source.get(x, y) {
+            panic("{title}: the pointer's area is late")
+          }
+        }
+      }
+    }
+
     for (start, end) in rows {
       if shown[start..end] == viewer.screen.pixels[start..end] { continue }
       for at in start..end {
@@ -87,7 +119,7 @@ fn main() -> u8 {
   lines = List.filled_by(49, i => copy_rect(100, 116 + 16 * i, 1200, 16, (100, 100 + 16 * i)))
   rows = List.filled_by(360, y => copy_rect(100, 100 + y, 640, 1, (1000, 959 - y)))
   wall = [(960, 0), (0, 540), (960, 540)].map(to => copy_rect(0, 0, 960, 540, to))
-  scenes: List<(Text, List<Draw>)> = [
+  copied: List<(Text, List<Draw>)> = [
     ("a video that's copied", [video, mirror]),
     ("the same, onto a fill", [video, fill(1000, 600, 640, 360), mirror]),
     ("a video whose corner is copied", [video, corner]),
@@ -99,11 +131,34 @@ fn main() -> u8 {
     ("a wall of four videos", [put(0, 0, 960, 540)] + wall),
   ]
 
+  refreshed = Scene {
+    title: "a refresh each second",
+    draws: [put(0, 0, width, height), :refresh],
+    ticks_per_frame: 25,
+    limit: 15s,
+  }
+
+  var scenes = copied.flat_map(((title, draws)) => {
+    [Scene { title, draws, piece_size: none }, Scene { title: "{title}, in pieces", draws }]
+  })
+
+  scenes.extend([
+    refreshed,
+    Scene { ..refreshed, title: "the same, with a pointer", pointer: Point { x: 960, y: 540 } },
+    Scene { ..refreshed, title: "a put after each refresh", draws: refreshed.draws.reversed() },
+    Scene {
+      title: "a video under the pointer",
+      draws: [video, put(1800, 1050, 40, 16)],
+      pointer: Point { x: 300, y: 300 },
+      limit: 4s,
+    },
+  ])
+
   var code: u8 = 0
-  for (title, scene) in scenes {
-    longest = longest_freeze(title, scene)
-    Console.print("{title}: stood still for {longest}")
-    if longest >= 10s { code = 1 }
+  for scene in scenes {
+    longest = longest_freeze(scene)
+    Console.print("{scene.title}: stood still for {longest}")
+    if longest >= scene.limit { code = 1 }
   }
 
   code
