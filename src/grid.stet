@@ -60,7 +60,7 @@ pub fn Grid.size_in_pieces(self, area: Area) -> Size {
 
 // Whether an update goes in pieces.
 pub fn Grid.cuts(self, update: Update) -> Bool {
-  update.paint is :block(_) and (update.is_remnant or update.wire_size() > @max_size)
+  update.paint is :block(rows) and (rows.is_remnant or update.wire_size() > @max_size)
 }
 
 // Returns the bytes that it takes to send an update.

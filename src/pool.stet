@@ -122,7 +122,7 @@ fn append(area: Area, rows: Rows, from: [Pixel], edit to: [Pixel], edit used: Si
   }
 
   used += area.pixel_count()
-  Rows { start, stride: u16(width) }
+  Rows { ..rows, start, stride: u16(width) }
 }
 
 // An update's rows are in the used part of a buffer, and it draws what the original did.

@@ -5,7 +5,14 @@ import ./screen { Pixel, pixel_at }
 import ./wire { Header }
 
 // Rows of pixels in a buffer. Each starts `stride` pixels after the one above it.
-pub data Rows { start: Size, stride: u16 }
+pub data Rows {
+  start: Size,
+  stride: u16,
+
+  // Whether they're a slice that a piece left behind. That goes on in pieces even if it would fit,
+  // so that the count of unsent bytes stays exact. As a field of Update, this would make it larger.
+  is_remnant: Bool = false,
+}
 
 pub type Paint = fill(Pixel) | block(Rows) | copy_from(Corner)
 
@@ -13,15 +20,8 @@ pub type Paint = fill(Pixel) | block(Rows) | copy_from(Corner)
 // number. A wider one would make an update a third larger, and drawing a tenth slower.
 pub type Serial = u32
 
-pub data Update {
-  area: Area,
-  paint: Paint,
-  serial: Serial = 0,
-
-  // Whether it's a slice that a piece left behind. That goes on in pieces even if it would fit, so
-  // that the count of unsent bytes stays exact.
-  is_remnant: Bool = false,
-} where if paint is :copy_from(from) { area.moved_to(from) is not none }
+pub data Update { area: Area, paint: Paint, serial: Serial = 0 }
+  where if paint is :copy_from(from) { area.moved_to(from) is not none }
 
 // Returns an update that stands for an area, where its color doesn't matter.
 pub fn Update.fill_of(area: Area) -> Update { Update { area, paint: :fill(0) } }
@@ -135,18 +135,20 @@ fn Update.slice(self, piece: Area?, is_remnant: Bool) -> Update? {
     }
   }
 
-  Update { ..@part(try piece), is_remnant }
+  @part(try piece, is_remnant)
 }
 
 // Returns an update that draws what this one does on part of its area.
-pub fn Update.part(self, area: Area) -> Update {
+pub fn Update.part(self, area: Area, is_remnant: Bool = false) -> Update {
   proved require @area.contains(area) and @rows_end() <= 1 << 56
 
   across = area.left - @area.left
   down = area.top - @area.top
   paint: Paint = match @paint {
     :fill(color) => :fill(color)
-    :block(rows) => :block(Rows { ..rows, start: rows.start + Int(down) * rows.stride + across })
+    :block(rows) => {
+      :block(Rows { ..rows, start: rows.start + Int(down) * rows.stride + across, is_remnant })
+    }
     :copy_from(from) => :copy_from(Corner { x: from.x + across, y: from.y + down })
   }
 
