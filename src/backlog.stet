@@ -3,10 +3,9 @@
 
 import ./area { Area }
 import ./cover { Freed, find_covered }
-import ./grid { Grid }
 import ./hold { Hold }
 import ./lineup { Lineup }
-import ./pick { Pick, can_go_first, can_send }
+import ./pick { Pick, can_go_first, can_go_on, can_send }
 import ./picture { picture }
 import ./pool { Pool }
 import ./refresh { Refresh }
@@ -45,7 +44,9 @@ pub type Backlog {
   claim every update in @lineup.updates() {
     update.is_on(@refresh.screen) and update.rows_end() <= @pool.used
   }
+  claim every update in @lineup.updates() { @refresh.allows(update) }
   claim @bytes == wire_size_of(@lineup.updates())
+  claim @bytes_in_pieces == @refresh.grid.size_of_all(@lineup.updates())
 
   // Trimming can pass the limits by adding headers, but it never adds pixels.
   claim pixel_bytes_of(@lineup.updates()) <= @max_bytes
@@ -65,7 +66,6 @@ pub fn Backlog.new(max_updates: Limit, max_bytes: Limit, take refresh: Refresh) 
   }
 }
 
-pub fn Backlog.grid(self) -> Grid { @refresh.grid }
 pub fn Backlog.is_empty(self) -> Bool { @lineup.size == 0 }
 
 pub spec fn Backlog.is_within_limits(self) -> Bool {
@@ -103,6 +103,7 @@ pub fn Backlog.remove_tile(edit self, tile: Size) {
 // `buffer`. Returns false if the backlog would be too large, and then the caller has to refresh it.
 pub fn Backlog.add(edit self, update: Update, buffer: [Pixel], hold: Hold) -> Bool {
   proved require update.is_on(@refresh.screen) and update.rows_end() <= buffer.size
+  proved require @refresh.allows(update)
 
   // It has the effect of the old backlog, followed by the update.
   claim if result {
@@ -161,8 +162,9 @@ pub fn Backlog.add(edit self, update: Update, buffer: [Pixel], hold: Hold) -> Bo
     picture.moving_rows_keeps_the_picture(moved, @pool.pixels, trimmed, old @pool.pixels, x, y)
   }
 
+  proof @refresh.grid.same_shapes_take_the_same(moved, trimmed)
   index = @place_for(stored, inherited)
-  @lineup.insert(index, stored)
+  @insert(index, stored)
   prove every x: Int {
     every y: Int {
       picture(@lineup.updates(), x, y) == picture(moved + [stored], x, y)
@@ -171,41 +173,93 @@ pub fn Backlog.add(edit self, update: Update, buffer: [Pixel], hold: Hold) -> Bo
     picture.inserting_keeps_the_picture(moved, index, stored, x, y)
   }
 
-  @bytes += update.wire_size()
-  @bytes_in_pieces += @grid().size_of(update)
   true
+}
+
+fn Backlog.insert(edit self, index: Size, update: Update) {
+  spec before = (old @lineup).updates()
+
+  proved require index <= before.size < @max_updates and @bytes + update.wire_size() <= @max_bytes
+  proved require update.is_on(@refresh.screen) and update.rows_end() <= @pool.used
+  proved require @refresh.allows(update)
+
+  claim @lineup.updates() == before[..index] + [update] + before[index..] and @is_within_limits()
+
+  proof @refresh.grid.headers_are_bounded(before)
+  @lineup.insert(index, update)
+  @bytes += update.wire_size()
+  @bytes_in_pieces += @refresh.grid.size_of(update)
 }
 
 // Takes out what's to be sent. A block's rows stay in the pool until the next `add`.
 pub fn Backlog.remove(edit self, pick: Pick) -> Update {
-  proved require can_send(@lineup, @grid(), pick)
+  require pick.index < @lineup.size
 
-  is_piece = @grid().cuts(@lineup.updates()[pick.index])
+  spec picked = (old @lineup).updates()[pick.index]
+
+  proved require can_send(@lineup, @refresh.grid, pick) and can_go_on(@lineup, @refresh.grid)
+
+  claim is_taken_from(result, old self, self)
+  claim result.area == pick.area and can_go_on(@lineup, @refresh.grid)
+  claim result.paint is not :block(_) or result.wire_size() <= @refresh.grid.max_size
+  claim if pick.area == picked.area {
+    @lineup.updates() == (old @lineup).updates().without(pick.index) and @bytes <= old @bytes
+  }
+
+  is_piece = @refresh.grid.cuts(@lineup.updates()[pick.index])
   if is_piece { @remove_piece(pick) } else { @remove_whole(pick.index) }
 }
 
 // Leaves the rest of a block in its place, as slices.
 fn Backlog.remove_piece(edit self, pick: Pick) -> Update {
+  require pick.index < @lineup.size
+
+  spec before = (old @lineup).updates()
+
+  proved require can_send(@lineup, @refresh.grid, pick) and can_go_on(@lineup, @refresh.grid)
+  proved require @refresh.grid.cuts(before[pick.index])
+
+  claim is_taken_from(result, old self, self)
+  claim result.area == pick.area and can_go_on(@lineup, @refresh.grid)
+  claim result.wire_size() <= @refresh.grid.max_size
+  claim if pick.area == before[pick.index].area {
+    @lineup.updates() == before.without(pick.index) and @bytes <= old @bytes
+  }
+
   block = @lineup.updates()[pick.index]
-  _ = @replace(pick.index, block.without(pick.area, is_remnant: true))
-  block.part(pick.area)
+  piece = block.part(pick.area)
+  slices = block.without(pick.area, is_remnant: true)
+  proof {
+    @refresh.grid.a_piece_fits(pick.area, block.area)
+    @refresh.grid.a_block_adds_up(block, pick.area, slices)
+  }
+
+  proof pick.leaves_room(@lineup, @refresh.grid, slices)
+  _ = @replace(pick.index, slices) else panic("a pick has room for its slices")
+  prove @bytes_in_pieces == old @bytes_in_pieces - piece.wire_size()
+  prove every x: Int {
+    every y: Int {
+      picture(before, x, y) == match picture(@lineup.updates(), x, y) {
+        :before(from_x, from_y) => origin(piece, from_x, from_y)
+        else => picture(@lineup.updates(), x, y)
+      }
+    }
+  } by {
+    picture.a_piece_can_go_first(before, pick.index, piece, slices, x, y)
+    prove [piece] + before[..pick.index] + present(slices) + before[pick.index + 1..]
+      == [piece] + @lineup.updates()
+    picture.drawing_in_two_parts([piece], @lineup.updates(), x, y)
+  }
+
+  piece
 }
 
 fn Backlog.remove_whole(edit self, index: Size) -> Update {
   require index < @lineup.size
   proved require can_go_first(@lineup.updates(), index)
+  proved require not @refresh.grid.cuts(@lineup.updates()[index])
 
-  // Sending the update and then the rest has the effect that the whole backlog had.
-  claim every x: Int {
-    every y: Int {
-      (old self).effect(x, y) == match @effect(x, y) {
-        :before(from_x, from_y) => origin(result, from_x, from_y).resolved(@pool.pixels)
-        else => @effect(x, y)
-      }
-    }
-  }
-
-  claim result.is_on(@refresh.screen) and result.rows_end() <= @pool.pixels.size
+  claim is_taken_from(result, old self, self)
   claim result == (old @lineup).updates()[index]
   claim @lineup.updates() == (old @lineup).updates().without(index)
   claim @bytes == old @bytes - result.wire_size()
@@ -513,15 +567,21 @@ fn Backlog.replace(edit self, index: Size, pieces: [Update?; 4]) -> Size? {
 
   claim if result is some(count) {
     count == present(pieces).size
+      and @bytes == old @bytes - before[index].wire_size() + wire_size_of(present(pieces))
+      and @bytes_in_pieces
+        == old @bytes_in_pieces
+          - @refresh.grid.size_of(before[index])
+          + @refresh.grid.size_of_all(present(pieces))
       and @lineup.updates() == before[..index] + present(pieces) + before[index + 1..]
   } else {
-    @lineup.size > 2 * @max_updates
+    @lineup.size > 2 * @max_updates and present(pieces).size - 1 > (old @lineup).room()
   }
 
   count = pieces.count(piece => piece is not none)
   if count - 1 > @lineup.room() { return none }
+  proof @refresh.grid.headers_are_bounded(before)
   @bytes -= @lineup.updates()[index].wire_size()
-  @bytes_in_pieces -= @grid().size_of(@lineup.updates()[index])
+  @bytes_in_pieces -= @refresh.grid.size_of(@lineup.updates()[index])
   if count == 0 { @lineup.remove(index) } else if count > 1 { @lineup.open(index, count - 1) }
   var at = index
   for done, piece in pieces {
@@ -532,18 +592,55 @@ fn Backlog.replace(edit self, index: Size, pieces: [Update?; 4]) -> Size? {
     invariant @lineup.updates()[index + count..] == before[index + 1..]
     invariant @bytes
       == old @bytes - before[index].wire_size() + wire_size_of(present(pieces[..done]))
+    invariant @bytes_in_pieces
+      == old @bytes_in_pieces
+        - @refresh.grid.size_of(before[index])
+        + @refresh.grid.size_of_all(present(pieces[..done]))
 
     update = piece else continue
     @lineup.set(at, update)
     @bytes += update.wire_size()
-    @bytes_in_pieces += @grid().size_of(update)
+    @bytes_in_pieces += @refresh.grid.size_of(update)
     at += 1
   }
 
   prove @lineup.updates() == before[..index] + present(pieces) + before[index + 1..]
   prove wire_size_of(before)
     == wire_size_of(before[..index]) + before[index].wire_size() + wire_size_of(before[index + 1..])
+  prove @refresh.grid.size_of_all(before)
+    == @refresh.grid.size_of_all(before[..index])
+      + @refresh.grid.size_of(before[index])
+      + @refresh.grid.size_of_all(before[index + 1..])
   count
+}
+
+pub proof fn Backlog.waiting_tiles_stay_in_place(self) {
+  claim every x: Int {
+    every y: Int {
+      if @effect(x, y) is :before(from_x, from_y) and @refresh.has(from_x, from_y) {
+        from_x == x and from_y == y
+      }
+    }
+  } by {
+    picture.waiting_tiles_stay_in_place(@lineup.updates(), @refresh, x, y)
+  }
+}
+
+// Sending an update and then the rest has the effect that the whole backlog had, and takes the
+// bytes that it would have.
+pub spec fn is_taken_from(update: Update, whole: Backlog, rest: Backlog) -> Bool {
+  update.is_on(rest.refresh.screen)
+    and update.rows_end() <= rest.pool.pixels.size
+    and rest.refresh.allows(update)
+    and rest.bytes_in_pieces == whole.bytes_in_pieces - update.wire_size()
+    and every x: Int {
+      every y: Int {
+        whole.effect(x, y) == match rest.effect(x, y) {
+          :before(from_x, from_y) => origin(update, from_x, from_y).resolved(rest.pool.pixels)
+          else => rest.effect(x, y)
+        }
+      }
+    }
 }
 
 // One update has been replaced by `count` parts of it, and the others are as they were.

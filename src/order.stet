@@ -1,7 +1,7 @@
 // Chooses which waiting update to send next.
 
 import ./area { Area }
-import ./backlog { Backlog }
+import ./backlog { Backlog, Limit }
 import ./pick { can_send, count_drawing_on, find_first_step, find_free, is_candidate, is_free }
 import ./region { Region }
 import ./round { Round, is_drawn, serves }
@@ -14,7 +14,7 @@ pub type Priority {
   pub near: Area? = none,
   pub readonly round: Round,
   pub readonly sweep: Sweep,
-  max_lead: Size,
+  max_lead: Limit,
 
   // The bytes that were sent out of turn, less those that have been sent in turn since.
   lead: Size = 0,
@@ -26,7 +26,7 @@ pub type Priority {
   refreshed: Area? = none,
 }
 
-pub fn Priority.new(max_lead: Size, take round: Round) -> Priority {
+pub fn Priority.new(max_lead: Limit, take round: Round) -> Priority {
   Priority { round, sweep: Sweep(), max_lead, unserved: Region() }
 }
 
@@ -40,6 +40,7 @@ pub fn Priority.next(edit self, backlog: Backlog) -> Choice {
   claim is_allowed(result, backlog)
   claim if @near is some(near) and old @lead < @max_lead { favors(near, backlog, result) }
   claim @round.capacity() == (old @round).capacity()
+  claim if (old @sweep).tile is none and not backlog.refresh.is_due() { @sweep.tile is none }
 
   // A round gives a turn to every update that's waiting when it begins, and no pixel loses its
   // turn, unless a refresh takes over.
@@ -108,9 +109,9 @@ fn find_turn(edit round: Round, backlog: Backlog) -> Choice {
     }
   }
 
-  if round.find_turn(backlog.lineup, backlog.grid()) is some(turn) { return :queued(turn) }
+  if round.find_turn(backlog.lineup, backlog.refresh.grid) is some(turn) { return :queued(turn) }
   round.begin(backlog.lineup)
-  :queued(pick.oldest(backlog.lineup, backlog.grid()))
+  :queued(pick.oldest(backlog.lineup, backlog.refresh.grid))
 }
 
 // Returns `turn` if that's near the pointer, or nothing is. Otherwise it returns the oldest
@@ -126,14 +127,15 @@ fn Priority.choose_next(edit self, backlog: Backlog, near: Area, turn: Choice) -
       or (count_drawing_on(near, updates) == 0 and not backlog.refresh.is_due()) {
     result == turn
   } else if result is :queued(pick)
-      and every update in updates { not backlog.grid().cuts(update) } {
+      and every update in updates { not backlog.refresh.grid.cuts(update) } {
     every older in 0..pick.index {
-      not (is_candidate(near, updates, older) and is_free(backlog.lineup, backlog.grid(), older))
+      not (is_candidate(near, updates, older)
+        and is_free(backlog.lineup, backlog.refresh.grid, older))
     }
   }
 
   if turn.outline(backlog).area.overlaps(near) { return turn }
-  (waiting, grid) = (backlog.lineup, backlog.grid())
+  (waiting, grid) = (backlog.lineup, backlog.refresh.grid)
   oldest = waiting.find_drawing_on(near, 0)
   if oldest is none and not backlog.refresh.is_due() { return turn }
   free = find_free(waiting, grid, near)
@@ -152,6 +154,10 @@ fn Priority.choose_next(edit self, backlog: Backlog, near: Area, turn: Choice) -
 }
 
 fn Priority.find_tile(edit self, backlog: Backlog, near: Area) -> Choice? {
+  claim if result is some(found) {
+    found is :tile(_) and is_allowed(found, backlog) and found.outline(backlog).area.overlaps(near)
+  }
+
   if @refreshed == near { return none }
   if backlog.refresh.find_in(near) is some(tile) { return :tile(tile) }
   @refreshed = near
@@ -178,7 +184,11 @@ fn find_unserved(backlog: Backlog, near: Area, edit unserved: Region) -> Choice?
 }
 
 fn find_any(backlog: Backlog, area: Area) -> Choice? {
-  if find_free(backlog.lineup, backlog.grid(), area) is some(pick) { return :queued(pick) }
+  claim if result is some(found) {
+    is_allowed(found, backlog) and found.outline(backlog).area.overlaps(area)
+  }
+
+  if find_free(backlog.lineup, backlog.refresh.grid, area) is some(pick) { return :queued(pick) }
   :tile(try backlog.refresh.find_in(area))
 }
 
@@ -193,7 +203,7 @@ spec fn is_due(round: Round, waiting: [Update], x: Int, y: Int, serial: Serial) 
 spec fn favors(near: Area, backlog: Backlog, chosen: Choice) -> Bool {
   is_allowed(chosen, backlog) and every index in 0..backlog.lineup.size {
     if is_candidate(near, backlog.lineup.updates(), index)
-        and is_free(backlog.lineup, backlog.grid(), index) {
+        and is_free(backlog.lineup, backlog.refresh.grid, index) {
       chosen.outline(backlog).area.overlaps(near)
     }
   }

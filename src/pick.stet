@@ -4,7 +4,7 @@
 import ./area { Area }
 import ./grid { Grid }
 import ./lineup { Lineup }
-import ./update { Update }
+import ./update { Update, present }
 
 // How many of the oldest updates in an area are tried, and how many pieces of each. Each takes a
 // search, so trying them all would take seconds to drain a backlog in which thousands are held up
@@ -62,10 +62,14 @@ fn find_free_part(waiting: Lineup, grid: Grid, index: Size, area: Area) -> Pick?
     return if find_blocker(waiting, whole) is none { whole } else { none }
   }
 
-  tiles = grid.tiles_under(try update.area.overlap_with(area))
+  wanted = try update.area.overlap_with(area)
+  tiles = grid.tiles_under(wanted)
   for n in 0..min(tiles.pixel_count(), max_candidates) {
-    piece = grid.piece(update.area, tiles.left + n % tiles.width(), tiles.top + n / tiles.width())
-    pick = Pick { index, area: piece }
+    invariant n == 0 or not is_free(waiting, grid, index)
+
+    (column, row) = (tiles.left + n % tiles.width(), tiles.top + n / tiles.width())
+    pick = Pick { index, area: grid.piece(update.area, column, row) }
+    prove pick.area.contains(grid.piece(wanted, column, row))
     if has_room(waiting, pick) and find_blocker(waiting, pick) is none { return pick }
   }
 
@@ -81,6 +85,7 @@ pub fn find_first_step(waiting: Lineup, grid: Grid, wanted: Size, area: Area) ->
 
   var pick = first_part(waiting, grid, wanted, area)
   while find_blocker(waiting, pick) is some(index) {
+    invariant pick.index <= wanted and is_pick(waiting, grid, pick)
     decreases pick.index
 
     held = pick.outline(waiting)
@@ -105,6 +110,9 @@ pub fn oldest(waiting: Lineup, grid: Grid) -> Pick {
 fn first_part(waiting: Lineup, grid: Grid, index: Size, area: Area) -> Pick {
   require index < waiting.size
 
+  claim result.index == index and is_pick(waiting, grid, result)
+  claim if area == waiting.updates()[index].area { result.area.corner() == area.corner() }
+
   update = waiting.updates()[index]
   if not grid.cuts(update) { return Pick { index, area: update.area } }
   tiles = grid.tiles_under(update.area.overlap_with(area) else update.area)
@@ -124,6 +132,9 @@ fn find_blocker(waiting: Lineup, pick: Pick) -> Size? {
   require pick.index < waiting.size
 
   claim if result is some(found) { found < pick.index }
+  claim (result is none) == every earlier in 0..pick.index {
+    not waiting.updates()[earlier].conflicts(pick.outline(waiting))
+  }
 
   waiting.find_last_conflict(pick.outline(waiting), 0, pick.index)
 }
@@ -133,11 +144,43 @@ pub spec fn can_go_first(updates: [Update], index: Int) -> Bool {
     and every earlier in 0..index { not updates[earlier].conflicts(updates[index]) }
 }
 
-// A pick overtakes nothing that it overlaps, reads from or is read by.
-pub spec fn can_send(waiting: Lineup, _grid: Grid, pick: Pick) -> Bool {
-  pick.index < waiting.size and every earlier in 0..pick.index {
-    not waiting.updates()[earlier].conflicts(pick.outline(waiting))
-  }
+// A pick overtakes nothing that it overlaps, reads from or is read by, and there's a place for each
+// slice that it leaves behind.
+pub spec fn can_send(waiting: Lineup, grid: Grid, pick: Pick) -> Bool {
+  is_pick(waiting, grid, pick)
+    and (every earlier in 0..pick.index {
+      not waiting.updates()[earlier].conflicts(pick.outline(waiting))
+    })
+    and (has_room(waiting, pick)
+      or (pick.index == 0 and pick.area.corner() == waiting.updates()[0].area.corner()))
+}
+
+// It's one piece of an update that goes in pieces, or the whole of any other.
+spec fn is_pick(waiting: Lineup, grid: Grid, pick: Pick) -> Bool {
+  update = waiting.updates().get(pick.index) else return false
+  if grid.cuts(update) { grid.is_piece(pick.area, update.area) } else { pick.area == update.area }
+}
+
+// There's room for what `oldest` leaves behind. That's two slices, of which the first is the rest
+// of a row, or in a single row it's one.
+pub spec fn can_go_on(waiting: Lineup, grid: Grid) -> Bool {
+  waiting.room() > 0 or (waiting.size > 0 and grid.is_in_one_row(waiting.updates()[0].area))
+}
+
+pub proof fn Pick.leaves_room(self, waiting: Lineup, grid: Grid, slices: [Update?; 4]) {
+  require @index < waiting.size and can_send(waiting, grid, self) and can_go_on(waiting, grid)
+
+  spec block = waiting.updates()[@index]
+  spec left = present(slices)
+
+  require grid.cuts(block)
+  require every at in 0..4 { slices[at]?.area == block.area.without(@area)[at] }
+
+  claim left.size <= waiting.room()
+    or (left.size == waiting.room() + 1 and @index == 0 and grid.is_in_one_row(left[0].area))
+  claim if @area == block.area { left.size == 0 }
+
+  unfold present(slices) 5
 }
 
 // Whether an update can go first, with room for the slices if it goes in pieces.

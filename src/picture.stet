@@ -3,6 +3,7 @@
 
 import ./area { Area }
 import ./pick { can_go_first }
+import ./refresh { Refresh }
 import ./screen { Pixel }
 import ./update { Origin, Update, draw_alike, origin, origin_after, present }
 
@@ -90,6 +91,54 @@ pub proof fn going_first_keeps_the_picture(updates: [Update], index: Int, x: Int
     prove updates[..index] + [updates[index]] == updates
   } else if origin(updates[last], x, y) is :before(from_x, from_y) {
     going_first_keeps_the_picture(updates[..last], index, from_x, from_y)
+  }
+}
+
+// So does sending one piece of a block early, and leaving the slices around it in the block's
+// place.
+pub proof fn a_piece_can_go_first(
+  updates: [Update],
+  index: Int,
+  piece: Update,
+  slices: [Update?; 4],
+  x: Int,
+  y: Int,
+) {
+  require 0 <= index < updates.size and updates[index].paint is :block(_)
+  require update.is_cut(slices, updates[index], piece.area)
+  require every earlier in 0..index { not updates[earlier].conflicts(piece) }
+  require piece.paint is :block(_) and every at_x: Int {
+    every at_y: Int {
+      if piece.area.has(at_x, at_y) {
+        origin(piece, at_x, at_y) == origin(updates[index], at_x, at_y)
+      }
+    }
+  }
+
+  claim picture([piece] + updates[..index] + present(slices) + updates[index + 1..], x, y)
+    == picture(updates, x, y)
+
+  last = updates.size - 1
+  if index == last {
+    drawing_in_two_parts([piece] + updates[..index], present(slices), x, y)
+    pieces_draw_in_order(slices, x, y)
+    overtaking_keeps_the_picture(updates[..index], piece, x, y)
+  } else if origin(updates[last], x, y) is :before(from_x, from_y) {
+    a_piece_can_go_first(updates[..last], index, piece, slices, from_x, from_y)
+  }
+}
+
+// If no copy reads from a refresh's waiting tiles, what's there shows nowhere else.
+pub proof fn waiting_tiles_stay_in_place(updates: [Update], refresh: Refresh, x: Int, y: Int) {
+  require every update in updates { refresh.allows(update) }
+
+  claim if picture(updates, x, y) is :before(from_x, from_y) and refresh.has(from_x, from_y) {
+    from_x == x and from_y == y
+  }
+
+  last = updates.last() else return
+  if origin(last, x, y) is :before(from_x, from_y) {
+    waiting_tiles_stay_in_place(updates[..updates.size - 1], refresh, from_x, from_y)
   }
 }
 

@@ -32,6 +32,7 @@ pub fn Pool.store(edit self, area: Area, rows: Rows, buffer: [Pixel], edit live:
   proved require wire_size_of(before) + 4 * area.pixel_count() <= 4 * @pixels.size
 
   claim @pixels.size == old @pixels.size and result.end(area) <= @used
+  claim result.is_remnant == rows.is_remnant
   claim draw_alike(
     Update { area, paint: :block(result) },
     @pixels,
@@ -99,6 +100,7 @@ fn append(area: Area, rows: Rows, from: [Pixel], edit to: [Pixel], edit used: Si
   proved require rows.end(area) <= from.size and used + area.pixel_count() <= to.size
 
   claim used == old used + area.pixel_count() and result.end(area) == used
+  claim result.is_remnant == rows.is_remnant
   claim to[..old used] == (old to)[..old used]
   claim draw_alike(
     Update { area, paint: :block(result) },
@@ -135,5 +137,6 @@ spec fn holds(
 ) -> Bool {
   update.rows_end() <= used
     and update.serial == original.serial
+    and update.rows()?.is_remnant == original.rows()?.is_remnant
     and draw_alike(update, buffer, original, original_buffer)
 }

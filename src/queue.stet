@@ -6,6 +6,7 @@ import ./backlog { Backlog, Limit }
 import ./grid { Grid, PieceSize }
 import ./order { Priority }
 import ./outbox { Outbox }
+import ./pick { Pick, can_go_on, can_send }
 import ./refresh { Refresh }
 import ./round { Round }
 import ./screen { Pixel, Screen, Side, pixel_at }
@@ -53,15 +54,31 @@ pub type Queue {
   // meanwhile.
   pub readonly is_refresh_due: Bool = false,
 }
-  // What has begun sending is whole updates, and those with the backlog draw the source.
-  claim begun(@source, @outbox).is_between_updates()
-  claim @is_refresh_due or draws(@source, begun(@source, @outbox).whole, @backlog)
-  claim @backlog.is_within_limits() and @backlog.refresh.screen == @source.area()
-  claim if @is_refresh_due { @backlog.is_empty() }
-  claim @priority.round.capacity() >= @backlog.max_updates
-  claim @outbox.capacity() == wire.size_with_pixels(@source.area())
+  claim is_on_its_way(@source, @outbox, @backlog)
+  claim @is_refresh_due == @backlog.refresh.is_due()
+
+  // So no update is ever larger than the piece size.
+  claim @outbox.capacity()
+    == min(wire.size_with_pixels(@source.area()), @piece_size else Int.max_value())
+
+  // With no piece size, nothing is cut, and a refresh that's due takes in every draw.
+  claim if @piece_size is none {
+    @backlog.refresh.grid.tile_width == @source.width
+      and @backlog.refresh.grid.tile_height == @source.height
+      and @backlog.is_within_limits()
+      and if @is_refresh_due { @backlog.is_empty() } else { @priority.sweep.tile is none }
+  }
+
+  // With one, only the slices that sending leaves behind can take the backlog past its limits.
+  claim every pub method except [send] {
+    @backlog.is_within_limits() or identical(@backlog, old @backlog)
+  }
+
+  claim @priority.round.capacity() == @backlog.lineup.capacity()
   claim every method { @source.area() == (old @source).area() }
-  claim every method { @pointer_radius == old @pointer_radius }
+  claim every method {
+    @pointer_radius == old @pointer_radius and @piece_size == old @piece_size
+  }
   claim every method except [move_pointer] { @priority.near == old @priority.near }
   claim every pub method except [fill, put, copy_rect] { identical(@source, old @source) }
   claim every method {
@@ -75,12 +92,18 @@ pub fn Queue.new(width: Side, height: Side, options: Options = Options {}) -> Qu
 
   claim result.backlog.max_updates == options.max_updates and result.backlog.max_bytes == byte_limit
   claim result.pointer_radius == options.pointer_radius and result.priority.near is none
+  claim result.piece_size == options.piece_size
   claim result.source.width == width and result.source.height == height
   claim every pixel in result.source.pixels { pixel == 0 }
   claim result.is_drained() and result.sent().size == 0
 
   // These are README.md's figures for memory. The pool has two buffers of 4-byte pixels.
-  claim 4 * result.source.pixels.size + result.outbox.capacity() == 8 * width * height + 13
+  claim result.source.pixels.size == width * height
+  claim result.outbox.capacity()
+    == min(13 + 4 * width * height, options.piece_size else Int.max_value())
+  claim result.backlog.refresh.is_waiting.size
+    == width.ceil_div(result.backlog.refresh.grid.tile_width)
+      * height.ceil_div(result.backlog.refresh.grid.tile_height)
   claim 2 * 4 * result.backlog.pool.pixels.size <= 3 * byte_limit
   claim result.backlog.lineup.capacity() == 2 * options.max_updates + 4
   claim result.priority.round.capacity() == 2 * options.max_updates + 4
@@ -94,7 +117,13 @@ pub fn Queue.new(width: Side, height: Side, options: Options = Options {}) -> Qu
 
   // A round has time for a full backlog and a whole screen of newer pixels, and as much again for
   // what's overdue. README.md's bound on how long a pixel can be out of date follows from this.
+  proof mul_monotonic(grid.size_in_pieces(whole), 5 * refresh_size, max_bytes + refresh_size)
   with_headers = i128(max_bytes + refresh_size) * grid.size_in_pieces(whole) / refresh_size
+  proof quotient_bound(
+    (max_bytes + refresh_size) * grid.size_in_pieces(whole),
+    refresh_size,
+    5 * (max_bytes + refresh_size) + 1,
+  )
   round = Round(2 * options.max_updates + 4, 2 * Size(with_headers))
 
   // With this much of a head start, all that's near the pointer in any one backlog goes first. With
@@ -204,7 +233,7 @@ pub fn Queue.move_pointer(edit self, pointer: Point?) {
     }
   }
 
-  claim identical(@outbox, old @outbox)
+  claim identical(@outbox, old @outbox) and @unsent_bytes() == (old self).unsent_bytes()
   claim never allocates
 
   @priority.near = if pointer is some(point) {
@@ -217,11 +246,14 @@ pub fn Queue.move_pointer(edit self, pointer: Point?) {
 // Replaces everything that hasn't begun sending with one full refresh.
 pub fn Queue.refresh(edit self) {
   claim @is_refresh_due and @backlog.is_empty()
+  claim every x: Int {
+    every y: Int { @backlog.refresh.has(x, y) == @source.area().has(x, y) }
+  }
+
   claim identical(@outbox, old @outbox)
   claim never allocates
 
-  @backlog.start_refresh()
-  @priority.count_refresh()
+  start_refresh(edit @backlog, edit @priority)
   @is_refresh_due = true
 }
 
@@ -241,6 +273,7 @@ pub fn Queue.send(edit self, edit out: [u8]) -> Size {
   // So a queue drains after just the bytes that `unsent_bytes` promised.
   claim result == min(out.size, (old self).unsent_bytes())
   claim @unsent_bytes() == (old self).unsent_bytes() - result
+  claim if @is_refresh_due { old @is_refresh_due }
   claim terminates
   claim never allocates
 
@@ -256,6 +289,7 @@ pub fn Queue.send(edit self, edit out: [u8]) -> Size {
 
     invariant count <= out.size and @sent() == (old self).sent() + out[..count]
     invariant @unsent_bytes() == (old self).unsent_bytes() - count
+    invariant if @is_refresh_due { old @is_refresh_due }
     decreases out.size - count
 
     if @outbox.is_empty() { @begin_next() }
@@ -276,6 +310,11 @@ pub fn Queue.is_drained(self) -> Bool {
 pub fn Queue.unsent_bytes(self) -> Size {
   claim (result == 0) == @is_drained()
 
+  proof {
+    @backlog.refresh.grid.headers_are_bounded(@backlog.lineup.updates())
+    @backlog.refresh.is_bounded()
+  }
+
   @outbox.unsent().size + @backlog.refresh.bytes + @backlog.bytes_in_pieces
 }
 
@@ -289,7 +328,7 @@ fn Queue.draw(edit self, update: Update, pixels: [Pixel] = [], stride: Size = 0)
     rows == rows_of(@source, area) and (area.height() - 1) * stride + area.width() <= pixels.size
   }
 
-  claim identical(@outbox, old @outbox)
+  claim identical(@outbox, old @outbox) and @backlog.is_within_limits()
 
   match update.paint {
     :fill(color) => @source.fill(update.area, color)
@@ -307,6 +346,7 @@ fn Queue.draw(edit self, update: Update, pixels: [Pixel] = [], stride: Size = 0)
     }
   }
 
+  proof if @piece_size is none { @backlog.refresh.one_tile_is_all_or_nothing() }
   if @is_refresh_due and @piece_size is none { return }
   var numbered = Update { ..update, serial: @priority.count_draw() }
 
@@ -315,9 +355,18 @@ fn Queue.draw(edit self, update: Update, pixels: [Pixel] = [], stride: Size = 0)
     numbered.paint = :block(rows_of(@source, update.area))
   }
 
+  prove every x: Int {
+    every y: Int {
+      if update.area.has(x, y) and numbered.paint is :block(_) {
+        origin(numbered, x, y).resolved(@source.pixels) == Origin.color(@source.at(x, y))
+      }
+    }
+  }
+
   // As a last resort, a refresh brings up to date what a late round hasn't.
   if @priority.round.is_late() or not @backlog.add(numbered, @source.pixels, @priority.round.hold) {
-    @refresh()
+    start_refresh(edit @backlog, edit @priority)
+    @is_refresh_due = true
     return
   }
 
@@ -334,6 +383,7 @@ fn Queue.keep_clear(edit self, starved: Area, update: Update) {
   proved require update.is_on(@source.area()) and shows_fill(@source, update)
 
   claim identical(@outbox, old @outbox) and identical(@source, old @source)
+  claim if (old @backlog).is_within_limits() { @backlog.is_within_limits() }
 
   if update.target_for(starved) is some(target) { @queue_again(target, update) }
   inside = update.area.overlap_with(starved) else return
@@ -346,6 +396,7 @@ fn Queue.queue_again(edit self, part: Area, update: Update) {
   proved require update.area.contains(part)
 
   claim identical(@outbox, old @outbox) and identical(@source, old @source)
+  claim if (old @backlog).is_within_limits() { @backlog.is_within_limits() }
 
   // A refresh has just replaced the update.
   if @backlog.is_empty() { return }
@@ -360,7 +411,10 @@ fn Queue.queue_again(edit self, part: Area, update: Update) {
     }
   }
 
-  if not @backlog.add(again, @source.pixels, @priority.round.hold) { @refresh() }
+  if not @backlog.add(again, @source.pixels, @priority.round.hold) {
+    start_refresh(edit @backlog, edit @priority)
+    @is_refresh_due = true
+  }
 }
 
 fn Queue.begin_next(edit self) {
@@ -368,41 +422,77 @@ fn Queue.begin_next(edit self) {
 
   claim not @outbox.is_empty() and @sent() == (old self).sent()
   claim @unsent_bytes() == (old self).unsent_bytes()
+  claim if @is_refresh_due { old @is_refresh_due }
 
-  spec earlier = begun(@source, @outbox).whole
+  proof if @piece_size is none { @backlog.refresh.one_tile_is_all_or_nothing() }
   match @priority.next(@backlog) {
-    :tile(tile) => {
-      area = @backlog.refresh.area_of(tile)
-      header = Header { area, kind: if area == @source.area() { :refresh } else { :block } }
-      @outbox.begin(header, rows_of(@source, area), @source.pixels)
-      @backlog.remove_tile(tile)
-      @is_refresh_due = @backlog.refresh.is_due()
-      proof transcript.reading_a_whole_update(
-        @source.area(),
-        @outbox.given,
-        header,
-        @outbox.unsent(),
-      )
-    }
-    :queued(pick) => {
-      update = @backlog.remove(pick)
-      @outbox.begin(update.header(), update.rows(), @backlog.pool.pixels)
-      proof transcript.reading_a_whole_update(
-        @source.area(),
-        @outbox.given,
-        update.header(),
-        @outbox.unsent(),
-      )
-      prove every x: Int {
-        every y: Int {
-          color_after(begun(@source, @outbox).whole, x, y)
-            == color_of(origin(update, x, y).resolved(@backlog.pool.pixels), earlier)
-        }
-      }
+    :tile(tile) => begin_tile(edit @outbox, edit @backlog, @source, tile)
+    :queued(pick) => begin_pick(edit @outbox, edit @backlog, @source, pick)
+  }
+
+  @is_refresh_due = @backlog.refresh.is_due()
+  if @backlog.is_empty() and not @is_refresh_due { @priority.start_over() }
+}
+
+fn begin_tile(edit outbox: Outbox, edit backlog: Backlog, source: Screen, tile: Size) {
+  proved require outbox.is_empty() and is_on_its_way(source, outbox, backlog)
+  proved require tile < backlog.refresh.is_waiting.size and backlog.refresh.is_waiting[tile]
+
+  claim is_on_its_way(source, outbox, backlog)
+  claim not outbox.is_empty() and outbox.given == old outbox.given
+  claim outbox.unsent().size == old backlog.refresh.bytes - backlog.refresh.bytes
+  claim backlog.refresh.is_waiting == (old backlog.refresh.is_waiting).with_item_at(tile, false)
+
+  spec earlier = begun(source, outbox).whole
+  area = backlog.refresh.area_of(tile)
+  header = Header { area, kind: if area == source.area() { :refresh } else { :block } }
+  outbox.begin(header, rows_of(source, area), source.pixels)
+  proof transcript.reading_a_whole_update(source.area(), outbox.given, header, outbox.unsent())
+  prove every x: Int {
+    every y: Int {
+      color_after(begun(source, outbox).whole, x, y)
+        == if area.has(x, y) { source.at(x, y) } else { color_after(earlier, x, y) }
     }
   }
 
-  if @backlog.is_empty() and not @is_refresh_due { @priority.start_over() }
+  // The tile may be newer than what's queued, but no copy can carry that anywhere else.
+  proof backlog.waiting_tiles_stay_in_place()
+  backlog.remove_tile(tile)
+}
+
+fn begin_pick(edit outbox: Outbox, edit backlog: Backlog, source: Screen, pick: Pick) {
+  spec before = (old backlog).lineup
+
+  proved require outbox.is_empty() and is_on_its_way(source, outbox, backlog)
+  proved require pick.index < before.size and can_send(before, backlog.refresh.grid, pick)
+
+  claim is_on_its_way(source, outbox, backlog)
+  claim not outbox.is_empty() and outbox.given == old outbox.given
+  claim outbox.unsent().size == old backlog.bytes_in_pieces - backlog.bytes_in_pieces
+  claim if pick.area == before.updates()[pick.index].area and (old backlog).is_within_limits() {
+    backlog.is_within_limits()
+  }
+
+  spec earlier = begun(source, outbox).whole
+  update = backlog.remove(pick)
+  outbox.begin(update.header(), update.rows(), backlog.pool.pixels)
+  proof transcript.reading_a_whole_update(
+    source.area(),
+    outbox.given,
+    update.header(),
+    outbox.unsent(),
+  )
+  prove every x: Int {
+    every y: Int {
+      color_after(begun(source, outbox).whole, x, y)
+        == color_of(origin(update, x, y).resolved(backlog.pool.pixels), earlier)
+    }
+  }
+}
+
+fn start_refresh(edit backlog: Backlog, edit priority: Priority) {
+  backlog.start_refresh()
+  priority.count_refresh()
 }
 
 // Returns none for a rectangle that's on the screen but has no pixels.
@@ -458,16 +548,34 @@ spec fn shows_fill(screen: Screen, update: Update) -> Bool {
   }
 }
 
+// What has begun sending is whole updates that each fit in the outbox. Those, with the backlog,
+// draw the source.
+spec fn is_on_its_way(source: Screen, outbox: Outbox, backlog: Backlog) -> Bool {
+  reading = begun(source, outbox)
+  reading.is_between_updates()
+    and (every message in reading.whole {
+      wire.header_size + message.body.size <= outbox.capacity()
+    })
+    and draws(source, reading.whole, backlog)
+    and backlog.refresh.screen == source.area()
+    and backlog.refresh.grid.max_size == outbox.capacity()
+    and can_go_on(backlog.lineup, backlog.refresh.grid)
+}
+
 // What a viewer will have read once the outbox is empty.
 spec fn begun(source: Screen, outbox: Outbox) -> Reading {
   read(source.area(), outbox.given + outbox.unsent())
 }
 
 // Whether the messages, followed by the backlog, give each pixel the color that it has on a screen.
+// That leaves out a pixel that the refresh has yet to send, if the backlog leaves it as it was.
 spec fn draws(screen: Screen, messages: [Message], backlog: Backlog) -> Bool {
   every x: Int {
     every y: Int {
-      if screen.area().has(x, y) { screen.at(x, y) == color_of(backlog.effect(x, y), messages) }
+      if screen.area().has(x, y) {
+        screen.at(x, y) == color_of(backlog.effect(x, y), messages)
+          or (backlog.refresh.has(x, y) and backlog.effect(x, y) == Origin.before(x, y))
+      }
     }
   }
 }

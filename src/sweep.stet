@@ -11,6 +11,8 @@ pub type Choice = tile(Size) | queued(Pick)
 
 // Returns an update that draws where a choice does, takes as many bytes, and is as new.
 pub fn Choice.outline(self, backlog: Backlog) -> Update {
+  proved require is_allowed(self, backlog)
+
   match self {
     :tile(tile) => {
       Update {
@@ -27,7 +29,7 @@ pub fn Choice.outline(self, backlog: Backlog) -> Update {
 pub spec fn is_allowed(choice: Choice, backlog: Backlog) -> Bool {
   match choice {
     :tile(tile) => tile < backlog.refresh.is_waiting.size and backlog.refresh.is_waiting[tile]
-    :queued(pick) => can_send(backlog.lineup, backlog.grid(), pick)
+    :queued(pick) => can_send(backlog.lineup, backlog.refresh.grid, pick)
   }
 }
 
@@ -51,6 +53,14 @@ pub fn Sweep.force(edit self) {
 
 // Returns none if no sweep is under way and no refresh is due.
 pub fn Sweep.find_turn(edit self, edit round: Round, backlog: Backlog) -> Choice? {
+  proved require round.capacity() > 0
+
+  claim if result is some(turn) { is_allowed(turn, backlog) } else { not backlog.refresh.is_due() }
+  claim round.capacity() == (old round).capacity()
+  claim if (old self).tile is none and not backlog.refresh.is_due() {
+    result is none and @tile is none and identical(round, old round)
+  }
+
   if @tile is some(tile) and @go_on(tile, edit round, backlog) is some(turn) { return turn }
   if not backlog.refresh.is_due() { return none }
   @serial = round.last_serial
@@ -60,8 +70,23 @@ pub fn Sweep.find_turn(edit self, edit round: Round, backlog: Backlog) -> Choice
 
 // Returns none at the end of the screen.
 fn Sweep.go_on(edit self, first: Size, edit round: Round, backlog: Backlog) -> Choice? {
+  proved require round.capacity() > 0
+
+  claim if result is some(turn) { is_allowed(turn, backlog) }
+  claim if result is none and not (old round).is_over() {
+    every tile in first..backlog.refresh.is_waiting.size { not backlog.refresh.is_waiting[tile] }
+  }
+
+  claim round.capacity() == (old round).capacity()
+
   refresh = backlog.refresh
   for tile in first..refresh.is_waiting.size {
+    invariant round.capacity() == (old round).capacity()
+    invariant if not (old round).is_over() {
+      (tile > first or not round.is_over())
+        and every passed in first..tile { not refresh.is_waiting[passed] }
+    }
+
     @tile = tile
     if tile > first { round.begin_with(refresh.area_of(tile), @serial) }
     if round.is_over() { continue }

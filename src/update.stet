@@ -91,6 +91,15 @@ pub fn Update.without(self, hole: Area, is_remnant: Bool = false) -> [Update?; 4
     if piece is some(part) { part.is_part_of(self) and not part.area.overlaps(hole) }
   }
 
+  claim if @paint is :block(_) {
+    every at in 0..4 {
+      result[at]?.area == @area.without(hole)[at]
+        and if result[at] is some(part) {
+          part.paint is :block(rows) and rows.is_remnant == is_remnant
+        }
+    }
+  }
+
   // No piece reads what an earlier one has drawn.
   claim every later in 1..4 {
     every earlier in 0..later {
@@ -125,6 +134,10 @@ fn Update.slice(self, piece: Area?, is_remnant: Bool) -> Update? {
   proved require @rows_end() <= 1 << 56
 
   claim (result is none) == (piece is none)
+  claim if result is some(part) and @paint is :block(_) {
+    part.paint is :block(rows) and rows.is_remnant == is_remnant
+  }
+
   claim pixel_bytes_in(result) == if @paint is :block(_) { 4 * pixels_in(piece) } else { 0 }
   claim if result is some(part) { part.is_part_of(self) }
   claim if result is some(part) {
@@ -141,6 +154,13 @@ fn Update.slice(self, piece: Area?, is_remnant: Bool) -> Update? {
 // Returns an update that draws what this one does on part of its area.
 pub fn Update.part(self, area: Area, is_remnant: Bool = false) -> Update {
   proved require @area.contains(area) and @rows_end() <= 1 << 56
+
+  claim result.area == area and result.is_part_of(self)
+  claim every x: Int {
+    every y: Int {
+      if area.has(x, y) { origin(result, x, y) == origin(self, x, y) }
+    }
+  }
 
   across = area.left - @area.left
   down = area.top - @area.top
