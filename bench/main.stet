@@ -1,24 +1,28 @@
 // Times the queue on a large screen, and checks that the viewer ends up with the right picture.
-// Its arguments are the screen's width and height, which are 1920 and 1080 if they're left out.
+// Its arguments are the screen's width and height, which are 1920 and 1080 if they're left out, and
+// then a piece size if there's to be one.
 
 import random
-import sendqueue { Link, Point, Queue, Rect, Side, Viewer }
+import sendqueue { Link, Options, PieceSize, Point, Queue, Rect, Side, Viewer }
 
 type Usage {}
 
 Usage is Shown {
-  fn text(self) -> Text { "usage: bench [WIDTH HEIGHT], each from 1000 to 65535" }
+  fn text(self) -> Text {
+    "usage: bench [WIDTH HEIGHT [PIECE_SIZE]], with sides from 1000 to 65535"
+  }
 }
 
 // Calls `draw` many times, while the link carries `bytes_per_draw` for each call.
 fn measure(
   title: Str,
-  size: (Side, Side),
+  size: (Side, Side, PieceSize?),
   draws: Int,
   bytes_per_draw: Size,
   draw: fn(edit Queue, Int) fails sendqueue.Refused,
 ) {
-  var queue = Queue(size.0, size.1), viewer = Viewer(size.0, size.1), link = Link(bytes_per_draw)
+  var queue = Queue(size.0, size.1, Options { piece_size: size.2 })
+  var viewer = Viewer(size.0, size.1), link = Link(bytes_per_draw)
   var refreshes = 0
   queue.move_pointer(Point { x: 500, y: 500 })
   start = Clock.monotonic()
@@ -50,9 +54,13 @@ fn parse_side(text: Str) -> Side {
 }
 
 fn main() {
-  size: (Side, Side) = match Env.args() {
-    [] => (1920, 1080)
-    [width, height] => (parse_side(width.utf8_lossy()), parse_side(height.utf8_lossy()))
+  size: (Side, Side, PieceSize?) = match Env.args() {
+    [] => (1920, 1080, none)
+    [width, height] => (parse_side(width.utf8_lossy()), parse_side(height.utf8_lossy()), none)
+    [width, height, piece] => {
+      piece_size = PieceSize.of(piece.to_int() else fail Usage {}) else fail Usage {}
+      (parse_side(width.utf8_lossy()), parse_side(height.utf8_lossy()), piece_size)
+    }
     else => fail Usage {}
   }
 

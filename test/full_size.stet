@@ -1,9 +1,9 @@
 // Draws at random on a 4K screen over a link that stalls and recovers, so that the backlog reaches
 // its default limits many times. The viewer has to match the source each time that the queue
-// drains.
+// drains, with or without pieces.
 
 import random
-import sendqueue { Link, Point, Queue, Rect, Viewer }
+import sendqueue { Link, Options, Point, Queue, Rect, Viewer }
 
 const width = 3840
 const height = 2160
@@ -24,9 +24,9 @@ fn draw_at_random(edit queue: Queue, edit rng: random.Rng, noise: [u32]) {
   if rng.chance(0.01) { queue.move_pointer(to) }
 }
 
-fn main() {
+fn run(options: Options) {
   var rng = random.new(7), refreshes = 0
-  var queue = Queue(width, height), viewer = Viewer(width, height), link = Link(0)
+  var queue = Queue(width, height, options), viewer = Viewer(width, height), link = Link(0)
   noise = List.filled_by(1001 * 1000, _ => u32.wrap(rng.next()))
   for round in 0..12 {
     link.bytes_per_second = [0, 2_000_000, 10_000_000][round % 3]
@@ -44,4 +44,9 @@ fn main() {
 
   if refreshes == 0 { panic("the backlog never reached its limits") }
   Console.print("the screens matched after each of 12 rounds, with {refreshes} refreshes")
+}
+
+fn main() {
+  run(Options {})
+  run(Options { piece_size: 16_384 })
 }

@@ -156,3 +156,18 @@ test "no draw spares the refresh that ends a late round, and it ends though draw
   expect wired.queue.unsent_bytes() == 13
   _ = wired.finish()
 }
+
+test "a refresh ends under a window that keeps scrolling, if the backlog has room for its pixels" {
+  // It needs room for the window and a few more lines, with their headers.
+  (height, max_bytes) = each((5, none), (8, some(2 * 269)))
+  var wired = refreshing(Options { ..small, max_bytes })
+  wired.queue.move_pointer(each(none, some(Point { x: 3, y: 6 })))
+  for _ in 0..30 {
+    wired.queue.copy_rect(rect(0, 1, 8, height - 1), Point { x: 0, y: 0 })
+    wired.put(rect(0, height - 1, 8, 1))
+    wired.carry(5 * 29)
+  }
+
+  expect wired.queue.is_drained()
+  _ = wired.finish()
+}
