@@ -2,6 +2,7 @@
 
 ## Open questions about the spec
 - May a fill always spare a refresh's pieces? If it did, a screen that's filled, cut up and refreshed over and over could stay frozen. Rule 3 outranks that, so the refresh that's made as a last resort (see "Taking turns") isn't spared.
+- Should the limits count the pixels that go in place of a copy during a refresh? They do, as for any block. So if a window keeps scrolling and `max_bytes` has no room for all of it and a few more lines, each scroll makes another refresh due until the scrolling pauses. By default, that takes a window as large as the screen. Nothing freezes, and a larger `max_bytes` avoids it.
 
 ## Rules that must always hold
 1. Once the queue drains, my screen matches the source pixel for pixel.
