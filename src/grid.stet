@@ -197,11 +197,6 @@ pub proof fn Grid.a_piece_fits(self, piece: Area, area: Area) {
   require @is_piece(piece, area)
 
   claim piece.pixel_count() <= @tile_width * @tile_height
-
-  prove piece.width() <= @tile_width and piece.height() <= @tile_height
-
-  mul_monotonic(piece.width(), @tile_width, piece.height())
-  mul_monotonic(piece.height(), @tile_height, @tile_width)
 }
 
 pub proof fn Grid.headers_are_bounded(self, updates: [Update]) {

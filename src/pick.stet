@@ -85,7 +85,6 @@ pub fn find_first_step(waiting: Lineup, grid: Grid, wanted: Size, area: Area) ->
 
   var pick = first_part(waiting, grid, wanted, area)
   while find_blocker(waiting, pick) is some(index) {
-    invariant pick.index <= wanted and is_pick(waiting, grid, pick)
     decreases pick.index
 
     held = pick.outline(waiting)

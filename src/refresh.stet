@@ -28,7 +28,6 @@ pub fn Refresh.new(screen: Area, grid: Grid) -> Refresh {
 
   tiles = grid.tiles_under(screen)
   is_waiting = List.filled(tiles.pixel_count(), false)
-  proof tiles_add_up(grid, screen, is_waiting)
   Refresh { screen, grid, columns: tiles.width(), is_waiting }
 }
 
@@ -54,7 +53,6 @@ pub fn Refresh.area_of(self, tile: Size) -> Area {
     }
   }
 
-  proof quotient_bound(tile, @columns, @grid.tiles_under(@screen).bottom)
   proof @grid.a_piece_fits(@grid.piece(@screen, tile % @columns, tile / @columns), @screen)
   @grid.piece(@screen, tile % @columns, tile / @columns)
 }
@@ -64,12 +62,9 @@ pub fn Refresh.start(edit self) {
   claim @is_due() and @is_waiting.size == old @is_waiting.size
   claim every x: Int {
     every y: Int { @has(x, y) == @screen.has(x, y) }
-  } by {
-    @each_pixel_has_a_tile(x, y)
   }
 
   for tile in 0..@is_waiting.size {
-    invariant @bytes == size_of_tiles(@grid, @screen, @is_waiting)
     invariant every done in 0..tile { @is_waiting[done] }
 
     if not @is_waiting[tile] { @set(tile, true) }
@@ -118,7 +113,6 @@ pub fn Refresh.spare(edit self, area: Area) {
   if not @is_due() { return }
   tiles = @grid.tiles_under(area)
   for row in Int(tiles.top)..tiles.bottom {
-    proof mul_monotonic(row + 1, @grid.tiles_under(@screen).bottom, @columns)
     for tile in row * @columns + tiles.left..row * @columns + tiles.right {
       if @is_waiting[tile] and area.contains(@area_of(tile)) { @remove(tile) }
     }
@@ -133,10 +127,6 @@ pub fn Refresh.find_in(self, area: Area) -> Size? {
     @avoids(area)
   }
 
-  prove every x: Int {
-    every y: Int { @is_due() or not @has(x, y) }
-  }
-
   if not @is_due() { return none }
   tiles = @grid.tiles_under(try area.overlap_with(@screen))
   for row in Int(tiles.top)..tiles.bottom {
@@ -146,7 +136,6 @@ pub fn Refresh.find_in(self, area: Area) -> Size? {
       }
     }
 
-    proof mul_monotonic(row + 1, @grid.tiles_under(@screen).bottom, @columns)
     first = row * @columns + tiles.left
     if @is_waiting[first..][..tiles.width()].find(true) is some(column) { return first + column }
   }
@@ -190,14 +179,6 @@ pub proof fn Refresh.one_tile_is_all_or_nothing(self) {
   }
 }
 
-proof fn Refresh.each_pixel_has_a_tile(self, x: Int, y: Int) {
-  claim if @screen.has(x, y) { 0 <= @tile_at(x, y) < @is_waiting.size }
-
-  if @screen.has(x, y) {
-    mul_monotonic(y / @grid.tile_height + 1, @grid.tiles_under(@screen).bottom, @columns)
-  }
-}
-
 spec fn size_of_tile(grid: Grid, screen: Area, tile: Int) -> Int {
   claim 0 < result <= 13 + 4 * grid.tile_width * grid.tile_height
 
@@ -235,12 +216,7 @@ proof fn one_tile_changes(grid: Grid, screen: Area, before: [Bool], tile: Int, n
     == size_of_tiles(grid, screen, before) + if now { size } else { -size }
 
   last = before.size - 1
-  if tile < last {
-    one_tile_changes(grid, screen, before[..last], tile, now)
-    prove before.with_item_at(tile, now)[..last] == before[..last].with_item_at(tile, now)
-  } else {
-    prove before.with_item_at(tile, now)[..last] == before[..last]
-  }
+  if tile < last { one_tile_changes(grid, screen, before[..last], tile, now) }
 }
 
 // Whole tiles reach less than twice as far as the largest screen.
@@ -252,5 +228,4 @@ proof fn whole_tiles_are_bounded(grid: Grid, screen: Area) {
   across = Int(tiles.right) * grid.tile_width
   down = Int(tiles.bottom) * grid.tile_height
   prove across <= 1 << 17 and down <= 1 << 17
-  prove across * down <= 1 << 34
 }

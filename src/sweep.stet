@@ -81,7 +81,6 @@ fn Sweep.go_on(edit self, first: Size, edit round: Round, backlog: Backlog) -> C
 
   refresh = backlog.refresh
   for tile in first..refresh.is_waiting.size {
-    invariant round.capacity() == (old round).capacity()
     invariant if not (old round).is_over() {
       (tile > first or not round.is_over())
         and every passed in first..tile { not refresh.is_waiting[passed] }
