@@ -1,5 +1,5 @@
 import random
-import ../sendqueue { Options, Point, Queue, Viewer }
+import ../sendqueue { Options, PieceSize, Point, Queue, Viewer }
 import ./helpers { counting, drain, draw_on, rect, roomy, send_one, sent }
 import ./plain { Draw, random_draw }
 
@@ -193,8 +193,9 @@ test "after any draw, nothing that's waiting would be sent only to be painted ov
   }
 }
 
-test "while the link runs, that still holds for fills and blocks" (seed: u32) {
-  var rng = random.new(seed), queue = Queue(8, 8, roomy)
+test "while the link runs, that still holds for fills, blocks and pieces" (seed: u32) {
+  piece_size = each(none, some(PieceSize(29)))
+  var rng = random.new(seed), queue = Queue(8, 8, Options { ..roomy, piece_size })
   for _ in 0..60 {
     if rng.chance(0.3) { _ = send_one(edit queue) }
     draw_on(edit queue, random_draw(edit rng, 8, 8))
