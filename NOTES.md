@@ -28,7 +28,7 @@
 - A block that fits goes whole, and so does a slice that fits when a draw has trimmed it. What a piece leaves behind goes on in pieces.
 - A piece only waits for the updates that it touches itself. When an update is waiting for a large block, only the pieces that it needs go ahead.
 - The limits count each slice that a piece leaves behind as an update, so sending can take a backlog past them. Only a draw that leaves it there makes a refresh due.
-- There are places for twice `max_updates` and four more. A piece whose slices would take the last one has to wait, and the oldest update goes in its place, from its top left corner.
+- There are places for twice `max_updates` and four more. A piece whose slices would take the last one is passed over. If nothing else can go in its turn, the oldest update goes, from its top left corner.
 
 **Refreshes**
 - By default, a backlog is too large if it takes more bytes than one full refresh, or has more than 4,096 updates.
@@ -55,4 +55,4 @@
 - Once more bytes have been sent in turn since then than that area's pixels would take, it's starved, and those copies are trimmed as usual. What a new copy reads from the area or draws on it is sent as pixels, and a new fill or block is split at its edge.
 - A round keeps track of twice `max_updates` and four rectangles. Past that, pixels that have had their turn may get another.
 - A refresh in pieces ends the round, and gives each tile a turn, row by row. If its piece has gone or was spared, the turn goes to what's waiting there. Another refresh doesn't start that over: the tiles that were passed come after the last one.
-- As a last resort, a draw makes a refresh due if a round has sent in turn twice the sum of `max_bytes` and a refresh's size. So does the 2^32nd draw since the backlog was last empty. With a piece size, the pieces' headers are added to that sum, and no draw spares that refresh's pieces.
+- As a last resort, a draw makes a refresh due if a round has sent in turn twice the sum of `max_bytes` and a refresh's size. So does the 2^32nd draw since the backlog was last empty. With a piece size, the pieces' headers are added to that sum, and no draw spares the pieces of that refresh, or of one that's asked for by then.
