@@ -1,8 +1,8 @@
 # Notes
 
 ## Open questions about the spec
-- May a fill always spare a refresh's pieces? If it did, a screen that's filled, cut up and refreshed over and over could stay frozen. Rule 3 outranks that, so the refresh that's made as a last resort (see "Taking turns") isn't spared.
-- Should the limits count the pixels that go in place of a copy during a refresh? They do, as for any block. So if a window keeps scrolling and `max_bytes` has no room for all of it and a few more lines, each scroll makes another refresh due until the scrolling pauses. By default, that takes a window as large as the screen. Nothing freezes, and a larger `max_bytes` avoids it.
+- May the rest of the screen hold up the background for good? Rule 3 outranks that, so it has a head start and then shares the link, as the pointer's area does. A key that's behind a large picture outside the background can then see as many bytes of the video go as of that picture.
+- What if all of a video is near the pointer? Rules 4 and 10 then disagree. The ticket says that the pointer still comes first, so a key elsewhere waits as it would with no background.
 
 ## Rules that must always hold
 1. Once the queue drains, my screen matches the source pixel for pixel.
@@ -14,6 +14,8 @@
 7. A queue takes all of its memory when it's made, however much is drawn later.
 8. With a piece size, no update on the link is ever larger, so a key at my pointer never waits for the whole of a far picture.
 9. The count of unsent bytes is exact, however the pointer moves, and sending never makes a refresh due.
+10. A key that I type outside the background doesn't wait for a whole frame of a video that plays in pieces inside it. The exceptions are a refresh, a copy that has to read the key's place first, and the two questions above.
+11. With no background, every byte is as it was before there were backgrounds.
 
 ## Other rules that a user would notice
 **Trimming**
@@ -38,7 +40,7 @@
 - With no piece size, a refresh is one update, so nothing overtakes it once it has begun, and on a slow link the pointer's area waits for it.
 - With one, each piece of a refresh shows the source as it is when that piece begins. A refresh that fits goes whole.
 - Draws are queued meanwhile, and the limits count just those. Any draw spares the waiting pieces that it wholly covers, and leaves the others whole.
-- A copy that reads from a waiting piece is queued as a block. Other copies stay copies.
+- A copy that reads from a waiting piece is queued as a block, and the limits count its pixels. Other copies stay copies.
 
 **The pointer**
 - By default, an update is near the pointer if it draws within 64 pixels of it, across and down. One that's only partly near moves ahead whole, unless it goes in pieces.
@@ -46,6 +48,15 @@
 - The pieces near the pointer take turns, row by row, so that a video there keeps all of them moving and doesn't hold up a key.
 - The pointer's area can't starve the rest. Once the bytes that overtook others are `max_bytes` ahead of those sent in turn, the two share the link about evenly, until the backlog empties. Until then, a video under the pointer can hold up the rest of the screen, for about 10 seconds at 1920 by 1080 and 1 MB/s.
 - With a piece size, that head start is enough to send the tiles around the pointer twice, but no more than a refresh. It's 387 KB for pieces of 16,384 bytes and the default radius.
+
+**The background**
+- A copy is judged by where it draws, and not by what it reads.
+- Others only move ahead when the turn is the background's. They keep their order, and take turns in rounds of their own, so a second video keeps all of its pieces moving. One that has to wait is passed over, however many do.
+- A piece that moves ahead doesn't pass the oldest small fill or block outside, if that was drawn before it and can go first. So a second video doesn't make a key wait for the first.
+- When all that's outside has been passed over, the 16 oldest on each side of the background are tried again. If they still have to wait, what the oldest fill or block is waiting for goes ahead. Failing that, so does what the oldest copy is waiting for, if that copy was waiting when the round began.
+- The rest of the screen can't starve the background. Its head start is the bytes of all the pixels outside, but no more than `max_bytes`, and what was waiting when the round began uses none of it. After that, the two share the link about evenly, until the backlog empties. Naming a background doesn't renew the head start.
+- The pointer's area keeps its own head start and its half of the link.
+- What moves ahead of the background counts toward the last resort (see below), so the bound on freezing is the same with a background.
 
 **Taking turns**
 - An update that wholly replaces others takes the oldest one's place in line, as far as that's safe.
