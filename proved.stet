@@ -9,6 +9,7 @@ pub type Step =
   | put(Rect, List<Pixel>, Size?)
   | copy_rect(Rect, Point)
   | move_pointer(Point?)
+  | set_background(Rect?)
   | refresh
   | carry(List<u8>)
 
@@ -41,6 +42,7 @@ fn take_step(edit queue: Queue, edit viewer: Viewer, step: Step) {
     :put(rect, pixels, stride) => queue.put(rect, pixels, stride)
     :copy_rect(from, to) => queue.copy_rect(from, to)
     :move_pointer(point) => queue.move_pointer(point)
+    :set_background(rect) => queue.set_background(rect)
     :refresh => queue.refresh()
     :carry(space) => {
       var buffer = copy space

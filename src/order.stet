@@ -1,6 +1,7 @@
 // Chooses which waiting update to send next.
 
 import ./area { Area }
+import ./background { Background }
 import ./backlog { Backlog, Limit }
 import ./pick { can_send, count_drawing_on, find_first_step, find_free, is_candidate, is_free }
 import ./region { Region }
@@ -8,15 +9,16 @@ import ./round { Round, is_drawn, serves }
 import ./sweep { Choice, Sweep, is_allowed }
 import ./update { Serial, Update }
 
-// Gives each part of the screen its turn, and favors the area near the pointer without letting it
-// starve the rest.
+// Gives each part of the screen its turn. It favors the area near the pointer, and then what's
+// outside the background, without letting either starve the rest.
 pub type Priority {
   pub near: Area? = none,
+  pub background: Background,
   pub readonly round: Round,
   pub readonly sweep: Sweep,
   max_lead: Limit,
 
-  // The bytes that were sent out of turn, less those that have been sent in turn since.
+  // The bytes that the pointer's area was sent out of turn, less all others that were sent since.
   lead: Size = 0,
 
   // What's left of the pointer's area, as its pieces take turns.
@@ -27,7 +29,7 @@ pub type Priority {
 }
 
 pub fn Priority.new(max_lead: Limit, take round: Round) -> Priority {
-  Priority { round, sweep: Sweep(), max_lead, unserved: Region() }
+  Priority { background: Background(), round, sweep: Sweep(), max_lead, unserved: Region() }
 }
 
 // Returns what to send, and counts it as sent.
@@ -57,7 +59,10 @@ pub fn Priority.next(edit self, backlog: Backlog) -> Choice {
   }
 
   turn = @sweep.find_turn(edit @round, backlog) else find_turn(edit @round, backlog)
-  chosen = if @near is some(near) and @lead < @max_lead {
+  gives_way = @gives_way(backlog, turn.outline(backlog).area)
+  chosen = if gives_way {
+    @background.find_other(backlog).map(pick => Choice.queued(pick)) else turn
+  } else if @near is some(near) and @lead < @max_lead {
     @choose_next(backlog, near, turn)
   } else {
     turn
@@ -65,14 +70,22 @@ pub fn Priority.next(edit self, backlog: Backlog) -> Choice {
 
   update = chosen.outline(backlog)
   @round.mark_sent(update)
-  if chosen == turn {
-    @round.spend(update.wire_size())
+  if chosen == turn { @round.spend(update.wire_size()) }
+  if chosen == turn or gives_way {
     @lead = max(@lead - update.wire_size(), 0)
   } else {
     @lead += update.wire_size()
   }
 
   chosen
+}
+
+// Whether a turn is the background's, and neither a refresh nor the pointer's area comes first.
+fn Priority.gives_way(self, backlog: Backlog, turn: Area) -> Bool {
+  if not @background.gives_way(turn) or backlog.refresh.is_due() { return false }
+  near = @near else return true
+  if turn.overlaps(near) { return false }
+  @lead >= @max_lead or backlog.lineup.find_drawing_on(near, 0) is none
 }
 
 pub fn Priority.count_draw(edit self) -> Serial { @round.count_draw() }

@@ -28,7 +28,7 @@ pub data Options {
   piece_size: PieceSize? = none,
 }
 
-// Why a queue refused to draw. Nothing has changed.
+// Why a queue refused a call. Nothing has changed.
 pub type Refused = off_screen(Rect) | wrong_pixel_count
 
 Refused is Shown {
@@ -80,6 +80,9 @@ pub type Queue {
     @pointer_radius == old @pointer_radius and @piece_size == old @piece_size
   }
   claim every method except [move_pointer] { @priority.near == old @priority.near }
+  claim every method except [set_background] {
+    @priority.background.area == old @priority.background.area
+  }
   claim every pub method except [fill, put, copy_rect] { identical(@source, old @source) }
   claim every method {
     @backlog.max_updates == old @backlog.max_updates
@@ -92,7 +95,7 @@ pub fn Queue.new(width: Side, height: Side, options: Options = Options {}) -> Qu
 
   claim result.backlog.max_updates == options.max_updates and result.backlog.max_bytes == byte_limit
   claim result.pointer_radius == options.pointer_radius and result.priority.near is none
-  claim result.piece_size == options.piece_size
+  claim result.piece_size == options.piece_size and result.priority.background.area is none
   claim result.source.width == width and result.source.height == height
   claim every pixel in result.source.pixels { pixel == 0 }
   claim result.is_drained() and result.sent().size == 0
@@ -241,6 +244,29 @@ pub fn Queue.move_pointer(edit self, pointer: Point?) {
   } else {
     none
   }
+}
+
+// Names the part of the screen that gives way, such as a video. Other updates move ahead of those
+// that draw wholly inside it, even if they're already waiting. With none, as at the start, or with
+// a rectangle that has no pixels, nothing gives way.
+pub fn Queue.set_background(edit self, background: Rect?) fails Refused {
+  // The background is just that rectangle, and nothing from before.
+  claim fails == (background is some(rect) and not is_on(@source, rect))
+  claim if succeeds {
+    every x: Int {
+      every y: Int {
+        (@priority.background.area is some(area) and area.has(x, y))
+          == (background is some(rect) and is_in(rect, x, y))
+      }
+    }
+  }
+
+  claim if fails { identical(self, old self) }
+  claim identical(@outbox, old @outbox) and identical(@backlog, old @backlog)
+  claim @unsent_bytes() == (old self).unsent_bytes() and @is_refresh_due == old @is_refresh_due
+  claim never allocates
+
+  @priority.background.move_to(if background is some(rect) { area_on(@source, rect) } else { none })
 }
 
 // Replaces everything that hasn't begun sending with one full refresh.

@@ -3,7 +3,7 @@
 import random
 import ../sendqueue { Options, PieceSize, Point, Queue, Viewer }
 import ./helpers { drain, draw_on, parse, send_up_to }
-import ./plain { PlainScreen, random_draw }
+import ./plain { PlainScreen, random_draw, random_rect }
 
 test "whenever the queue drains, the viewer matches the source" (seed: u32) {
   check_session(seed, 1 + seed % 12, 1 + seed / 12 % 12)
@@ -28,7 +28,18 @@ test "and with pieces on the widest and the tallest screens" {
   check_session(1, width, height, each(100, 16_384))
 }
 
-fn check_session(seed: u32, width: Int, height: Int, piece_size: PieceSize? = none) {
+test "and with a background that keeps changing, with or without pieces" (seed: u32) {
+  piece_size: PieceSize? = each(none, some(17 + seed / 144 % 100))
+  check_session(seed, 1 + seed % 12, 1 + seed / 12 % 12, piece_size, has_background: true)
+}
+
+fn check_session(
+  seed: u32,
+  width: Int,
+  height: Int,
+  piece_size: PieceSize? = none,
+  has_background: Bool = false,
+) {
   var rng = random.new(seed)
   screen_bytes = 13 + 4 * width * height
   options = Options {
@@ -45,6 +56,12 @@ fn check_session(seed: u32, width: Int, height: Int, piece_size: PieceSize? = no
     for _ in 0..rng.below(40) {
       if rng.chance(0.3) {
         queue.move_pointer(Point { x: rng.between(-2, width + 1), y: rng.between(-2, height + 1) })
+      }
+
+      if has_background and rng.chance(0.2) {
+        queue.set_background(
+          if rng.chance(0.1) { none } else { random_rect(edit rng, width, height) }
+        )
       }
 
       if piece_size is not none and rng.chance(0.05) { queue.refresh() }

@@ -1,0 +1,160 @@
+// What draws wholly inside the background gives way to the rest of the screen.
+
+import ../sendqueue { Options, Point, Rect }
+import ./helpers { rect }
+import ./wired { Wired, screen, small }
+
+const frame = rect(100, 100, 640, 360)
+const key = rect(1500, 900, 8, 16)
+const panel = rect(1000, 600, 200, 200)
+const whole = Options {}
+const pieces = Options { piece_size: 16_384 }
+
+fn with_background(options: Options) -> Wired {
+  var wired = Wired(options)
+  wired.queue.set_background(frame)
+  wired
+}
+
+fn draw_all_three(edit wired: Wired) {
+  wired.put(frame)
+  wired.put(key)
+  wired.queue.fill(panel, 7)
+  expect wired.queue.unsent_bytes() == 922_151
+}
+
+test "others move ahead of the background, and keep their order" {
+  var wired = with_background(whole)
+  draw_all_three(edit wired)
+  expect wired.finish() == [key, panel, frame]
+}
+
+test "a background applies to what's already waiting, and replaces the last" {
+  var wired = Wired(whole)
+  wired.queue.set_background(each(none, some(key)))
+  draw_all_three(edit wired)
+  wired.queue.set_background(frame)
+  expect wired.queue.unsent_bytes() == 922_151 and not wired.queue.is_refresh_due
+  expect wired.finish() == [key, panel, frame]
+}
+
+test "with none, or a rectangle that has no pixels, nothing gives way any more" {
+  var wired = with_background(whole)
+  draw_all_three(edit wired)
+  wired.queue.set_background(each(none, some(rect(100, 100, 0, 360)), some(rect(1920, 0, 0, 0))))
+  expect wired.finish() == [frame, key, panel]
+}
+
+test "an update that's only partly inside is an ordinary one" {
+  shifted = each(
+    rect(99, 100, 640, 360),
+    rect(101, 100, 640, 360),
+    rect(100, 99, 640, 360),
+    rect(100, 101, 640, 360),
+  )
+
+  var wired = with_background(whole)
+  for area in [shifted, key] { wired.put(area) }
+  expect wired.finish() == [shifted, key]
+}
+
+test "each piece is judged by itself" {
+  var wired = with_background(pieces)
+  for area in [rect(99, 100, 640, 360), key] { wired.put(area) }
+  wired.carry(100_000)
+  expect wired.shows(key)
+  expect wired.finish()[..9].map(area => area.x) == [99].repeat(7) + [1500, 128]
+}
+
+test "a key waits only for the piece that has begun" {
+  var wired = with_background(pieces)
+  wired.put(frame)
+  wired.carry(each(1000, 100_000))
+  wired.put(key)
+  wired.carry(16_908)
+  expect wired.shows(key)
+  _ = wired.finish()
+}
+
+test "with no piece size, a frame that has begun is finished first" {
+  var wired = with_background(whole)
+  wired.put(frame)
+  wired.carry(1000)
+  wired.put(key)
+  expect wired.finish() == [frame, key]
+}
+
+test "a key doesn't wait for a copy that's waiting for the background" {
+  var wired = with_background(pieces)
+  wired.put(frame)
+  wired.queue.copy_rect(rect(100, 100, 160, 90), Point { x: 1000, y: 600 })
+  wired.put(key)
+  wired.carry(525)
+  expect wired.shows(key)
+  _ = wired.finish()
+}
+
+test "a copy is judged by where it draws" {
+  var wired = with_background(whole)
+  wired.queue.copy_rect(panel, Point { x: 100, y: 100 })
+  wired.queue.copy_rect(rect(400, 100, 8, 16), Point { x: key.x, y: key.y })
+  expect wired.finish() == [key, rect(100, 100, 200, 200)]
+}
+
+test "what's near the pointer still comes first, also inside the background" {
+  areas = [rect(700, 400, 8, 16), key, rect(296, 292, 8, 16)]
+  var wired = with_background(each(whole, pieces))
+  _ = wired.point_at(300, 300)
+  for area in areas { wired.put(area) }
+  expect wired.finish() == areas.reversed()
+}
+
+test "so does what a near update is waiting for" {
+  picture = rect(700, 400, 8, 16)
+  var wired = with_background(whole)
+  _ = wired.point_at(300, 300)
+  for area in [picture, key] { wired.put(area) }
+  wired.queue.copy_rect(picture, Point { x: 300, y: 300 })
+  expect wired.finish() == [picture, rect(300, 300, 8, 16), key]
+}
+
+test "a background that's off the screen is refused, and the last one stays" {
+  off = each(rect(1900, 0, 21, 10), rect(0, -1, 1, 1), rect(0, 0, -1, 1), rect(1921, 0, 0, 0))
+  var wired = with_background(whole)
+  expect wired.queue.set_background(off) fails :off_screen(_)
+  draw_all_three(edit wired)
+  expect wired.finish() == [key, panel, frame]
+}
+
+test "naming a background leaves a drained queue drained, and a refresh due" {
+  var wired = with_background(each(whole, pieces))
+  expect wired.queue.is_drained()
+  wired.queue.refresh()
+  unsent = wired.queue.unsent_bytes()
+  wired.queue.set_background(screen)
+  expect wired.queue.is_refresh_due and wired.queue.unsent_bytes() == unsent
+}
+
+test "a refresh's bytes are the same as with no background" {
+  var streams = List<List<u8>>()
+  for background in [none, some(frame)] {
+    var wired = Wired()
+    wired.queue.set_background(background)
+    wired.queue.refresh()
+    _ = wired.finish()
+    streams.push(wired.stream)
+  }
+
+  is_same = streams[0] == streams[1]
+  expect is_same
+}
+
+test "nothing gives way until the last piece of a refresh has begun" {
+  (inside, outside) = (rect(0, 0, 1, 1), rect(7, 7, 1, 1))
+  var wired = Wired(small, 8, 8)
+  wired.queue.set_background(rect(0, 0, 4, 4))
+  wired.queue.refresh()
+  wired.carry(29)
+  for area in [inside, outside] { wired.put(area) }
+  expect wired.finish()[15..] == [rect(6, 6, 2, 2), outside, inside]
+}
