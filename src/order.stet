@@ -70,12 +70,18 @@ pub fn Priority.next(edit self, backlog: Backlog) -> Choice {
 
   update = chosen.outline(backlog)
   @round.mark_sent(update)
-  if chosen == turn { @round.spend(update.wire_size()) }
-  if chosen == turn or gives_way {
-    @lead = max(@lead - update.wire_size(), 0)
-  } else {
-    @lead += update.wire_size()
+  bytes = update.wire_size()
+  if chosen == turn {
+    @round.spend(bytes)
+    if @background.contains(update.area) { @background.count_turn(bytes, backlog) }
+  } else if gives_way {
+    @round.spend_ahead(bytes)
+
+    // What was waiting when the round began would have been sent in it anyway.
+    if update.serial > @round.hold.round_serial { @background.count_overtaking(bytes, backlog) }
   }
+
+  @lead = if chosen == turn or gives_way { max(@lead - bytes, 0) } else { @lead + bytes }
 
   chosen
 }
@@ -103,6 +109,7 @@ pub fn Priority.count_refresh(edit self) {
 pub fn Priority.start_over(edit self) {
   @lead = 0
   @unserved.clear()
+  @background.start_over()
   @round.start_over()
   @sweep = Sweep()
 }

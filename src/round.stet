@@ -20,7 +20,7 @@ pub type Round {
   put_off: Size = 0,
   pub readonly hold: Hold = Hold {},
 
-  // How many bytes a round may send in turn, and how many of those this one has left.
+  // How many bytes a round may send in turn or ahead of the background, and how many it has left.
   max_bytes: Size,
   bytes_left: Size,
   pub readonly last_serial: Serial = 0,
@@ -197,9 +197,13 @@ fn Round.find_overdue(edit self, waiting: Lineup, grid: Grid) -> (Size, Area)? {
 
 // Counts bytes that were sent in turn.
 pub fn Round.spend(edit self, bytes: Size) {
-  @bytes_left = max(@bytes_left - bytes, 0)
+  @spend_ahead(bytes)
   if edit @hold.overdue is some(overdue) { overdue.patience = max(overdue.patience - bytes, 0) }
 }
+
+// Counts bytes that moved ahead of the background. They make a round longer, but they're no sign
+// that an overdue area's copies cost too much.
+pub fn Round.spend_ahead(edit self, bytes: Size) { @bytes_left = max(@bytes_left - bytes, 0) }
 
 // Takes an update's area out of its own turn and those of older updates.
 pub fn Round.mark_sent(edit self, sent: Update) {

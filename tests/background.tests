@@ -158,3 +158,83 @@ test "nothing gives way until the last piece of a refresh has begun" {
   for area in [inside, outside] { wired.put(area) }
   expect wired.finish()[15..] == [rect(6, 6, 2, 2), outside, inside]
 }
+
+// Returns an 8 by 8 screen whose top six rows are the background, and have begun a frame.
+fn playing(options: Options = small) -> Wired {
+  var wired = Wired(options, 8, 8)
+  wired.queue.set_background(rect(0, 0, 8, 6))
+  wired.put(rect(0, 0, 8, 6))
+  wired.carry(29)
+  wired
+}
+
+test "the head start is the pixels outside, and then the background gets half of the link" {
+  var wired = playing()
+
+  // Naming the background again doesn't renew the head start, but a drain does.
+  for _ in 0..2 {
+    for _ in 0..9 {
+      wired.queue.set_background(rect(0, 0, 8, 6))
+      wired.put(rect(0, 6, 2, 2))
+      wired.carry(29)
+    }
+
+    // It's 77 bytes, and each of these takes 29.
+    expect wired.finish()[1..10].map(area => area.y == 6)
+      == [true, true, true, false, true, false, true, false, true]
+    wired.stream.clear()
+    wired.put(rect(0, 0, 8, 6))
+    wired.carry(29)
+  }
+}
+
+test "the head start is no more than max_bytes" {
+  var wired = Wired(Options { ..small, max_bytes: 4 * 13 }, 8, 8)
+  wired.queue.set_background(rect(0, 0, 2, 1))
+  for x in 0..2 { wired.queue.fill(rect(x, 0, 1, 1), 7) }
+  for _ in 0..6 {
+    wired.carry(13)
+    wired.queue.fill(rect(7, 7, 1, 1), 7)
+  }
+
+  expect wired.finish().map(area => area.x) == [0, 7, 7, 7, 7, 1, 7]
+}
+
+test "what was waiting when the round began needs no head start" {
+  var wired = Wired(small, 8, 8)
+  wired.queue.set_background(rect(0, 0, 8, 7))
+  for y in [0, 7] {
+    for x in 0..8 { wired.put(rect(x, y, 1, 1)) }
+  }
+
+  expect wired.finish().map(area => area.y) == [7].repeat(8) + [0].repeat(8)
+}
+
+test "a key still moves ahead when the pointer is on the video, and has used up its head start" {
+  dot = rect(0, 7, 1, 1)
+  var wired = playing()
+  wired.queue.move_pointer(Point { x: 7, y: 5 })
+  for _ in 0..each(4..=8) {
+    wired.put(rect(0, 0, 8, 6))
+    wired.carry(29)
+  }
+
+  wired.put(dot)
+  wired.put(rect(0, 0, 8, 6))
+  wired.carry(29 + 17)
+  expect wired.shows(dot)
+  _ = wired.finish()
+}
+
+test "the pointer's area keeps half of the link, however busy the rest is" {
+  var wired = playing()
+  wired.queue.move_pointer(Point { x: 7, y: 7 })
+  for _ in 0..22 {
+    for x in [0, 6] { wired.put(rect(x, 6, 2, 2)) }
+    wired.carry(29)
+  }
+
+  last = wired.finish()[11..23]
+  expect [rect(6, 6, 2, 2), rect(0, 6, 2, 2)].map(area => last.count(sent => sent == area))
+    == [6, 3]
+}

@@ -4,7 +4,7 @@
 import random
 import ../sendqueue { Options, PieceSize, Point, Queue, Viewer }
 import ./helpers { draw_on, rect, send_up_to }
-import ./plain { Draw, random_draw }
+import ./plain { Draw, random_draw, random_rect }
 
 // A queue and its viewer, which fails a test if a pixel is out of date for longer than README.md
 // allows.
@@ -137,6 +137,10 @@ test "with pieces, no scene freezes any pixel, or needs a refresh not to" (seed:
 }
 
 test "nor with pieces under tight limits, however often a refresh is asked for" (seed: u32) {
+  play_with_refreshes(seed, has_background: false)
+}
+
+fn play_with_refreshes(seed: u32, has_background: Bool) {
   var rng = random.new(seed)
   options = Options {
     max_updates: rng.below(20),
@@ -150,6 +154,10 @@ test "nor with pieces under tight limits, however often a refresh is asked for" 
   var step = 0
   while session.moments < 10 {
     step += 1
+    if has_background and rng.chance(0.1) {
+      session.queue.set_background(random_rect(edit rng, 6, 6))
+    }
+
     if step % period == 0 { session.queue.refresh() }
     if rng.chance(0.1) and session.queue.is_refresh_due { session.draw(:fill(rect(0, 0, 6, 6), 0)) }
     session.draw(scene[step % scene.size])
@@ -167,6 +175,33 @@ test "nor when every refresh is spared, by frames that each add only a column to
     session.draw(:put(rect(0, 0, 400, 2), []))
     session.draw(:put(rect(columns, 0, 400 - columns, 2), []))
     session.carry(13 + 4 * 2 * columns)
+  }
+
+  expect session.moments > 5
+}
+
+test "with a background, no scene freezes any pixel, or needs a refresh not to" (seed: u32) {
+  var rng = random.new(seed)
+  options = Options { max_bytes: 3000, piece_size: each(none, some(random_piece_size(edit rng))) }
+  var session = Session(5, 5, options, each(none, some(Point { x: 2, y: 2 })))
+  session.queue.set_background(random_rect(edit rng, 5, 5))
+  play_scene(edit session, edit rng, large_backlog: 2500)
+}
+
+test "nor under tight limits, refreshes and a background that keeps changing" (seed: u32) {
+  play_with_refreshes(seed, has_background: true)
+}
+
+test "nor do frames in the background that each add only a column, beside a busy area" {
+  pointer = each(none, some(Point { x: 0, y: 5 }))
+  var session = Session(200, 6, Options { max_bytes: 6000 }, pointer)
+  session.queue.set_background(rect(0, 0, 200, 4))
+  for frame in 0..600 {
+    columns = 1 + frame % 199
+    session.draw(:put(rect(0, 0, 200, 4), []))
+    session.draw(:put(rect(columns, 0, 200 - columns, 4), []))
+    for x in [0, 100] { session.draw(:put(rect(x, 4, 100, 2), [])) }
+    session.carry(13 + 4 * 4 * columns)
   }
 
   expect session.moments > 5
