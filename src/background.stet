@@ -5,6 +5,8 @@ import ./backlog { Backlog }
 import ./grid { Grid }
 import ./lineup { Lineup }
 import ./pick { Pick, can_send, find_free }
+import ./round { Round }
+import ./update { Update }
 import ./wire
 
 pub type Background {
@@ -13,13 +15,33 @@ pub type Background {
   // How many more bytes may move ahead before the background gets its turn. It's cut down to the
   // head start as it's used, since that depends on the area.
   credit: Int = Int.max_value(),
+
+  // What's outside takes turns, or a busy area there would get all that the background gives up.
+  // Only this round's turns are used, and one that's held up is dropped.
+  others: Round,
+
+  // Whether something may be waiting outside that wasn't when that round began.
+  has_news: Bool = false,
+}
+  claim every method { @capacity() == (old self).capacity() }
+
+pub fn Background.new(capacity: Size) -> Background { Background { others: Round(capacity, 0) } }
+pub spec fn Background.capacity(self) -> Int { @others.capacity() }
+
+pub fn Background.move_to(edit self, area: Area?) {
+  @area = area
+  @has_news = true
 }
 
-pub fn Background.new() -> Background { Background {} }
-pub fn Background.move_to(edit self, area: Area?) { @area = area }
+pub fn Background.count_draw(edit self) { @has_news = true }
+pub fn Background.count_refresh(edit self) { @others.clear() }
+pub fn Background.mark_sent(edit self, sent: Update) { @others.mark_sent(sent) }
 
 // Call this when nothing is waiting.
-pub fn Background.start_over(edit self) { @credit = Int.max_value() }
+pub fn Background.start_over(edit self) {
+  @credit = Int.max_value()
+  @others.clear()
+}
 
 pub fn Background.contains(self, drawn: Area) -> Bool {
   @area is some(area) and area.contains(drawn)
@@ -48,10 +70,41 @@ fn Background.head_start(self, backlog: Backlog) -> Int {
 }
 
 // Finds what should go ahead of the background.
-pub fn Background.find_other(self, backlog: Backlog) -> Pick? {
+pub fn Background.find_other(edit self, backlog: Backlog) -> Pick? {
+  proved require backlog.lineup.size <= @capacity()
+
   claim if result is some(found) { can_send(backlog.lineup, backlog.refresh.grid, found) }
 
-  find_free_outside(backlog.lineup, backlog.refresh.grid, backlog.refresh.screen, try @area)
+  hole = try @area
+  (waiting, grid) = (backlog.lineup, backlog.refresh.grid)
+  if find_turn(edit @others, waiting, grid, hole) is some(turn) { return turn }
+  if waiting.updates().all(update => hole.contains(update.area)) { return none }
+  if @has_news {
+    @has_news = false
+    @others.begin_outside(hole, waiting)
+    if find_turn(edit @others, waiting, grid, hole) is some(turn) { return turn }
+  }
+
+  // What was held up may have been released since.
+  find_free_outside(waiting, grid, backlog.refresh.screen, hole)
+}
+
+// Finds what can go first in the next turn that has any outside a hole.
+fn find_turn(edit round: Round, waiting: Lineup, grid: Grid, hole: Area) -> Pick? {
+  claim if result is some(found) {
+    can_send(waiting, grid, found) and not hole.contains(found.area)
+  }
+
+  claim round.capacity() == (old round).capacity()
+
+  while round.current() is some(area) {
+    decreases round.turns_untried()
+
+    if find_free_outside(waiting, grid, area, hole) is some(free) { return free }
+    round.drop_current()
+  }
+
+  none
 }
 
 // Finds the oldest candidate that can go first, and draws on an area outside a hole.

@@ -28,8 +28,8 @@ pub type Priority {
   refreshed: Area? = none,
 }
 
-pub fn Priority.new(max_lead: Limit, take round: Round) -> Priority {
-  Priority { background: Background(), round, sweep: Sweep(), max_lead, unserved: Region() }
+pub fn Priority.new(max_lead: Limit, take round: Round, take background: Background) -> Priority {
+  Priority { background, round, sweep: Sweep(), max_lead, unserved: Region() }
 }
 
 // Returns what to send, and counts it as sent.
@@ -37,11 +37,12 @@ pub fn Priority.next(edit self, backlog: Backlog) -> Choice {
   spec waiting = backlog.lineup
 
   proved require not backlog.is_empty() or backlog.refresh.is_due()
-  proved require waiting.capacity() <= @round.capacity()
+  proved require waiting.capacity() <= min(@round.capacity(), @background.capacity())
 
   claim is_allowed(result, backlog)
   claim if @near is some(near) and old @lead < @max_lead { favors(near, backlog, result) }
   claim @round.capacity() == (old @round).capacity()
+  claim @background.capacity() == (old @background).capacity()
   claim if (old @sweep).tile is none and not backlog.refresh.is_due() { @sweep.tile is none }
 
   // A round gives a turn to every update that's waiting when it begins, and no pixel loses its
@@ -70,6 +71,7 @@ pub fn Priority.next(edit self, backlog: Backlog) -> Choice {
 
   update = chosen.outline(backlog)
   @round.mark_sent(update)
+  @background.mark_sent(update)
   bytes = update.wire_size()
   if chosen == turn {
     @round.spend(bytes)
@@ -94,11 +96,15 @@ fn Priority.gives_way(self, backlog: Backlog, turn: Area) -> Bool {
   @lead >= @max_lead or backlog.lineup.find_drawing_on(near, 0) is none
 }
 
-pub fn Priority.count_draw(edit self) -> Serial { @round.count_draw() }
+pub fn Priority.count_draw(edit self) -> Serial {
+  @background.count_draw()
+  @round.count_draw()
+}
 
 // Call this when a refresh replaces the backlog. After a late round, it's the last resort.
 pub fn Priority.count_refresh(edit self) {
   @refreshed = none
+  @background.count_refresh()
   if @round.is_late() {
     @round.start_over()
     @sweep.force()

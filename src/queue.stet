@@ -2,6 +2,7 @@
 // order to do the same.
 
 import ./area { Area, Point, Rect }
+import ./background { Background }
 import ./backlog { Backlog, Limit }
 import ./grid { Grid, PieceSize }
 import ./order { Priority }
@@ -75,6 +76,7 @@ pub type Queue {
   }
 
   claim @priority.round.capacity() == @backlog.lineup.capacity()
+  claim @priority.background.capacity() == @backlog.lineup.capacity()
   claim every method { @source.area() == (old @source).area() }
   claim every method {
     @pointer_radius == old @pointer_radius and @piece_size == old @piece_size
@@ -110,6 +112,7 @@ pub fn Queue.new(width: Side, height: Side, options: Options = Options {}) -> Qu
   claim 2 * 4 * result.backlog.pool.pixels.size <= 3 * byte_limit
   claim result.backlog.lineup.capacity() == 2 * options.max_updates + 4
   claim result.priority.round.capacity() == 2 * options.max_updates + 4
+  claim result.priority.background.capacity() == 2 * options.max_updates + 4
   claim never panics
 
   source = Screen(width, height)
@@ -143,7 +146,7 @@ pub fn Queue.new(width: Side, height: Side, options: Options = Options {}) -> Qu
     outbox: Outbox(grid.max_size),
     pointer_radius: options.pointer_radius,
     piece_size: options.piece_size,
-    priority: Priority(head_start, round),
+    priority: Priority(head_start, round, Background(2 * options.max_updates + 4)),
   }
 }
 

@@ -33,7 +33,7 @@ pub fn Round.new(capacity: Size, max_bytes: Size) -> Round {
 
 pub spec fn Round.capacity(self) -> Int { @turns.capacity() }
 pub spec fn Round.turns_left(self) -> Int { @turns.size }
-spec fn Round.turns_untried(self) -> Int { @turns.size - @put_off }
+pub spec fn Round.turns_untried(self) -> Int { @turns.size - @put_off }
 
 // Whether a pixel of the update with this serial is still waiting for its turn.
 pub spec fn Round.owes(self, x: Int, y: Int, serial: Serial) -> Bool {
@@ -58,7 +58,7 @@ pub fn Round.count_draw(edit self) -> Serial {
   @last_serial
 }
 
-fn Round.clear(edit self) {
+pub fn Round.clear(edit self) {
   @put_off = 0
   @turns.clear()
   @hold.overdue = none
@@ -88,6 +88,19 @@ pub fn Round.begin(edit self, waiting: Lineup) {
 
   @hold.round_serial = newest_serial(waiting)
   @renew()
+}
+
+// Replaces the turns that are left by one for each update that isn't wholly inside a hole.
+pub fn Round.begin_outside(edit self, hole: Area, waiting: Lineup) {
+  proved require waiting.size <= @capacity()
+
+  @clear()
+  for done, update in waiting.updates() {
+    invariant @turns.size <= done and @capacity() == (old self).capacity()
+
+    if hole.contains(update.area) { continue }
+    @turns.insert(@turns.size, turn_for(update.area, update.serial))
+  }
 }
 
 // Replaces the turns that are left by one for an area, as part of the same round.
@@ -132,12 +145,20 @@ pub fn Round.find_turn(edit self, waiting: Lineup, grid: Grid) -> Pick? {
 }
 
 // Returns the area whose turn it is, or none if all that are left have been put off.
-fn Round.current(self) -> Area? { @turns.updates().get(@put_off)?.area }
+pub fn Round.current(self) -> Area? { @turns.updates().get(@put_off)?.area }
 
 fn Round.put_off_current(edit self) {
   require @put_off < @turns.size
 
   @put_off += 1
+}
+
+pub fn Round.drop_current(edit self) {
+  require @current() is not none
+
+  claim @turns_untried() == (old self).turns_untried() - 1
+
+  @turns.remove(@put_off)
 }
 
 // Returns the first update that draws on a turn that was put off, with that turn's area, or none if

@@ -238,3 +238,46 @@ test "the pointer's area keeps half of the link, however busy the rest is" {
   expect [rect(6, 6, 2, 2), rect(0, 6, 2, 2)].map(area => last.count(sent => sent == area))
     == [6, 3]
 }
+
+test "a second video outside keeps all of its pieces moving, however often the background is named" {
+  var wired = playing()
+  for _ in 0..16 {
+    wired.queue.set_background(rect(0, 0, 8, 6))
+    wired.put(rect(0, 6, 8, 2))
+    wired.carry(29)
+  }
+
+  outside = wired.finish().filter(area => area.y == 6)
+  expect outside[..8].map(area => area.x) == [0, 2, 4, 6].repeat(2)
+}
+
+test "so does one that's drawn as small blocks" {
+  var wired = playing()
+  for _ in 0..16 {
+    for x in 0..8 by 2 { wired.put(rect(x, 6, 2, 2)) }
+    wired.carry(29)
+  }
+
+  outside = wired.finish().filter(area => area.y == 6)
+  expect outside[..8].map(area => area.x) == [0, 2, 4, 6].repeat(2)
+}
+
+test "a key doesn't wait, however many copies before it are waiting for the background" {
+  var wired = with_background(pieces)
+  wired.put(frame)
+  for y in 0..360 {
+    wired.queue.copy_rect(rect(100, 100 + y, 640, 1), Point { x: 800, y: 859 - y })
+  }
+
+  wired.carry(each(0, 1000))
+  wired.put(key)
+  wired.carry(16_908)
+  expect wired.shows(key)
+  _ = wired.finish()
+}
+
+test "a copy moves ahead as soon as what it reads has gone" {
+  var wired = playing()
+  wired.queue.copy_rect(rect(2, 0, 4, 1), Point { x: 0, y: 7 })
+  expect wired.finish()[1..4] == [rect(2, 0, 2, 2), rect(4, 0, 2, 2), rect(0, 7, 4, 1)]
+}
