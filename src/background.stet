@@ -4,9 +4,9 @@ import ./area { Area }
 import ./backlog { Backlog }
 import ./grid { Grid }
 import ./lineup { Lineup }
-import ./pick { Pick, can_send, find_free }
+import ./pick { Pick, can_send, find_first_step, find_free }
 import ./round { Round }
-import ./update { Update }
+import ./update { Serial, Update }
 import ./wire
 
 pub type Background {
@@ -69,8 +69,9 @@ fn Background.head_start(self, backlog: Backlog) -> Int {
   min(wire.size_with_pixels(backlog.refresh.screen) - wire.pixel_size * inside, backlog.max_bytes)
 }
 
-// Finds what should go ahead of the background.
-pub fn Background.find_other(edit self, backlog: Backlog) -> Pick? {
+// Finds what should go ahead of the background. `round_serial` is that of the newest update that
+// was waiting when the whole screen's round began.
+pub fn Background.find_other(edit self, backlog: Backlog, round_serial: Serial) -> Pick? {
   proved require backlog.lineup.size <= @capacity()
 
   claim if result is some(found) { can_send(backlog.lineup, backlog.refresh.grid, found) }
@@ -87,6 +88,24 @@ pub fn Background.find_other(edit self, backlog: Backlog) -> Pick? {
 
   // What was held up may have been released since.
   find_free_outside(waiting, grid, backlog.refresh.screen, hole)
+    else find_awaited(waiting, grid, hole, round_serial)
+}
+
+// Finds something that an update outside a hole is waiting for. A new copy gets no such help: one
+// that mirrors a video is replaced with each frame, so the same pieces would go over and over.
+fn find_awaited(waiting: Lineup, grid: Grid, hole: Area, round_serial: Serial) -> Pick? {
+  claim if result is some(found) { can_send(waiting, grid, found) }
+
+  updates = waiting.updates()
+  painted = updates.find_where(update => not hole.contains(update.area) and update.source() is none)
+  index = try (painted else updates.find_where(
+    update => not hole.contains(update.area) and update.serial <= round_serial
+  ))
+  for side in updates[index].area.without(hole) {
+    if side is some(part) { return find_first_step(waiting, grid, index, part) }
+  }
+
+  none
 }
 
 // Finds what can go first in the next turn that has any outside a hole.

@@ -62,7 +62,8 @@ pub fn Priority.next(edit self, backlog: Backlog) -> Choice {
   turn = @sweep.find_turn(edit @round, backlog) else find_turn(edit @round, backlog)
   gives_way = @gives_way(backlog, turn.outline(backlog).area)
   chosen = if gives_way {
-    @background.find_other(backlog).map(pick => Choice.queued(pick)) else turn
+    @background.find_other(backlog, @round.hold.round_serial).map(pick => Choice.queued(pick))
+      else turn
   } else if @near is some(near) and @lead < @max_lead {
     @choose_next(backlog, near, turn)
   } else {

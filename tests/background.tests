@@ -1,7 +1,9 @@
 // What draws wholly inside the background gives way to the rest of the screen.
 
-import ../sendqueue { Options, Point, Rect }
-import ./helpers { rect }
+import random
+import ../sendqueue { Options, Point, Queue, Rect }
+import ./helpers { draw_on, rect, roomy, sent }
+import ./plain { Draw, overlap, random_draw, random_rect, touches }
 import ./wired { Wired, screen, small }
 
 const frame = rect(100, 100, 640, 360)
@@ -280,4 +282,81 @@ test "a copy moves ahead as soon as what it reads has gone" {
   var wired = playing()
   wired.queue.copy_rect(rect(2, 0, 4, 1), Point { x: 0, y: 7 })
   expect wired.finish()[1..4] == [rect(2, 0, 2, 2), rect(4, 0, 2, 2), rect(0, 7, 4, 1)]
+}
+
+test "a copy takes ahead the pieces that it reads" {
+  var wired = Wired(small, 8, 8)
+  wired.queue.set_background(rect(0, 0, 8, 6))
+  wired.put(rect(0, 0, 8, 6))
+  wired.queue.copy_rect(rect(5, 5, 2, 1), Point { x: 0, y: 7 })
+  expect wired.finish()[..3] == [rect(4, 4, 2, 2), rect(6, 4, 2, 2), rect(0, 7, 2, 1)]
+}
+
+test "but one that's made again with each frame doesn't, so the video keeps the whole link" {
+  var wired = playing()
+  for _ in 0..11 {
+    wired.put(rect(0, 0, 8, 6))
+    wired.queue.copy_rect(rect(0, 0, 4, 2), Point { x: 0, y: 6 })
+    wired.carry(29)
+  }
+
+  expect wired.finish()[..12] == List.filled_by(12, n => rect(n % 4 * 2, n / 4 * 2, 2, 2))
+}
+
+test "a copy into the background that holds up a key goes ahead with it, even behind a mirror" {
+  var wired = with_background(pieces)
+  wired.put(frame)
+  wired.queue.copy_rect(rect(100, 100, 640, 300), Point { x: 800, y: 100 })
+  wired.queue.copy_rect(key, Point { x: 700, y: 440 })
+  wired.put(key)
+  expect wired.finish()[..2] == [rect(700, 440, 8, 16), key]
+}
+
+// The plain version of the order, from the ticket and NOTES.md.
+fn is_outside(draw: Draw, background: Rect) -> Bool {
+  area = draw.target()
+  any y in area.y..area.y + area.height {
+    any x in area.x..area.x + area.width { not overlap(rect(x, y, 1, 1), background) }
+  }
+}
+
+fn waits_for(waiting: [Draw], index: Int) -> Int? {
+  draw = waiting[index]
+  waiting[..index].find_last_where(
+    other => touches(other, draw.target()) or touches(draw, other.target())
+  )
+}
+
+fn choose_plainly(waiting: [Draw], near: Rect, background: Rect) -> Int {
+  indexes = List.filled_by(waiting.size, index => index)
+  nearby = indexes.filter(index => overlap(waiting[index].target(), near))
+  outside = indexes.filter(index => is_outside(waiting[index], background))
+  favored = if nearby.is_empty() { outside } else { nearby }
+  if favored.first_where(index => waits_for(waiting, index) is none) is some(free) { return free }
+  painted = outside.first_where(index => waiting[index] is not :copy_rect(_, _))
+  var chosen = nearby.first() else painted else outside.first() else 0
+  while waits_for(waiting, chosen) is some(blocker) { chosen = blocker }
+  chosen
+}
+
+test "a backlog of up to 16 updates is sent in the order that a plain version chooses" (seed: u32) {
+  var rng = random.new(seed), queue = Queue(20, 20, Options { ..roomy, pointer_radius: 1 })
+  var waiting = List<Draw>(), expected = List<Draw>()
+  for _ in 0..rng.below(30) {
+    var drawn = copy queue
+    draw_on(edit drawn, random_draw(edit rng, 20, 20))
+    var drained = copy drawn
+    backlog = sent(edit drained)
+    if backlog.size <= 16 { (queue, waiting) = (drawn, backlog) }
+  }
+
+  background = if rng.chance(0.5) { rect(2, 2, 16, 16) } else { random_rect(edit rng, 20, 20) }
+  x = each(10, -10)
+  while not waiting.is_empty() {
+    expected.push(waiting.remove(choose_plainly(waiting, rect(x - 1, 9, 3, 3), background)))
+  }
+
+  queue.set_background(background)
+  queue.move_pointer(Point { x, y: 10 })
+  expect sent(edit queue) == expected
 }
