@@ -52,7 +52,7 @@
 **The background**
 - A copy is judged by where it draws, and not by what it reads.
 - Others only move ahead when the turn is the background's. They keep their order, and take turns in rounds of their own, so a second video keeps all of its pieces moving. One that has to wait is passed over, however many do.
-- A piece that moves ahead doesn't pass the oldest small fill or block outside, if that was drawn before it and can go first. So a second video doesn't make a key wait for the first.
+- While drawing goes on, a piece that would move ahead lets the oldest update outside that goes whole go first, if that was drawn before it and doesn't read the background. So a second video only holds up a key until its next frame, or while the turn is its own.
 - When all that's outside has been passed over, the 16 oldest on each side of the background are tried again. If they still have to wait, what the oldest fill or block is waiting for goes ahead. Failing that, so does what the oldest copy is waiting for, if that copy was waiting when the round began.
 - The rest of the screen can't starve the background. Its head start is the bytes of all the pixels outside, but no more than `max_bytes`, and what was waiting when the round began uses none of it. After that, the two share the link about evenly, until the backlog empties. Naming a background doesn't renew the head start.
 - The pointer's area keeps its own head start and its half of the link.

@@ -78,7 +78,10 @@ pub fn Background.find_other(edit self, backlog: Backlog, round_serial: Serial) 
 
   hole = try @area
   (waiting, grid) = (backlog.lineup, backlog.refresh.grid)
-  if find_turn(edit @others, waiting, grid, hole) is some(turn) { return turn }
+  if find_turn(edit @others, waiting, grid, hole) is some(turn) {
+    return if @has_news { find_earlier(waiting, grid, hole, turn) else turn } else { turn }
+  }
+
   if waiting.updates().all(update => hole.contains(update.area)) { return none }
   if @has_news {
     @has_news = false
@@ -89,6 +92,27 @@ pub fn Background.find_other(edit self, backlog: Backlog, round_serial: Serial) 
   // What was held up may have been released since.
   find_free_outside(waiting, grid, backlog.refresh.screen, hole)
     else find_awaited(waiting, grid, hole, round_serial)
+}
+
+// If a turn is a piece, finds a small update outside a hole that was drawn before its picture. Each
+// frame of a video takes the last one's place in line, so a key would stay behind it.
+fn find_earlier(waiting: Lineup, grid: Grid, hole: Area, turn: Pick) -> Pick? {
+  proved require turn.index < waiting.size
+
+  claim if result is some(found) {
+    can_send(waiting, grid, found) and not hole.contains(found.area)
+  }
+
+  picture = waiting.updates()[turn.index]
+  if not grid.cuts(picture) { return none }
+  var serial = picture.serial, area: Area? = none
+  for update in waiting.updates() {
+    if update.serial >= serial or grid.cuts(update) { continue }
+    if hole.contains(update.area) or update.reads(hole) { continue }
+    (serial, area) = (update.serial, update.area)
+  }
+
+  find_free_outside(waiting, grid, try area, hole)
 }
 
 // Finds something that an update outside a hole is waiting for. A new copy gets no such help: one

@@ -253,7 +253,18 @@ test "a second video outside keeps all of its pieces moving, however often the b
   expect outside[..8].map(area => area.x) == [0, 2, 4, 6].repeat(2)
 }
 
-test "so does one that's drawn as small blocks" {
+test "a key doesn't wait for the rest of a second video's frame once there's a newer one" {
+  dot = rect(7, 7, 1, 1)
+  var wired = playing()
+  wired.put(rect(0, 6, 6, 2))
+  wired.carry(29)
+  wired.put(dot)
+  is_newer = each(false, true)
+  if is_newer { wired.put(rect(0, 6, 6, 2)) }
+  expect wired.finish().filter(area => area.y >= 6).find(dot) == if is_newer { 1 } else { 3 }
+}
+
+test "a second video that's drawn as small blocks keeps them all moving too" {
   var wired = playing()
   for _ in 0..16 {
     for x in 0..8 by 2 { wired.put(rect(x, 6, 2, 2)) }
