@@ -3,6 +3,7 @@
 import ./area { Area }
 import ./backlog { Backlog }
 import ./grid { Grid }
+import ./hold { Hold }
 import ./lineup { Lineup }
 import ./pick { Pick, can_send, find_first_step, find_free }
 import ./round { Round }
@@ -55,11 +56,16 @@ pub fn Background.count_turn(edit self, bytes: Size, backlog: Backlog) {
   @credit = min(@credit, @head_start(backlog)) + bytes
 }
 
-// Counts bytes that moved ahead of it.
-pub fn Background.count_overtaking(edit self, bytes: Size, backlog: Backlog) {
+// Counts an update that moved ahead of it.
+pub fn Background.count_overtaking(edit self, sent: Update, backlog: Backlog, hold: Hold) {
   proved require @credit > 0
 
-  @credit = min(@credit, @head_start(backlog)) - bytes
+  // What was waiting when the round began would have been sent in it anyway.
+  if sent.serial <= hold.round_serial { return }
+
+  // The pixels that go in place of a starved area's copies would use up any head start.
+  head_start = if hold.starved() is none { @head_start(backlog) } else { 0 }
+  @credit = min(@credit, head_start) - sent.wire_size()
 }
 
 // It's enough for one picture of all that's outside. With that, a round still has time to share the

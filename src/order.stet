@@ -79,9 +79,7 @@ pub fn Priority.next(edit self, backlog: Backlog) -> Choice {
     if @background.contains(update.area) { @background.count_turn(bytes, backlog) }
   } else if gives_way {
     @round.spend_ahead(bytes)
-
-    // What was waiting when the round began would have been sent in it anyway.
-    if update.serial > @round.hold.round_serial { @background.count_overtaking(bytes, backlog) }
+    @background.count_overtaking(update, backlog, @round.hold)
   }
 
   @lead = if chosen == turn or gives_way { max(@lead - bytes, 0) } else { @lead + bytes }

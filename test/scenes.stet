@@ -16,6 +16,7 @@ pub data Scene {
   draws: List<Draw>,
   piece_size: PieceSize? = 16_384,
   pointer: Point? = none,
+  background: Rect? = none,
   ticks_per_frame: Int = 1,
 
   // No pixel may stand still for this long.
@@ -57,6 +58,7 @@ fn longest_freeze(scene: Scene) -> Duration {
   var colors = List.filled(width * height, u32(0)), color: u32 = 0, longest = 0
   rows = scene.draws.flat_map(rows_of)
   queue.move_pointer(scene.pointer)
+  queue.set_background(scene.background)
   for now in 1..=ticks {
     age = (now - 1) % scene.ticks_per_frame
     for draw in scene.draws {
