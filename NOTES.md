@@ -2,7 +2,7 @@
 
 ## Open questions about the spec
 - May the rest of the screen hold up the background for good? Rule 3 outranks that, so it has a head start and then shares the link, as the pointer's area does. A key that's behind a large picture outside the background can then see as many bytes of the video go as of that picture.
-- What if all of a video is near the pointer? Rules 4 and 10 then disagree. The ticket says that the pointer still comes first, so a key elsewhere waits as it would with no background.
+- What if the pointer is on a video whose frame is smaller than the pointer's head start (387 KB in pieces of 16,384 bytes)? Rules 4 and 10 then disagree. The ticket says that the pointer still comes first, so a key elsewhere can wait for that head start.
 
 ## Rules that must always hold
 1. Once the queue drains, my screen matches the source pixel for pixel.
@@ -55,7 +55,7 @@
 - While drawing goes on, a piece that would move ahead lets the oldest update outside that goes whole go first, if that was drawn before it and doesn't read the background. So a second video only holds up a key until its next frame, or while the turn is its own.
 - When all that's outside has been passed over, the 16 oldest on each side of the background are tried again. If they still have to wait, what the oldest fill or block is waiting for goes ahead. Failing that, so does what the oldest copy is waiting for, if that copy was waiting when the round began.
 - The rest of the screen can't starve the background. Its head start is the bytes of all the pixels outside, but no more than `max_bytes`, and what was waiting when the round began uses none of it. After that, the two share the link about evenly, until the backlog empties. Naming a background doesn't renew the head start, and there's none while an area is starved (see below).
-- The pointer's area keeps its own head start and its half of the link.
+- The pointer's area keeps its own head start and its half of the link. A turn that the background would have given up uses that head start, if the pointer's area keeps it.
 - What moves ahead of the background counts toward the last resort (see below), so the bound on freezing is the same with a background.
 
 **Taking turns**

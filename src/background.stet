@@ -48,8 +48,10 @@ pub fn Background.contains(self, drawn: Area) -> Bool {
   @area is some(area) and area.contains(drawn)
 }
 
-// Whether what draws on an area has to let others go first.
-pub fn Background.gives_way(self, drawn: Area) -> Bool { @contains(drawn) and @credit > 0 }
+// Whether a turn is the background's, and has to let others that are waiting go first.
+pub fn Background.gives_way(self, turn: Area, waiting: Lineup) -> Bool {
+  @contains(turn) and @credit > 0 and waiting.updates().any(update => not @contains(update.area))
+}
 
 // Counts bytes that the background sent in its turn.
 pub fn Background.count_turn(edit self, bytes: Size, backlog: Backlog) {
@@ -84,15 +86,14 @@ pub fn Background.find_other(edit self, backlog: Backlog, round_serial: Serial) 
 
   hole = try @area
   (waiting, grid) = (backlog.lineup, backlog.refresh.grid)
-  if find_turn(edit @others, waiting, grid, hole) is some(turn) {
-    return if @has_news { find_earlier(waiting, grid, hole, turn) else turn } else { turn }
+  if find_turn(edit @others, waiting, grid, hole) is some(next) {
+    return if @has_news { find_earlier(waiting, grid, hole, next) else next } else { next }
   }
 
-  if waiting.updates().all(update => hole.contains(update.area)) { return none }
   if @has_news {
     @has_news = false
     @others.begin_outside(hole, waiting)
-    if find_turn(edit @others, waiting, grid, hole) is some(turn) { return turn }
+    if find_turn(edit @others, waiting, grid, hole) is some(next) { return next }
   }
 
   // What was held up may have been released since.

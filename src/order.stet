@@ -18,7 +18,7 @@ pub type Priority {
   pub readonly sweep: Sweep,
   max_lead: Limit,
 
-  // The bytes that the pointer's area was sent out of turn, less all others that were sent since.
+  // The bytes that overtook others for the pointer's sake, less the rest that have been sent since.
   lead: Size = 0,
 
   // What's left of the pointer's area, as its pieces take turns.
@@ -60,11 +60,22 @@ pub fn Priority.next(edit self, backlog: Backlog) -> Choice {
   }
 
   turn = @sweep.find_turn(edit @round, backlog) else find_turn(edit @round, backlog)
-  gives_way = @gives_way(backlog, turn.outline(backlog).area)
-  chosen = if gives_way {
-    @background.find_other(backlog, @round.hold.round_serial).map(pick => Choice.queued(pick))
-      else turn
-  } else if @near is some(near) and @lead < @max_lead {
+  favored = if @lead < @max_lead { @near } else { none }
+
+  // The background gives up its turn, unless the pointer's area has something waiting.
+  gives_way = not backlog.refresh.is_due()
+    and @background.gives_way(turn.outline(backlog).area, backlog.lineup)
+  is_overruled =
+    gives_way and favored is some(near) and backlog.lineup.find_drawing_on(near, 0) is not none
+  other = if gives_way and not is_overruled {
+    @background.find_other(backlog, @round.hold.round_serial)
+  } else {
+    none
+  }
+
+  chosen: Choice = if other is some(pick) {
+    :queued(pick)
+  } else if favored is some(near) {
     @choose_next(backlog, near, turn)
   } else {
     turn
@@ -77,22 +88,16 @@ pub fn Priority.next(edit self, backlog: Backlog) -> Choice {
   if chosen == turn {
     @round.spend(bytes)
     if @background.contains(update.area) { @background.count_turn(bytes, backlog) }
-  } else if gives_way {
+  } else if other is not none {
     @round.spend_ahead(bytes)
     @background.count_overtaking(update, backlog, @round.hold)
   }
 
-  @lead = if chosen == turn or gives_way { max(@lead - bytes, 0) } else { @lead + bytes }
+  // The pointer also overtakes by keeping a turn that the background would have given up.
+  is_lead = is_overruled or (chosen != turn and other is none)
+  @lead = if is_lead { @lead + bytes } else { max(@lead - bytes, 0) }
 
   chosen
-}
-
-// Whether a turn is the background's, and neither a refresh nor the pointer's area comes first.
-fn Priority.gives_way(self, backlog: Backlog, turn: Area) -> Bool {
-  if not @background.gives_way(turn) or backlog.refresh.is_due() { return false }
-  near = @near else return true
-  if turn.overlaps(near) { return false }
-  @lead >= @max_lead or backlog.lineup.find_drawing_on(near, 0) is none
 }
 
 pub fn Priority.count_draw(edit self) -> Serial {

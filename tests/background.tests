@@ -323,6 +323,39 @@ test "a copy into the background that holds up a key goes ahead with it, even be
   expect wired.finish()[..2] == [rect(700, 440, 8, 16), key]
 }
 
+test "whatever plays in the background, a key doesn't wait for a whole frame" (seed: u32) {
+  type_beside_video(seed)
+}
+
+test "nor when every turn is one that a scroll under the pointer is waiting for" {
+  type_beside_video(3078615217)
+}
+
+fn type_beside_video(seed: u32) {
+  (video, dot) = (rect(0, 0, 16, 16), rect(15, 19, 1, 1))
+  var rng = random.new(seed), wired = Wired(small, 16, 20), typed_at = 0
+  wired.queue.set_background(video)
+  wired.queue.move_pointer(each(none, some(Point { x: rng.below(16), y: rng.below(20) })))
+  scene = List.filled_by(rng.below(4), _ => random_draw(edit rng, 16, 16))
+  mirrored = random_rect(edit rng, 16, 3)
+  is_mirrored = rng.chance(0.5)
+  speed = rng.between(10, 200)
+  while wired.stream.size < 8000 {
+    wired.put(video)
+    for draw in scene { draw_on(edit wired.queue, draw) }
+    if is_mirrored { wired.queue.copy_rect(mirrored, Point { x: 0, y: 16 }) }
+    if wired.shows(dot) and rng.chance(0.2) {
+      wired.put(dot)
+      typed_at = wired.stream.size
+    }
+
+    wired.carry(speed)
+    expect wired.shows(dot) or wired.stream.size - typed_at < 4 * 16 * 16
+  }
+
+  _ = wired.finish()
+}
+
 // The plain version of the order, from the ticket and NOTES.md.
 fn is_outside(draw: Draw, background: Rect) -> Bool {
   area = draw.target()
@@ -351,6 +384,12 @@ fn choose_plainly(waiting: [Draw], near: Rect, background: Rect) -> Int {
 }
 
 test "a backlog of up to 16 updates is sent in the order that a plain version chooses" (seed: u32) {
+  check_order(seed)
+}
+
+test "and what the pointer's area has released keeps its place" { check_order(411884740) }
+
+fn check_order(seed: u32) {
   var rng = random.new(seed), queue = Queue(20, 20, Options { ..roomy, pointer_radius: 1 })
   var waiting = List<Draw>(), expected = List<Draw>()
   for _ in 0..rng.below(30) {
