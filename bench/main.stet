@@ -131,4 +131,19 @@ fn main() {
       queue.fill(dot, 1)
     }
   })
+
+  measure("4,000 glyphs waiting in the background", size, 200_000, 300, (edit queue, n) => {
+    if n == 0 { queue.set_background(cell(0, 1, 800, 640)) }
+    queue.put(cell(n % 4000, 100, 8, 16), noise[n % 1000..][..128])
+  })
+
+  // Each round outside the background has to pass over all of the copies.
+  measure("a background with a copy for each pixel row", size, 100_000, 50, (edit queue, n) => {
+    if n == 0 { queue.set_background(cell(0, 1, 400, 999)) }
+    if n % 1000 == 0 {
+      queue.put(cell(0, 1, 400, 999), noise[n..][..400 * 999])
+    } else {
+      queue.copy_rect(cell(n % 1000 - 1, 1, 400, 1), Point { x: 600, y: n % 1000 })
+    }
+  })
 }

@@ -36,7 +36,10 @@ pub fn Background.move_to(edit self, area: Area?) {
 
 pub fn Background.count_draw(edit self) { @has_news = true }
 pub fn Background.count_refresh(edit self) { @others.clear() }
-pub fn Background.mark_sent(edit self, sent: Update) { @others.mark_sent(sent) }
+
+pub fn Background.mark_sent(edit self, sent: Update) {
+  if not @others.is_over() { @others.mark_sent(sent) }
+}
 
 // Call this when nothing is waiting.
 pub fn Background.start_over(edit self) {

@@ -1,6 +1,6 @@
 // Draws at random on a 4K screen over a link that stalls and recovers, so that the backlog reaches
 // its default limits many times. The viewer has to match the source each time that the queue
-// drains, with or without pieces.
+// drains, with or without pieces, and with a background that keeps changing.
 
 import random
 import sendqueue { Link, Options, Point, Queue, Rect, Viewer }
@@ -24,13 +24,22 @@ fn draw_at_random(edit queue: Queue, edit rng: random.Rng, noise: [u32]) {
   if rng.chance(0.01) { queue.move_pointer(to) }
 }
 
-fn run(options: Options) {
+fn run(options: Options, has_background: Bool = false) {
   var rng = random.new(7), refreshes = 0
   var queue = Queue(width, height, options), viewer = Viewer(width, height), link = Link(0)
   noise = List.filled_by(1001 * 1000, _ => u32.wrap(rng.next()))
   for round in 0..12 {
     link.bytes_per_second = [0, 2_000_000, 10_000_000][round % 3]
     for _ in 0..rng.between(1000, 10_000) {
+      if has_background and rng.chance(0.01) {
+        queue.set_background(Rect {
+          x: rng.below(840),
+          y: rng.below(660),
+          width: 3000,
+          height: 1500,
+        })
+      }
+
       was_due = queue.is_refresh_due
       draw_at_random(edit queue, edit rng, noise)
       if queue.is_refresh_due and not was_due { refreshes += 1 }
@@ -49,4 +58,6 @@ fn run(options: Options) {
 fn main() {
   run(Options {})
   run(Options { piece_size: 16_384 })
+  run(Options {}, has_background: true)
+  run(Options { piece_size: 16_384 }, has_background: true)
 }
