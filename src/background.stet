@@ -5,7 +5,9 @@ import ./backlog { Backlog }
 import ./grid { Grid }
 import ./hold { Hold }
 import ./lineup { Lineup }
-import ./pick { Pick, can_send, find_first_step, find_free }
+import ./pick {
+  Pick, can_send, count_drawing_on, find_first_step, find_free, is_candidate, is_free,
+}
 import ./round { Round }
 import ./update { Serial, Update }
 import ./wire
@@ -28,6 +30,7 @@ pub type Background {
 
 pub fn Background.new(capacity: Size) -> Background { Background { others: Round(capacity, 0) } }
 pub spec fn Background.capacity(self) -> Int { @others.capacity() }
+pub spec fn Background.has_credit(self) -> Bool { @credit > 0 }
 
 pub fn Background.move_to(edit self, area: Area?) {
   @area = area
@@ -63,7 +66,7 @@ pub fn Background.count_turn(edit self, bytes: Size, backlog: Backlog) {
 
 // Counts an update that moved ahead of it.
 pub fn Background.count_overtaking(edit self, sent: Update, backlog: Backlog, hold: Hold) {
-  proved require @credit > 0
+  proved require @has_credit()
 
   // What was waiting when the round began would have been sent in it anyway.
   if sent.serial <= hold.round_serial { return }
@@ -86,6 +89,9 @@ pub fn Background.find_other(edit self, backlog: Backlog, round_serial: Serial) 
   proved require backlog.lineup.size <= @capacity()
 
   claim if result is some(found) { can_send(backlog.lineup, backlog.refresh.grid, found) }
+  claim if @area is some(hole) and has_free_outside(hole, backlog) {
+    result is some(found) and not hole.contains(found.area)
+  }
 
   hole = try @area
   (waiting, grid) = (backlog.lineup, backlog.refresh.grid)
@@ -100,6 +106,7 @@ pub fn Background.find_other(edit self, backlog: Backlog, round_serial: Serial) 
   }
 
   // What was held up may have been released since.
+  proof one_side_has_a_candidate(hole, backlog)
   find_free_outside(waiting, grid, backlog.refresh.screen, hole)
     else find_awaited(waiting, grid, hole, round_serial)
 }
@@ -166,11 +173,77 @@ fn find_free_outside(waiting: Lineup, grid: Grid, area: Area, hole: Area) -> Pic
     can_send(waiting, grid, found) and not hole.contains(found.area)
   }
 
+  claim if result is none {
+    every side in area.without(hole) { not has_free_on(side, waiting, grid) }
+  }
+
   var oldest: Pick? = none
-  for side in area.without(hole) {
+  for done, side in area.without(hole) {
+    invariant if oldest is some(found) {
+      can_send(waiting, grid, found) and not hole.contains(found.area)
+    } else {
+      every tried in 0..done { not has_free_on(area.without(hole)[tried], waiting, grid) }
+    }
+
     free = find_free(waiting, grid, side else continue) else continue
     if free.index < (oldest?.index else waiting.size) { oldest = free }
   }
 
   oldest
+}
+
+// Whether one of the 16 oldest updates that aren't wholly inside a hole can go first.
+pub spec fn has_free_outside(hole: Area, backlog: Backlog) -> Bool {
+  any index in 0..backlog.lineup.size { is_free_outside(hole, backlog, index) }
+}
+
+spec fn is_free_outside(hole: Area, backlog: Backlog, index: Int) -> Bool {
+  is_free(backlog.lineup, backlog.refresh.grid, index)
+    and not hole.contains(backlog.lineup.updates()[index].area)
+    and count_outside(hole, backlog.lineup.updates()[..index]) < 16
+}
+
+spec fn count_outside(hole: Area, updates: [Update]) -> Int {
+  updates.count(update => not hole.contains(update.area))
+}
+
+spec fn has_free_on(side: Area?, waiting: Lineup, grid: Grid) -> Bool {
+  side is some(area) and any index in 0..waiting.size {
+    is_candidate(area, waiting.updates(), index) and is_free(waiting, grid, index)
+  }
+}
+
+proof fn one_side_has_a_candidate(hole: Area, backlog: Backlog) {
+  spec sides = backlog.refresh.screen.without(hole)
+
+  claim every index in 0..backlog.lineup.size {
+    if is_free_outside(hole, backlog, index) {
+      any side in sides { has_free_on(side, backlog.lineup, backlog.refresh.grid) }
+    }
+  } by {
+    updates = backlog.lineup.updates()
+    side = side_under(updates[index].area, backlog.refresh.screen, hole)
+    if sides[side] is some(area) { a_side_has_no_more(area, hole, updates[..index]) }
+    prove has_free_on(sides[side], backlog.lineup, backlog.refresh.grid)
+  }
+}
+
+// Which part of the screen around a hole an area overlaps, if it isn't inside the hole.
+spec fn side_under(area: Area, screen: Area, hole: Area) -> Int {
+  claim 0 <= result < 4
+  claim if screen.contains(area) and not hole.contains(area) {
+    screen.without(hole)[result] is some(side) and side.overlaps(area)
+  }
+
+  if area.top < hole.top { return 0 }
+  if area.bottom > hole.bottom { return 3 }
+  if area.left < hole.left { 1 } else { 2 }
+}
+
+proof fn a_side_has_no_more(side: Area, hole: Area, updates: [Update]) {
+  require not side.overlaps(hole)
+
+  claim count_drawing_on(side, updates) <= count_outside(hole, updates)
+
+  if updates.size > 0 { a_side_has_no_more(side, hole, updates[1..]) }
 }

@@ -1,7 +1,7 @@
 // Chooses which waiting update to send next.
 
 import ./area { Area }
-import ./background { Background }
+import ./background { Background, has_free_outside }
 import ./backlog { Backlog, Limit }
 import ./pick { can_send, count_drawing_on, find_first_step, find_free, is_candidate, is_free }
 import ./region { Region }
@@ -41,6 +41,19 @@ pub fn Priority.next(edit self, backlog: Backlog) -> Choice {
 
   claim is_allowed(result, backlog)
   claim if @near is some(near) and old @lead < @max_lead { favors(near, backlog, result) }
+
+  // While the rest has some of its head start, nothing inside the background goes before one of the
+  // 16 oldest outside that can go first, except for a refresh or the pointer's area.
+  claim if @background.area is some(hole)
+      and (old @background).has_credit()
+      and has_free_outside(hole, backlog)
+      and not backlog.refresh.is_due()
+      and not (@near is some(near)
+        and old @lead < @max_lead
+        and count_drawing_on(near, waiting.updates()) > 0) {
+    not hole.contains(result.outline(backlog).area)
+  }
+
   claim @round.capacity() == (old @round).capacity()
   claim @background.capacity() == (old @background).capacity()
   claim if (old @sweep).tile is none and not backlog.refresh.is_due() { @sweep.tile is none }
