@@ -1,7 +1,7 @@
 # Notes
 
 ## Open questions about the spec
-- May the rest of the screen hold up the background for good? Rule 3 outranks that, so it has a head start and then shares the link, as the pointer's area does. A key that's behind a large picture outside the background can then see as many bytes of the video go as of that picture.
+- May the rest of the screen hold up the background for good? Rule 3 outranks that, so it has a head start and then shares the link, as the pointer's area does. A key keeps its place behind a large picture outside the background, and once the head start is used up, as many bytes of the video go meanwhile.
 - What if the pointer is on a video whose frame is smaller than the pointer's head start (387 KB in pieces of 16,384 bytes)? Rules 4 and 10 then disagree. The ticket says that the pointer still comes first, so a key elsewhere can wait for that head start.
 
 ## Rules that must always hold
@@ -66,4 +66,4 @@
 - Once more bytes have been sent in turn since then than that area's pixels would take, it's starved, and those copies are trimmed as usual. What a new copy reads from the area or draws on it is sent as pixels, and a new fill or block is split at its edge.
 - A round keeps track of twice `max_updates` and four rectangles. Past that, pixels that have had their turn may get another.
 - A refresh in pieces ends the round, and gives each tile a turn, row by row. If its piece has gone or was spared, the turn goes to what's waiting there. Another refresh doesn't start that over: the tiles that were passed come after the last one.
-- As a last resort, a draw makes a refresh due if a round has sent in turn twice the sum of `max_bytes` and a refresh's size. So does the 2^32nd draw since the backlog was last empty. With a piece size, the pieces' headers are added to that sum, and no draw spares the pieces of that refresh, or of one that's asked for by then.
+- As a last resort, a draw makes a refresh due if a round has sent, in turn or ahead of the background, twice the sum of `max_bytes` and a refresh's size. So does the 2^32nd draw since the backlog was last empty. With a piece size, the pieces' headers are added to that sum, and no draw spares the pieces of that refresh, or of one that's asked for by then.
