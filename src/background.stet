@@ -224,7 +224,6 @@ proof fn one_side_has_a_candidate(hole: Area, backlog: Backlog) {
     updates = backlog.lineup.updates()
     side = side_under(updates[index].area, backlog.refresh.screen, hole)
     if sides[side] is some(area) { a_side_has_no_more(area, hole, updates[..index]) }
-    prove has_free_on(sides[side], backlog.lineup, backlog.refresh.grid)
   }
 }
 

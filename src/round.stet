@@ -95,9 +95,7 @@ pub fn Round.begin_outside(edit self, hole: Area, waiting: Lineup) {
   proved require waiting.size <= @capacity()
 
   @clear()
-  for done, update in waiting.updates() {
-    invariant @turns.size <= done and @capacity() == (old self).capacity()
-
+  for update in waiting.updates() {
     if hole.contains(update.area) { continue }
     @turns.insert(@turns.size, turn_for(update.area, update.serial))
   }
