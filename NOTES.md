@@ -55,7 +55,7 @@
 - While drawing goes on, a piece that would move ahead lets the oldest update outside that goes whole go first, if that was drawn before it and doesn't read the background. So a second video only holds up a key until its next frame, or while the turn is its own.
 - When all that's outside has been passed over, the 16 oldest on each side of the background are tried again. If they still have to wait, what the oldest fill or block is waiting for goes ahead. Failing that, so does what the oldest copy is waiting for, if that copy was waiting when the round began.
 - The rest of the screen can't starve the background. Its head start is the bytes of all the pixels outside, but no more than `max_bytes`, and what was waiting when the round began uses none of it. After that, the two share the link about evenly, until the backlog empties. Naming a background doesn't renew the head start, and there's none while an area is starved (see below).
-- The pointer's area keeps its own head start and its half of the link. A turn that the background would have given up uses that head start, if the pointer's area keeps it.
+- The pointer's area keeps its own head start and its half of the link. A turn that the background would have given up uses that head start, if the pointer's area keeps it. With none left, even a turn near the pointer is given up.
 - What moves ahead of the background counts toward the last resort (see below), so the bound on freezing is the same with a background.
 
 **Taking turns**
