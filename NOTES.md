@@ -1,8 +1,7 @@
 # Notes
 
 ## Open questions about the spec
-- May the rest of the screen hold up the background for good? Rule 3 outranks that, so it has a head start and then shares the link, as the pointer's area does. A key keeps its place behind a large picture outside the background, and once the head start is used up, as many bytes of the video go meanwhile.
-- What if the pointer is on a video whose frame is smaller than the pointer's head start (387 KB in pieces of 16,384 bytes)? Rules 4 and 10 then disagree. The ticket says that the pointer still comes first, so a key elsewhere can wait for that head start.
+- Should a refresh end under any scrolling at all, however small the limits are? Rule 6 outranks that, so rule 12 needs limits that have room for a few scrolls, and with no piece size, for all that's drawn while one refresh is sent.
 
 ## Rules that must always hold
 1. Once the queue drains, my screen matches the source pixel for pixel.
@@ -14,8 +13,9 @@
 7. A queue takes all of its memory when it's made, however much is drawn later.
 8. With a piece size, no update on the link is ever larger, so a key at my pointer never waits for the whole of a far picture.
 9. The count of unsent bytes is exact, however the pointer moves, and sending never makes a refresh due.
-10. A key that I type outside the background doesn't wait for a whole frame of a video that plays in pieces inside it. The exceptions are a refresh, a copy that has to read the key's place first, and the two questions above.
-11. With no background, every byte is as it was before there were backgrounds.
+10. A key that I type outside the background doesn't wait for a whole frame of a video that plays in pieces inside it. The exceptions are a refresh, a copy that has to read the key's place first, and the waits that rules 3 and 4 call for (see "The background" below).
+11. With no background and no copies, every byte is as it was before there were backgrounds.
+12. A refresh comes to an end while I scroll, if the link could easily carry the scrolling alone.
 
 ## Other rules that a user would notice
 **Trimming**
@@ -39,8 +39,10 @@
 - With no piece size, a new update doesn't trim a refresh that's due. So blanking a 1920 by 1080 screen then takes 8 MB, and not 13 bytes.
 - With no piece size, a refresh is one update, so nothing overtakes it once it has begun, and on a slow link the pointer's area waits for it.
 - With one, each piece of a refresh shows the source as it is when that piece begins. A refresh that fits goes whole.
-- Draws are queued meanwhile, and the limits count just those. Any draw spares the waiting pieces that it wholly covers, and leaves the others whole.
+- Draws are queued meanwhile, and the limits count just those. A draw spares the waiting pieces that it wholly covers, and leaves the others whole.
 - A copy that reads from a waiting piece is queued as a block, and the limits count its pixels. Other copies stay copies.
+- If a draw makes a second refresh due before the queue has drained, such a copy is queued in parts until it drains, and spares no piece. What reads pieces that have gone stays a copy. Of the rest, what lands on waiting pieces is left to the refresh, and only what's left is queued as pixels.
+- Once a copy has been queued in parts, a backlog that's over half of either limit goes ahead of the refresh, oldest first, with up to as many bytes as the refresh has sent since. The last resort doesn't give way.
 
 **The pointer**
 - By default, an update is near the pointer if it draws within 64 pixels of it, across and down. One that's only partly near moves ahead whole, unless it goes in pieces.
@@ -55,6 +57,8 @@
 - While drawing goes on, a piece that would move ahead lets the oldest update outside that goes whole go first, if that was drawn before it and doesn't read the background. So a second video only holds up a key until its next frame, or while the turn is its own.
 - When all that's outside has been passed over, the 16 oldest on each side of the background are tried again. If they still have to wait, what the oldest fill or block is waiting for goes ahead. Failing that, so does what the oldest copy is waiting for, if that copy was waiting when the round began.
 - The rest of the screen can't starve the background. Its head start is the bytes of all the pixels outside, but no more than `max_bytes`, and what was waiting when the round began uses none of it. After that, the two share the link about evenly, until the backlog empties. Naming a background doesn't renew the head start, and there's none while an area is starved (see below).
+- A key keeps its place behind a large picture outside the background. Once the head start is used up, as many bytes of the video go meanwhile, or more with the pointer on it.
+- The pointer's area comes first even on a video whose frame is smaller than its head start, so a key elsewhere can wait for that head start.
 - The pointer's area keeps its own head start and its half of the link. A turn that the background would have given up uses that head start, if the pointer's area keeps it. With none left, even a turn near the pointer is given up.
 - What moves ahead of the background counts toward the last resort (see below), so the bound on freezing is the same with a background.
 

@@ -68,6 +68,10 @@ pub fn Backlog.new(max_updates: Limit, max_bytes: Limit, take refresh: Refresh) 
 
 pub fn Backlog.is_empty(self) -> Bool { @lineup.size == 0 }
 
+pub fn Backlog.is_over_half_full(self) -> Bool {
+  not @is_empty() and (2 * @lineup.size > @max_updates or 2 * @bytes > @max_bytes)
+}
+
 pub spec fn Backlog.is_within_limits(self) -> Bool {
   @lineup.size <= @max_updates and @bytes <= @max_bytes
 }
@@ -174,6 +178,42 @@ pub fn Backlog.add(edit self, update: Update, buffer: [Pixel], hold: Hold) -> Bo
   }
 
   true
+}
+
+// Drops all that's queued on an area whose tiles are waiting. Returns false if the slices around it
+// make the backlog too large, and then the caller has to refresh it.
+pub fn Backlog.leave_to_refresh(edit self, area: Area) -> Bool {
+  proved require every x: Int {
+    every y: Int {
+      if area.has(x, y) { @refresh.has(x, y) }
+    }
+  }
+
+  claim if result {
+    @is_within_limits() and every x: Int {
+      every y: Int {
+        @effect(x, y) == if area.has(x, y) { Origin.before(x, y) } else { (old self).effect(x, y) }
+      }
+    }
+  }
+
+  // No copy reads from there, so a trim clears it.
+  prove every update in @lineup.updates() { not update.reads(area) } by {
+    if update.source() is some(source) and source.overlap_with(area) is some(both) {
+      prove @refresh.has(both.left, both.top) == false or not source.has(both.left, both.top)
+    }
+  }
+
+  _ = @trim(Update.fill_of(area), Hold {}) else return false
+  prove every x: Int {
+    every y: Int {
+      if area.has(x, y) { picture(@lineup.updates(), x, y) == Origin.before(x, y) }
+    }
+  } by {
+    if area.has(x, y) { picture.an_undrawn_pixel_stays(@lineup.updates(), x, y) }
+  }
+
+  @lineup.size <= @max_updates and @bytes <= @max_bytes
 }
 
 fn Backlog.insert(edit self, index: Size, update: Update) {

@@ -5,6 +5,7 @@ import ./background { Background, has_free_outside }
 import ./backlog { Backlog, Limit }
 import ./pick { can_send, count_drawing_on, find_first_step, find_free, is_candidate, is_free }
 import ./region { Region }
+import ./relief { Relief }
 import ./round { Round, is_drawn, serves }
 import ./sweep { Choice, Sweep, is_allowed }
 import ./update { Serial, Update }
@@ -14,6 +15,7 @@ import ./update { Serial, Update }
 pub type Priority {
   pub near: Area? = none,
   pub background: Background,
+  pub relief: Relief = Relief {},
   pub readonly round: Round,
   pub readonly sweep: Sweep,
   max_lead: Limit,
@@ -72,7 +74,11 @@ pub fn Priority.next(edit self, backlog: Backlog) -> Choice {
     }
   }
 
-  turn = @sweep.find_turn(edit @round, backlog) else find_turn(edit @round, backlog)
+  // The last resort waits for nothing.
+  relieved = if @sweep.is_forced { none } else { @relief.find_turn(backlog) }
+  turn = relieved.map(pick => Choice.queued(pick))
+    else @sweep.find_turn(edit @round, backlog)
+    else find_turn(edit @round, backlog)
   favored = if @lead < @max_lead { @near } else { none }
 
   // The background gives up its turn, unless the pointer's area has something waiting.
@@ -98,6 +104,7 @@ pub fn Priority.next(edit self, backlog: Backlog) -> Choice {
   @round.mark_sent(update)
   @background.mark_sent(update)
   bytes = update.wire_size()
+  if chosen is :tile(_) { @relief.count_tile(bytes, backlog) }
   if chosen == turn {
     @round.spend(bytes)
     if @background.contains(update.area) { @background.count_turn(bytes, backlog) }
@@ -119,8 +126,9 @@ pub fn Priority.count_draw(edit self) -> Serial {
 }
 
 // Call this when a refresh replaces the backlog. After a late round, it's the last resort.
-pub fn Priority.count_refresh(edit self) {
+pub fn Priority.count_refresh(edit self, is_asked_for: Bool) {
   @refreshed = none
+  @relief.count_refresh(is_asked_for)
   @background.count_refresh()
   if @round.is_late() {
     @round.start_over()
@@ -133,6 +141,7 @@ pub fn Priority.start_over(edit self) {
   @lead = 0
   @unserved.clear()
   @background.start_over()
+  @relief = Relief {}
   @round.start_over()
   @sweep = Sweep()
 }

@@ -128,6 +128,14 @@ pub proof fn a_piece_can_go_first(
   }
 }
 
+pub proof fn an_undrawn_pixel_stays(updates: [Update], x: Int, y: Int) {
+  require every update in updates { not update.area.has(x, y) }
+
+  claim picture(updates, x, y) == Origin.before(x, y)
+
+  if updates.size > 0 { an_undrawn_pixel_stays(updates[..updates.size - 1], x, y) }
+}
+
 // If no copy reads from a refresh's waiting tiles, what's there shows nowhere else.
 pub proof fn waiting_tiles_stay_in_place(updates: [Update], refresh: Refresh, x: Int, y: Int) {
   require every update in updates { refresh.allows(update) }

@@ -7,6 +7,7 @@ import ./backlog { Backlog, Limit }
 import ./grid { Grid, PieceSize }
 import ./order { Priority }
 import ./outbox { Outbox }
+import ./parts { add_in_parts }
 import ./pick { Pick, can_go_on, can_send }
 import ./refresh { Refresh }
 import ./round { Round }
@@ -282,7 +283,7 @@ pub fn Queue.refresh(edit self) {
   claim identical(@outbox, old @outbox)
   claim never allocates
 
-  start_refresh(edit @backlog, edit @priority)
+  start_refresh(edit @backlog, edit @priority, is_asked_for: true)
   @is_refresh_due = true
 }
 
@@ -377,11 +378,14 @@ fn Queue.draw(edit self, update: Update, pixels: [Pixel] = [], stride: Size = 0)
 
   proof if @piece_size is none { @backlog.refresh.one_tile_is_all_or_nothing() }
   if @is_refresh_due and @piece_size is none { return }
-  var numbered = Update { ..update, serial: @priority.count_draw() }
+  drawn = Update { ..update, serial: @priority.count_draw() }
 
   // The viewer can't copy what a refresh hasn't sent it yet.
-  if update.source() is some(source) and @backlog.refresh.find_in(source) is not none {
-    numbered.paint = :block(rows_of(@source, update.area))
+  is_held_up = @backlog.refresh.holds_up(update)
+  numbered = if is_held_up {
+    Update { ..drawn, paint: :block(rows_of(@source, drawn.area)) }
+  } else {
+    drawn
   }
 
   prove every x: Int {
@@ -393,14 +397,24 @@ fn Queue.draw(edit self, update: Update, pixels: [Pixel] = [], stride: Size = 0)
   }
 
   // As a last resort, a refresh brings up to date what a late round hasn't.
-  if @priority.round.is_late() or not @backlog.add(numbered, @source.pixels, @priority.round.hold) {
+  is_in_parts = is_held_up and @priority.relief.is_needed
+  is_queued = if @priority.round.is_late() {
+    false
+  } else if is_in_parts {
+    @priority.relief.count_parts()
+    add_in_parts(edit @backlog, drawn, numbered, @source.pixels, @priority.round.hold)
+  } else {
+    @backlog.add(numbered, @source.pixels, @priority.round.hold)
+  }
+
+  if not is_queued {
     start_refresh(edit @backlog, edit @priority)
     @is_refresh_due = true
     return
   }
 
   // If draws could spare the last resort's tiles, they could hold those up as well.
-  if not @priority.sweep.is_forced { @backlog.spare(update.area) }
+  if not @priority.sweep.is_forced and not is_in_parts { @backlog.spare(update.area) }
   @is_refresh_due = @backlog.refresh.is_due()
   if @priority.round.hold.starved() is some(starved) { @keep_clear(starved, numbered) }
 }
@@ -519,9 +533,9 @@ fn begin_pick(edit outbox: Outbox, edit backlog: Backlog, source: Screen, pick: 
   }
 }
 
-fn start_refresh(edit backlog: Backlog, edit priority: Priority) {
+fn start_refresh(edit backlog: Backlog, edit priority: Priority, is_asked_for: Bool = false) {
   backlog.start_refresh()
-  priority.count_refresh()
+  priority.count_refresh(is_asked_for)
 }
 
 // Returns none for a rectangle that's on the screen but has no pixels.

@@ -143,6 +143,52 @@ pub fn Refresh.find_in(self, area: Area) -> Size? {
   none
 }
 
+// Whether an update is a copy that reads from a waiting tile.
+pub fn Refresh.holds_up(self, update: Update) -> Bool {
+  claim result or @allows(update)
+
+  update.source() is some(source) and @find_in(source) is not none
+}
+
+// Whether all of the tiles under an area are waiting.
+pub fn Refresh.covers(self, area: Area) -> Bool {
+  proved require @screen.contains(area)
+
+  claim if result {
+    every x: Int {
+      every y: Int {
+        if area.has(x, y) { @has(x, y) }
+      }
+    }
+  }
+
+  tiles = @grid.tiles_under(area)
+  for row in Int(tiles.top)..tiles.bottom {
+    invariant every x: Int {
+      every y: Int {
+        if area.has(x, y) and y / @grid.tile_height < row { @has(x, y) }
+      }
+    }
+
+    if @is_waiting[row * @columns + tiles.left..][..tiles.width()].has(false) { return false }
+  }
+
+  true
+}
+
+// Says which of the tiles under a row of pixels are waiting.
+pub fn Refresh.row_at(self, y: Size) -> [Bool] {
+  require y < @screen.bottom
+
+  @is_waiting[y / @grid.tile_height * @columns..][..@columns]
+}
+
+pub fn Refresh.is_waiting_at(self, x: Size, y: Size) -> Bool {
+  require x < @screen.right, y < @screen.bottom
+
+  @row_at(y)[x / @grid.tile_width]
+}
+
 // Whether a pixel is on a tile that's waiting.
 pub spec fn Refresh.has(self, x: Int, y: Int) -> Bool {
   @screen.has(x, y) and @is_waiting.get(@tile_at(x, y)) == true

@@ -1,9 +1,9 @@
 // A refresh in pieces comes to an end under any scrolling that the link could easily carry alone.
 
 import random
-import ../sendqueue { Options, Point, Rect }
-import ./helpers { rect }
-import ./wired { Wired }
+import ../sendqueue { Options, PieceSize, Point, Rect }
+import ./helpers { parse, rect }
+import ./wired { Wired, small }
 
 // A window that moves by a line at a time. Its lines are rows, or columns if it scrolls sideways.
 data Scroller {
@@ -64,7 +64,8 @@ fn scroll_during_refresh(seed: u32) {
   }
 
   // With nothing else to send, this is what one scroll costs.
-  var alone = Wired(Options {}, width, height)
+  piece_size: PieceSize = rng.between(100, 300)
+  var alone = Wired(Options { piece_size }, width, height)
   scroller.scroll(edit alone)
   (bytes, updates) = (alone.queue.unsent_bytes(), alone.finish().size)
 
@@ -73,7 +74,7 @@ fn scroll_during_refresh(seed: u32) {
     max_updates: if rng.chance(0.5) { 4096 } else { 60 + updates * rng.between(4, 10) },
     max_bytes: if rng.chance(0.5) { none } else { some(bytes * rng.between(10, 40)) },
     pointer_radius: 2,
-    piece_size: rng.between(100, 300),
+    piece_size,
   }
 
   var wired = Wired(options, width, height)
@@ -93,4 +94,36 @@ fn scroll_during_refresh(seed: u32) {
   }
 
   _ = wired.finish()
+}
+
+// Returns an 8 by 8 screen whose first six tiles have gone, in a refresh that the limits made due.
+fn refreshing(is_second: Bool) -> Wired {
+  var wired = Wired(Options { ..small, max_updates: 20 }, 8, 8)
+  wired.put(rect(0, 0, 8, 8))
+  if is_second { wired.queue.refresh() }
+  for n in 0..21 { wired.put(rect(n % 8, n / 8, 1, 1)) }
+  wired.carry(6 * 29)
+  wired
+}
+
+test "once a draw has made a second refresh due, a copy only sends the pixels that it has to" {
+  is_second = each(false, true)
+  var wired = refreshing(is_second)
+  wired.queue.copy_rect(rect(0, 1, 8, 7), Point { x: 0, y: 0 })
+  _ = wired.finish()
+  draws = parse(wired.stream)[6..]
+  copies = draws.filter(draw => draw is :copy_rect(_, _)).map(draw => draw.target())
+  expect copies
+    == if is_second { [rect(0, 0, 8, 1), rect(0, 1, 4, 1), rect(0, 2, 4, 1)] } else { [] }
+  if is_second {
+    pixels = draws[10..].filter(draw => draw is :put(_, _)).map(draw => draw.target())
+    expect pixels == [rect(4, 1, 4, 1), rect(0, 3, 4, 1)]
+  }
+}
+
+test "the backlog then shares the link with the refresh, while it's more than half full" {
+  var wired = refreshing(is_second: true)
+  wired.queue.copy_rect(rect(0, 7, 1, 1), Point { x: 7, y: 0 })
+  for n in 0..13 { wired.put(rect(n % 7, n / 7, 1, 1)) }
+  expect wired.finish()[6..15].map(area => area.width) == [2, 1, 1, 2, 1, 1, 2, 2, 2]
 }

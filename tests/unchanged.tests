@@ -1,5 +1,4 @@
-// With no piece size, every byte is as it was before there were pieces. With no background, every
-// byte is as it was before there were backgrounds.
+// Pins the bytes that a queue sends, so that they only change on purpose.
 
 import random
 import ../sendqueue { Options, PieceSize, Point, Queue }
@@ -7,7 +6,7 @@ import ./helpers { drain, draw_on, send_up_to }
 import ./plain { random_draw }
 
 // Returns a hash of all that 300 random sessions send, and of what they say is left.
-fn hash_of_sessions(side: Int, piece_size: PieceSize? = none) -> u32 {
+fn hash_of_sessions(side: Int, piece_size: PieceSize?, has_copies: Bool) -> u32 {
   var rng = random.new(1), hash: u32 = 0
   for _ in 0..300 {
     options = Options {
@@ -26,7 +25,8 @@ fn hash_of_sessions(side: Int, piece_size: PieceSize? = none) -> u32 {
       }
 
       if rng.chance(0.005) { queue.refresh() }
-      draw_on(edit queue, scene[step % scene.size])
+      draw = scene[step % scene.size]
+      if has_copies or draw is not :copy_rect(_, _) { draw_on(edit queue, draw) }
       stream.extend(send_up_to(edit queue, rng.below(speed)))
       stream.put_le32(u32(queue.unsent_bytes()))
     }
@@ -37,12 +37,17 @@ fn hash_of_sessions(side: Int, piece_size: PieceSize? = none) -> u32 {
   hash
 }
 
-// These came from the last version that had no pieces.
+// With no copies and no background, the bytes are what they've always been.
 test hash_of_sessions {
-  5  => 1143579173
-  12 => 1674015330
+  5, none, false  => 3850869500
+  12, none, false => 1012416928
+  5, 29, false    => 3720964290
+  12, 80, false   => 3158758832
 }
 
-// These came from the last version that had no background.
-expect hash_of_sessions(5, 29) == 1020746142
-expect hash_of_sessions(12, 80) == 1261836487
+test hash_of_sessions {
+  5, none, true  => 1143579173
+  12, none, true => 1674015330
+  5, 29, true    => 1961308764
+  12, 80, true   => 510350009
+}
