@@ -3,7 +3,7 @@
 import ./area { Area }
 import ./background { Background, has_free_outside }
 import ./backlog { Backlog, Limit }
-import ./pick { can_send, count_drawing_on, find_first_step, find_free, is_candidate, is_free }
+import ./pick { can_send, count_drawing_on, find_first_step, find_free, is_free }
 import ./region { Region }
 import ./relief { Relief }
 import ./round { Round, is_drawn, serves }
@@ -181,7 +181,7 @@ fn Priority.choose_next(edit self, backlog: Backlog, near: Area, turn: Choice) -
   } else if result is :queued(pick)
       and every update in updates { not backlog.refresh.grid.cuts(update) } {
     every older in 0..pick.index {
-      not (is_candidate(near, updates, older)
+      not (updates[older].area.overlaps(near)
         and is_free(backlog.lineup, backlog.refresh.grid, older))
     }
   }
@@ -251,10 +251,10 @@ spec fn is_due(round: Round, waiting: [Update], x: Int, y: Int, serial: Serial) 
   any update in waiting { update.area.has(x, y) and update.serial == serial }
 }
 
-// If a candidate can go first, what's chosen is near the pointer.
+// If any update near the pointer can go first, what's chosen is near the pointer.
 spec fn favors(near: Area, backlog: Backlog, chosen: Choice) -> Bool {
   is_allowed(chosen, backlog) and every index in 0..backlog.lineup.size {
-    if is_candidate(near, backlog.lineup.updates(), index)
+    if backlog.lineup.updates()[index].area.overlaps(near)
         and is_free(backlog.lineup, backlog.refresh.grid, index) {
       chosen.outline(backlog).area.overlaps(near)
     }

@@ -1,7 +1,9 @@
 // A key at the pointer goes at once, unless a copy has to read its place first.
 
+import random
 import ../sendqueue { Options, Point }
-import ./helpers { parse, rect }
+import ./helpers { parse, rect, roomy, send_one }
+import ./plain { overlap, random_rect }
 import ./wired { Wired }
 
 const key = rect(700, 900, 8, 16)
@@ -41,4 +43,31 @@ test "nor for one that has scrolled many times" {
   }
 
   expect_key_first(edit wired)
+}
+
+// Copies read all around the pointer but for one place, and then it's all drawn on. The picture
+// that has that place may go in pieces, and only the piece that's on it can go first.
+test "what's free near the pointer goes first, however many updates and pieces wait" (seed: u32) {
+  var rng = random.new(seed)
+  var wired = Wired(Options { ..roomy, piece_size: 29, pointer_radius: 8 }, 40, 16)
+  wired.queue.move_pointer(Point { x: 7, y: 8 })
+  free = rect(2 * rng.below(8), 2 * rng.below(8), 2, 2)
+  for _ in 0..rng.below(150) {
+    read = random_rect(edit rng, 16, 16)
+    if not overlap(read, free) {
+      wired.queue.copy_rect(read, Point { x: 20 + read.x, y: read.y })
+    }
+  }
+
+  if each(false, true) {
+    wired.put(rect(0, 0, 16, 16))
+  } else {
+    for n in 0..64 { wired.put(rect(n % 8 * 2, n / 8 * 2, 2, 2)) }
+  }
+
+  while not wired.shows(free) {
+    next = send_one(edit wired.queue)
+    wired.viewer.receive(next)
+    expect parse(next)[0].target().x < 16
+  }
 }

@@ -60,8 +60,8 @@ test "a near update doesn't interrupt one that has begun" {
   expect parse(start + drain(edit queue)) == [far, near]
 }
 
-test "behind sixteen near updates that are held up, a free one waits for the first to be released" {
-  held = each(15, 16)
+test "nor does it wait for many that are" {
+  held = each(15, 16, 17)
   moved = Draw.copy_rect(rect(0, 10, 20, 1), Point { x: 0, y: 19 })
   free = Draw.fill(rect(10, 11, 1, 1), 99)
   var queue = Queue(20, 20, Options { ..roomy, pointer_radius: 8 })
@@ -69,7 +69,7 @@ test "behind sixteen near updates that are held up, a free one waits for the fir
   draw_on(edit queue, moved)
   for x in 0..held { queue.fill(rect(2 + x, 10, 1, 1), 1) }
   draw_on(edit queue, free)
-  expect sent(edit queue)[0] == if held == 15 { free } else { moved }
+  expect sent(edit queue)[0] == free
 }
 
 test "by default, near means within 64 pixels" {
@@ -117,9 +117,7 @@ fn waits_for(waiting: [Draw], index: Int) -> Int? {
 fn choose_plainly(waiting: [Draw], favored: Rect) -> Int {
   indexes = List.filled_by(waiting.size, index => index)
   nearby = indexes.filter(index => overlap(waiting[index].target(), favored))
-  if nearby.first_items(16).first_where(index => waits_for(waiting, index) is none) is some(free) {
-    return free
-  }
+  if nearby.first_where(index => waits_for(waiting, index) is none) is some(free) { return free }
 
   var chosen = nearby.first() else 0
   while waits_for(waiting, chosen) is some(blocker) { chosen = blocker }
