@@ -7,7 +7,7 @@
 1. Once the queue drains, my screen matches the source pixel for pixel.
 2. I don't wait for covered pixels that no queued copy needs any more. The exceptions are a refresh, the copies that are left alone (see below), and the limit of 64 rectangles.
 3. However long drawing and refreshing go on, no part of my screen stays frozen. README.md gives the bound.
-4. What's near my pointer comes first, but only when that can't change the final picture.
+4. What's near my pointer comes first, but only when that can't change the final picture. An update there that can safely go first does, however many others there have to wait.
 5. An update that has begun sending is always finished, unchanged, before another begins. With a piece size, that's the piece, and the rest of its picture is still waiting.
 6. A backlog that gets too large becomes one full refresh.
 7. A queue takes all of its memory when it's made, however much is drawn later.
@@ -46,7 +46,7 @@
 
 **The pointer**
 - By default, an update is near the pointer if it draws within 64 pixels of it, across and down. One that's only partly near moves ahead whole, unless it goes in pieces.
-- If the update whose turn it is draws near the pointer, it goes next. Otherwise the 16 oldest updates near the pointer are tried, oldest first. If they all have to wait, what the oldest is waiting for goes ahead of the rest. Of a block that goes in pieces, the first 16 pieces there are tried.
+- If the update whose turn it is draws near the pointer, it goes next. Otherwise all of the updates near the pointer are tried, oldest first. If they all have to wait, what the oldest is waiting for goes ahead of the rest. Of a block that goes in pieces, all of the pieces there are tried, or the first 16 if the backlog has fewer than four places free.
 - The pieces near the pointer take turns, row by row, so that a video there keeps all of them moving and doesn't hold up a key.
 - The pointer's area can't starve the rest. Once the bytes that overtook others are `max_bytes` ahead of those sent in turn, the two share the link about evenly, until the backlog empties. Until then, a video under the pointer can hold up the rest of the screen, for about 10 seconds at 1920 by 1080 and 1 MB/s.
 - With a piece size, that head start is enough to send the tiles around the pointer twice, but no more than a refresh. It's 387 KB for pieces of 16,384 bytes and the default radius.

@@ -132,6 +132,17 @@ fn main() {
     }
   })
 
+  // The fills are in a different order than their copies.
+  measure("the same, shuffled", size, 4000, 0, (edit queue, n) => {
+    at = if n < 2000 { n } else { n * 777 % 2000 }
+    dot = Rect { x: 450 + at % 100, y: 490 + at / 100, width: 1, height: 1 }
+    if n < 2000 {
+      queue.copy_rect(dot, Point { x: dot.x, y: dot.y + 200 })
+    } else {
+      queue.fill(dot, 1)
+    }
+  })
+
   measure("4,000 glyphs waiting in the background", size, 200_000, 300, (edit queue, n) => {
     if n == 0 { queue.set_background(cell(0, 1, 800, 640)) }
     queue.put(cell(n % 4000, 100, 8, 16), noise[n % 1000..][..128])

@@ -3,10 +3,11 @@
 import ./area { Area }
 import ./background { Background, has_free_outside }
 import ./backlog { Backlog, Limit }
-import ./pick { can_send, count_drawing_on, find_first_step, find_free, is_free }
+import ./pick { can_send, count_drawing_on, find_first_step, is_free }
 import ./region { Region }
 import ./relief { Relief }
 import ./round { Round, is_drawn, serves }
+import ./search { Search }
 import ./sweep { Choice, Sweep, is_allowed }
 import ./update { Serial, Update }
 
@@ -25,13 +26,19 @@ pub type Priority {
 
   // What's left of the pointer's area, as its pieces take turns.
   unserved: Region,
+  pub readonly search: Search,
 
   // An area that has no tile of the refresh left, which saves searching it for every piece.
   refreshed: Area? = none,
 }
 
-pub fn Priority.new(max_lead: Limit, take round: Round, take background: Background) -> Priority {
-  Priority { background, round, sweep: Sweep(), max_lead, unserved: Region() }
+pub fn Priority.new(
+  max_lead: Limit,
+  take round: Round,
+  take background: Background,
+  take search: Search,
+) -> Priority {
+  Priority { background, round, sweep: Sweep(), max_lead, unserved: Region(), search }
 }
 
 // Returns what to send, and counts it as sent.
@@ -167,8 +174,8 @@ fn find_turn(edit round: Round, backlog: Backlog) -> Choice {
 }
 
 // Returns `turn` if that's near the pointer, or nothing is. Otherwise it returns the oldest
-// candidate that can go first, or a tile of the refresh. If there's neither, it returns something
-// that the oldest is waiting for.
+// update there that can go first, or a tile of the refresh. If there's neither, it returns
+// something that the oldest is waiting for.
 fn Priority.choose_next(edit self, backlog: Backlog, near: Area, turn: Choice) -> Choice {
   spec updates = backlog.lineup.updates()
 
@@ -190,11 +197,11 @@ fn Priority.choose_next(edit self, backlog: Backlog, near: Area, turn: Choice) -
   (waiting, grid) = (backlog.lineup, backlog.refresh.grid)
   oldest = waiting.find_drawing_on(near, 0)
   if oldest is none and not backlog.refresh.is_due() { return turn }
-  free = find_free(waiting, grid, near)
+  free = @search.find_free(waiting, grid, near)
   if free is some(pick) and not grid.cuts(waiting.updates()[pick.index]) { return :queued(pick) }
 
   // Pieces take turns, or the first few of each frame would be all that a video ever showed.
-  if find_unserved(backlog, near, edit @unserved) is some(next) { return next }
+  if find_unserved(backlog, near, edit @unserved, edit @search) is some(next) { return next }
   first = free.map(pick => Choice.queued(pick)) else @find_tile(backlog, near)
   if first is some(piece) {
     @unserved.reset(near)
@@ -217,14 +224,20 @@ fn Priority.find_tile(edit self, backlog: Backlog, near: Area) -> Choice? {
 }
 
 // Finds what can go first in the next part of the pointer's area that hasn't had its turn.
-fn find_unserved(backlog: Backlog, near: Area, edit unserved: Region) -> Choice? {
+fn find_unserved(
+  backlog: Backlog,
+  near: Area,
+  edit unserved: Region,
+  edit search: Search,
+) -> Choice? {
   claim if result is some(found) {
     is_allowed(found, backlog) and found.outline(backlog).area.overlaps(near)
   }
 
   for _ in 0..unserved.areas().size {
     area = try unserved.areas().min_by(area => (area.top, area.left))
-    if area.overlap_with(near) is some(part) and find_any(backlog, part) is some(found) {
+    if area.overlap_with(near) is some(part)
+        and find_any(backlog, part, edit search) is some(found) {
       unserved.remove(found.outline(backlog).area)
       return found
     }
@@ -235,12 +248,15 @@ fn find_unserved(backlog: Backlog, near: Area, edit unserved: Region) -> Choice?
   none
 }
 
-fn find_any(backlog: Backlog, area: Area) -> Choice? {
+fn find_any(backlog: Backlog, area: Area, edit search: Search) -> Choice? {
   claim if result is some(found) {
     is_allowed(found, backlog) and found.outline(backlog).area.overlaps(area)
   }
 
-  if find_free(backlog.lineup, backlog.refresh.grid, area) is some(pick) { return :queued(pick) }
+  if search.find_free(backlog.lineup, backlog.refresh.grid, area) is some(pick) {
+    return :queued(pick)
+  }
+
   :tile(try backlog.refresh.find_in(area))
 }
 

@@ -6,9 +6,8 @@ import ./grid { Grid }
 import ./lineup { Lineup }
 import ./update { Update, present }
 
-// How many of the oldest updates in an area are tried, and how many pieces of each. Each takes a
-// search, so trying them all would take seconds to drain a backlog in which thousands are held up
-// by different copies.
+// How many of the oldest updates in a turn's area are tried, and how many pieces of each. Each
+// takes a search of the backlog. Near the pointer, a `Search` tries them all.
 const max_candidates = 16
 
 // The part of the update at `index` that's on `area`.
@@ -47,7 +46,7 @@ pub fn find_free(waiting: Lineup, grid: Grid, area: Area) -> Pick? {
 }
 
 // Returns an update if it can go first, or one of its pieces in an area that can.
-fn find_free_part(waiting: Lineup, grid: Grid, index: Size, area: Area) -> Pick? {
+pub fn find_free_part(waiting: Lineup, grid: Grid, index: Size, area: Area) -> Pick? {
   proved require index < waiting.size and waiting.updates()[index].area.overlaps(area)
 
   claim if result is some(found) {

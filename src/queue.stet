@@ -12,6 +12,7 @@ import ./pick { Pick, can_go_on, can_send }
 import ./refresh { Refresh }
 import ./round { Round }
 import ./screen { Pixel, Screen, Side, pixel_at }
+import ./search { Search }
 import ./transcript { Message, Reading, color_after, read }
 import ./update { Origin, Rows, Update, origin }
 import ./wire { Header }
@@ -114,6 +115,7 @@ pub fn Queue.new(width: Side, height: Side, options: Options = Options {}) -> Qu
   claim result.backlog.lineup.capacity() == 2 * options.max_updates + 4
   claim result.priority.round.capacity() == 2 * options.max_updates + 4
   claim result.priority.background.capacity() == 2 * options.max_updates + 4
+  claim result.priority.search.capacity() == options.max_updates + 1
   claim never panics
 
   source = Screen(width, height)
@@ -147,7 +149,12 @@ pub fn Queue.new(width: Side, height: Side, options: Options = Options {}) -> Qu
     outbox: Outbox(grid.max_size),
     pointer_radius: options.pointer_radius,
     piece_size: options.piece_size,
-    priority: Priority(head_start, round, Background(2 * options.max_updates + 4)),
+    priority: Priority(
+      head_start,
+      round,
+      Background(2 * options.max_updates + 4),
+      Search(options.max_updates + 1),
+    ),
   }
 }
 
