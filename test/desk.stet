@@ -55,3 +55,10 @@ pub fn Desk.finish(edit self) {
   _ = @link.run(1h, edit @queue, edit @viewer)
   if @viewer.screen.pixels != @queue.source.pixels { panic("the screens differ") }
 }
+
+// Whether the viewer is right in an area.
+pub fn Desk.shows(self, area: Rect) -> Bool {
+  every y in area.y..area.y + area.height {
+    every x in area.x..area.x + area.width { @viewer.screen.get(x, y) == @queue.source.get(x, y) }
+  }
+}

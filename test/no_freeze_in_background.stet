@@ -18,6 +18,12 @@ fn main() -> u8 {
 
   scenes.run_all(
     scenes.with_copies().map(((title, draws)) => Scene { title, draws, background }) + [
+      Scene {
+        title: "a mirror under the pointer",
+        draws: scenes.with_copies()[0].1,
+        background,
+        pointer: Point { x: 1500, y: 900 },
+      },
       two_videos,
       Scene {
         ..two_videos,

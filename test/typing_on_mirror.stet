@@ -1,0 +1,71 @@
+// Types a key where a video was copied to. It has to show within 100 ms, whenever that happens.
+
+import sendqueue { Point, Rect }
+import ./desk { Desk, glyph, rect }
+
+const video = rect(100, 100, 640, 360)
+const frame_time = 40ms
+const key = glyph(1500, 900)
+
+// Puts the key after the frame that was just drawn, and returns how long it takes to show. If
+// there's still a mirror, it's at `mirror`.
+fn wait_for_key(take desk: Desk, mirror: Point? = none) -> Duration {
+  start = desk.now
+  desk.put(key)
+  while not desk.shows(key) {
+    desk.run()
+    if desk.is_time_for(frame_time) {
+      desk.put(video)
+      if mirror is some(to) { desk.queue.copy_rect(video, to) }
+    }
+  }
+
+  desk.finish()
+  desk.now - start
+}
+
+// Tries closing the mirror after each of frames 1 to 150.
+fn on_closed_mirror(background: Rect?, pointer: Point?) -> Duration {
+  var desk = Desk(), longest = 0s
+  desk.queue.set_background(background)
+  desk.queue.move_pointer(pointer)
+  desk.put(video)
+  for _ in 1..=150 {
+    desk.copy_to(video, 1000, 600)
+    desk.run(frame_time)
+    desk.put(video)
+    var closed = copy desk
+    closed.queue.fill(rect(1000, 600, 640, 360), 0xffff_ffff)
+    longest = max(longest, wait_for_key(closed))
+  }
+
+  longest
+}
+
+// Pastes a snapshot after frame 15, while a mirror stays open, and types on it after frame 37.
+fn on_snapshot() -> Duration {
+  mirror = Point { x: 1000, y: 100 }
+  var desk = Desk()
+  desk.queue.set_background(video)
+  for frame in 0..=37 {
+    if frame > 0 { desk.run(frame_time) }
+    desk.put(video)
+    desk.queue.copy_rect(video, mirror)
+    if frame == 15 { desk.copy_to(video, 1000, 600) }
+  }
+
+  wait_for_key(desk, mirror)
+}
+
+fn main() -> u8 {
+  pointer = Point { x: key.x, y: key.y }
+  waits = [
+    ("a closed mirror", on_closed_mirror(video, none)),
+    ("the same, at the pointer", on_closed_mirror(video, pointer)),
+    ("the same, with no background", on_closed_mirror(none, pointer)),
+    ("a snapshot", on_snapshot()),
+  ]
+
+  for (title, wait) in waits { Console.print("{title}: the slowest key took {wait}") }
+  if waits.all(((_, wait)) => wait <= 100ms) { 0 } else { 1 }
+}
