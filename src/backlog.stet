@@ -138,6 +138,23 @@ pub fn Backlog.add(edit self, update: Update, buffer: [Pixel], hold: Hold) -> Bo
     }
   }
 
+  // Not even those are left under a key, so it has nothing to wait for. A larger fill or block only
+  // leaves those that it wholly covers.
+  claim if result
+      and is_unread(update.area, (old @lineup).updates())
+      and update.paint is not :copy_from(_) {
+    every later in 0..@lineup.size {
+      every earlier in 0..later {
+        if @lineup.updates()[earlier].area.overlaps(update.area)
+            and @lineup.updates()[later].area.overlaps(update.area) {
+          update.area.contains(@lineup.updates()[earlier].area)
+            and (@refresh.is_waiting.size == 1
+              or wire.size_with_pixels(update.area) > @refresh.grid.max_size)
+        }
+      }
+    }
+  }
+
   claim if result {
     @is_within_limits()
   } else {

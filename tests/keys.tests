@@ -1,10 +1,10 @@
-// A key at the pointer goes at once, unless a copy has to read its place first.
+// A key doesn't wait for other pictures, unless a copy has to read its place first.
 
 import random
 import ../sendqueue { Options, Point }
 import ./helpers { parse, rect, roomy, send_one }
 import ./plain { overlap, random_rect }
-import ./wired { Wired }
+import ./wired { Wired, small }
 
 const key = rect(700, 900, 8, 16)
 
@@ -70,4 +70,50 @@ test "what's free near the pointer goes first, however many updates and pieces w
     wired.viewer.receive(next)
     expect parse(next)[0].target().x < 16
   }
+}
+
+test "a key doesn't wait for a frame of a video that was once copied to its place" (seed: u32) {
+  type_on_old_copies(seed)
+}
+
+// The top half of the screen is a video. Parts of it are copied to the bottom half, each for a
+// while.
+fn type_on_old_copies(seed: u32) {
+  video = rect(0, 0, 16, 16)
+  var rng = random.new(seed), wired = Wired(small, 16, 32)
+  dot = rect(rng.below(16), 16 + rng.below(16), 1, 1)
+  (has_background, has_pointer) = each((true, false), (true, true), (false, true))
+  if has_background { wired.queue.set_background(video) }
+  if has_pointer { wired.queue.move_pointer(Point { x: dot.x, y: dot.y }) }
+  (frames, speed) = (rng.between(1, 100), rng.between(30, 200))
+  mirrors = List.filled_by(rng.between(1, 3), _ => {
+    from = if rng.chance(0.5) { video } else { random_rect(edit rng, 16, 16) }
+    first = rng.below(frames)
+    (
+      from,
+      Point { x: rng.below(17 - from.width), y: 16 + rng.below(17 - from.height) },
+      first,
+      rng.between(first, frames),
+    )
+  })
+
+  for frame in 0..frames {
+    wired.put(video)
+    for (from, to, first, last) in mirrors {
+      if first <= frame <= last { wired.queue.copy_rect(from, to) }
+    }
+
+    wired.carry(speed)
+  }
+
+  if rng.chance(0.5) { wired.queue.fill(rect(0, 16, 16, 16), 7) }
+  if rng.chance(0.5) { wired.put(dot) } else { wired.queue.fill(dot, 0xffff_ffff) }
+  typed_at = wired.stream.size
+  while not wired.shows(dot) {
+    expect wired.stream.size - typed_at < 4 * 16 * 16
+    wired.put(video)
+    wired.carry(29)
+  }
+
+  _ = wired.finish()
 }
