@@ -11,9 +11,9 @@
 5. An update that has begun sending is always finished, unchanged, before another begins. With a piece size, that's the piece, and the rest of its picture is still waiting.
 6. A backlog that gets too large becomes one full refresh.
 7. A queue takes all of its memory when it's made, however much is drawn later.
-8. With a piece size, no update on the link is ever larger, so a key at my pointer never waits for the whole of a far picture.
+8. With a piece size, no update on the link is ever larger, and a key at my pointer never waits for the whole of a far picture, unless a copy has to read the key's place first.
 9. The count of unsent bytes is exact, however the pointer moves, and sending never makes a refresh due.
-10. A key that I type outside the background doesn't wait for a whole frame of a video that plays in pieces inside it. The exceptions are a refresh, a copy that has to read the key's place first, and the waits that rules 3 and 4 call for (see "The background" below).
+10. A key that I type outside the background doesn't wait for a whole frame of a video that plays in pieces inside it. The exceptions are a refresh, a copy that has to read the key's place first, and the waits that rules 3 and 4 call for (see "The background" below). That the video was once copied to the key's place is no exception.
 11. With no background and no copies, every byte is as it was before there were backgrounds.
 12. A refresh comes to an end while I scroll, if the link could easily carry the scrolling alone.
 
@@ -66,7 +66,7 @@
 - An update that wholly replaces others takes the oldest one's place in line, as far as that's safe.
 - Sending goes in rounds. A round gives a turn to every update that was waiting when it began, in their order. A pixel has had its turn once that update, or a newer one, is sent there.
 - A turn is put off if the 16 oldest updates there all have to wait for others. When only such turns are left, the rectangle around them is overdue until the round ends, and what they're waiting for is sent.
-- At first, every draw leaves alone the copies that were waiting to draw on the overdue area.
+- At first, a new copy leaves alone the copies that were waiting to draw on the overdue area. So does a fill or block that wholly covers one, unless there's a piece size and its pixels would fit in a piece. Any other trims them, since it may be a key.
 - Once more bytes have been sent in turn since then than that area's pixels would take, it's starved, and those copies are trimmed as usual. What a new copy reads from the area or draws on it is sent as pixels, and a new fill or block is split at its edge.
 - A round keeps track of twice `max_updates` and four rectangles. Past that, pixels that have had their turn may get another.
 - A refresh in pieces ends the round, and gives each tile a turn, row by row. If its piece has gone or was spared, the turn goes to what's waiting there. Another refresh doesn't start that over: the tiles that were passed come after the last one.

@@ -370,7 +370,7 @@ fn Backlog.trim(edit self, newer: Update, hold: Hold) -> Size? {
   spec is_unprotected = is_unread(newer.area, before) and not newer.reads(newer.area)
 
   claim if result is not none and is_unprotected {
-    is_cleared(newer.area, @lineup.updates(), 0, hold)
+    is_cleared(newer, @lineup.updates(), 0, hold, @refresh)
   }
 
   claim if result is some(place) { place <= @lineup.size } else { @lineup.size > 2 * @max_updates }
@@ -397,7 +397,7 @@ fn Backlog.trim(edit self, newer: Update, hold: Hold) -> Size? {
     invariant if is_unprotected {
       @obsolete.areas() == [newer.area]
         and is_unread(newer.area, @lineup.updates())
-        and is_cleared(newer.area, @lineup.updates(), end, hold)
+        and is_cleared(newer, @lineup.updates(), end, hold, @refresh)
     }
 
     // So a cut only ever changes pixels that `newer` hides.
@@ -412,7 +412,9 @@ fn Backlog.trim(edit self, newer: Update, hold: Hold) -> Size? {
     spec uncut = @lineup.updates()
     proof unseen.past_updates_that_spare_it(@obsolete, uncut, index + 1, end, newer)
     older = @lineup.updates()[index]
-    is_left_whole = not older.area.overlaps(newer.area) or hold.spares(older, newer)
+    is_left_whole = not older.area.overlaps(newer.area)
+      or hold.keeps_under(older, newer, @refresh)
+      or hold.spares(older, newer)
 
     // What's freed inside `newer`'s area is cut by this loop.
     if freed.bounds is none { behind_freed = @lineup.size - index - 1 }
@@ -463,8 +465,8 @@ fn Backlog.release(
   proved require start <= before.size and place <= before.size
 
   claim if result is some(at) { at <= @lineup.size } else { @lineup.size > 2 * @max_updates }
-  claim if result is not none and is_cleared(newer.area, before, 0, hold) {
-    is_cleared(newer.area, @lineup.updates(), 0, hold)
+  claim if result is not none and is_cleared(newer, before, 0, hold, @refresh) {
+    is_cleared(newer, @lineup.updates(), 0, hold, @refresh)
   }
 
   claim if result is not none {
@@ -479,8 +481,8 @@ fn Backlog.release(
   while freed.bounds is some(bounds)
       and @lineup.find_last_meeting(freed.footprint, end) is some(index) {
     invariant end <= @lineup.size and moved <= @lineup.size
-    invariant if is_cleared(newer.area, before, 0, hold) {
-      is_cleared(newer.area, @lineup.updates(), 0, hold)
+    invariant if is_cleared(newer, before, 0, hold, @refresh) {
+      is_cleared(newer, @lineup.updates(), 0, hold, @refresh)
     }
 
     invariant every x: Int {
@@ -715,10 +717,16 @@ spec fn is_unread(area: Area, updates: [Update]) -> Bool {
   every update in updates { not update.reads(area) }
 }
 
-// From `from` on, no update draws on the area, but for copies that have to be kept.
-spec fn is_cleared(area: Area, updates: [Update], from: Int, hold: Hold) -> Bool {
+// From `from` on, no update draws under `newer`, but for copies that have to be kept.
+spec fn is_cleared(
+  newer: Update,
+  updates: [Update],
+  from: Int,
+  hold: Hold,
+  refresh: Refresh,
+) -> Bool {
   0 <= from and every at in from..updates.size {
-    if updates[at].area.overlaps(area) { hold.keeps(updates[at]) }
+    if updates[at].area.overlaps(newer.area) { hold.keeps_under(updates[at], newer, refresh) }
   }
 }
 

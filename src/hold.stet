@@ -2,6 +2,7 @@
 // trimmed them, a busy area would lose each one before it was sent.
 
 import ./area { Area }
+import ./refresh { Refresh }
 import ./update { Serial, Update }
 
 // An area around the turns that were still held up at the end of a round.
@@ -18,7 +19,7 @@ pub data Overdue {
 // `round_serial` is that of the newest update that was waiting when the round began.
 pub data Hold { round_serial: Serial = 0, overdue: Overdue? = none }
 
-// Whether an update is a copy that an overdue area is waiting for, which no draw trims.
+// Whether an update is a copy that an overdue area is waiting for.
 pub fn Hold.keeps(self, update: Update) -> Bool {
   update.paint is :copy_from(_)
     and @overdue is some(overdue)
@@ -27,11 +28,18 @@ pub fn Hold.keeps(self, update: Update) -> Bool {
     and update.area.overlaps(overdue.area)
 }
 
-// Whether `newer` leaves `older` whole. A scroll also does so for the copies from before this
+// Whether it stays under `newer`, which may be the next copy, or clear the way for that. Anything
+// else may be a key, which mustn't wait for what it covers.
+pub fn Hold.keeps_under(self, older: Update, newer: Update, refresh: Refresh) -> Bool {
+  @keeps(older)
+    and (newer.paint is :copy_from(_)
+      or (newer.area.contains(older.area) and not refresh.is_within_piece_size(newer.area)))
+}
+
+// Whether `newer` is a scroll that leaves `older` whole, as it does the copies from before this
 // round.
 pub fn Hold.spares(self, older: Update, newer: Update) -> Bool {
-  @keeps(older)
-    or (older.paint is :copy_from(_) and newer.reads(newer.area) and older.serial <= @round_serial)
+  older.paint is :copy_from(_) and newer.reads(newer.area) and older.serial <= @round_serial
 }
 
 // Returns the overdue area once its patience has run out. From then on, it gets pixels in place of

@@ -143,6 +143,11 @@ pub fn Refresh.find_in(self, area: Area) -> Size? {
   none
 }
 
+// Whether the screen goes in pieces, and an area's pixels would take no more than one.
+pub fn Refresh.is_within_piece_size(self, area: Area) -> Bool {
+  @is_waiting.size > 1 and wire.size_with_pixels(area) <= @grid.max_size
+}
+
 // Whether an update is a copy that reads from a waiting tile.
 pub fn Refresh.holds_up(self, update: Update) -> Bool {
   claim result or @allows(update)

@@ -1,7 +1,7 @@
 // What's done for an area whose update is still held up when the rest of the round is over.
 
 import random
-import ../sendqueue { Point, Queue, Rect }
+import ../sendqueue { Options, PieceSize, Point, Queue, Rect }
 import ./helpers { counting, drain, draw_on, parse, rect, roomy, send_one, send_up_to, sent }
 import ./plain { Draw }
 
@@ -110,4 +110,14 @@ fn exposed(window: Rect, to: Point) -> List<Draw> {
     :fill(Rect { ..window, x, width: (to.x - window.x).abs() }, 1),
     :fill(Rect { ..window, y, height: (to.y - window.y).abs() }, 1),
   ]
+}
+
+test "a draw trims an overdue copy, unless it covers all of it and is too large for a key" {
+  piece_size: PieceSize? = each(none, some(29))
+  cover = each(rect(4, 4, 1, 1), rect(4, 5, 4, 3), rect(4, 4, 2, 2), rect(4, 4, 3, 2))
+  var queue = Queue(8, 8, Options { ..roomy, piece_size })
+  _ = sent_during(edit queue, 2, n => [frame(n), mirror])
+  queue.fill(cover, 1)
+  expect sent(edit queue).has(mirror)
+    == (cover.width == 3 or (cover.width == 2 and piece_size is none))
 }

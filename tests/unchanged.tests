@@ -46,8 +46,8 @@ test hash_of_sessions {
 }
 
 test hash_of_sessions {
-  5, none, true  => 1143579173
-  12, none, true => 1674015330
-  5, 29, true    => 1961308764
-  12, 80, true   => 510350009
+  5, none, true  => 3358049617
+  12, none, true => 1384142368
+  5, 29, true    => 4203230321
+  12, 80, true   => 2177149054
 }
