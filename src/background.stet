@@ -25,6 +25,12 @@ pub type Background {
 
   // Whether something may be waiting outside that wasn't when that round began.
   has_news: Bool = false,
+
+  // The search for an earlier update has passed over those up to this serial.
+  passed: Serial = 0,
+
+  // How many more bytes may move ahead of the turns that are outside. Only those turns add to it.
+  outside_credit: Int = 1,
 }
   claim every method { @capacity() == (old self).capacity() }
 
@@ -35,10 +41,15 @@ pub spec fn Background.has_credit(self) -> Bool { @credit > 0 }
 pub fn Background.move_to(edit self, area: Area?) {
   @area = area
   @has_news = true
+  @passed = 0
 }
 
 pub fn Background.count_draw(edit self) { @has_news = true }
-pub fn Background.count_refresh(edit self) { @others.clear() }
+
+pub fn Background.count_refresh(edit self) {
+  @others.clear()
+  @passed = 0
+}
 
 pub fn Background.mark_sent(edit self, sent: Update) {
   if not @others.is_over() { @others.mark_sent(sent) }
@@ -47,7 +58,8 @@ pub fn Background.mark_sent(edit self, sent: Update) {
 // Call this when nothing is waiting.
 pub fn Background.start_over(edit self) {
   @credit = Int.max_value()
-  @others.clear()
+  @outside_credit = 1
+  @count_refresh()
 }
 
 pub fn Background.contains(self, drawn: Area) -> Bool {
@@ -96,7 +108,7 @@ pub fn Background.find_other(edit self, backlog: Backlog, round_serial: Serial) 
   hole = try @area
   (waiting, grid) = (backlog.lineup, backlog.refresh.grid)
   if find_turn(edit @others, waiting, grid, hole) is some(next) {
-    return if @has_news { find_earlier(waiting, grid, hole, next) else next } else { next }
+    return @find_earlier(waiting, grid, hole, next) else next
   }
 
   if @has_news {
@@ -111,9 +123,35 @@ pub fn Background.find_other(edit self, backlog: Backlog, round_serial: Serial) 
     else find_awaited(waiting, grid, hole, round_serial)
 }
 
+// Finds what should go ahead of a turn that's outside the background, and counts it as sent. Such a
+// turn keeps half of the link.
+pub fn Background.find_ahead_of(edit self, turn: Pick, backlog: Backlog) -> Pick? {
+  proved require turn.index < backlog.lineup.size
+
+  claim if result is some(found) {
+    can_send(backlog.lineup, backlog.refresh.grid, found) and not @contains(found.area)
+  }
+
+  hole = try @area
+  (waiting, grid) = (backlog.lineup, backlog.refresh.grid)
+  if @outside_credit > 0 and @find_earlier(waiting, grid, hole, turn) is some(earlier) {
+    @outside_credit -= earlier.outline(waiting).wire_size()
+    return earlier
+  }
+
+  @outside_credit = min(@outside_credit, 1) + turn.outline(waiting).wire_size()
+  none
+}
+
 // If a turn is a piece, finds a small update outside a hole that was drawn before its picture. Each
 // frame of a video takes the last one's place in line, so a key would stay behind it.
-fn find_earlier(waiting: Lineup, grid: Grid, hole: Area, turn: Pick) -> Pick? {
+fn Background.find_earlier(
+  edit self,
+  waiting: Lineup,
+  grid: Grid,
+  hole: Area,
+  turn: Pick,
+) -> Pick? {
   proved require turn.index < waiting.size
 
   claim if result is some(found) {
@@ -121,15 +159,24 @@ fn find_earlier(waiting: Lineup, grid: Grid, hole: Area, turn: Pick) -> Pick? {
   }
 
   picture = waiting.updates()[turn.index]
-  if not grid.cuts(picture) { return none }
-  var serial = picture.serial, area: Area? = none
-  for update in waiting.updates() {
-    if update.serial >= serial or grid.cuts(update) { continue }
-    if hole.contains(update.area) or update.reads(hole) { continue }
-    (serial, area) = (update.serial, update.area)
+  if not @has_news or not grid.cuts(picture) { return none }
+  for _ in 0..pick.max_candidates {
+    if Int(@passed) + 1 >= picture.serial { break }
+    var serial = picture.serial, area: Area? = none
+    for update in waiting.updates() {
+      if not (@passed < update.serial < serial) or grid.cuts(update) { continue }
+      if hole.contains(update.area) or update.reads(hole) { continue }
+      (serial, area) = (update.serial, update.area)
+    }
+
+    if area is some(oldest) and find_free_outside(waiting, grid, oldest, hole) is some(free) {
+      return free
+    }
+
+    @passed = if area is none { serial - 1 } else { serial }
   }
 
-  find_free_outside(waiting, grid, try area, hole)
+  none
 }
 
 // Finds something that an update outside a hole is waiting for. A new copy gets no such help: one

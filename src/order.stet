@@ -91,10 +91,15 @@ pub fn Priority.next(edit self, backlog: Backlog) -> Choice {
   // The background gives up its turn, unless the pointer's area has something waiting.
   gives_way = not backlog.refresh.is_due()
     and @background.gives_way(turn.outline(backlog).area, backlog.lineup)
-  is_overruled =
-    gives_way and favored is some(near) and backlog.lineup.find_drawing_on(near, 0) is not none
-  other = if gives_way and not is_overruled {
+  is_pointer_first = @background.area is not none
+    and favored is some(near)
+    and backlog.lineup.find_drawing_on(near, 0) is not none
+  other = if is_pointer_first or backlog.refresh.is_due() {
+    none
+  } else if gives_way {
     @background.find_other(backlog, @round.hold.round_serial)
+  } else if turn is :queued(pick) and not @background.contains(pick.area) {
+    @background.find_ahead_of(pick, backlog)
   } else {
     none
   }
@@ -117,11 +122,11 @@ pub fn Priority.next(edit self, backlog: Backlog) -> Choice {
     if @background.contains(update.area) { @background.count_turn(bytes, backlog) }
   } else if other is not none {
     @round.spend_ahead(bytes)
-    @background.count_overtaking(update, backlog, @round.hold)
+    if gives_way { @background.count_overtaking(update, backlog, @round.hold) }
   }
 
   // The pointer also overtakes by keeping a turn that the background would have given up.
-  is_lead = is_overruled or (chosen != turn and other is none)
+  is_lead = (gives_way and is_pointer_first) or (chosen != turn and other is none)
   @lead = if is_lead { @lead + bytes } else { max(@lead - bytes, 0) }
 
   chosen

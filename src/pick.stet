@@ -8,7 +8,7 @@ import ./update { Update, present }
 
 // How many of the oldest updates in a turn's area are tried, and how many pieces of each. Each
 // takes a search of the backlog. Near the pointer, a `Search` tries them all.
-const max_candidates = 16
+pub const max_candidates = 16
 
 // The part of the update at `index` that's on `area`.
 pub data Pick { index: Size, area: Area }

@@ -264,6 +264,28 @@ test "a key doesn't wait for the rest of a second video's frame once there's a n
   expect wired.finish().filter(area => area.y >= 6).find(dot) == if is_newer { 1 } else { 3 }
 }
 
+test "that's so in the second video's own turns too, which keep half of the link" {
+  var wired = Wired(small, 8, 8)
+  wired.queue.set_background(rect(0, 0, 8, 2))
+  for area in [rect(0, 2, 8, 4), rect(0, 0, 8, 2)] { wired.put(area) }
+  wired.carry(29)
+  for x in 0..4 { wired.put(rect(x, 7, 1, 1)) }
+  wired.put(rect(0, 2, 8, 4))
+  expect wired.finish()[1..8].map(area => area.y == 7)
+    == [true, true, false, true, true, false, false]
+}
+
+test "an earlier update that has to wait doesn't keep a key behind the second video" {
+  dot = rect(7, 7, 1, 1)
+  var wired = playing()
+  wired.put(rect(0, 6, 6, 2))
+  wired.carry(29)
+  wired.queue.copy_rect(rect(7, 5, 1, 1), Point { x: 6, y: 6 })
+  wired.queue.copy_rect(rect(6, 6, 1, 1), Point { x: 7, y: 6 })
+  for area in [dot, rect(0, 6, 6, 2)] { wired.put(area) }
+  expect wired.finish()[2] == dot
+}
+
 test "a second video that's drawn as small blocks keeps them all moving too" {
   var wired = playing()
   for _ in 0..16 {

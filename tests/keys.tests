@@ -1,12 +1,13 @@
 // A key doesn't wait for other pictures, unless a copy has to read its place first.
 
 import random
-import ../sendqueue { Options, Point }
+import ../sendqueue { Options, Point, Rect }
 import ./helpers { parse, rect, roomy, send_one }
 import ./plain { overlap, random_rect }
 import ./wired { Wired, small }
 
 const key = rect(700, 900, 8, 16)
+const video = rect(0, 0, 16, 16)
 
 // Returns a screen with a far picture waiting, in a log that's just above the pointer.
 fn chat(options: Options) -> Wired {
@@ -76,33 +77,38 @@ test "a key doesn't wait for a frame of a video that was once copied to its plac
   type_on_old_copies(seed)
 }
 
-// The top half of the screen is a video. Parts of it are copied to the bottom half, each for a
-// while.
+// Part of the video that's copied after each of some frames.
+data Mirror { from: Rect, to: Point, first: Int, last: Int }
+
+fn play(edit wired: Wired, frame: Int, mirrors: [Mirror]) {
+  wired.put(video)
+  for mirror in mirrors {
+    if mirror.first <= frame <= mirror.last { wired.queue.copy_rect(mirror.from, mirror.to) }
+  }
+}
+
+// The key's window is below the video, and a mirror that stays open may be below that.
 fn type_on_old_copies(seed: u32) {
-  video = rect(0, 0, 16, 16)
-  var rng = random.new(seed), wired = Wired(small, 16, 32)
+  var rng = random.new(seed), wired = Wired(small, 16, 48)
   dot = rect(rng.below(16), 16 + rng.below(16), 1, 1)
   (has_background, has_pointer) = each((true, false), (true, true), (false, true))
   if has_background { wired.queue.set_background(video) }
   if has_pointer { wired.queue.move_pointer(Point { x: dot.x, y: dot.y }) }
   (frames, speed) = (rng.between(1, 100), rng.between(30, 200))
-  mirrors = List.filled_by(rng.between(1, 3), _ => {
+  var mirrors = List.filled_by(rng.between(1, 3), _ => {
     from = if rng.chance(0.5) { video } else { random_rect(edit rng, 16, 16) }
+    to = Point { x: rng.below(17 - from.width), y: 16 + rng.below(17 - from.height) }
     first = rng.below(frames)
-    (
-      from,
-      Point { x: rng.below(17 - from.width), y: 16 + rng.below(17 - from.height) },
-      first,
-      rng.between(first, frames),
-    )
+    last = if rng.chance(0.5) { first } else { rng.between(first, frames - 1) }
+    Mirror { from, to, first, last }
   })
 
-  for frame in 0..frames {
-    wired.put(video)
-    for (from, to, first, last) in mirrors {
-      if first <= frame <= last { wired.queue.copy_rect(from, to) }
-    }
+  if rng.chance(0.5) {
+    mirrors.push(Mirror { from: video, to: Point { x: 0, y: 32 }, first: 0, last: Int.max_value() })
+  }
 
+  for frame in 0..frames {
+    play(edit wired, frame, mirrors)
     wired.carry(speed)
   }
 
@@ -111,7 +117,7 @@ fn type_on_old_copies(seed: u32) {
   typed_at = wired.stream.size
   while not wired.shows(dot) {
     expect wired.stream.size - typed_at < 4 * 16 * 16
-    wired.put(video)
+    play(edit wired, frames, mirrors)
     wired.carry(29)
   }
 
