@@ -57,6 +57,23 @@ fn on_snapshot() -> Duration {
   wait_for_key(desk, mirror)
 }
 
+// Tries pasting a snapshot after each of 150 frames. Copying a corner before each frame starves the
+// video at times, and then some of the snapshot goes as pixels.
+fn on_snapshot_of_starved_video(corner: Rect) -> Duration {
+  var desk = Desk(), longest = 0s
+  desk.queue.set_background(video)
+  for _ in 0..150 {
+    desk.copy_to(corner, 1000, 100)
+    desk.put(video)
+    var pasted = copy desk
+    pasted.copy_to(video, 1000, 600)
+    longest = max(longest, wait_for_key(pasted))
+    desk.run(frame_time)
+  }
+
+  longest
+}
+
 fn main() -> u8 {
   pointer = Point { x: key.x, y: key.y }
   waits = [
@@ -64,6 +81,8 @@ fn main() -> u8 {
     ("the same, at the pointer", on_closed_mirror(video, pointer)),
     ("the same, with no background", on_closed_mirror(none, pointer)),
     ("a snapshot", on_snapshot()),
+    ("a snapshot that's partly pixels", on_snapshot_of_starved_video(rect(100, 100, 160, 90))),
+    ("one that's mostly pixels", on_snapshot_of_starved_video(rect(100, 100, 600, 340))),
   ]
 
   for (title, wait) in waits { Console.print("{title}: the slowest key took {wait}") }
