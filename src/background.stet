@@ -29,6 +29,10 @@ pub type Background {
   // The search for an earlier update has passed over those up to this serial.
   passed: Serial = 0,
 
+  // Those of the newest draw, and of the newest copy that was queued as pixels.
+  last_serial: Serial = 0,
+  copy_serial: Serial = 0,
+
   // How many more bytes may move ahead of the turns that are outside. Only those turns add to it.
   outside_credit: Int = 1,
 }
@@ -44,11 +48,17 @@ pub fn Background.move_to(edit self, area: Area?) {
   @passed = 0
 }
 
-pub fn Background.count_draw(edit self) { @has_news = true }
+pub fn Background.count_draw(edit self, serial: Serial) {
+  @has_news = true
+  @last_serial = serial
+}
+
+// Call this when the copy that was just drawn is queued as pixels.
+pub fn Background.count_copy_as_pixels(edit self) { @copy_serial = @last_serial }
 
 pub fn Background.count_refresh(edit self) {
   @others.clear()
-  @passed = 0
+  (@passed, @copy_serial) = (0, 0)
 }
 
 pub fn Background.mark_sent(edit self, sent: Update) {
@@ -144,7 +154,8 @@ pub fn Background.find_ahead_of(edit self, turn: Pick, backlog: Backlog) -> Pick
 }
 
 // If a turn is a piece, finds a small update outside a hole that was drawn before its picture. Each
-// frame of a video takes the last one's place in line, so a key would stay behind it.
+// frame of a video takes the last one's place in line, so a key would stay behind it. A
+// picture that may stand in for a copy also gives way to later ones, as the copy would have.
 fn Background.find_earlier(
   edit self,
   waiting: Lineup,
@@ -160,20 +171,21 @@ fn Background.find_earlier(
 
   picture = waiting.updates()[turn.index]
   if not @has_news or not grid.cuts(picture) { return none }
+  last = if picture.serial <= @copy_serial { @last_serial } else { picture.serial }
   for _ in 0..pick.max_candidates {
-    if Int(@passed) + 1 >= picture.serial { break }
-    var serial = picture.serial, area: Area? = none
-    for update in waiting.updates() {
-      if not (@passed < update.serial < serial) or grid.cuts(update) { continue }
+    if @passed >= last { break }
+    var serial = last, area: Area? = none
+    for update in reverse waiting.updates() {
+      if not (@passed < update.serial <= serial) or grid.cuts(update) { continue }
       if hole.contains(update.area) or update.reads(hole) { continue }
-      (serial, area) = (update.serial, update.area)
+      if update.serial != picture.serial { (serial, area) = (update.serial, update.area) }
     }
 
     if area is some(oldest) and find_free_outside(waiting, grid, oldest, hole) is some(free) {
       return free
     }
 
-    @passed = if area is none { serial - 1 } else { serial }
+    @passed = serial
   }
 
   none

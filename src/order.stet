@@ -133,8 +133,9 @@ pub fn Priority.next(edit self, backlog: Backlog) -> Choice {
 }
 
 pub fn Priority.count_draw(edit self) -> Serial {
-  @background.count_draw()
-  @round.count_draw()
+  serial = @round.count_draw()
+  @background.count_draw(serial)
+  serial
 }
 
 // Call this when a refresh replaces the backlog. After a late round, it's the last resort.

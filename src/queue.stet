@@ -389,6 +389,7 @@ fn Queue.draw(edit self, update: Update, pixels: [Pixel] = [], stride: Size = 0)
 
   // The viewer can't copy what a refresh hasn't sent it yet.
   is_held_up = @backlog.refresh.holds_up(update)
+  if is_held_up { @priority.background.count_copy_as_pixels() }
   numbered = if is_held_up {
     Update { ..drawn, paint: :block(rows_of(@source, drawn.area)) }
   } else {
@@ -451,6 +452,7 @@ fn Queue.queue_again(edit self, part: Area, update: Update) {
   // A refresh has just replaced the update.
   if @backlog.is_empty() { return }
   paint = if update.paint is :fill(_) { update.paint } else { :block(rows_of(@source, part)) }
+  if update.paint is :copy_from(_) { @priority.background.count_copy_as_pixels() }
   again = Update { area: part, paint, serial: update.serial }
 
   // It draws what the source already shows.
