@@ -35,6 +35,23 @@ fn copy_rect(x: Int, y: Int, across: Int, down: Int, to: (Int, Int)) -> Draw {
   :copy_rect(Rect { x, y, width: across, height: down }, Point { x: to.0, y: to.1 })
 }
 
+// Cuts a picture into blocks, row by row.
+pub fn blocks_of(picture: Rect, across: Int, down: Int) -> List<Rect> {
+  var blocks = List<Rect>()
+  for y in 0..picture.height by down {
+    for x in 0..picture.width by across {
+      blocks.push(Rect {
+        x: picture.x + x,
+        y: picture.y + y,
+        width: min(across, picture.width - x),
+        height: min(down, picture.height - y),
+      })
+    }
+  }
+
+  blocks
+}
+
 // Returns where each row that's drawn on starts and ends among the screen's pixels.
 fn rows_of(draw: Draw) -> List<(Int, Int)> {
   target = match draw {

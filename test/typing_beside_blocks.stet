@@ -1,0 +1,44 @@
+// Types a key once a second for a minute, beside a video in the background and a second one that's
+// drawn as small blocks. Each key has to show within half a second, and no refresh may become due.
+
+import sendqueue { Rect }
+import ./desk { Desk, glyph, rect }
+import ./scenes { blocks_of }
+
+fn longest_wait(video: Rect, blocks: [Rect]) -> Duration {
+  var desk = Desk(), typed = List<(Rect, Duration)>(), longest = 0s
+  desk.queue.set_background(video)
+  while desk.now < 60s {
+    if desk.is_time_for(40ms) {
+      desk.put(video)
+      for block in blocks { desk.put(block) }
+    }
+
+    if desk.is_time_for(1s) {
+      key = glyph(1400 + 8 * desk.now.seconds(), 900)
+      desk.put(key)
+      typed.push((key, desk.now))
+    }
+
+    if desk.queue.is_refresh_due { panic("a refresh became due") }
+    desk.run()
+    if typed.first() is some((_, time)) { longest = max(longest, desk.now - time) }
+    typed.retain(((key, _)) => not desk.shows(key))
+  }
+
+  desk.finish()
+  longest
+}
+
+fn main() -> u8 {
+  var code: u8 = 0
+  for video in [rect(100, 100, 640, 360), rect(100, 100, 1280, 720)] {
+    for (width, height) in [(64, 63), (512, 693)] {
+      longest = longest_wait(video, blocks_of(rect(1400, 100, 512, 693), width, height))
+      Console.print("{video.width} wide, and blocks of {width} by {height}: a key took {longest}")
+      if longest > 500ms { code = 1 }
+    }
+  }
+
+  code
+}
