@@ -123,3 +123,44 @@ fn type_on_old_copies(seed: u32) {
 
   _ = wired.finish()
 }
+
+test "a second video holds up a key for only a few frames, however it's cut up" (seed: u32) {
+  type_beside_blocks(seed)
+}
+
+// The link carries a few pieces for each frame, either after it or while it's being drawn.
+fn type_beside_blocks(seed: u32) {
+  var rng = random.new(seed), wired = Wired(small, 16, 33), blocks: List<Rect> = [video]
+  wired.queue.set_background(video)
+  (across, down) = (1 << rng.below(5), 1 << rng.below(5))
+  for y in 16..32 by down {
+    for x in 0..16 by across { blocks.push(rect(x, y, across, down)) }
+  }
+
+  if rng.chance(0.5) { rng.shuffle(edit blocks) }
+  is_gradual = rng.chance(0.5)
+  sends =
+    List.filled_by(rng.between(4, 8), _ => if is_gradual { rng.below(blocks.size) } else { 0 })
+  var dot = rect(0, 32, 1, 1), typed_at = 0, seen = copy wired.viewer.screen.pixels
+  for frame in 1..=200 {
+    if wired.shows(dot) and rng.chance(0.2) {
+      (dot.x, typed_at) = (rng.below(16), frame)
+      wired.put(dot)
+    }
+
+    for at, block in blocks {
+      wired.carry(29 * sends.count(before => before == at))
+      wired.put(block)
+    }
+
+    expect wired.shows(dot) or frame - typed_at < 5
+
+    // Both videos keep moving.
+    if frame % 100 == 0 {
+      expect every at in 0..16 * 32 { wired.viewer.screen.pixels[at] != seen[at] }
+      seen = copy wired.viewer.screen.pixels
+    }
+  }
+
+  _ = wired.finish()
+}
