@@ -9,6 +9,7 @@ import ./pick {
   Pick, can_send, count_drawing_on, find_first_step, find_free, is_candidate, is_free,
 }
 import ./round { Round }
+import ./stragglers { Stragglers }
 import ./update { Serial, Update }
 import ./wire
 
@@ -25,13 +26,7 @@ pub type Background {
 
   // Whether something may be waiting outside that wasn't when that round began.
   has_news: Bool = false,
-
-  // The search for an earlier update has passed over those up to this serial.
-  passed: Serial = 0,
-
-  // Those of the newest draw, and of the newest copy that was queued as pixels.
-  last_serial: Serial = 0,
-  copy_serial: Serial = 0,
+  stragglers: Stragglers = Stragglers(),
 
   // How many more bytes may move ahead of the turns that are outside. Only those turns add to it.
   outside_credit: Int = 1,
@@ -43,22 +38,21 @@ pub spec fn Background.capacity(self) -> Int { @others.capacity() }
 pub spec fn Background.has_credit(self) -> Bool { @credit > 0 }
 
 pub fn Background.move_to(edit self, area: Area?) {
+  if area != @area { @stragglers = Stragglers() }
   @area = area
   @has_news = true
-  @passed = 0
 }
 
-pub fn Background.count_draw(edit self, serial: Serial) {
+pub fn Background.count_draw(edit self, drawn: Area, serial: Serial) {
   @has_news = true
-  @last_serial = serial
+  if not @contains(drawn) { @stragglers.count_draw(drawn, serial) }
 }
 
-// Call this when the copy that was just drawn is queued as pixels.
-pub fn Background.count_copy_as_pixels(edit self) { @copy_serial = @last_serial }
+pub fn Background.count_copy_as_pixels(edit self) { @stragglers.count_copy_as_pixels() }
 
 pub fn Background.count_refresh(edit self) {
   @others.clear()
-  (@passed, @copy_serial) = (0, 0)
+  @stragglers = Stragglers()
 }
 
 pub fn Background.mark_sent(edit self, sent: Update) {
@@ -118,7 +112,7 @@ pub fn Background.find_other(edit self, backlog: Backlog, round_serial: Serial) 
   hole = try @area
   (waiting, grid) = (backlog.lineup, backlog.refresh.grid)
   if find_turn(edit @others, waiting, grid, hole) is some(next) {
-    return @find_earlier(waiting, grid, hole, next) else next
+    return @find_straggler(waiting, grid, hole, next) else next
   }
 
   if @has_news {
@@ -144,19 +138,17 @@ pub fn Background.find_ahead_of(edit self, turn: Pick, backlog: Backlog) -> Pick
 
   hole = try @area
   (waiting, grid) = (backlog.lineup, backlog.refresh.grid)
-  if @outside_credit > 0 and @find_earlier(waiting, grid, hole, turn) is some(earlier) {
-    @outside_credit -= earlier.outline(waiting).wire_size()
-    return earlier
+  if @outside_credit > 0 and @find_straggler(waiting, grid, hole, turn) is some(straggler) {
+    @outside_credit -= straggler.outline(waiting).wire_size()
+    return straggler
   }
 
   @outside_credit = min(@outside_credit, 1) + turn.outline(waiting).wire_size()
   none
 }
 
-// If a turn is a piece, finds a small update outside a hole that was drawn before its picture. Each
-// frame of a video takes the last one's place in line, so a key would stay behind it. A
-// picture that may stand in for a copy also gives way to later ones, as the copy would have.
-fn Background.find_earlier(
+// Finds a straggler that can go ahead of a turn, while drawing goes on.
+fn Background.find_straggler(
   edit self,
   waiting: Lineup,
   grid: Grid,
@@ -169,25 +161,14 @@ fn Background.find_earlier(
     can_send(waiting, grid, found) and not hole.contains(found.area)
   }
 
-  picture = waiting.updates()[turn.index]
-  if not @has_news or not grid.cuts(picture) { return none }
-  last = if picture.serial <= @copy_serial { @last_serial } else { picture.serial }
+  if not @has_news { return none }
   for _ in 0..pick.max_candidates {
-    if @passed >= last { break }
-    var serial = last, area: Area? = none
-    for update in reverse waiting.updates() {
-      if not (@passed < update.serial <= serial) or grid.cuts(update) { continue }
-      if hole.contains(update.area) or update.reads(hole) { continue }
-      if update.serial != picture.serial { (serial, area) = (update.serial, update.area) }
-    }
-
-    if area is some(oldest) and find_free_outside(waiting, grid, oldest, hole) is some(free) {
-      return free
-    }
-
-    @passed = serial
+    straggler = @stragglers.find(waiting, grid, hole, waiting.updates()[turn.index]) else break
+    if find_free_outside(waiting, grid, straggler.area, hole) is some(free) { return free }
+    @stragglers.pass(straggler)
   }
 
+  @stragglers.count_turn(turn.outline(waiting))
   none
 }
 

@@ -132,9 +132,9 @@ pub fn Priority.next(edit self, backlog: Backlog) -> Choice {
   chosen
 }
 
-pub fn Priority.count_draw(edit self) -> Serial {
+pub fn Priority.count_draw(edit self, drawn: Area) -> Serial {
   serial = @round.count_draw()
-  @background.count_draw(serial)
+  @background.count_draw(drawn, serial)
   serial
 }
 

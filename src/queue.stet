@@ -385,7 +385,7 @@ fn Queue.draw(edit self, update: Update, pixels: [Pixel] = [], stride: Size = 0)
 
   proof if @piece_size is none { @backlog.refresh.one_tile_is_all_or_nothing() }
   if @is_refresh_due and @piece_size is none { return }
-  drawn = Update { ..update, serial: @priority.count_draw() }
+  drawn = Update { ..update, serial: @priority.count_draw(update.area) }
 
   // The viewer can't copy what a refresh hasn't sent it yet.
   is_held_up = @backlog.refresh.holds_up(update)

@@ -33,7 +33,7 @@ fn longest_wait(video: Rect, blocks: [Rect]) -> Duration {
 fn main() -> u8 {
   var code: u8 = 0
   for video in [rect(100, 100, 640, 360), rect(100, 100, 1280, 720)] {
-    for (width, height) in [(64, 63), (512, 693)] {
+    for (width, height) in [(8, 16), (64, 63), (512, 693)] {
       longest = longest_wait(video, blocks_of(rect(1400, 100, 512, 693), width, height))
       Console.print("{video.width} wide, and blocks of {width} by {height}: a key took {longest}")
       if longest > 500ms { code = 1 }

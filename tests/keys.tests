@@ -125,6 +125,7 @@ fn type_on_old_copies(seed: u32) {
 }
 
 test "a second video holds up a key for only a few frames, however it's cut up" (seed: u32) {
+  set_time_limit(120s)
   type_beside_blocks(seed)
 }
 
