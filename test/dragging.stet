@@ -39,5 +39,7 @@ fn drag_and_redraw(across: Int, down: Int) -> Duration {
 
 fn main() -> u8 {
   usual = drag_and_redraw(3, 2)
-  if drag_and_redraw(-3, -2) <= 3 * usual { 0 } else { 1 }
+  others =
+    [(-3, -2), (-3, 2), (3, -2), (1, -1)].map(((across, down)) => drag_and_redraw(across, down))
+  if others.all(time => time <= 3 * usual) { 0 } else { 1 }
 }
