@@ -21,7 +21,7 @@
 **Trimming**
 - A copy needs only what was drawn last on its source, and not what's under that.
 - When a draw drops or trims a copy, the covered pixels that only the lost part needed go before the draw returns, and so on through a chain of copies.
-- A scroll, which is a copy that overlaps its own source, leaves alone the copies that were waiting when the current round began.
+- A scroll, which is a copy that overlaps its own source, leaves alone the copies that were waiting when the current round began. Another draw that frees part of such a copy trims it, even where a scroll is what covers it.
 - If queued copies, and what's drawn under their sources, cut a new update's area into more than 64 rectangles, the smallest trim nothing. That starts at about 20 scattered copies, and at 200 most of the area is left untrimmed. The same limit applies to each update that a lost copy needed, as later updates cut it up.
 - A rectangle with no pixels, or a copy to its own place, draws and sends nothing. An empty block isn't refused, whatever pixels come with it.
 

@@ -2,7 +2,6 @@
 
 import ./area { Area }
 import ./footprint { Footprint }
-import ./hold { Hold }
 import ./lineup { Lineup }
 import ./region { Region }
 import ./unseen { is_unseen, is_untouched }
@@ -29,7 +28,6 @@ pub fn find_covered(
   index: Size,
   part: Area,
   newer: Update,
-  hold: Hold,
   edit covered: Region,
   edit unread: Region,
 ) {
@@ -39,7 +37,6 @@ pub fn find_covered(
 
   claim is_unseen(covered, later, newer)
 
-  older = waiting.updates()[index]
   covered.clear()
   unread.reset(part)
   var next = index + 1
@@ -57,18 +54,22 @@ pub fn find_covered(
     decreases waiting.size - next
 
     spec covered_so_far = covered
-    pass(waiting.updates()[at], older, hold, edit covered, edit unread)
+    pass(waiting.updates()[at], edit covered, edit unread)
     proof unseen.past_what_hides_it(covered, covered_so_far, later, at - index - 1, newer)
     next = at + 1
   }
 
   spec was_covered = covered
-  pass(newer, older, hold, edit covered, edit unread)
+  pass(newer, edit covered, edit unread)
   proof unseen.past_what_hides_it(covered, was_covered, later, later.size, newer)
+
+  // Several holes would leave seams between the slices, and each copy in a chain would pass on its
+  // seams to the one before it.
+  covered.join_all()
 }
 
-// Settles the pixels of `older` that the next update reads or paints over.
-fn pass(later: Update, older: Update, hold: Hold, edit covered: Region, edit unread: Region) {
+// Settles the pixels that the next update reads or paints over.
+fn pass(later: Update, edit covered: Region, edit unread: Region) {
   claim every x: Int {
     every y: Int {
       if covered.has(x, y) {
@@ -88,10 +89,8 @@ fn pass(later: Update, older: Update, hold: Hold, edit covered: Region, edit unr
   }
 
   if later.source() is some(source) { unread.remove(source) }
-  if not hold.spares(older, later) {
-    for area in unread.areas() {
-      if area.overlap_with(later.area) is some(hidden) { covered.add(hidden) }
-    }
+  for area in unread.areas() {
+    if area.overlap_with(later.area) is some(hidden) { covered.add(hidden) }
   }
 
   unread.remove(later.area)

@@ -79,6 +79,52 @@ pub fn Region.remove(edit self, hole: Area) {
   }
 }
 
+// Replaces the areas by one, if together they make a rectangle.
+pub fn Region.join_all(edit self) {
+  claim every x: Int {
+    every y: Int {
+      if @has(x, y) { (old self).has(x, y) }
+    }
+  }
+
+  if @size < 2 { return }
+  var all = @slots[0]
+  for area in @areas() { all = all.around(area) }
+  if @covers(all) { @reset(all) }
+}
+
+// Crosses an area in bands, each of which ends where the first of its areas does.
+fn Region.covers(self, whole: Area) -> Bool {
+  claim if result {
+    every x: Int {
+      every y: Int {
+        if whole.has(x, y) { @has(x, y) }
+      }
+    }
+  }
+
+  var left = whole.left, top = whole.top, bottom = whole.bottom
+  while top < whole.bottom {
+    invariant whole.left <= left < whole.right and top <= bottom <= whole.bottom
+    invariant top < bottom or top == whole.bottom
+    invariant every x: Int {
+      every y: Int {
+        if whole.has(x, y) and (y < top or (y < bottom and x < left)) { @has(x, y) }
+      }
+    }
+
+    decreases (Int(whole.bottom) - top) * 0x10000 - left + 0xffff
+
+    next = @areas()
+        .first_where(area => area.left <= left < area.right and area.top <= top < area.bottom)
+      else return false
+    (left, bottom) = (next.right, min(bottom, next.bottom))
+    if left >= whole.right { (left, top, bottom) = (whole.left, bottom, whole.bottom) }
+  }
+
+  true
+}
+
 // A region that's full gives up its smallest area, which may be this one.
 fn Region.keep(edit self, area: Area) {
   if @size < @slots.size {

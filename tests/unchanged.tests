@@ -46,8 +46,8 @@ test hash_of_sessions {
 }
 
 test hash_of_sessions {
-  5, none, true  => 3358049617
-  12, none, true => 1384142368
-  5, 29, true    => 4203230321
-  12, 80, true   => 2177149054
+  5, none, true  => 3369738237
+  12, none, true => 3145002490
+  5, 29, true    => 2540439442
+  12, 80, true   => 392564965
 }
