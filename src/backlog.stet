@@ -496,8 +496,16 @@ fn Backlog.release(
     end = index
     older = @lineup.updates()[index]
     part = older.area.overlap_with(bounds) else continue
-    if hold.keeps(older) or hold.spares(older, newer) { continue }
-    find_covered(@lineup, index, part, newer, edit @obsolete, edit @unread)
+    if hold.keeps(older) { continue }
+    find_covered(
+      @lineup,
+      index,
+      part,
+      newer,
+      hold.spares(older, newer),
+      edit @obsolete,
+      edit @unread,
+    )
     freed.add(older, @obsolete)
     spec uncut = @lineup.updates()
     pieces_end = try @cut_out_obsolete(index)

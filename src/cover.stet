@@ -22,12 +22,14 @@ pub fn Freed.add(edit self, update: Update, lost: Region, ignored: Area? = none)
 }
 
 // Sets `covered` to the pixels in `part` of the update at `index` that are painted over before any
-// copy has read them. `newer` counts as the last update, and `unread` is scratch space.
+// copy has read them. `newer` counts as the last update, and `unread` is scratch space. If `newer`
+// spares the update, so does each scroll on the way.
 pub fn find_covered(
   waiting: Lineup,
   index: Size,
   part: Area,
   newer: Update,
+  is_spared: Bool,
   edit covered: Region,
   edit unread: Region,
 ) {
@@ -54,13 +56,13 @@ pub fn find_covered(
     decreases waiting.size - next
 
     spec covered_so_far = covered
-    pass(waiting.updates()[at], edit covered, edit unread)
+    pass(waiting.updates()[at], is_spared, edit covered, edit unread)
     proof unseen.past_what_hides_it(covered, covered_so_far, later, at - index - 1, newer)
     next = at + 1
   }
 
   spec was_covered = covered
-  pass(newer, edit covered, edit unread)
+  pass(newer, is_spared, edit covered, edit unread)
   proof unseen.past_what_hides_it(covered, was_covered, later, later.size, newer)
 
   // Several holes would leave seams between the slices, and each copy in a chain would pass on its
@@ -69,7 +71,7 @@ pub fn find_covered(
 }
 
 // Settles the pixels that the next update reads or paints over.
-fn pass(later: Update, edit covered: Region, edit unread: Region) {
+fn pass(later: Update, is_spared: Bool, edit covered: Region, edit unread: Region) {
   claim every x: Int {
     every y: Int {
       if covered.has(x, y) {
@@ -89,8 +91,10 @@ fn pass(later: Update, edit covered: Region, edit unread: Region) {
   }
 
   if later.source() is some(source) { unread.remove(source) }
-  for area in unread.areas() {
-    if area.overlap_with(later.area) is some(hidden) { covered.add(hidden) }
+  if not (is_spared and later.reads(later.area)) {
+    for area in unread.areas() {
+      if area.overlap_with(later.area) is some(hidden) { covered.add(hidden) }
+    }
   }
 
   unread.remove(later.area)

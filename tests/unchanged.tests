@@ -46,8 +46,8 @@ test hash_of_sessions {
 }
 
 test hash_of_sessions {
-  5, none, true  => 3369738237
-  12, none, true => 3145002490
+  5, none, true  => 1754317513
+  12, none, true => 564501216
   5, 29, true    => 2540439442
-  12, 80, true   => 392564965
+  12, 80, true   => 3261272736
 }
