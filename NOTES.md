@@ -55,7 +55,7 @@
 - A copy is judged by where it draws, and not by what it reads.
 - Others move ahead when the turn is the background's. They keep their order, and take turns in rounds of their own, so a second video keeps all of its pieces moving. One that has to wait is passed over, however many do.
 - While drawing goes on, a piece outside lets the oldest update outside that goes whole go first, if that was drawn before it and doesn't read the background. So a second video only holds up a key until its next frame. Once a copy has been queued as pixels, those and the pictures before them let later updates go first too.
-- A turn outside that goes whole does the same, but only for an update that's older than something that has been sent in its turn and then drawn over. So a second video of small blocks holds up a key for two or three frames, and its own blocks keep their turns.
+- A turn outside that goes whole does the same, but for the first update in line that's older than something that has been sent in its turn and then drawn over. So a second video of small blocks holds up a key for two or three frames, and its own blocks keep their turns.
 - That's so whether the turn is one that the background gave up or its own, but its own keep half of the link. An update that has to wait when it's tried is passed over, and keeps its place in line.
 - When all that's outside has been passed over, the 16 oldest on each side of the background are tried again. If they still have to wait, what the oldest fill or block is waiting for goes ahead. Failing that, so does what the oldest copy is waiting for, if that copy was waiting when the round began.
 - The rest of the screen can't starve the background. Its head start is the bytes of all the pixels outside, but no more than `max_bytes`, and what was waiting when the round began uses none of it. After that, the two share the link about evenly, until the backlog empties. Naming a background doesn't renew the head start, and there's none while an area is starved (see below).

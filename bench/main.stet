@@ -148,6 +148,14 @@ fn main() {
     queue.put(cell(n % 4000, 100, 8, 16), noise[n % 1000..][..128])
   })
 
+  measure("4,000 glyphs at random, outside a background", size, 200_000, 300, (edit queue, n) => {
+    if n == 0 {
+      queue.set_background(Rect { x: 900, y: 900, width: 64, height: 64 })
+    }
+
+    queue.put(cell(rng.below(4000), 100, 8, 16), noise[n % 1000..][..128])
+  })
+
   // Each round outside the background has to pass over all of the copies.
   measure("a background with a copy for each pixel row", size, 100_000, 50, (edit queue, n) => {
     if n == 0 { queue.set_background(cell(0, 1, 400, 999)) }

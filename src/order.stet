@@ -88,17 +88,20 @@ pub fn Priority.next(edit self, backlog: Backlog) -> Choice {
     else find_turn(edit @round, backlog)
   favored = if @lead < @max_lead { @near } else { none }
 
-  // The background gives up its turn, unless the pointer's area has something waiting.
-  gives_way = not backlog.refresh.is_due()
-    and @background.gives_way(turn.outline(backlog).area, backlog.lineup)
-  is_pointer_first = @background.area is not none
+  // The background gives up its turn, and one that's outside lets a straggler go first, unless the
+  // pointer's area has something waiting.
+  area = turn.outline(backlog).area
+  is_refreshing = backlog.refresh.is_due()
+  gives_way = not is_refreshing and @background.gives_way(area, backlog.lineup)
+  is_outside = not is_refreshing and @background.area is some(hole) and not hole.contains(area)
+  is_overruled = (gives_way or is_outside)
     and favored is some(near)
     and backlog.lineup.find_drawing_on(near, 0) is not none
-  other = if is_pointer_first or backlog.refresh.is_due() {
+  other = if is_overruled {
     none
   } else if gives_way {
     @background.find_other(backlog, @round.hold.round_serial)
-  } else if turn is :queued(pick) and not @background.contains(pick.area) {
+  } else if is_outside and turn is :queued(pick) {
     @background.find_ahead_of(pick, backlog)
   } else {
     none
@@ -126,7 +129,7 @@ pub fn Priority.next(edit self, backlog: Backlog) -> Choice {
   }
 
   // The pointer also overtakes by keeping a turn that the background would have given up.
-  is_lead = (gives_way and is_pointer_first) or (chosen != turn and other is none)
+  is_lead = (gives_way and is_overruled) or (chosen != turn and other is none)
   @lead = if is_lead { @lead + bytes } else { max(@lead - bytes, 0) }
 
   chosen

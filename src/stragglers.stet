@@ -40,7 +40,7 @@ pub fn Stragglers.count_turn(edit self, turn: Update) {
   @sent = (turn.area.around(@sent?.0), min(turn.serial, @sent?.1 else turn.serial))
 }
 
-// Finds the oldest that should go ahead of a picture. If it has to wait, `pass` it.
+// Finds one that should go ahead of a picture. If it has to wait, `pass` it.
 pub fn Stragglers.find(
   edit self,
   waiting: Lineup,
@@ -59,10 +59,13 @@ pub fn Stragglers.find(
 
   if serial <= @passed { return none }
   var oldest: Update? = none
-  for update in reverse waiting.updates() {
+  for update in waiting.updates() {
     if not (@passed < update.serial <= serial) or update.serial == picture.serial { continue }
     if grid.cuts(update) or hole.contains(update.area) or update.reads(hole) { continue }
-    (oldest, serial) = (update, update.serial)
+
+    // Any that has waited through a frame will do. Otherwise, only the oldest is no part of one.
+    if not grid.cuts(picture) { return update }
+    (oldest, serial) = (update, update.serial - 1)
   }
 
   if oldest is none { @passed = serial }
