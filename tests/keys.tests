@@ -2,8 +2,8 @@
 
 import random
 import ../sendqueue { Options, Point, Rect }
-import ./helpers { parse, rect, roomy, send_one }
-import ./plain { overlap, random_rect }
+import ./helpers { draw_on, parse, rect, roomy, send_one }
+import ./plain { overlap, random_draw, random_rect }
 import ./wired { Wired, small }
 
 const key = rect(700, 900, 8, 16)
@@ -71,6 +71,34 @@ test "what's free near the pointer goes first, however many updates and pieces w
     wired.viewer.receive(next)
     expect parse(next)[0].target().x < 16
   }
+}
+
+test "whatever else is drawn, a key at the pointer waits for a few pieces at most" (seed: u32) {
+  var rng = random.new(seed)
+  var wired = Wired(Options { ..small, max_updates: rng.between(1, 200) }, 16, 16)
+  dot = rect(rng.below(16), rng.below(16), 1, 1)
+  wired.queue.move_pointer(Point { x: dot.x, y: dot.y })
+  if rng.chance(0.5) { wired.queue.set_background(random_rect(edit rng, 16, 16)) }
+
+  // Copies may draw on the key's place until it's typed, but none reads it.
+  var scene = List.filled_by(rng.between(1, 8), _ => random_draw(edit rng, 16, 16))
+  scene.retain(draw => not (draw is :copy_rect(from, _) and overlap(from, dot)))
+  speed = rng.between(1, 100)
+  for _ in 0..rng.below(100) {
+    for draw in scene { draw_on(edit wired.queue, draw) }
+    wired.carry(speed)
+  }
+
+  wired.queue.put(dot, [0xffff_ffff])
+  for _ in 0..4 {
+    for draw in scene {
+      if not overlap(draw.target(), dot) { draw_on(edit wired.queue, draw) }
+    }
+
+    wired.carry(29)
+  }
+
+  expect wired.shows(dot)
 }
 
 test "a key doesn't wait for a frame of a video that was once copied to its place" (seed: u32) {
