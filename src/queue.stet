@@ -386,33 +386,29 @@ fn Queue.draw(edit self, update: Update, pixels: [Pixel] = [], stride: Size = 0)
   proof if @piece_size is none { @backlog.refresh.one_tile_is_all_or_nothing() }
   if @is_refresh_due and @piece_size is none { return }
   drawn = Update { ..update, serial: @priority.count_draw(update.area) }
-
-  // The viewer can't copy what a refresh hasn't sent it yet.
-  is_held_up = @backlog.refresh.holds_up(update)
-  if is_held_up { @priority.background.count_copy_as_pixels() }
-  numbered = if is_held_up {
-    Update { ..drawn, paint: :block(rows_of(@source, drawn.area)) }
-  } else {
-    drawn
-  }
-
+  as_pixels = Update { ..drawn, paint: :block(rows_of(@source, drawn.area)) }
   prove every x: Int {
     every y: Int {
-      if update.area.has(x, y) and numbered.paint is :block(_) {
-        origin(numbered, x, y).resolved(@source.pixels) == Origin.color(@source.at(x, y))
+      if area.has(x, y) {
+        origin(as_pixels, x, y).resolved(@source.pixels) == Origin.color(@source.at(x, y))
       }
     }
   }
 
-  // As a last resort, a refresh brings up to date what a late round hasn't.
+  // The viewer can't copy what a refresh hasn't sent it yet.
+  is_held_up = @backlog.refresh.holds_up(drawn)
   is_in_parts = is_held_up and @priority.relief.is_needed
+  queued = if is_held_up and not is_in_parts { as_pixels } else { drawn }
+  if is_held_up { @priority.background.count_copy_as_pixels() }
+  if is_in_parts { @priority.relief.count_parts() }
+
+  // As a last resort, a refresh brings up to date what a late round hasn't.
   is_queued = if @priority.round.is_late() {
     false
   } else if is_in_parts {
-    @priority.relief.count_parts()
-    add_in_parts(edit @backlog, drawn, numbered, @source.pixels, @priority.round.hold)
+    add_in_parts(edit @backlog, drawn, as_pixels, @source.pixels, @priority.round.hold)
   } else {
-    @backlog.add(numbered, @source.pixels, @priority.round.hold)
+    @backlog.add(queued, @source.pixels, @priority.round.hold)
   }
 
   if not is_queued {
@@ -421,10 +417,13 @@ fn Queue.draw(edit self, update: Update, pixels: [Pixel] = [], stride: Size = 0)
     return
   }
 
-  // If draws could spare the last resort's tiles, they could hold those up as well.
+  prove draws(@source, begun(@source, @outbox).whole, @backlog) by { cases is_in_parts }
+
+  // If draws could spare the last resort's tiles, they could hold those up as well. A copy in parts
+  // has left some of its area to them.
   if not @priority.sweep.is_forced and not is_in_parts { @backlog.spare(update.area) }
   @is_refresh_due = @backlog.refresh.is_due()
-  if @priority.round.hold.starved() is some(starved) { @keep_clear(starved, numbered) }
+  if @priority.round.hold.starved() is some(starved) { @keep_clear(starved, queued) }
 }
 
 // Stops the update that was just drawn from holding up a starved area. What a copy reads from there

@@ -49,5 +49,5 @@ test hash_of_sessions {
   5, none, true  => 1754317513
   12, none, true => 564501216
   5, 29, true    => 2540439442
-  12, 80, true   => 3261272736
+  12, 80, true   => 3374037841
 }
