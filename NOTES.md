@@ -14,7 +14,7 @@
 8. With a piece size, no update on the link is ever larger, and a key at my pointer never waits for the whole of a far picture, unless a copy has to read the key's place first.
 9. The count of unsent bytes is exact, however the pointer moves, and sending never makes a refresh due.
 10. A key that I type outside the background doesn't wait for a whole frame of a video that plays in pieces inside it. The exceptions are a refresh, a copy that has to read the key's place first, and the waits that rules 3 and 4 call for (see "The background" below). That the video was once copied to the key's place is no exception.
-11. With no background and no copies, every byte is as it was before there were backgrounds.
+11. With no background and no copies, every byte is as it was before there were backgrounds, unless rule 4 lets an update pass 16 others.
 12. A refresh comes to an end while I scroll, if the link could easily carry the scrolling alone.
 
 ## Other rules that a user would notice

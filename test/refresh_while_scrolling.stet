@@ -33,8 +33,9 @@ fn main() -> u8 {
     Scene { title: "a line in five seconds", period: 5s },
     Scene { title: "a line each second, at the pointer", pointer: Point { x: 20, y: 1070 } },
     Scene { title: "five lines a second", period: 200ms },
+    Scene { title: "the same, at the pointer", period: 200ms, pointer: Point { x: 20, y: 1070 } },
     Scene {
-      title: "five lines a second, at the pointer",
+      title: "the same, with the pointer in the middle",
       period: 200ms,
       pointer: Point { x: 960, y: 540 },
     },
