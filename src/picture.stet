@@ -202,6 +202,8 @@ proof fn overtaking_keeps_the_picture(ahead: [Update], update: Update, x: Int, y
 
   last = ahead.last() else return
   rest = ahead[..ahead.size - 1]
+
+  // It gets ahead one neighbor at a time.
   neighbors_can_swap(rest, last, update, x, y)
   if origin(last, x, y) is :before(from_x, from_y) {
     overtaking_keeps_the_picture(rest, update, from_x, from_y)

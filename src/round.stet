@@ -179,6 +179,7 @@ fn Round.find_overdue(edit self, waiting: Lineup, grid: Grid) -> (Size, Area)? {
   }
 
   while @put_off > 0 {
+    // A turn is only dropped if nothing is waiting to draw there.
     invariant every x: Int {
       every y: Int {
         every serial: Serial {

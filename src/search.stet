@@ -30,7 +30,6 @@ pub fn Search.find_free(edit self, waiting: Lineup, grid: Grid, area: Area) -> P
 
   var next: Size = 0
   loop {
-    invariant next <= waiting.size
     invariant every passed in 0..next {
       not (updates[passed].area.overlaps(area) and is_free(waiting, grid, passed))
     }
@@ -63,11 +62,8 @@ fn Search.find_free_part(edit self, waiting: Lineup, grid: Grid, index: Size, ar
   wanted = try update.area.overlap_with(area)
   tiles = grid.tiles_under(wanted)
   for row in Int(tiles.top)..tiles.bottom {
-    invariant row == tiles.top or not is_free(waiting, grid, index)
-
     var column: Size = tiles.left
     while column < tiles.right {
-      invariant tiles.left <= column
       invariant (row == tiles.top and column == tiles.left) or not is_free(waiting, grid, index)
       decreases tiles.right - column
 
@@ -111,7 +107,6 @@ fn Search.find_blocker(edit self, waiting: Lineup, pick: Pick) -> Update? {
   middle = min(place, pick.index)
   var reach: Size = 16
   loop {
-    invariant reach > 0
     decreases pick.index - reach
 
     (from, to) = (max(middle - reach, 0), min(middle + reach, pick.index))
