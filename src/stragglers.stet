@@ -10,7 +10,7 @@ pub type Stragglers {
   // Those up to this serial have gone, or had to wait when they were tried.
   passed: Serial = 0,
 
-  // Those of the newest draw, and of the newest copy that was queued as pixels.
+  // Those of the newest draw outside, and of the newest copy that was queued as pixels.
   last_serial: Serial = 0,
   copy_serial: Serial = 0,
 
@@ -63,7 +63,8 @@ pub fn Stragglers.find(
     if not (@passed < update.serial <= serial) or update.serial == picture.serial { continue }
     if grid.cuts(update) or hole.contains(update.area) or update.reads(hole) { continue }
 
-    // Any that has waited through a frame will do. Otherwise, only the oldest is no part of one.
+    // One that has waited through a frame will do. Ahead of a large picture, the oldest goes, since
+    // the rest may be another video's blocks.
     if not grid.cuts(picture) { return update }
     (oldest, serial) = (update, update.serial - 1)
   }
