@@ -297,6 +297,44 @@ test "a second video that's drawn as small blocks keeps them all moving too" {
   expect outside[..8].map(area => area.x) == [0, 2, 4, 6].repeat(2)
 }
 
+test "naming the same background again doesn't hold up a key behind a video of small blocks" {
+  (background, dot) = (rect(0, 0, 8, 2), rect(7, 7, 1, 1))
+  var streams = List<List<u8>>()
+  for is_named_again in [false, true] {
+    var wired = Wired(Options { max_bytes: 20_000, piece_size: 29 }, 8, 8)
+    wired.queue.set_background(background)
+    for time in 1..=20 {
+      if is_named_again { wired.queue.set_background(background) }
+      wired.put(background)
+      for n in 0..8 { wired.put(rect(n % 4 * 2, 2 + n / 4 * 2, 2, 2)) }
+      if time == 2 { wired.put(dot) }
+      wired.carry(29)
+    }
+
+    expect wired.finish()[3] == dot
+    streams.push(wired.stream)
+  }
+
+  expect streams[0] == streams[1]
+}
+
+test "what moves ahead of the background counts toward the last resort" {
+  (video, dot) = (rect(0, 0, 200, 4), rect(0, 5, 1, 1))
+  var wired = Wired(Options { max_bytes: 6000 }, 200, 6)
+  wired.queue.set_background(video)
+  for columns in 1..=51 {
+    expect not wired.queue.is_refresh_due
+    wired.put(video)
+    wired.put(rect(columns, 0, 200 - columns, 4))
+    wired.queue.fill(dot, u32(columns))
+    if columns < 51 { wired.carry(26 + 16 * columns) }
+  }
+
+  // A round may send 21,626 bytes, which the video alone hasn't.
+  expect wired.queue.is_refresh_due and wired.stream.size == 21_700
+  expect 13 * wired.finish().count(area => area == dot) == 650
+}
+
 test "a key doesn't wait, however many copies before it are waiting for the background" {
   var wired = with_background(pieces)
   wired.put(frame)

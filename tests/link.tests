@@ -12,6 +12,18 @@ test "a link carries its rate, however finely time is cut" {
   expect queue.is_drained() and viewer.screen.pixels == counting(1, 10_000)
 }
 
+test "a link keeps its part of a byte when its rate changes" {
+  var queue = Queue(8, 8), viewer = Viewer(8, 8), link = Link(1)
+  queue.fill(rect(0, 0, 8, 8), 1)
+  for (time, rate, carried) in [(500ms, 1, 0), (1s, 0, 0), (500ms, 3, 2)] {
+    link.bytes_per_second = rate
+    expect link.run(time, edit queue, edit viewer) == carried
+  }
+
+  _ = link.run(1h, edit queue, edit viewer)
+  expect viewer.screen.pixels == queue.source.pixels
+}
+
 test "idle time isn't saved up" {
   var queue = Queue(8, 8), viewer = Viewer(8, 8), link = Link(10)
   expect link.run(1h + 90ms, edit queue, edit viewer) == 0

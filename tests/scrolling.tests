@@ -96,12 +96,17 @@ fn scroll_during_refresh(seed: u32) {
   _ = wired.finish()
 }
 
+// Puts single pixels, row by row from the top left corner.
+fn put_dots(edit wired: Wired, count: Int, per_row: Int) {
+  for n in 0..count { wired.put(rect(n % per_row, n / per_row, 1, 1)) }
+}
+
 // Returns an 8 by 8 screen whose first six tiles have gone, in a refresh that the limits made due.
 fn refreshing(is_second: Bool) -> Wired {
   var wired = Wired(Options { ..small, max_updates: 20 }, 8, 8)
   wired.put(rect(0, 0, 8, 8))
   if is_second { wired.queue.refresh() }
-  for n in 0..21 { wired.put(rect(n % 8, n / 8, 1, 1)) }
+  put_dots(edit wired, 21, per_row: 8)
   wired.carry(6 * 29)
   wired
 }
@@ -121,9 +126,66 @@ test "once a draw has made a second refresh due, a copy only sends the pixels th
   }
 }
 
+type Interlude = overflow | ask_again | overflow_and_drain
+
+test "only a draw's second refresh makes copies go in parts, and only until the queue drains" {
+  interlude = each(Interlude.all)
+  var wired = Wired(Options { max_updates: 20, max_bytes: 20_000, piece_size: 29 }, 8, 8)
+  wired.queue.refresh()
+  match interlude {
+    :overflow => put_dots(edit wired, 21, per_row: 8)
+    :ask_again => wired.queue.refresh()
+    :overflow_and_drain => {
+      put_dots(edit wired, 21, per_row: 8)
+      _ = wired.finish()
+      wired.queue.refresh()
+    }
+  }
+
+  wired.carry(6 * 29)
+  wired.queue.copy_rect(rect(0, 1, 8, 7), Point { x: 0, y: 0 })
+  unsent = wired.queue.unsent_bytes()
+  _ = wired.finish()
+  copies = parse(wired.stream).count(draw => draw is :copy_rect(_, _))
+  expect (unsent, copies) == if interlude is :overflow { (387, 3) } else { (548, 0) }
+}
+
 test "the backlog then shares the link with the refresh, while it's more than half full" {
   var wired = refreshing(is_second: true)
   wired.queue.copy_rect(rect(0, 7, 1, 1), Point { x: 7, y: 0 })
-  for n in 0..13 { wired.put(rect(n % 7, n / 7, 1, 1)) }
+  put_dots(edit wired, 13, per_row: 7)
   expect wired.finish()[6..15].map(area => area.width) == [2, 1, 1, 2, 1, 1, 2, 2, 2]
+}
+
+test "after a copy in parts, a backlog over half of max_bytes shares the link with the refresh" {
+  var wired = Wired(Options { max_bytes: 340, piece_size: 29 }, 8, 8)
+  wired.queue.refresh()
+  put_dots(edit wired, 21, per_row: 8)
+  wired.carry(6 * 29)
+  wired.queue.copy_rect(rect(0, 7, 1, 1), Point { x: 7, y: 0 })
+  put_dots(edit wired, 13, per_row: 7)
+  expect wired.finish()[6..15].map(area => area.width) == [2, 1, 1, 2, 1, 1, 2, 2, 2]
+}
+
+test "the last resort doesn't give way to a backlog that's over half full" {
+  var wired = Wired(Options { max_updates: 20, max_bytes: 4000, piece_size: 1613 }, 400, 2)
+  wired.queue.refresh()
+  for x in 0..=20 { wired.queue.fill(rect(x, 0, 1, 1), 7) }
+  wired.queue.copy_rect(rect(0, 0, 1, 1), Point { x: 1, y: 1 })
+  wired.queue.fill(rect(0, 0, 1, 1), 8)
+  wired.carry(2 * 1613)
+
+  // Each frame is cut so that it adds only one column to what the round has sent.
+  for columns in 1..=59 {
+    wired.put(rect(0, 0, 400, 2))
+    wired.put(rect(columns, 0, 400 - columns, 2))
+    wired.carry(13 + 8 * columns)
+  }
+
+  expect not wired.queue.is_refresh_due
+  dots = List.filled_by(13, x => rect(x, 0, 1, 1))
+  for dot in dots { wired.queue.fill(dot, 9) }
+  expect wired.queue.is_refresh_due and wired.queue.unsent_bytes() == 3382
+  last = wired.finish().last_items(14)
+  expect last[..2] == [rect(0, 0, 200, 2), rect(200, 0, 200, 2)] and last[2..] == dots[1..]
 }
