@@ -79,7 +79,7 @@ pub fn Area.joined_to(self, other: Area) -> Area? {
 // Returns what's outside a hole: the whole rows above it, the parts to its left and to its right,
 // and the whole rows below it.
 pub fn Area.without(self, hole: Area) -> [Area?; 4] {
-  // Each pixel that's outside the hole is in exactly one piece, and no other pixel is in any.
+  // Each pixel that's outside the hole is in exactly one slice, and no other pixel is in any.
   claim every x: Int {
     every y: Int {
       times_in(result[0], x, y)
@@ -90,8 +90,8 @@ pub fn Area.without(self, hole: Area) -> [Area?; 4] {
     }
   }
 
-  claim every piece in result {
-    if piece is some(area) { @contains(area) and not area.overlaps(hole) }
+  claim every slice in result {
+    if slice is some(area) { @contains(area) and not area.overlaps(hole) }
   }
 
   claim pixels_in(result[0]) + pixels_in(result[1]) + pixels_in(result[2]) + pixels_in(result[3])
@@ -99,7 +99,7 @@ pub fn Area.without(self, hole: Area) -> [Area?; 4] {
 
   top = max(@top, hole.top)
   bottom = min(@bottom, hole.bottom)
-  pieces = [
+  slices = [
     Area.between(@left, @top, @right, min(hole.top, @bottom)),
     Area.between(@left, top, min(hole.left, @right), bottom),
     Area.between(max(hole.right, @left), top, @right, bottom),
@@ -112,13 +112,13 @@ pub fn Area.without(self, hole: Area) -> [Area?; 4] {
     below = max(@bottom - max(hole.bottom, @top), 0)
     to_left = max(min(hole.left, @right) - @left, 0)
     to_right = max(@right - max(hole.right, @left), 0)
-    prove pixels_in(pieces[0]) == @width() * above and pixels_in(pieces[3]) == @width() * below
-    prove pixels_in(pieces[1]) == to_left * beside and pixels_in(pieces[2]) == to_right * beside
+    prove pixels_in(slices[0]) == @width() * above and pixels_in(slices[3]) == @width() * below
+    prove pixels_in(slices[1]) == to_left * beside and pixels_in(slices[2]) == to_right * beside
     mul_monotonic(to_left + to_right, @width(), beside)
     mul_monotonic(above + beside + below, @height(), @width())
   }
 
-  pieces
+  slices
 }
 
 pub spec fn Area.has(self, x: Int, y: Int) -> Bool { @left <= x < @right and @top <= y < @bottom }
@@ -126,10 +126,10 @@ pub spec fn Area.has(self, x: Int, y: Int) -> Bool { @left <= x < @right and @to
 // A pixel's position among the area's, counted row by row.
 pub spec fn Area.index_of(self, x: Int, y: Int) -> Int { (y - @top) * @width() + (x - @left) }
 
-spec fn times_in(piece: Area?, x: Int, y: Int) -> Int {
-  if piece is some(area) and area.has(x, y) { 1 } else { 0 }
+spec fn times_in(slice: Area?, x: Int, y: Int) -> Int {
+  if slice is some(area) and area.has(x, y) { 1 } else { 0 }
 }
 
-pub spec fn pixels_in(piece: Area?) -> Int {
-  if piece is some(area) { area.pixel_count() } else { 0 }
+pub spec fn pixels_in(slice: Area?) -> Int {
+  if slice is some(area) { area.pixel_count() } else { 0 }
 }

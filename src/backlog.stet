@@ -419,26 +419,26 @@ fn Backlog.trim(edit self, newer: Update, hold: Hold) -> Size? {
     // What's freed inside `newer`'s area is cut by this loop.
     if freed.bounds is none { behind_freed = @lineup.size - index - 1 }
     if not is_left_whole { freed.add(older, @obsolete, newer.area) }
-    pieces_end: Size = if is_left_whole { index + 1 } else { try @cut_out_obsolete(index) }
+    slices_end: Size = if is_left_whole { index + 1 } else { try @cut_out_obsolete(index) }
     proof unseen.changes_dont_show(
       @obsolete,
       uncut,
       index + 1,
       @lineup.updates(),
-      pieces_end,
+      slices_end,
       newer,
     )
-    if pieces_end == index { behind_place = @lineup.size - index }
-    for at in reverse index..pieces_end {
+    if slices_end == index { behind_place = @lineup.size - index }
+    for at in reverse index..slices_end {
       invariant if is_unprotected { @obsolete.areas() == [newer.area] }
 
-      // Nothing that's drawn in the region ahead of this piece would be seen.
+      // Nothing that's drawn in the region ahead of this slice would be seen.
       invariant is_unseen(@obsolete, @lineup.updates()[at..], newer)
 
-      piece = @lineup.updates()[at]
+      slice = @lineup.updates()[at]
       spec behind = @obsolete
-      if piece.area.overlap_with(newer.area) is some(covered) { @obsolete.add(covered) }
-      if piece.source() is some(source) { @obsolete.remove(source) }
+      if slice.area.overlap_with(newer.area) is some(covered) { @obsolete.add(covered) }
+      if slice.source() is some(source) { @obsolete.remove(source) }
       proof unseen.past_one_more(@obsolete, behind, @lineup.updates(), at, newer)
     }
 
@@ -508,22 +508,22 @@ fn Backlog.release(
     )
     freed.add(older, @obsolete)
     spec uncut = @lineup.updates()
-    pieces_end = try @cut_out_obsolete(index)
+    slices_end = try @cut_out_obsolete(index)
     proof unseen.changes_dont_show(
       @obsolete,
       uncut,
       index + 1,
       @lineup.updates(),
-      pieces_end,
+      slices_end,
       newer,
     )
-    if index < moved { moved = moved + pieces_end - index - 1 }
+    if index < moved { moved = moved + slices_end - index - 1 }
   }
 
   moved
 }
 
-// Replaces one update by its pieces that aren't obsolete. Returns the index that follows them, or
+// Replaces one update by its slices that aren't obsolete. Returns the index that follows them, or
 // none if it runs out of places.
 fn Backlog.cut_out_obsolete(edit self, index: Size) -> Size? {
   spec before = (old @lineup).updates()
@@ -584,7 +584,7 @@ fn Backlog.cut_out_obsolete(edit self, index: Size) -> Size? {
   end
 }
 
-// Cuts a hole in one update. Returns the count of its pieces, or none if there are too few places.
+// Cuts a hole in one update. Returns the count of its slices, or none if there are too few places.
 // The claims are about the updates before `end`.
 fn Backlog.cut(edit self, index: Size, hole: Area, end: ProofOnly<Size>) -> Size? {
   spec before = (old @lineup).updates()
@@ -608,70 +608,70 @@ fn Backlog.cut(edit self, index: Size, hole: Area, end: ProofOnly<Size>) -> Size
     }
   }
 
-  pieces = @lineup.updates()[index].without(hole)
-  count = try @replace(index, pieces)
+  slices = @lineup.updates()[index].without(hole)
+  count = try @replace(index, slices)
   prove every x: Int {
     every y: Int {
       hole.has(x, y)
         or picture(@lineup.updates()[..end + count - 1], x, y) == picture(before[..end], x, y)
     }
   } by {
-    picture.cutting_keeps_the_picture(before[..end], index, pieces, hole, x, y)
+    picture.cutting_keeps_the_picture(before[..end], index, slices, hole, x, y)
     prove @lineup.updates()[..end + count - 1]
-      == before[..end][..index] + present(pieces) + before[..end][index + 1..]
+      == before[..end][..index] + present(slices) + before[..end][index + 1..]
   }
 
   count
 }
 
-// Puts pieces in an update's place. Returns their count, or none if there are too few places.
-fn Backlog.replace(edit self, index: Size, pieces: [Update?; 4]) -> Size? {
+// Puts slices in an update's place. Returns their count, or none if there are too few places.
+fn Backlog.replace(edit self, index: Size, slices: [Update?; 4]) -> Size? {
   spec before = (old @lineup).updates()
 
   proved require index < before.size
-  proved require every piece in present(pieces) { piece.is_part_of(before[index]) }
-  proved require pixel_bytes_of(present(pieces)) <= pixel_bytes_of([before[index]])
+  proved require every slice in present(slices) { slice.is_part_of(before[index]) }
+  proved require pixel_bytes_of(present(slices)) <= pixel_bytes_of([before[index]])
 
   claim if result is some(count) {
-    count == present(pieces).size
-      and @bytes == old @bytes - before[index].wire_size() + wire_size_of(present(pieces))
+    count == present(slices).size
+      and @bytes == old @bytes - before[index].wire_size() + wire_size_of(present(slices))
       and @bytes_in_pieces
         == old @bytes_in_pieces
           - @refresh.grid.size_of(before[index])
-          + @refresh.grid.size_of_all(present(pieces))
-      and @lineup.updates() == before[..index] + present(pieces) + before[index + 1..]
+          + @refresh.grid.size_of_all(present(slices))
+      and @lineup.updates() == before[..index] + present(slices) + before[index + 1..]
   } else {
-    @lineup.size > 2 * @max_updates and present(pieces).size - 1 > (old @lineup).room()
+    @lineup.size > 2 * @max_updates and present(slices).size - 1 > (old @lineup).room()
   }
 
-  count = pieces.count(piece => piece is not none)
+  count = slices.count(slice => slice is not none)
   if count - 1 > @lineup.room() { return none }
   proof @refresh.grid.headers_are_bounded(before)
   @bytes -= @lineup.updates()[index].wire_size()
   @bytes_in_pieces -= @refresh.grid.size_of(@lineup.updates()[index])
   if count == 0 { @lineup.remove(index) } else if count > 1 { @lineup.open(index, count - 1) }
   var at = index
-  for done, piece in pieces {
-    invariant at == index + present(pieces[..done]).size
+  for done, slice in slices {
+    invariant at == index + present(slices[..done]).size
     invariant @lineup.size == before.size + count - 1
       and @lineup.capacity() == (old @lineup).capacity()
-    invariant @lineup.updates()[..at] == before[..index] + present(pieces[..done])
+    invariant @lineup.updates()[..at] == before[..index] + present(slices[..done])
     invariant @lineup.updates()[index + count..] == before[index + 1..]
     invariant @bytes
-      == old @bytes - before[index].wire_size() + wire_size_of(present(pieces[..done]))
+      == old @bytes - before[index].wire_size() + wire_size_of(present(slices[..done]))
     invariant @bytes_in_pieces
       == old @bytes_in_pieces
         - @refresh.grid.size_of(before[index])
-        + @refresh.grid.size_of_all(present(pieces[..done]))
+        + @refresh.grid.size_of_all(present(slices[..done]))
 
-    update = piece else continue
+    update = slice else continue
     @lineup.set(at, update)
     @bytes += update.wire_size()
     @bytes_in_pieces += @refresh.grid.size_of(update)
     at += 1
   }
 
-  prove @lineup.updates() == before[..index] + present(pieces) + before[index + 1..]
+  prove @lineup.updates() == before[..index] + present(slices) + before[index + 1..]
   prove wire_size_of(before)
     == wire_size_of(before[..index]) + before[index].wire_size() + wire_size_of(before[index + 1..])
   prove @refresh.grid.size_of_all(before)

@@ -42,39 +42,39 @@ pub proof fn drawing_up_to(updates: [Update], end: Int, x: Int, y: Int) {
   }
 }
 
-// An update can be replaced by its pieces around a hole, if nothing later reads what was cut out.
+// An update can be replaced by its slices around a hole, if nothing later reads what was cut out.
 pub proof fn cutting_keeps_the_picture(
   updates: [Update],
   index: Int,
-  pieces: [Update?; 4],
+  slices: [Update?; 4],
   hole: Area,
   x: Int,
   y: Int,
 ) {
   require 0 <= index < updates.size
-  require update.is_cut(pieces, updates[index], hole)
+  require update.is_cut(slices, updates[index], hole)
   require every later in index + 1..updates.size {
     not (updates[later].reads(hole) and updates[later].reads(updates[index].area))
   }
 
   require not (hole.has(x, y) and updates[index].area.has(x, y))
 
-  claim picture(updates[..index] + present(pieces) + updates[index + 1..], x, y)
+  claim picture(updates[..index] + present(slices) + updates[index + 1..], x, y)
     == picture(updates, x, y)
 
   last = updates.size - 1
   if index == last {
-    drawing_in_two_parts(updates[..index], present(pieces), x, y)
-    pieces_draw_in_order(pieces, x, y)
+    drawing_in_two_parts(updates[..index], present(slices), x, y)
+    slices_draw_in_order(slices, x, y)
   } else if origin(updates[last], x, y) is :before(from_x, from_y) {
-    cutting_keeps_the_picture(updates[..last], index, pieces, hole, from_x, from_y)
+    cutting_keeps_the_picture(updates[..last], index, slices, hole, from_x, from_y)
   }
 }
 
-proof fn pieces_draw_in_order(pieces: [Update?; 4], x: Int, y: Int) {
-  claim picture(present(pieces), x, y) == origin_after(pieces, x, y)
+proof fn slices_draw_in_order(slices: [Update?; 4], x: Int, y: Int) {
+  claim picture(present(slices), x, y) == origin_after(slices, x, y)
 
-  unfold present(pieces) 5
+  unfold present(slices) 5
 }
 
 // Sending an update early leaves every pixel of the final picture as it was. Priority.next claims
@@ -121,7 +121,7 @@ pub proof fn a_piece_can_go_first(
   last = updates.size - 1
   if index == last {
     drawing_in_two_parts([piece] + updates[..index], present(slices), x, y)
-    pieces_draw_in_order(slices, x, y)
+    slices_draw_in_order(slices, x, y)
     overtaking_keeps_the_picture(updates[..index], piece, x, y)
   } else if origin(updates[last], x, y) is :before(from_x, from_y) {
     a_piece_can_go_first(updates[..last], index, piece, slices, from_x, from_y)

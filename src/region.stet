@@ -73,8 +73,8 @@ pub fn Region.remove(edit self, hole: Area) {
     if not area.overlaps(hole) { continue }
     @size -= 1
     @slots[index] = @slots[@size]
-    for piece in area.without(hole) {
-      if piece is some(rest) { @keep(rest) }
+    for slice in area.without(hole) {
+      if slice is some(rest) { @keep(rest) }
     }
   }
 }

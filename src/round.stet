@@ -245,7 +245,7 @@ pub fn Round.mark_sent(edit self, sent: Update) {
   if @turns.size == 0 { @clear() }
 }
 
-// Cuts a hole in a turn, and returns the index that follows its pieces. If there's no room for
+// Cuts a hole in a turn, and returns the index that follows its slices. If there's no room for
 // them, the turn is left whole, since its pixels mustn't be forgotten.
 fn Round.cut(edit self, index: Size, hole: Area) -> Size {
   require index < @turns.size
@@ -264,24 +264,24 @@ fn Round.cut(edit self, index: Size, hole: Area) -> Size {
   }
 
   turn = @turns.updates()[index]
-  pieces = turn.area.without(hole)
-  if pieces.count(piece => piece is not none) - 1 > @turns.room() { return index + 1 }
+  slices = turn.area.without(hole)
+  if slices.count(slice => slice is not none) - 1 > @turns.room() { return index + 1 }
   is_put_off = index < @put_off
   if is_put_off { @put_off -= 1 }
   @turns.remove(index)
   var next = index
-  for done, piece in pieces {
-    invariant next == index + pieces[..done].count(other => other is not none)
+  for done, slice in slices {
+    invariant next == index + slices[..done].count(other => other is not none)
     invariant @turns.size - next == before.size - index - 1 and @capacity() == (old self).capacity()
     invariant @turns.updates()[..index] == before[..index]
       and @turns.updates()[next..] == before[index + 1..]
     invariant every earlier in 0..done {
-      if pieces[earlier] is some(area) {
+      if slices[earlier] is some(area) {
         @turns.updates()[index..next].has(turn_for(area, turn.serial))
       }
     }
 
-    rest = piece else continue
+    rest = slice else continue
     @turns.insert(next, turn_for(rest, turn.serial))
     if is_put_off { @put_off += 1 }
     next += 1

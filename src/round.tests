@@ -9,7 +9,7 @@ test "a round is late once the serials have run out, until they start over" {
   expect round.count_draw() == 1 and not round.is_late()
 }
 
-test "a turn is left whole when there's no room for its pieces" {
+test "a turn is left whole when there's no room for its slices" {
   room = each(3, 4)
   square = Area { left: 0, top: 0, right: 3, bottom: 3 }
   var round = Round(room, 100), waiting = Lineup(1)

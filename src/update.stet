@@ -16,7 +16,7 @@ pub data Rows {
 
 pub type Paint = fill(Pixel) | block(Rows) | copy_from(Corner)
 
-// Draws are numbered from 1, starting over whenever nothing is waiting. An update's pieces keep its
+// Draws are numbered from 1, starting over whenever nothing is waiting. An update's slices keep its
 // number. A wider one would make an update a third larger, and drawing a tenth slower.
 pub type Serial = u32
 
@@ -80,15 +80,15 @@ pub fn Update.conflicts(self, other: Update) -> Bool {
   @area.overlaps(other.area) or @reads(other.area) or other.reads(@area)
 }
 
-// Returns updates that, in this order, draw all that this one does outside a hole. No pixels are
-// moved, since a block's pieces are slices of its rows.
+// Returns the slices that, in this order, draw all that this update does outside a hole. No pixels
+// are moved, since a block's slices share its rows.
 pub fn Update.without(self, hole: Area, is_remnant: Bool = false) -> [Update?; 4] {
   proved require @rows_end() <= 1 << 56
 
   claim is_cut(result, self, hole)
   claim pixel_bytes_of(present(result)) <= pixel_bytes_of([self])
-  claim every piece in result {
-    if piece is some(part) { part.is_part_of(self) and not part.area.overlaps(hole) }
+  claim every slice in result {
+    if slice is some(part) { part.is_part_of(self) and not part.area.overlaps(hole) }
   }
 
   claim if @paint is :block(_) {
@@ -100,7 +100,7 @@ pub fn Update.without(self, hole: Area, is_remnant: Bool = false) -> [Update?; 4
     }
   }
 
-  // No piece reads what an earlier one has drawn.
+  // No slice reads what an earlier one has drawn.
   claim every later in 1..4 {
     every earlier in 0..later {
       not (result[later] is some(reader)
@@ -109,46 +109,46 @@ pub fn Update.without(self, hole: Area, is_remnant: Bool = false) -> [Update?; 4
     }
   }
 
-  var pieces = @area.without(hole)
+  var areas = @area.without(hole)
 
   // A copy may overlap its own source, as in a scroll. Starting from the side that it moves toward
-  // keeps one piece from overwriting what the next has to read.
+  // keeps one slice from overwriting what the next has to read.
   if @paint is :copy_from(from) {
-    if from.y < @area.top { pieces.swap(0, 3) }
-    if from.x < @area.left { pieces.swap(1, 2) }
+    if from.y < @area.top { areas.swap(0, 3) }
+    if from.x < @area.left { areas.swap(1, 2) }
   }
 
-  parts = [
-    @slice(pieces[0], is_remnant),
-    @slice(pieces[1], is_remnant),
-    @slice(pieces[2], is_remnant),
-    @slice(pieces[3], is_remnant),
+  slices = [
+    @slice(areas[0], is_remnant),
+    @slice(areas[1], is_remnant),
+    @slice(areas[2], is_remnant),
+    @slice(areas[3], is_remnant),
   ]
 
-  proof pixel_bytes_add_up(parts)
-  parts
+  proof pixel_bytes_add_up(slices)
+  slices
 }
 
-fn Update.slice(self, piece: Area?, is_remnant: Bool) -> Update? {
-  require if piece is some(area) { @area.contains(area) }
+fn Update.slice(self, area: Area?, is_remnant: Bool) -> Update? {
+  require if area is some(inner) { @area.contains(inner) }
   proved require @rows_end() <= 1 << 56
 
-  claim (result is none) == (piece is none)
+  claim (result is none) == (area is none)
   claim if result is some(part) and @paint is :block(_) {
     part.paint is :block(rows) and rows.is_remnant == is_remnant
   }
 
-  claim pixel_bytes_in(result) == if @paint is :block(_) { 4 * pixels_in(piece) } else { 0 }
+  claim pixel_bytes_in(result) == if @paint is :block(_) { 4 * pixels_in(area) } else { 0 }
   claim if result is some(part) { part.is_part_of(self) }
   claim if result is some(part) {
-    piece == part.area and every x: Int {
+    area == part.area and every x: Int {
       every y: Int {
         if part.area.has(x, y) { origin(part, x, y) == origin(self, x, y) }
       }
     }
   }
 
-  @part(try piece, is_remnant)
+  @part(try area, is_remnant)
 }
 
 // Returns an update that draws what this one does on part of its area.
@@ -204,26 +204,26 @@ pub spec fn draw_alike(a: Update, a_buffer: [Pixel], b: Update, b_buffer: [Pixel
   }
 }
 
-// The pieces draw just what the update does outside the hole, and nothing inside it.
-pub spec fn is_cut(pieces: [Update?; 4], update: Update, hole: Area) -> Bool {
+// The slices draw just what the update does outside the hole, and nothing inside it.
+pub spec fn is_cut(slices: [Update?; 4], update: Update, hole: Area) -> Bool {
   every x: Int {
     every y: Int {
-      origin_after(pieces, x, y)
+      origin_after(slices, x, y)
         == if hole.has(x, y) { Origin.before(x, y) } else { origin(update, x, y) }
     }
   }
 }
 
-// Says what drawing the pieces in order does to one pixel. It follows a copy back from the last.
-pub spec fn origin_after(pieces: [Update?; 4], x: Int, y: Int) -> Origin {
+// Says what drawing the slices in order does to one pixel. It follows a copy back from the last.
+pub spec fn origin_after(slices: [Update?; 4], x: Int, y: Int) -> Origin {
   look_behind(
-    pieces[0],
-    look_behind(pieces[1], look_behind(pieces[2], look_behind(pieces[3], :before(x, y)))),
+    slices[0],
+    look_behind(slices[1], look_behind(slices[2], look_behind(slices[3], :before(x, y)))),
   )
 }
 
-spec fn look_behind(piece: Update?, so_far: Origin) -> Origin {
-  if piece is some(update) and so_far is :before(x, y) { origin(update, x, y) } else { so_far }
+spec fn look_behind(slice: Update?, so_far: Origin) -> Origin {
+  if slice is some(update) and so_far is :before(x, y) { origin(update, x, y) } else { so_far }
 }
 
 pub spec fn wire_size_of(updates: [Update]) -> Int { updates.sum(update => update.wire_size()) }
@@ -232,25 +232,25 @@ pub spec fn pixel_bytes_of(updates: [Update]) -> Int {
   wire_size_of(updates) - wire.header_size * updates.size
 }
 
-spec fn pixel_bytes_in(piece: Update?) -> Int {
-  if piece is some(update) { update.wire_size() - wire.header_size } else { 0 }
+spec fn pixel_bytes_in(slice: Update?) -> Int {
+  if slice is some(update) { update.wire_size() - wire.header_size } else { 0 }
 }
 
-proof fn pixel_bytes_add_up(pieces: [Update?; 4]) {
-  claim pixel_bytes_of(present(pieces))
-    == pixel_bytes_in(pieces[0])
-      + pixel_bytes_in(pieces[1])
-      + pixel_bytes_in(pieces[2])
-      + pixel_bytes_in(pieces[3])
+proof fn pixel_bytes_add_up(slices: [Update?; 4]) {
+  claim pixel_bytes_of(present(slices))
+    == pixel_bytes_in(slices[0])
+      + pixel_bytes_in(slices[1])
+      + pixel_bytes_in(slices[2])
+      + pixel_bytes_in(slices[3])
 
-  unfold present(pieces) 5
+  unfold present(slices) 5
 }
 
-pub spec fn present(pieces: [Update?]) -> [Update] {
-  claim result.size == pieces.count(piece => piece is not none)
+pub spec fn present(slices: [Update?]) -> [Update] {
+  claim result.size == slices.count(slice => slice is not none)
 
-  last = pieces.last() else return []
-  present(pieces[..pieces.size - 1]) + if last is some(piece) { [piece] } else { [] }
+  last = slices.last() else return []
+  present(slices[..slices.size - 1]) + if last is some(slice) { [slice] } else { [] }
 }
 
 // A part draws, reads and stores nothing that the whole doesn't.

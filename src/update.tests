@@ -23,7 +23,7 @@ fn draw(edit screen: Screen, update: Update, pool: [Pixel]) {
   }
 }
 
-test "an update's pieces draw what it does, around every hole and for a copy in every direction" {
+test "an update's slices draw what it does, around every hole and for a copy in every direction" {
   paint = each(
     Paint.fill(99),
     :block(Rows { start: 3, stride: 7 }),
@@ -38,8 +38,8 @@ test "an update's pieces draw what it does, around every hole and for a copy in 
     var whole = copy before, cut = copy before
     draw(edit whole, update, pool)
     whole.put(hole, before.pixels[Int(hole.top) * 8 + hole.left..], 8)
-    for piece in update.without(hole) {
-      if piece is some(part) { draw(edit cut, part, pool) }
+    for slice in update.without(hole) {
+      if slice is some(part) { draw(edit cut, part, pool) }
     }
 
     expect cut.pixels == whole.pixels

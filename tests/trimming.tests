@@ -103,7 +103,7 @@ test "so do slices that use up the spare slots partway through a trim" {
   expect viewer.screen.pixels == queue.source.pixels
 }
 
-test "the picture is right when copies cut an update into more pieces than a region holds" {
+test "the picture is right when copies cut an update into more slices than a region holds" {
   var queue = Queue(41, 42, roomy), viewer = Viewer(41, 42)
   queue.put(rect(0, 0, 41, 41), counting(1, 41 * 41))
   for n in 0..40 {
