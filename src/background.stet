@@ -105,26 +105,26 @@ pub fn Background.find_other(edit self, backlog: Backlog, round_serial: Serial) 
   proved require backlog.lineup.size <= @capacity()
 
   claim if result is some(found) { can_send(backlog.lineup, backlog.refresh.grid, found) }
-  claim if @area is some(hole) and has_free_outside(hole, backlog) {
-    result is some(found) and not hole.contains(found.area)
+  claim if @area is some(background) and has_free_outside(background, backlog) {
+    result is some(found) and not background.contains(found.area)
   }
 
-  hole = try @area
+  background = try @area
   (waiting, grid) = (backlog.lineup, backlog.refresh.grid)
-  if find_turn(edit @others, waiting, grid, hole) is some(next) {
-    return @find_straggler(waiting, grid, hole, next) else next
+  if find_turn(edit @others, waiting, grid, background) is some(next) {
+    return @find_straggler(waiting, grid, background, next) else next
   }
 
   if @has_news {
     @has_news = false
-    @others.begin_outside(hole, waiting)
-    if find_turn(edit @others, waiting, grid, hole) is some(next) { return next }
+    @others.begin_outside(background, waiting)
+    if find_turn(edit @others, waiting, grid, background) is some(next) { return next }
   }
 
   // What was held up may have been released since.
-  proof one_side_has_a_candidate(hole, backlog)
-  find_free_outside(waiting, grid, backlog.refresh.screen, hole)
-    else find_awaited(waiting, grid, hole, round_serial)
+  proof one_side_has_a_candidate(background, backlog)
+  find_free_outside(waiting, grid, backlog.refresh.screen, background)
+    else find_awaited(waiting, grid, background, round_serial)
 }
 
 // Finds what should go ahead of a turn that's outside the background, and counts it as sent. Such a
@@ -136,9 +136,9 @@ pub fn Background.find_ahead_of(edit self, turn: Pick, backlog: Backlog) -> Pick
     can_send(backlog.lineup, backlog.refresh.grid, found) and not @contains(found.area)
   }
 
-  hole = try @area
+  background = try @area
   (waiting, grid) = (backlog.lineup, backlog.refresh.grid)
-  if @outside_credit > 0 and @find_straggler(waiting, grid, hole, turn) is some(straggler) {
+  if @outside_credit > 0 and @find_straggler(waiting, grid, background, turn) is some(straggler) {
     @outside_credit -= straggler.outline(waiting).wire_size()
     return straggler
   }
@@ -152,19 +152,20 @@ fn Background.find_straggler(
   edit self,
   waiting: Lineup,
   grid: Grid,
-  hole: Area,
+  background: Area,
   turn: Pick,
 ) -> Pick? {
   proved require turn.index < waiting.size
 
   claim if result is some(found) {
-    can_send(waiting, grid, found) and not hole.contains(found.area)
+    can_send(waiting, grid, found) and not background.contains(found.area)
   }
 
   if not @has_news { return none }
   for _ in 0..pick.max_candidates {
-    straggler = @stragglers.find(waiting, grid, hole, waiting.updates()[turn.index]) else break
-    if find_free_outside(waiting, grid, straggler.area, hole) is some(free) { return free }
+    straggler =
+      @stragglers.find(waiting, grid, background, waiting.updates()[turn.index]) else break
+    if find_free_outside(waiting, grid, straggler.area, background) is some(free) { return free }
     @stragglers.pass(straggler)
   }
 
@@ -172,27 +173,29 @@ fn Background.find_straggler(
   none
 }
 
-// Finds something that an update outside a hole is waiting for. A new copy gets no such help: one
-// that mirrors a video is replaced with each frame, so the same pieces would go over and over.
-fn find_awaited(waiting: Lineup, grid: Grid, hole: Area, round_serial: Serial) -> Pick? {
+// Finds something that an update outside the background is waiting for. A new copy gets no such
+// help: one that mirrors a video is replaced with each frame, so the same pieces would go over and
+// over.
+fn find_awaited(waiting: Lineup, grid: Grid, background: Area, round_serial: Serial) -> Pick? {
   claim if result is some(found) { can_send(waiting, grid, found) }
 
   updates = waiting.updates()
-  painted = updates.find_where(update => not hole.contains(update.area) and update.source() is none)
+  painted =
+    updates.find_where(update => not background.contains(update.area) and update.source() is none)
   index = try (painted else updates.find_where(
-    update => not hole.contains(update.area) and update.serial <= round_serial
+    update => not background.contains(update.area) and update.serial <= round_serial
   ))
-  for side in updates[index].area.without(hole) {
+  for side in updates[index].area.without(background) {
     if side is some(part) { return find_first_step(waiting, grid, index, part) }
   }
 
   none
 }
 
-// Finds what can go first in the next turn that has any outside a hole.
-fn find_turn(edit round: Round, waiting: Lineup, grid: Grid, hole: Area) -> Pick? {
+// Finds what can go first in the next turn that has any outside the background.
+fn find_turn(edit round: Round, waiting: Lineup, grid: Grid, background: Area) -> Pick? {
   claim if result is some(found) {
-    can_send(waiting, grid, found) and not hole.contains(found.area)
+    can_send(waiting, grid, found) and not background.contains(found.area)
   }
 
   claim round.capacity() == (old round).capacity()
@@ -200,29 +203,31 @@ fn find_turn(edit round: Round, waiting: Lineup, grid: Grid, hole: Area) -> Pick
   while round.current() is some(area) {
     decreases round.turns_untried()
 
-    if find_free_outside(waiting, grid, area, hole) is some(free) { return free }
+    if find_free_outside(waiting, grid, area, background) is some(free) { return free }
     round.drop_current()
   }
 
   none
 }
 
-// Finds the oldest candidate that can go first, and draws on an area outside a hole.
-fn find_free_outside(waiting: Lineup, grid: Grid, area: Area, hole: Area) -> Pick? {
+// Finds the oldest candidate that can go first, and draws on an area outside the background.
+fn find_free_outside(waiting: Lineup, grid: Grid, area: Area, background: Area) -> Pick? {
   claim if result is some(found) {
-    can_send(waiting, grid, found) and not hole.contains(found.area)
+    can_send(waiting, grid, found) and not background.contains(found.area)
   }
 
   claim if result is none {
-    every side in area.without(hole) { not has_free_on(side, waiting, grid) }
+    every side in area.without(background) { not has_free_on(side, waiting, grid) }
   }
 
   var oldest: Pick? = none
-  for done, side in area.without(hole) {
+  for done, side in area.without(background) {
     invariant if oldest is some(found) {
-      can_send(waiting, grid, found) and not hole.contains(found.area)
+      can_send(waiting, grid, found) and not background.contains(found.area)
     } else {
-      every tried in 0..done { not has_free_on(area.without(hole)[tried], waiting, grid) }
+      every tried in 0..done {
+        not has_free_on(area.without(background)[tried], waiting, grid)
+      }
     }
 
     free = find_free(waiting, grid, side else continue) else continue
@@ -232,19 +237,19 @@ fn find_free_outside(waiting: Lineup, grid: Grid, area: Area, hole: Area) -> Pic
   oldest
 }
 
-// Whether one of the 16 oldest updates that aren't wholly inside a hole can go first.
-pub spec fn has_free_outside(hole: Area, backlog: Backlog) -> Bool {
-  any index in 0..backlog.lineup.size { is_free_outside(hole, backlog, index) }
+// Whether one of the 16 oldest updates that aren't wholly inside the background can go first.
+pub spec fn has_free_outside(background: Area, backlog: Backlog) -> Bool {
+  any index in 0..backlog.lineup.size { is_free_outside(background, backlog, index) }
 }
 
-spec fn is_free_outside(hole: Area, backlog: Backlog, index: Int) -> Bool {
+spec fn is_free_outside(background: Area, backlog: Backlog, index: Int) -> Bool {
   is_free(backlog.lineup, backlog.refresh.grid, index)
-    and not hole.contains(backlog.lineup.updates()[index].area)
-    and count_outside(hole, backlog.lineup.updates()[..index]) < 16
+    and not background.contains(backlog.lineup.updates()[index].area)
+    and count_outside(background, backlog.lineup.updates()[..index]) < 16
 }
 
-spec fn count_outside(hole: Area, updates: [Update]) -> Int {
-  updates.count(update => not hole.contains(update.area))
+spec fn count_outside(background: Area, updates: [Update]) -> Int {
+  updates.count(update => not background.contains(update.area))
 }
 
 spec fn has_free_on(side: Area?, waiting: Lineup, grid: Grid) -> Bool {
@@ -253,36 +258,36 @@ spec fn has_free_on(side: Area?, waiting: Lineup, grid: Grid) -> Bool {
   }
 }
 
-proof fn one_side_has_a_candidate(hole: Area, backlog: Backlog) {
-  spec sides = backlog.refresh.screen.without(hole)
+proof fn one_side_has_a_candidate(background: Area, backlog: Backlog) {
+  spec sides = backlog.refresh.screen.without(background)
 
   claim every index in 0..backlog.lineup.size {
-    if is_free_outside(hole, backlog, index) {
+    if is_free_outside(background, backlog, index) {
       any side in sides { has_free_on(side, backlog.lineup, backlog.refresh.grid) }
     }
   } by {
     updates = backlog.lineup.updates()
-    side = side_under(updates[index].area, backlog.refresh.screen, hole)
-    if sides[side] is some(area) { a_side_has_no_more(area, hole, updates[..index]) }
+    side = side_under(updates[index].area, backlog.refresh.screen, background)
+    if sides[side] is some(area) { a_side_has_no_more(area, background, updates[..index]) }
   }
 }
 
-// Which part of the screen around a hole an area overlaps, if it isn't inside the hole.
-spec fn side_under(area: Area, screen: Area, hole: Area) -> Int {
+// Which part of the screen around the background an area overlaps, if it isn't wholly inside.
+spec fn side_under(area: Area, screen: Area, background: Area) -> Int {
   claim 0 <= result < 4
-  claim if screen.contains(area) and not hole.contains(area) {
-    screen.without(hole)[result] is some(side) and side.overlaps(area)
+  claim if screen.contains(area) and not background.contains(area) {
+    screen.without(background)[result] is some(side) and side.overlaps(area)
   }
 
-  if area.top < hole.top { return 0 }
-  if area.bottom > hole.bottom { return 3 }
-  if area.left < hole.left { 1 } else { 2 }
+  if area.top < background.top { return 0 }
+  if area.bottom > background.bottom { return 3 }
+  if area.left < background.left { 1 } else { 2 }
 }
 
-proof fn a_side_has_no_more(side: Area, hole: Area, updates: [Update]) {
-  require not side.overlaps(hole)
+proof fn a_side_has_no_more(side: Area, background: Area, updates: [Update]) {
+  require not side.overlaps(background)
 
-  claim count_drawing_on(side, updates) <= count_outside(hole, updates)
+  claim count_drawing_on(side, updates) <= count_outside(background, updates)
 
-  if updates.size > 0 { a_side_has_no_more(side, hole, updates[1..]) }
+  if updates.size > 0 { a_side_has_no_more(side, background, updates[1..]) }
 }

@@ -91,10 +91,10 @@ pub fn Backlog.start_refresh(edit self) {
 }
 
 // Takes the tiles that are wholly inside an area out of the refresh.
-pub fn Backlog.spare(edit self, area: Area) {
+pub fn Backlog.drop_tiles_inside(edit self, area: Area) {
   proved require @refresh.screen.contains(area)
 
-  @refresh.spare(area)
+  @refresh.drop_tiles_inside(area)
 }
 
 pub fn Backlog.remove_tile(edit self, tile: Size) {
@@ -123,16 +123,14 @@ pub fn Backlog.add(edit self, update: Update, buffer: [Pixel], hold: Hold) -> Bo
 
   // Unless a copy reads from its area, the only others left that draw there are the copies that an
   // overdue area is waiting for.
-  claim if result
-      and is_unread(update.area, (old @lineup).updates())
-      and not update.reads(update.area) {
+  claim if result and is_unread(update.area, (old @lineup).updates()) and not update.is_scroll() {
     every later in 0..@lineup.size {
       every earlier in 0..later {
         if @lineup.updates()[earlier].area.overlaps(update.area)
             and @lineup.updates()[later].area.overlaps(update.area) {
           @lineup.updates()[earlier].paint is :copy_from(_)
             and hold.overdue is not none
-            and hold.keeps(@lineup.updates()[earlier])
+            and hold.keeps_overdue(@lineup.updates()[earlier])
         }
       }
     }
@@ -367,7 +365,7 @@ fn Backlog.place_for(self, update: Update, wanted: Size) -> Size {
 // places.
 fn Backlog.trim(edit self, newer: Update, hold: Hold) -> Size? {
   spec before = (old @lineup).updates()
-  spec is_unprotected = is_unread(newer.area, before) and not newer.reads(newer.area)
+  spec is_unprotected = is_unread(newer.area, before) and not newer.is_scroll()
 
   claim if result is not none and is_unprotected {
     is_cleared(newer, @lineup.updates(), 0, hold, @refresh)
@@ -410,11 +408,11 @@ fn Backlog.trim(edit self, newer: Update, hold: Hold) -> Size? {
     decreases end
 
     spec uncut = @lineup.updates()
-    proof unseen.past_updates_that_spare_it(@obsolete, uncut, index + 1, end, newer)
+    proof unseen.past_updates_that_dont_read_it(@obsolete, uncut, index + 1, end, newer)
     older = @lineup.updates()[index]
     is_left_whole = not older.area.overlaps(newer.area)
-      or hold.keeps_under(older, newer, @refresh)
-      or hold.spares(older, newer)
+      or hold.keeps_overdue_under(older, newer, @refresh)
+      or hold.keeps_under_scroll(older, newer)
 
     // What's freed inside `newer`'s area is cut by this loop.
     if freed.bounds is none { behind_freed = @lineup.size - index - 1 }
@@ -496,13 +494,13 @@ fn Backlog.release(
     end = index
     older = @lineup.updates()[index]
     part = older.area.overlap_with(bounds) else continue
-    if hold.keeps(older) { continue }
+    if hold.keeps_overdue(older) { continue }
     find_covered(
       @lineup,
       index,
       part,
       newer,
-      hold.spares(older, newer),
+      hold.keeps_under_scroll(older, newer),
       edit @obsolete,
       edit @unread,
     )
@@ -734,7 +732,9 @@ spec fn is_cleared(
   refresh: Refresh,
 ) -> Bool {
   0 <= from and every at in from..updates.size {
-    if updates[at].area.overlaps(newer.area) { hold.keeps_under(updates[at], newer, refresh) }
+    if updates[at].area.overlaps(newer.area) {
+      hold.keeps_overdue_under(updates[at], newer, refresh)
+    }
   }
 }
 

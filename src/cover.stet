@@ -23,13 +23,13 @@ pub fn Freed.add(edit self, update: Update, lost: Region, ignored: Area? = none)
 
 // Sets `covered` to the pixels in `part` of the update at `index` that are painted over before any
 // copy has read them. `newer` counts as the last update, and `unread` is scratch space. If `newer`
-// spares the update, so does each scroll on the way.
+// is a scroll that keeps the update, so does each scroll on the way.
 pub fn find_covered(
   waiting: Lineup,
   index: Size,
   part: Area,
   newer: Update,
-  is_spared: Bool,
+  is_kept_under_scrolls: Bool,
   edit covered: Region,
   edit unread: Region,
 ) {
@@ -56,13 +56,13 @@ pub fn find_covered(
     decreases waiting.size - next
 
     spec covered_so_far = covered
-    pass(waiting.updates()[at], is_spared, edit covered, edit unread)
+    pass(waiting.updates()[at], is_kept_under_scrolls, edit covered, edit unread)
     proof unseen.past_what_hides_it(covered, covered_so_far, later, at - index - 1, newer)
     next = at + 1
   }
 
   spec was_covered = covered
-  pass(newer, is_spared, edit covered, edit unread)
+  pass(newer, is_kept_under_scrolls, edit covered, edit unread)
   proof unseen.past_what_hides_it(covered, was_covered, later, later.size, newer)
 
   // Several holes would leave seams between the slices, and each copy in a chain would pass on its
@@ -71,7 +71,7 @@ pub fn find_covered(
 }
 
 // Settles the pixels that the next update reads or paints over.
-fn pass(later: Update, is_spared: Bool, edit covered: Region, edit unread: Region) {
+fn pass(later: Update, is_kept_under_scrolls: Bool, edit covered: Region, edit unread: Region) {
   claim every x: Int {
     every y: Int {
       if covered.has(x, y) {
@@ -91,7 +91,7 @@ fn pass(later: Update, is_spared: Bool, edit covered: Region, edit unread: Regio
   }
 
   if later.source() is some(source) { unread.remove(source) }
-  if not (is_spared and later.reads(later.area)) {
+  if not (is_kept_under_scrolls and later.is_scroll()) {
     for area in unread.areas() {
       if area.overlap_with(later.area) is some(hidden) { covered.add(hidden) }
     }

@@ -20,7 +20,7 @@ pub data Overdue {
 pub data Hold { round_serial: Serial = 0, overdue: Overdue? = none }
 
 // Whether an update is a copy that an overdue area is waiting for.
-pub fn Hold.keeps(self, update: Update) -> Bool {
+pub fn Hold.keeps_overdue(self, update: Update) -> Bool {
   update.paint is :copy_from(_)
     and @overdue is some(overdue)
     and overdue.patience > 0
@@ -28,18 +28,18 @@ pub fn Hold.keeps(self, update: Update) -> Bool {
     and update.area.overlaps(overdue.area)
 }
 
-// Whether it stays under `newer`, which may be the next copy, or clear the way for that. Anything
-// else may be a key, which mustn't wait for what it covers.
-pub fn Hold.keeps_under(self, older: Update, newer: Update, refresh: Refresh) -> Bool {
-  @keeps(older)
+// Whether such a copy stays under `newer`, which may be the next copy, or clear the way for that.
+// Anything else may be a key, which mustn't wait for what it covers.
+pub fn Hold.keeps_overdue_under(self, older: Update, newer: Update, refresh: Refresh) -> Bool {
+  @keeps_overdue(older)
     and (newer.paint is :copy_from(_)
       or (newer.area.contains(older.area) and not refresh.is_within_piece_size(newer.area)))
 }
 
 // Whether `newer` is a scroll that leaves `older` whole, as it does the copies from before this
 // round.
-pub fn Hold.spares(self, older: Update, newer: Update) -> Bool {
-  older.paint is :copy_from(_) and newer.reads(newer.area) and older.serial <= @round_serial
+pub fn Hold.keeps_under_scroll(self, older: Update, newer: Update) -> Bool {
+  older.paint is :copy_from(_) and newer.is_scroll() and older.serial <= @round_serial
 }
 
 // Returns the overdue area once its patience has run out. From then on, it gets pixels in place of

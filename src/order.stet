@@ -53,14 +53,14 @@ pub fn Priority.next(edit self, backlog: Backlog) -> Choice {
 
   // While the rest has some of its head start, nothing inside the background goes before one of the
   // 16 oldest outside that can go first, except for a refresh or the pointer's area.
-  claim if @background.area is some(hole)
+  claim if @background.area is some(background)
       and (old @background).has_credit()
-      and has_free_outside(hole, backlog)
+      and has_free_outside(background, backlog)
       and not backlog.refresh.is_due()
       and not (@near is some(near)
         and old @lead < @max_lead
         and count_drawing_on(near, waiting.updates()) > 0) {
-    not hole.contains(result.outline(backlog).area)
+    not background.contains(result.outline(backlog).area)
   }
 
   claim @round.capacity() == (old @round).capacity()
@@ -93,7 +93,8 @@ pub fn Priority.next(edit self, backlog: Backlog) -> Choice {
   area = turn.outline(backlog).area
   is_refreshing = backlog.refresh.is_due()
   gives_way = not is_refreshing and @background.gives_way(area, backlog.lineup)
-  is_outside = not is_refreshing and @background.area is some(hole) and not hole.contains(area)
+  is_outside =
+    not is_refreshing and @background.area is some(background) and not background.contains(area)
   is_overruled = (gives_way or is_outside)
     and favored is some(near)
     and backlog.lineup.find_drawing_on(near, 0) is not none

@@ -99,8 +99,8 @@ fn Refresh.set(edit self, tile: Size, is_waiting: Bool) {
   @bytes += if is_waiting { size } else { -size }
 }
 
-// Removes the tiles that are wholly inside an area.
-pub fn Refresh.spare(edit self, area: Area) {
+// Drops the waiting tiles that a draw wholly covers.
+pub fn Refresh.drop_tiles_inside(edit self, area: Area) {
   proved require @screen.contains(area)
 
   claim @is_waiting.size == old @is_waiting.size and @bytes <= old @bytes

@@ -7,7 +7,7 @@ fn random_area(edit rng: random.Rng) -> Area {
     else panic("a random rectangle is on the screen")
 }
 
-test "a refresh holds, spares and finds what a plain list of tiles does" (seed: u32) {
+test "a refresh holds, drops and finds what a plain list of tiles does" (seed: u32) {
   screen = Area { left: 0, top: 0, right: 11, bottom: 7 }
   grid = Grid(screen, each(17, 37, 77, 1000))
   var rng = random.new(seed), refresh = Refresh(screen, grid), plain = List<Area>()
@@ -19,7 +19,7 @@ test "a refresh holds, spares and finds what a plain list of tiles does" (seed: 
     }
 
     cover = random_area(edit rng)
-    refresh.spare(cover)
+    refresh.drop_tiles_inside(cover)
     plain.retain(tile => not cover.contains(tile))
     expect refresh.bytes == plain.sum(tile => 13 + 4 * tile.pixel_count())
     wanted = random_area(edit rng)

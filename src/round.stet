@@ -90,13 +90,13 @@ pub fn Round.begin(edit self, waiting: Lineup) {
   @renew()
 }
 
-// Replaces the turns that are left by one for each update that isn't wholly inside a hole.
-pub fn Round.begin_outside(edit self, hole: Area, waiting: Lineup) {
+// Replaces the turns that are left by one for each update that isn't wholly inside the background.
+pub fn Round.begin_outside(edit self, background: Area, waiting: Lineup) {
   proved require waiting.size <= @capacity()
 
   @clear()
   for update in waiting.updates() {
-    if hole.contains(update.area) { continue }
+    if background.contains(update.area) { continue }
     @turns.insert(@turns.size, turn_for(update.area, update.serial))
   }
 }

@@ -45,7 +45,7 @@ pub fn Stragglers.find(
   edit self,
   waiting: Lineup,
   grid: Grid,
-  hole: Area,
+  background: Area,
   picture: Update,
 ) -> Update? {
   // Pixels that may stand in for a copy give way to later updates too, as the copy would have.
@@ -61,7 +61,9 @@ pub fn Stragglers.find(
   var oldest: Update? = none
   for update in waiting.updates() {
     if not (@passed < update.serial <= serial) or update.serial == picture.serial { continue }
-    if grid.cuts(update) or hole.contains(update.area) or update.reads(hole) { continue }
+    if grid.cuts(update) or background.contains(update.area) or update.reads(background) {
+      continue
+    }
 
     // One that has waited through a frame will do. Ahead of a large picture, the oldest goes, since
     // the rest may be another video's blocks.

@@ -92,7 +92,7 @@ fn Sweep.go_on(edit self, first: Size, edit round: Round, backlog: Backlog) -> C
     if refresh.is_waiting[tile] { return :tile(tile) }
     if @is_forced { continue }
 
-    // A draw that spared the tile has to be sent now, since the next refresh would drop it.
+    // A draw that dropped the tile has to be sent now, since the next refresh would replace it.
     if round.find_turn(backlog.lineup, refresh.grid) is some(pick) { return :queued(pick) }
   }
 

@@ -23,7 +23,7 @@ pub proof fn past_one_more(
   at: Int,
   newer: Update,
 ) {
-  require 0 <= at < updates.size and spares(region, updates[at])
+  require 0 <= at < updates.size and reads_none_of(updates[at], region)
   require is_unseen(behind, updates[at + 1..], newer)
   require every x: Int {
     every y: Int {
@@ -46,7 +46,7 @@ pub proof fn past_one_more(
   }
 }
 
-pub proof fn past_updates_that_spare_it(
+pub proof fn past_updates_that_dont_read_it(
   region: Region,
   updates: [Update],
   from: Int,
@@ -54,13 +54,13 @@ pub proof fn past_updates_that_spare_it(
   newer: Update,
 ) {
   require 0 <= from <= to <= updates.size and is_unseen(region, updates[to..], newer)
-  require every at in from..to { spares(region, updates[at]) }
+  require every at in from..to { reads_none_of(updates[at], region) }
 
   claim is_unseen(region, updates[from..], newer)
 
   if from < to {
     past_one_more(region, region, updates, to - 1, newer)
-    past_updates_that_spare_it(region, updates, from, to - 1, newer)
+    past_updates_that_dont_read_it(region, updates, from, to - 1, newer)
   }
 }
 
@@ -146,7 +146,6 @@ pub proof fn changes_dont_show(
   }
 }
 
-// Whether the region leaves out all that an update reads.
-spec fn spares(region: Region, update: Update) -> Bool {
+spec fn reads_none_of(update: Update, region: Region) -> Bool {
   if update.source() is some(source) { region.avoids(source) } else { true }
 }

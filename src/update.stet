@@ -73,6 +73,9 @@ pub fn Update.reads(self, area: Area) -> Bool {
   @source() is some(source) and source.overlaps(area)
 }
 
+// A scroll is a copy that overlaps its own source.
+pub fn Update.is_scroll(self) -> Bool { @reads(@area) }
+
 pub fn Update.touches(self, area: Area) -> Bool { @area.overlaps(area) or @reads(area) }
 
 // Whether the picture may depend on which of the two is drawn first.

@@ -165,7 +165,7 @@ fn play_with_refreshes(seed: u32, has_background: Bool) {
   }
 }
 
-test "nor when every refresh is spared, by frames that each add only a column to what's been sent" {
+test "nor when every refresh is dropped, by frames that each add only a column to what's been sent" {
   pointer = each(none, some(Point { x: 0, y: 0 }))
   is_refreshed = each(false, true)
   var session = Session(400, 2, Options { max_bytes: 4000, piece_size: 1613 }, pointer)

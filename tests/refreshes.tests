@@ -35,7 +35,7 @@ test "a refresh that fits goes whole" {
   expect wired.finish() == [rect(0, 0, 8, 8)] and wired.stream[0] == 4
 }
 
-test "a fill of the whole screen spares all of a refresh, every time" {
+test "a fill of the whole screen drops all of a refresh, every time" {
   var wired = Wired()
   for color in 1..4 {
     wired.queue.refresh()
@@ -46,13 +46,13 @@ test "a fill of the whole screen spares all of a refresh, every time" {
   _ = wired.finish()
 }
 
-test "a draw spares just the pieces that it wholly covers" {
+test "a draw drops just the pieces that it wholly covers" {
   cover = rect(1, 1, 5, 4)
   var wired = refreshing()
   wired.queue.fill(cover, 7)
   expect wired.queue.unsent_bytes() == 14 * 29 + 13
 
-  // The fill takes the turn of the first piece that it spared.
+  // The fill takes the turn of the first piece that it dropped.
   tiles = List.filled_by(16, tile)
   expect wired.finish() == tiles[..5] + [cover] + tiles[7..]
 }
@@ -110,7 +110,7 @@ test "another refresh goes on from where the first had got to" {
   expect wired.finish() == List.filled_by(36, n => tile(n % 16))
 }
 
-test "a piece keeps its turn if a draw spares it after each refresh" {
+test "a piece keeps its turn if a draw drops it after each refresh" {
   height = each(6, 8)
   var wired = refreshing()
   for _ in 0..16 {
@@ -133,7 +133,7 @@ test "the pieces near the pointer take turns, however often a refresh is due" {
   expect wired.finish()[..6] == [5, 6, 9, 10, 5, 6].map(tile)
 }
 
-test "no draw spares the refresh that ends a late round, and it ends though drawing goes on" {
+test "no draw drops the refresh that ends a late round, and it ends though drawing goes on" {
   whole = rect(0, 0, 400, 2)
   var wired = Wired(Options { max_bytes: 4000, piece_size: 1613 }, 400, 2), columns = 0
 
