@@ -8,8 +8,8 @@ import ./lineup { Lineup }
 import ./pick {
   Pick, can_send, count_drawing_on, find_first_step, find_free, is_candidate, is_free,
 }
-import ./round { Round }
 import ./stragglers { Stragglers }
+import ./turns { Turns }
 import ./update { Serial, Update }
 import ./wire
 
@@ -21,10 +21,10 @@ pub type Background {
   credit: Int = Int.max_value(),
 
   // What's outside takes turns, or a busy area there would get all that the background gives up.
-  // Only this round's turns are used, and one that's held up is dropped.
-  others: Round,
+  // A turn that's held up is dropped.
+  outside_turns: Turns,
 
-  // Whether something may be waiting outside that wasn't when that round began.
+  // Whether something may be waiting outside that wasn't when those turns were given.
   has_news: Bool = false,
   stragglers: Stragglers = Stragglers(),
 
@@ -33,8 +33,11 @@ pub type Background {
 }
   claim every method { @capacity() == (old self).capacity() }
 
-pub fn Background.new(capacity: Size) -> Background { Background { others: Round(capacity, 0) } }
-pub spec fn Background.capacity(self) -> Int { @others.capacity() }
+pub fn Background.new(capacity: Size) -> Background {
+  Background { outside_turns: Turns(capacity) }
+}
+
+pub spec fn Background.capacity(self) -> Int { @outside_turns.capacity() }
 pub spec fn Background.has_credit(self) -> Bool { @credit > 0 }
 
 pub fn Background.move_to(edit self, area: Area?) {
@@ -51,12 +54,12 @@ pub fn Background.count_draw(edit self, drawn: Area, serial: Serial) {
 pub fn Background.count_copy_as_pixels(edit self) { @stragglers.count_copy_as_pixels() }
 
 pub fn Background.count_refresh(edit self) {
-  @others.clear()
+  @outside_turns.clear()
   @stragglers = Stragglers()
 }
 
 pub fn Background.mark_sent(edit self, sent: Update) {
-  if not @others.is_over() { @others.mark_sent(sent) }
+  if not @outside_turns.is_empty() { @outside_turns.mark_sent(sent) }
 }
 
 // Call this when nothing is waiting.
@@ -111,14 +114,14 @@ pub fn Background.find_other(edit self, backlog: Backlog, round_serial: Serial) 
 
   background = try @area
   (waiting, grid) = (backlog.lineup, backlog.refresh.grid)
-  if find_turn(edit @others, waiting, grid, background) is some(next) {
+  if find_turn(edit @outside_turns, waiting, grid, background) is some(next) {
     return @find_straggler(waiting, grid, background, next) else next
   }
 
   if @has_news {
     @has_news = false
-    @others.begin_outside(background, waiting)
-    if find_turn(edit @others, waiting, grid, background) is some(next) { return next }
+    @outside_turns.give_outside(background, waiting)
+    if find_turn(edit @outside_turns, waiting, grid, background) is some(next) { return next }
   }
 
   // What was held up may have been released since.
@@ -193,18 +196,18 @@ fn find_awaited(waiting: Lineup, grid: Grid, background: Area, round_serial: Ser
 }
 
 // Finds what can go first in the next turn that has any outside the background.
-fn find_turn(edit round: Round, waiting: Lineup, grid: Grid, background: Area) -> Pick? {
+fn find_turn(edit turns: Turns, waiting: Lineup, grid: Grid, background: Area) -> Pick? {
   claim if result is some(found) {
     can_send(waiting, grid, found) and not background.contains(found.area)
   }
 
-  claim round.capacity() == (old round).capacity()
+  claim turns.capacity() == (old turns).capacity()
 
-  while round.current() is some(area) {
-    decreases round.turns_untried()
+  while turns.current() is some(area) {
+    decreases turns.count_untried()
 
     if find_free_outside(waiting, grid, area, background) is some(free) { return free }
-    round.drop_current()
+    turns.drop_current()
   }
 
   none

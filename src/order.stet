@@ -6,9 +6,10 @@ import ./backlog { Backlog, Limit }
 import ./pick { can_send, count_drawing_on, find_first_step, is_free }
 import ./region { Region }
 import ./relief { Relief }
-import ./round { Round, is_drawn, serves }
+import ./round { Round, is_drawn }
 import ./search { Search }
 import ./sweep { Choice, Sweep, is_allowed }
+import ./turns { serves }
 import ./update { Serial, Update }
 
 // Gives each part of the screen its turn. It favors the area near the pointer, and then what's
@@ -74,7 +75,7 @@ pub fn Priority.next(edit self, backlog: Backlog) -> Choice {
       every y: Int {
         every serial: Serial {
           if is_due(old @round, waiting.updates(), x, y, serial) {
-            @round.owes(x, y, serial) or serves(result.outline(backlog), x, y, serial)
+            @round.turns.owes(x, y, serial) or serves(result.outline(backlog), x, y, serial)
           }
         }
       }
@@ -173,7 +174,7 @@ fn find_turn(edit round: Round, backlog: Backlog) -> Choice {
   claim every x: Int {
     every y: Int {
       every serial: Serial {
-        if is_due(old round, waiting.updates(), x, y, serial) { round.owes(x, y, serial) }
+        if is_due(old round, waiting.updates(), x, y, serial) { round.turns.owes(x, y, serial) }
       }
     }
   }
@@ -273,7 +274,10 @@ fn find_any(backlog: Backlog, area: Area, edit search: Search) -> Choice? {
 // Whether a pixel of a draw has a turn to come, in this round or the one that's about to begin. It
 // needs none if nothing is waiting to draw there.
 spec fn is_due(round: Round, waiting: [Update], x: Int, y: Int, serial: Serial) -> Bool {
-  if round.turns_left() > 0 { return round.owes(x, y, serial) and is_drawn(waiting, x, y) }
+  if not round.is_over() {
+    return round.turns.owes(x, y, serial) and is_drawn(waiting, x, y)
+  }
+
   any update in waiting { update.area.has(x, y) and update.serial == serial }
 }
 
