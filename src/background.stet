@@ -114,14 +114,14 @@ pub fn Background.find_other(edit self, backlog: Backlog, round_serial: Serial) 
 
   background = try @area
   (waiting, grid) = (backlog.lineup, backlog.refresh.grid)
-  if find_turn(edit @outside_turns, waiting, grid, background) is some(next) {
+  if next_outside(edit @outside_turns, waiting, grid, background) is some(next) {
     return @find_straggler(waiting, grid, background, next) else next
   }
 
   if @has_news {
     @has_news = false
     @outside_turns.give_outside(background, waiting)
-    if find_turn(edit @outside_turns, waiting, grid, background) is some(next) { return next }
+    if next_outside(edit @outside_turns, waiting, grid, background) is some(next) { return next }
   }
 
   // What was held up may have been released since.
@@ -196,7 +196,7 @@ fn find_awaited(waiting: Lineup, grid: Grid, background: Area, round_serial: Ser
 }
 
 // Finds what can go first in the next turn that has any outside the background.
-fn find_turn(edit turns: Turns, waiting: Lineup, grid: Grid, background: Area) -> Pick? {
+fn next_outside(edit turns: Turns, waiting: Lineup, grid: Grid, background: Area) -> Pick? {
   claim if result is some(found) {
     can_send(waiting, grid, found) and not background.contains(found.area)
   }

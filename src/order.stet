@@ -6,7 +6,7 @@ import ./backlog { Backlog, Limit }
 import ./pick { can_send, count_drawing_on, find_first_step, is_free }
 import ./region { Region }
 import ./relief { Relief }
-import ./round { Round, is_drawn }
+import ./round { Round, is_due }
 import ./search { Search }
 import ./sweep { Choice, Sweep, is_allowed }
 import ./turns { serves }
@@ -82,11 +82,7 @@ pub fn Priority.next(edit self, backlog: Backlog) -> Choice {
     }
   }
 
-  // The last resort waits for nothing.
-  relieved = if @sweep.is_forced { none } else { @relief.find_turn(backlog) }
-  turn = relieved.map(pick => Choice.queued(pick))
-    else @sweep.find_turn(edit @round, backlog)
-    else find_turn(edit @round, backlog)
+  turn = @find_turn(backlog)
   favored = if @lead < @max_lead { @near } else { none }
 
   // The background gives up its turn, and one that's outside lets a straggler go first, unless the
@@ -137,6 +133,30 @@ pub fn Priority.next(edit self, backlog: Backlog) -> Choice {
   chosen
 }
 
+// Finds whose turn it is. A refresh sweeps the screen, and otherwise sending goes in rounds.
+fn Priority.find_turn(edit self, backlog: Backlog) -> Choice {
+  proved require not backlog.is_empty() or backlog.refresh.is_due()
+  proved require backlog.lineup.capacity() <= @round.capacity()
+
+  claim is_allowed(result, backlog) and @round.capacity() == (old @round).capacity()
+  claim if (old @sweep).tile is none and not backlog.refresh.is_due() {
+    @sweep.tile is none and every x: Int {
+      every y: Int {
+        every serial: Serial {
+          if is_due(old @round, backlog.lineup.updates(), x, y, serial) {
+            @round.turns.owes(x, y, serial)
+          }
+        }
+      }
+    }
+  }
+
+  // The last resort waits for nothing.
+  if not @sweep.is_last_resort and @relief.make_room(backlog) is some(pick) { return :queued(pick) }
+  @sweep.next_choice(edit @round, backlog)
+    else :queued(@round.go_on_or_begin(backlog.lineup, backlog.refresh.grid))
+}
+
 pub fn Priority.count_draw(edit self, drawn: Area) -> Serial {
   serial = @round.count_draw()
   @background.count_draw(drawn, serial)
@@ -150,7 +170,7 @@ pub fn Priority.count_refresh(edit self, is_asked_for: Bool) {
   @background.count_refresh()
   if @round.is_late() {
     @round.start_over()
-    @sweep.force()
+    @sweep.make_last_resort()
   }
 }
 
@@ -162,26 +182,6 @@ pub fn Priority.start_over(edit self) {
   @relief = Relief {}
   @round.start_over()
   @sweep = Sweep()
-}
-
-// Finds the update whose turn it is, in this round or a new one.
-fn find_turn(edit round: Round, backlog: Backlog) -> Choice {
-  spec waiting = backlog.lineup
-
-  proved require 0 < waiting.size <= round.capacity()
-
-  claim is_allowed(result, backlog) and round.capacity() == (old round).capacity()
-  claim every x: Int {
-    every y: Int {
-      every serial: Serial {
-        if is_due(old round, waiting.updates(), x, y, serial) { round.turns.owes(x, y, serial) }
-      }
-    }
-  }
-
-  if round.find_turn(backlog.lineup, backlog.refresh.grid) is some(turn) { return :queued(turn) }
-  round.begin(backlog.lineup)
-  :queued(pick.oldest(backlog.lineup, backlog.refresh.grid))
 }
 
 // Returns `turn` if that's near the pointer, or nothing is. Otherwise it returns the oldest
@@ -269,16 +269,6 @@ fn find_any(backlog: Backlog, area: Area, edit search: Search) -> Choice? {
   }
 
   :tile(try backlog.refresh.find_in(area))
-}
-
-// Whether a pixel of a draw has a turn to come, in this round or the one that's about to begin. It
-// needs none if nothing is waiting to draw there.
-spec fn is_due(round: Round, waiting: [Update], x: Int, y: Int, serial: Serial) -> Bool {
-  if not round.is_over() {
-    return round.turns.owes(x, y, serial) and is_drawn(waiting, x, y)
-  }
-
-  any update in waiting { update.area.has(x, y) and update.serial == serial }
 }
 
 // If any update near the pointer can go first, what's chosen is near the pointer.

@@ -421,7 +421,10 @@ fn Queue.draw(edit self, update: Update, pixels: [Pixel] = [], stride: Size = 0)
 
   // If draws could drop the last resort's tiles, they could hold those up as well. A copy in parts
   // has left some of its area to them.
-  if not @priority.sweep.is_forced and not is_in_parts { @backlog.drop_tiles_inside(update.area) }
+  if not @priority.sweep.is_last_resort and not is_in_parts {
+    @backlog.drop_tiles_inside(update.area)
+  }
+
   @is_refresh_due = @backlog.refresh.is_due()
   if @priority.round.hold.starved() is some(starved) { @keep_clear(starved, queued) }
 }

@@ -28,7 +28,7 @@ pub fn Relief.count_tile(edit self, bytes: Size, backlog: Backlog) {
 }
 
 // Gives the oldest update a turn during a refresh, if the backlog is more than half full.
-pub fn Relief.find_turn(edit self, backlog: Backlog) -> Pick? {
+pub fn Relief.make_room(edit self, backlog: Backlog) -> Pick? {
   claim if result is some(found) {
     backlog.refresh.is_due() and can_send(backlog.lineup, backlog.refresh.grid, found)
   }

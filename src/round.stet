@@ -48,7 +48,7 @@ pub fn Round.count_draw(edit self) -> Serial {
   @last_serial
 }
 
-pub fn Round.begin(edit self, waiting: Lineup) {
+fn Round.begin(edit self, waiting: Lineup) {
   proved require @is_over() and waiting.size <= @capacity()
 
   // Every update that's waiting gets a turn.
@@ -78,9 +78,27 @@ pub fn Round.renew(edit self) {
   if not @is_late() { @bytes_left = @max_bytes }
 }
 
+// Finds the update whose turn it is, in this round or a new one.
+pub fn Round.go_on_or_begin(edit self, waiting: Lineup, grid: Grid) -> Pick {
+  proved require 0 < waiting.size <= @capacity()
+
+  claim can_send(waiting, grid, result)
+  claim every x: Int {
+    every y: Int {
+      every serial: Serial {
+        if is_due(old self, waiting.updates(), x, y, serial) { @turns.owes(x, y, serial) }
+      }
+    }
+  }
+
+  if @next_pick(waiting, grid) is some(next) { return next }
+  @begin(waiting)
+  pick.oldest(waiting, grid)
+}
+
 // Finds the update whose turn it is, or none if the round is over. A turn is put off if what's
 // there has to wait. When only those are left, what they're waiting for is sent.
-pub fn Round.find_turn(edit self, waiting: Lineup, grid: Grid) -> Pick? {
+pub fn Round.next_pick(edit self, waiting: Lineup, grid: Grid) -> Pick? {
   claim if result is some(found) { can_send(waiting, grid, found) } else { @is_over() }
   claim if (old self).is_over() { result is none }
   claim every x: Int {
@@ -174,7 +192,17 @@ pub fn Round.mark_sent(edit self, sent: Update) {
   if @is_over() { @hold.overdue = none }
 }
 
-pub spec fn is_drawn(updates: [Update], x: Int, y: Int) -> Bool {
+// Whether a pixel of a draw has a turn to come, in this round or the one that's about to begin. It
+// needs none if nothing is waiting to draw there.
+pub spec fn is_due(round: Round, waiting: [Update], x: Int, y: Int, serial: Serial) -> Bool {
+  if not round.is_over() {
+    return round.turns.owes(x, y, serial) and is_drawn(waiting, x, y)
+  }
+
+  any update in waiting { update.area.has(x, y) and update.serial == serial }
+}
+
+spec fn is_drawn(updates: [Update], x: Int, y: Int) -> Bool {
   any update in updates { update.area.has(x, y) }
 }
 

@@ -41,18 +41,18 @@ pub type Sweep {
   serial: Serial = 0,
 
   // Whether it's the last resort, which sends every tile from the source and waits for nothing.
-  pub readonly is_forced: Bool = false,
+  pub readonly is_last_resort: Bool = false,
 }
 
 pub fn Sweep.new() -> Sweep { Sweep {} }
 
 // Makes the refresh that's due the last resort, with a sweep of its own.
-pub fn Sweep.force(edit self) {
-  if not @is_forced { self = Sweep { is_forced: true } }
+pub fn Sweep.make_last_resort(edit self) {
+  if not @is_last_resort { self = Sweep { is_last_resort: true } }
 }
 
 // Returns none if no sweep is under way and no refresh is due.
-pub fn Sweep.find_turn(edit self, edit round: Round, backlog: Backlog) -> Choice? {
+pub fn Sweep.next_choice(edit self, edit round: Round, backlog: Backlog) -> Choice? {
   proved require round.capacity() > 0
 
   claim if result is some(turn) { is_allowed(turn, backlog) } else { not backlog.refresh.is_due() }
@@ -90,10 +90,10 @@ fn Sweep.go_on(edit self, first: Size, edit round: Round, backlog: Backlog) -> C
     if tile > first { round.begin_with(refresh.area_of(tile), @serial) }
     if round.is_over() { continue }
     if refresh.is_waiting[tile] { return :tile(tile) }
-    if @is_forced { continue }
+    if @is_last_resort { continue }
 
     // A draw that dropped the tile has to be sent now, since the next refresh would replace it.
-    if round.find_turn(backlog.lineup, refresh.grid) is some(pick) { return :queued(pick) }
+    if round.next_pick(backlog.lineup, refresh.grid) is some(pick) { return :queued(pick) }
   }
 
   self = Sweep()
