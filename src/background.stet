@@ -8,6 +8,7 @@ import ./lineup { Lineup }
 import ./pick {
   Pick, can_send, count_drawing_on, find_first_step, find_free, is_candidate, is_free,
 }
+import ./share { Share }
 import ./stragglers { Stragglers }
 import ./turns { Turns }
 import ./update { Serial, Update }
@@ -16,9 +17,8 @@ import ./wire
 pub type Background {
   pub readonly area: Area? = none,
 
-  // How many more bytes may move ahead before the background gets its turn. It's cut down to the
-  // head start as it's used, since that depends on the area.
-  credit: Int = Int.max_value(),
+  // What's outside spends this when it moves ahead of the background.
+  outside_share: Share = Share(0),
 
   // What's outside takes turns, or a busy area there would get all that the background gives up.
   // A turn that's held up is dropped.
@@ -28,8 +28,9 @@ pub type Background {
   has_news: Bool = false,
   stragglers: Stragglers = Stragglers(),
 
-  // How many more bytes may move ahead of the turns that are outside. Only those turns add to it.
-  outside_credit: Int = 1,
+  // Stragglers spend this when they move ahead of a turn that's outside. The smallest head start
+  // lets just one go first.
+  straggler_share: Share = Share(1),
 }
   claim every method { @capacity() == (old self).capacity() }
 
@@ -38,12 +39,27 @@ pub fn Background.new(capacity: Size) -> Background {
 }
 
 pub spec fn Background.capacity(self) -> Int { @outside_turns.capacity() }
-pub spec fn Background.has_credit(self) -> Bool { @credit > 0 }
+pub fn Background.has_credit(self) -> Bool { @outside_share.has_credit() }
 
-pub fn Background.move_to(edit self, area: Area?) {
+pub fn Background.move_to(edit self, area: Area?, backlog: Backlog) {
+  proved require if area is some(background) { backlog.refresh.screen.contains(background) }
+
   if area != @area { @stragglers = Stragglers() }
+  if area is some(background) {
+    @outside_share.resize(head_start_outside(background, backlog))
+  }
+
   @area = area
   @has_news = true
+}
+
+// It's enough for one picture of all that's outside. With that, a round still has time to share the
+// link for the whole background.
+fn head_start_outside(background: Area, backlog: Backlog) -> Size {
+  proved require backlog.refresh.screen.contains(background)
+
+  inside = wire.pixel_size * background.pixel_count()
+  min(wire.size_with_pixels(backlog.refresh.screen) - inside, backlog.max_bytes)
 }
 
 pub fn Background.count_draw(edit self, drawn: Area, serial: Serial) {
@@ -64,8 +80,8 @@ pub fn Background.mark_sent(edit self, sent: Update) {
 
 // Call this when nothing is waiting.
 pub fn Background.start_over(edit self) {
-  @credit = Int.max_value()
-  @outside_credit = 1
+  @outside_share.renew()
+  @straggler_share.renew()
   @count_refresh()
 }
 
@@ -75,31 +91,22 @@ pub fn Background.contains(self, drawn: Area) -> Bool {
 
 // Whether a turn is the background's, and has to let others that are waiting go first.
 pub fn Background.gives_way(self, turn: Area, waiting: Lineup) -> Bool {
-  @contains(turn) and @credit > 0 and waiting.updates().any(update => not @contains(update.area))
+  @contains(turn) and @has_credit() and waiting.updates().any(update => not @contains(update.area))
 }
 
 // Counts bytes that the background sent in its turn.
-pub fn Background.count_turn(edit self, bytes: Size, backlog: Backlog) {
-  @credit = min(@credit, @head_start(backlog)) + bytes
-}
+pub fn Background.count_turn(edit self, bytes: Size) { @outside_share.earn(bytes) }
 
 // Counts an update that moved ahead of it.
-pub fn Background.count_overtaking(edit self, sent: Update, backlog: Backlog, hold: Hold) {
+pub fn Background.count_overtaking(edit self, sent: Update, hold: Hold) {
   proved require @has_credit()
 
   // What was waiting when the round began would have been sent in it anyway.
   if sent.serial <= hold.round_serial { return }
 
   // The pixels that go in place of a starved area's copies would use up any head start.
-  head_start = if hold.starved() is none { @head_start(backlog) } else { 0 }
-  @credit = min(@credit, head_start) - sent.wire_size()
-}
-
-// It's enough for one picture of all that's outside. With that, a round still has time to share the
-// link for the whole background.
-fn Background.head_start(self, backlog: Backlog) -> Int {
-  inside = @area?.pixel_count() else 0
-  min(wire.size_with_pixels(backlog.refresh.screen) - wire.pixel_size * inside, backlog.max_bytes)
+  if hold.starved() is none { @outside_share.forfeit_extra() } else { @outside_share.forfeit_all() }
+  @outside_share.spend(sent.wire_size())
 }
 
 // Finds what should go ahead of the background. `round_serial` is that of the newest update that
@@ -141,12 +148,13 @@ pub fn Background.find_ahead_of(edit self, turn: Pick, backlog: Backlog) -> Pick
 
   background = try @area
   (waiting, grid) = (backlog.lineup, backlog.refresh.grid)
-  if @outside_credit > 0 and @find_straggler(waiting, grid, background, turn) is some(straggler) {
-    @outside_credit -= straggler.outline(waiting).wire_size()
+  if @straggler_share.has_credit()
+      and @find_straggler(waiting, grid, background, turn) is some(straggler) {
+    @straggler_share.spend(straggler.outline(waiting).wire_size())
     return straggler
   }
 
-  @outside_credit = min(@outside_credit, 1) + turn.outline(waiting).wire_size()
+  @straggler_share.earn(turn.outline(waiting).wire_size())
   none
 }
 

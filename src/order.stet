@@ -2,12 +2,13 @@
 
 import ./area { Area }
 import ./background { Background, has_free_outside }
-import ./backlog { Backlog, Limit }
+import ./backlog { Backlog }
 import ./pick { can_send, count_drawing_on, find_first_step, is_free }
 import ./region { Region }
 import ./relief { Relief }
 import ./round { Round, is_due }
 import ./search { Search }
+import ./share { Share }
 import ./sweep { Choice, Sweep, is_allowed }
 import ./turns { serves }
 import ./update { Serial, Update }
@@ -17,13 +18,10 @@ import ./update { Serial, Update }
 pub type Priority {
   pub near: Area? = none,
   pub background: Background,
-  pub relief: Relief = Relief {},
+  pub relief: Relief = :no_refresh,
   pub readonly round: Round,
   pub readonly sweep: Sweep,
-  max_lead: Limit,
-
-  // The bytes that overtook others for the pointer's sake, less the rest that have been sent since.
-  lead: Size = 0,
+  pointer_share: Share,
 
   // What's left of the pointer's area, as its pieces take turns.
   unserved: Region,
@@ -34,12 +32,19 @@ pub type Priority {
 }
 
 pub fn Priority.new(
-  max_lead: Limit,
+  head_start: Size,
   take round: Round,
   take background: Background,
   take search: Search,
 ) -> Priority {
-  Priority { background, round, sweep: Sweep(), max_lead, unserved: Region(), search }
+  Priority {
+    background,
+    round,
+    sweep: Sweep(),
+    pointer_share: Share(head_start),
+    unserved: Region(),
+    search,
+  }
 }
 
 // Returns what to send, and counts it as sent.
@@ -50,7 +55,9 @@ pub fn Priority.next(edit self, backlog: Backlog) -> Choice {
   proved require waiting.capacity() <= min(@round.capacity(), @background.capacity())
 
   claim is_allowed(result, backlog)
-  claim if @near is some(near) and old @lead < @max_lead { favors(near, backlog, result) }
+  claim if @near is some(near) and (old @pointer_share).has_credit() {
+    favors(near, backlog, result)
+  }
 
   // While the rest has some of its head start, nothing inside the background goes before one of the
   // 16 oldest outside that can go first, except for a refresh or the pointer's area.
@@ -59,7 +66,7 @@ pub fn Priority.next(edit self, backlog: Backlog) -> Choice {
       and has_free_outside(background, backlog)
       and not backlog.refresh.is_due()
       and not (@near is some(near)
-        and old @lead < @max_lead
+        and (old @pointer_share).has_credit()
         and count_drawing_on(near, waiting.updates()) > 0) {
     not background.contains(result.outline(backlog).area)
   }
@@ -83,7 +90,7 @@ pub fn Priority.next(edit self, backlog: Backlog) -> Choice {
   }
 
   turn = @find_turn(backlog)
-  favored = if @lead < @max_lead { @near } else { none }
+  favored = if @pointer_share.has_credit() { @near } else { none }
 
   // The background gives up its turn, and one that's outside lets a straggler go first, unless the
   // pointer's area has something waiting.
@@ -117,18 +124,23 @@ pub fn Priority.next(edit self, backlog: Backlog) -> Choice {
   @round.mark_sent(update)
   @background.mark_sent(update)
   bytes = update.wire_size()
-  if chosen is :tile(_) { @relief.count_tile(bytes, backlog) }
+  if chosen is :tile(_) { @relief.count_tile(bytes) }
   if chosen == turn {
     @round.spend(bytes)
-    if @background.contains(update.area) { @background.count_turn(bytes, backlog) }
+    if @background.contains(update.area) { @background.count_turn(bytes) }
   } else if other is not none {
     @round.spend_ahead(bytes)
-    if gives_way { @background.count_overtaking(update, backlog, @round.hold) }
+    if gives_way { @background.count_overtaking(update, @round.hold) }
   }
 
   // The pointer also overtakes by keeping a turn that the background would have given up.
   is_lead = (gives_way and is_overruled) or (chosen != turn and other is none)
-  @lead = if is_lead { @lead + bytes } else { max(@lead - bytes, 0) }
+  if is_lead {
+    @pointer_share.spend(bytes)
+  } else {
+    @pointer_share.earn(bytes)
+    @pointer_share.forfeit_extra()
+  }
 
   chosen
 }
@@ -176,10 +188,10 @@ pub fn Priority.count_refresh(edit self, is_asked_for: Bool) {
 
 // Call this when nothing is left that was overtaken.
 pub fn Priority.start_over(edit self) {
-  @lead = 0
+  @pointer_share.renew()
   @unserved.clear()
   @background.start_over()
-  @relief = Relief {}
+  @relief = :no_refresh
   @round.start_over()
   @sweep = Sweep()
 }

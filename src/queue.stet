@@ -277,7 +277,8 @@ pub fn Queue.set_background(edit self, background: Rect?) fails Refused {
   claim @unsent_bytes() == (old self).unsent_bytes() and @is_refresh_due == old @is_refresh_due
   claim never allocates
 
-  @priority.background.move_to(if background is some(rect) { area_on(@source, rect) } else { none })
+  area = if background is some(rect) { area_on(@source, rect) } else { none }
+  @priority.background.move_to(area, @backlog)
 }
 
 // Replaces everything that hasn't begun sending with one full refresh.
@@ -397,10 +398,10 @@ fn Queue.draw(edit self, update: Update, pixels: [Pixel] = [], stride: Size = 0)
 
   // The viewer can't copy what a refresh hasn't sent it yet.
   is_held_up = @backlog.refresh.holds_up(drawn)
-  is_in_parts = is_held_up and @priority.relief.is_needed
+  is_in_parts = is_held_up and @priority.relief.is_needed()
   queued = if is_held_up and not is_in_parts { as_pixels } else { drawn }
   if is_held_up { @priority.background.count_copy_as_pixels() }
-  if is_in_parts { @priority.relief.count_parts() }
+  if is_in_parts { @priority.relief.count_copy_in_parts(@backlog) }
 
   // As a last resort, a refresh brings up to date what a late round hasn't.
   is_queued = if @priority.round.is_late() {

@@ -3,28 +3,39 @@
 
 import ./backlog { Backlog }
 import ./pick { Pick, can_send }
+import ./share { Share }
 
-pub data Relief {
-  // Whether there's been a refresh since the queue last drained.
-  has_refreshed: Bool = false,
+// How far things have got since the queue last drained.
+pub type Relief =
+  | no_refresh
+  | one_refresh
 
-  // Whether a draw has made another due since then. If so, such copies are queued in parts.
-  is_needed: Bool = false,
+  // A draw has made another refresh due, so such copies are to be queued in parts.
+  | needed
 
-  // How many bytes the backlog may send ahead of the tiles, once a copy has been queued in parts.
-  credit: Int? = none,
-}
+  // One has been, so the backlog may also go ahead of the tiles.
+  | sharing(Share)
+
+pub fn Relief.is_needed(self) -> Bool { self is :needed | :sharing(_) }
 
 pub fn Relief.count_refresh(edit self, is_asked_for: Bool) {
-  if @has_refreshed and not is_asked_for { @is_needed = true }
-  @has_refreshed = true
+  if self is :no_refresh {
+    self = :one_refresh
+  } else if self is :one_refresh and not is_asked_for {
+    self = :needed
+  }
 }
 
-pub fn Relief.count_parts(edit self) { @credit = @credit else 0 }
+// The backlog has to earn all of its credit, and can save up as much as it holds.
+pub fn Relief.count_copy_in_parts(edit self, backlog: Backlog) {
+  if self is :sharing(_) { return }
+  var share = Share(backlog.max_bytes)
+  share.forfeit_all()
+  self = :sharing(share)
+}
 
-// The backlog earns what the tiles send, so they keep half of the link.
-pub fn Relief.count_tile(edit self, bytes: Size, backlog: Backlog) {
-  if @credit is some(credit) { @credit = min(credit, backlog.max_bytes) + bytes }
+pub fn Relief.count_tile(edit self, bytes: Size) {
+  if edit self is :sharing(share) { share.earn(bytes) }
 }
 
 // Gives the oldest update a turn during a refresh, if the backlog is more than half full.
@@ -33,9 +44,14 @@ pub fn Relief.make_room(edit self, backlog: Backlog) -> Pick? {
     backlog.refresh.is_due() and can_send(backlog.lineup, backlog.refresh.grid, found)
   }
 
-  credit = try @credit
-  if credit <= 0 or not backlog.refresh.is_due() or not backlog.is_over_half_full() { return none }
-  oldest = pick.oldest(backlog.lineup, backlog.refresh.grid)
-  @credit = credit - oldest.outline(backlog.lineup).wire_size()
-  oldest
+  if edit self is :sharing(share)
+      and share.has_credit()
+      and backlog.refresh.is_due()
+      and backlog.is_over_half_full() {
+    oldest = pick.oldest(backlog.lineup, backlog.refresh.grid)
+    share.spend(oldest.outline(backlog.lineup).wire_size())
+    return oldest
+  }
+
+  none
 }
