@@ -2,7 +2,6 @@
 // order to do the same.
 
 import ./area { Area, Point, Rect }
-import ./background { Background }
 import ./backlog { Backlog, Limit }
 import ./grid { Grid, PieceSize }
 import ./order { Priority }
@@ -10,9 +9,7 @@ import ./outbox { Outbox }
 import ./parts { add_in_parts }
 import ./pick { Pick, can_go_on, can_send }
 import ./refresh { Refresh }
-import ./round { Round }
 import ./screen { Pixel, Screen, Side, pixel_at }
-import ./search { Search }
 import ./transcript { Message, Reading, color_after, read }
 import ./update { Origin, Rows, Update, origin }
 import ./wire { Header }
@@ -83,7 +80,7 @@ pub type Queue {
   claim every method {
     @pointer_radius == old @pointer_radius and @piece_size == old @piece_size
   }
-  claim every method except [move_pointer] { @priority.near == old @priority.near }
+  claim every method except [move_pointer] { @priority.pointer.near == old @priority.pointer.near }
   claim every method except [set_background] {
     @priority.background.area == old @priority.background.area
   }
@@ -98,7 +95,7 @@ pub fn Queue.new(width: Side, height: Side, options: Options = Options {}) -> Qu
   spec byte_limit = options.max_bytes else (13 + 4 * width * height)
 
   claim result.backlog.max_updates == options.max_updates and result.backlog.max_bytes == byte_limit
-  claim result.pointer_radius == options.pointer_radius and result.priority.near is none
+  claim result.pointer_radius == options.pointer_radius and result.priority.pointer.near is none
   claim result.piece_size == options.piece_size and result.priority.background.area is none
   claim result.source.width == width and result.source.height == height
   claim every pixel in result.source.pixels { pixel == 0 }
@@ -115,25 +112,14 @@ pub fn Queue.new(width: Side, height: Side, options: Options = Options {}) -> Qu
   claim result.backlog.lineup.capacity() == 2 * options.max_updates + 4
   claim result.priority.round.capacity() == 2 * options.max_updates + 4
   claim result.priority.background.capacity() == 2 * options.max_updates + 4
-  claim result.priority.search.capacity() == options.max_updates + 1
+  claim result.priority.pointer.search.capacity() == options.max_updates + 1
   claim never panics
 
   source = Screen(width, height)
   whole = source.area()
-  refresh_size = wire.size_with_pixels(whole)
-  max_bytes = options.max_bytes else refresh_size
+  max_bytes = options.max_bytes else wire.size_with_pixels(whole)
   grid = Grid(whole, options.piece_size)
-
-  // A round has time for a full backlog and a whole screen of newer pixels, and as much again for
-  // what's overdue. README.md's bound on how long a pixel can be out of date follows from this.
-  proof mul_monotonic(grid.size_in_pieces(whole), 5 * refresh_size, max_bytes + refresh_size)
-  with_headers = i128(max_bytes + refresh_size) * grid.size_in_pieces(whole) / refresh_size
-  proof quotient_bound(
-    (max_bytes + refresh_size) * grid.size_in_pieces(whole),
-    refresh_size,
-    5 * (max_bytes + refresh_size) + 1,
-  )
-  round = Round(2 * options.max_updates + 4, 2 * Size(with_headers))
+  backlog = Backlog(options.max_updates, max_bytes, Refresh(whole, grid))
 
   // With this much of a head start, all that's near the pointer in any one backlog goes first. With
   // pieces, it's enough for two pictures there.
@@ -143,18 +129,14 @@ pub fn Queue.new(width: Side, height: Side, options: Options = Options {}) -> Qu
     min(2 * grid.size_around(options.pointer_radius), grid.size_in_pieces(whole))
   }
 
+  priority = Priority(backlog, head_start)
   Queue {
     source,
-    backlog: Backlog(options.max_updates, max_bytes, Refresh(whole, grid)),
+    backlog,
     outbox: Outbox(grid.max_size),
     pointer_radius: options.pointer_radius,
     piece_size: options.piece_size,
-    priority: Priority(
-      head_start,
-      round,
-      Background(2 * options.max_updates + 4),
-      Search(options.max_updates + 1),
-    ),
+    priority,
   }
 }
 
@@ -239,7 +221,7 @@ pub fn Queue.move_pointer(edit self, pointer: Point?) {
   // The area that's favored is the part of the screen within the radius, and nothing from before.
   claim every x: Int {
     every y: Int {
-      (@priority.near is some(near) and near.has(x, y))
+      (@priority.pointer.near is some(near) and near.has(x, y))
         == (pointer is some(point)
           and @source.area().has(x, y)
           and -Int(@pointer_radius) <= x - point.x <= @pointer_radius
@@ -250,7 +232,7 @@ pub fn Queue.move_pointer(edit self, pointer: Point?) {
   claim identical(@outbox, old @outbox) and @unsent_bytes() == (old self).unsent_bytes()
   claim never allocates
 
-  @priority.near = if pointer is some(point) {
+  @priority.pointer.near = if pointer is some(point) {
     area_around(@source, point, @pointer_radius)
   } else {
     none
