@@ -2,6 +2,7 @@
 
 import ./area { Area }
 import ./backlog { Backlog }
+import ./choice { Choice, is_allowed }
 import ./grid { Grid }
 import ./hold { Hold }
 import ./lineup { Lineup }
@@ -89,13 +90,20 @@ pub fn Background.contains(self, drawn: Area) -> Bool {
   @area is some(area) and area.contains(drawn)
 }
 
-// Whether a turn is the background's, and has to let others that are waiting go first.
-pub fn Background.gives_way(self, turn: Area, waiting: Lineup) -> Bool {
-  @contains(turn) and @has_credit() and waiting.updates().any(update => not @contains(update.area))
+// Whether a turn is the background's, and has to let others that are waiting go first. Nothing
+// gives way while a refresh is due.
+pub fn Background.gives_way(self, turn: Choice, backlog: Backlog) -> Bool {
+  turn is :queued(pick)
+    and @contains(pick.area)
+    and @has_credit()
+    and not backlog.refresh.is_due()
+    and backlog.lineup.updates().any(update => not @contains(update.area))
 }
 
-// Counts bytes that the background sent in its turn.
-pub fn Background.count_turn(edit self, bytes: Size) { @outside_share.earn(bytes) }
+// Counts an update that went in its turn.
+pub fn Background.count_turn(edit self, sent: Update) {
+  if @contains(sent.area) { @outside_share.earn(sent.wire_size()) }
+}
 
 // Counts an update that moved ahead of it.
 pub fn Background.count_overtaking(edit self, sent: Update, hold: Hold) {
@@ -137,24 +145,26 @@ pub fn Background.find_other(edit self, backlog: Backlog, round_serial: Serial) 
     else find_awaited(waiting, grid, background, round_serial)
 }
 
-// Finds what should go ahead of a turn that's outside the background, and counts it as sent. Such a
-// turn keeps half of the link.
-pub fn Background.find_ahead_of(edit self, turn: Pick, backlog: Backlog) -> Pick? {
-  proved require turn.index < backlog.lineup.size
+// Finds what should go ahead of a turn, if that's outside the background, and counts it as sent.
+// Such a turn keeps half of the link.
+pub fn Background.find_ahead_of(edit self, turn: Choice, backlog: Backlog) -> Pick? {
+  proved require is_allowed(turn, backlog)
 
   claim if result is some(found) {
     can_send(backlog.lineup, backlog.refresh.grid, found) and not @contains(found.area)
   }
 
   background = try @area
+  :queued(pick) = turn else return none
+  if background.contains(pick.area) or backlog.refresh.is_due() { return none }
   (waiting, grid) = (backlog.lineup, backlog.refresh.grid)
   if @straggler_share.has_credit()
-      and @find_straggler(waiting, grid, background, turn) is some(straggler) {
+      and @find_straggler(waiting, grid, background, pick) is some(straggler) {
     @straggler_share.spend(straggler.outline(waiting).wire_size())
     return straggler
   }
 
-  @straggler_share.earn(turn.outline(waiting).wire_size())
+  @straggler_share.earn(pick.outline(waiting).wire_size())
   none
 }
 

@@ -4,7 +4,6 @@ import ./area { Area }
 import ./background { Background, has_free_outside }
 import ./backlog { Backlog }
 import ./choice { Choice, is_allowed }
-import ./pick { count_drawing_on }
 import ./pointer { Pointer, favors }
 import ./relief { Relief }
 import ./round { Round, is_due }
@@ -22,6 +21,16 @@ pub type Priority {
   pub readonly round: Round,
   pub readonly sweep: Sweep,
 }
+
+// Why something goes next, which says who is charged for its bytes.
+type Reason =
+  | its_turn
+  | near_pointer
+  | ahead_of_background
+  | straggler
+
+  // It's the background's turn, which would have been given up but for the pointer's area.
+  | kept_by_pointer
 
 pub fn Priority.new(backlog: Backlog, pointer_head_start: Size) -> Priority {
   capacity = backlog.lineup.capacity()
@@ -57,18 +66,7 @@ pub fn Priority.next(edit self, backlog: Backlog) -> Choice {
     favors(near, backlog, result)
   }
 
-  // While the rest has some of its head start, nothing inside the background goes before one of the
-  // 16 oldest outside that can go first, except for a refresh or the pointer's area.
-  claim if @background.area is some(background)
-      and (old @background).has_credit()
-      and has_free_outside(background, backlog)
-      and not backlog.refresh.is_due()
-      and not (@pointer.near is some(near)
-        and (old @pointer).has_credit()
-        and count_drawing_on(near, waiting.updates()) > 0) {
-    not background.contains(result.outline(backlog).area)
-  }
-
+  claim favors_outside(old @background, old @pointer, backlog, result)
   claim @round.capacity() == (old @round).capacity()
   claim @background.capacity() == (old @background).capacity()
   claim if (old @sweep).tile is none and not backlog.refresh.is_due() { @sweep.tile is none }
@@ -88,53 +86,8 @@ pub fn Priority.next(edit self, backlog: Backlog) -> Choice {
   }
 
   turn = @find_turn(backlog)
-  favored = if @pointer.has_credit() { @pointer.near } else { none }
-
-  // The background gives up its turn, and one that's outside lets a straggler go first, unless the
-  // pointer's area has something waiting.
-  area = turn.outline(backlog).area
-  is_refreshing = backlog.refresh.is_due()
-  gives_way = not is_refreshing and @background.gives_way(area, backlog.lineup)
-  is_outside =
-    not is_refreshing and @background.area is some(background) and not background.contains(area)
-  is_overruled = (gives_way or is_outside)
-    and favored is some(near)
-    and backlog.lineup.find_drawing_on(near, 0) is not none
-  other = if is_overruled {
-    none
-  } else if gives_way {
-    @background.find_other(backlog, @round.hold.round_serial)
-  } else if is_outside and turn is :queued(pick) {
-    @background.find_ahead_of(pick, backlog)
-  } else {
-    none
-  }
-
-  chosen: Choice = if other is some(pick) {
-    :queued(pick)
-  } else if favored is some(near) {
-    @pointer.choose_next(backlog, near, turn)
-  } else {
-    turn
-  }
-
-  update = chosen.outline(backlog)
-  @round.mark_sent(update)
-  @background.mark_sent(update)
-  bytes = update.wire_size()
-  if chosen is :tile(_) { @relief.count_tile(bytes) }
-  if chosen == turn {
-    @round.spend(bytes)
-    if @background.contains(update.area) { @background.count_turn(bytes) }
-  } else if other is not none {
-    @round.spend_ahead(bytes)
-    if gives_way { @background.count_overtaking(update, @round.hold) }
-  }
-
-  // The pointer also overtakes by keeping a turn that the background would have given up.
-  is_lead = (gives_way and is_overruled) or (chosen != turn and other is none)
-  if is_lead { @pointer.count_overtaking(bytes) } else { @pointer.count_other(bytes) }
-
+  (chosen, reason) = @decide(turn, backlog)
+  @count_sent(chosen, reason, backlog)
   chosen
 }
 
@@ -162,6 +115,61 @@ fn Priority.find_turn(edit self, backlog: Backlog) -> Choice {
     else :queued(@round.go_on_or_begin(backlog.lineup, backlog.refresh.grid))
 }
 
+// Decides what goes in a turn. The pointer's area has the first say, and the background the next.
+fn Priority.decide(edit self, turn: Choice, backlog: Backlog) -> (Choice, Reason) {
+  proved require is_allowed(turn, backlog) and backlog.lineup.size <= @background.capacity()
+
+  claim is_allowed(result.0, backlog) and @background.capacity() == (old @background).capacity()
+  claim if @pointer.near is some(near) and (old @pointer).has_credit() {
+    favors(near, backlog, result.0)
+  }
+
+  claim favors_outside(old @background, old @pointer, backlog, result.0)
+  claim @can_pay_for(result.1)
+
+  if @pointer.choose(turn, backlog) is some(near) {
+    if near != turn { return (near, :near_pointer) }
+    if @background.gives_way(turn, backlog) { return (turn, :kept_by_pointer) }
+  } else if @background.gives_way(turn, backlog) {
+    other = @background.find_other(backlog, @round.hold.round_serial)
+    if other is some(pick) and turn != :queued(pick) {
+      return (:queued(pick), :ahead_of_background)
+    }
+  } else if @background.find_ahead_of(turn, backlog) is some(pick) and turn != :queued(pick) {
+    return (:queued(pick), :straggler)
+  }
+
+  (turn, :its_turn)
+}
+
+// Ends the turns that a choice brings up to date, and charges for its bytes.
+fn Priority.count_sent(edit self, chosen: Choice, reason: Reason, backlog: Backlog) {
+  proved require is_allowed(chosen, backlog) and @can_pay_for(reason)
+
+  sent = chosen.outline(backlog)
+  bytes = sent.wire_size()
+  @round.mark_sent(sent)
+  @background.mark_sent(sent)
+  if chosen is :tile(_) { @relief.count_tile(bytes) }
+  match reason {
+    :its_turn | :kept_by_pointer => {
+      @round.spend(bytes)
+      @background.count_turn(sent)
+    }
+    :ahead_of_background => {
+      @round.spend_ahead(bytes)
+      @background.count_overtaking(sent, @round.hold)
+    }
+    :straggler => @round.spend_ahead(bytes)
+    :near_pointer => {}
+  }
+
+  match reason {
+    :near_pointer | :kept_by_pointer => @pointer.count_overtaking(bytes)
+    :its_turn | :ahead_of_background | :straggler => @pointer.count_other(bytes)
+  }
+}
+
 pub fn Priority.count_draw(edit self, drawn: Area) -> Serial {
   serial = @round.count_draw()
   @background.count_draw(drawn, serial)
@@ -186,4 +194,30 @@ pub fn Priority.start_over(edit self) {
   @relief = :no_refresh
   @round.start_over()
   @sweep = Sweep()
+}
+
+spec fn Priority.can_pay_for(self, reason: Reason) -> Bool {
+  match reason {
+    :near_pointer | :kept_by_pointer => @pointer.has_credit()
+    :ahead_of_background => @background.has_credit()
+    :its_turn | :straggler => true
+  }
+}
+
+// While the rest has some of its head start, nothing inside the background goes before one of the
+// 16 oldest outside that can go first, except for a refresh or the pointer's area.
+spec fn favors_outside(
+  background: Background,
+  pointer: Pointer,
+  backlog: Backlog,
+  chosen: Choice,
+) -> Bool {
+  is_allowed(chosen, backlog)
+    and if background.area is some(area)
+        and background.has_credit()
+        and has_free_outside(area, backlog)
+        and not backlog.refresh.is_due()
+        and not pointer.has_a_say(backlog) {
+          not area.contains(chosen.outline(backlog).area)
+        }
 }

@@ -46,30 +46,39 @@ pub fn Pointer.start_over(edit self) {
   @unserved.clear()
 }
 
-// Returns `turn` if that's near the pointer, or nothing is. Otherwise it returns the oldest
-// update there that can go first, or a tile of the refresh. If there's neither, it returns
-// something that the oldest is waiting for.
-pub fn Pointer.choose_next(edit self, backlog: Backlog, near: Area, turn: Choice) -> Choice {
+// Returns `turn` if that's near the pointer. Otherwise it returns the oldest update there that can
+// go first, or a tile of the refresh, or failing those, something that the oldest is waiting for.
+// Returns none if the area has no credit, or nothing waiting.
+pub fn Pointer.choose(edit self, turn: Choice, backlog: Backlog) -> Choice? {
   spec updates = backlog.lineup.updates()
 
   proved require is_allowed(turn, backlog)
 
-  claim is_allowed(result, backlog) and favors(near, backlog, result)
-  claim if turn.outline(backlog).area.overlaps(near)
-      or (count_drawing_on(near, updates) == 0 and not backlog.refresh.is_due()) {
-    result == turn
-  } else if result is :queued(pick)
-      and every update in updates { not backlog.refresh.grid.cuts(update) } {
-    every older in 0..pick.index {
-      not (updates[older].area.overlaps(near)
-        and is_free(backlog.lineup, backlog.refresh.grid, older))
+  claim if result is some(chosen) {
+    is_allowed(chosen, backlog)
+      and @has_credit()
+      and (@has_a_say(backlog) or backlog.refresh.is_due())
+  }
+
+  claim if @near is some(near) and @has_credit() { favors(near, backlog, result else turn) }
+  claim if @near is some(near) and @has_credit() {
+    if turn.outline(backlog).area.overlaps(near) {
+      result == turn
+    } else if (result else turn) is :queued(pick)
+        and every update in updates { not backlog.refresh.grid.cuts(update) } {
+      every older in 0..pick.index {
+        not (updates[older].area.overlaps(near)
+          and is_free(backlog.lineup, backlog.refresh.grid, older))
+      }
     }
   }
 
+  near = try @near
+  if not @has_credit() { return none }
   if turn.outline(backlog).area.overlaps(near) { return turn }
   (waiting, grid) = (backlog.lineup, backlog.refresh.grid)
   oldest = waiting.find_drawing_on(near, 0)
-  if oldest is none and not backlog.refresh.is_due() { return turn }
+  if oldest is none and not backlog.refresh.is_due() { return none }
   free = @search.find_free(waiting, grid, near)
   if free is some(pick) and not grid.cuts(waiting.updates()[pick.index]) { return :queued(pick) }
 
@@ -82,7 +91,7 @@ pub fn Pointer.choose_next(edit self, backlog: Backlog, near: Area, turn: Choice
     return piece
   }
 
-  if oldest is some(index) { :queued(find_first_step(waiting, grid, index, near)) } else { turn }
+  :queued(find_first_step(waiting, grid, try oldest, near))
 }
 
 fn Pointer.find_tile(edit self, backlog: Backlog, near: Area) -> Choice? {
@@ -131,6 +140,11 @@ fn find_any(backlog: Backlog, area: Area, edit search: Search) -> Choice? {
   }
 
   :tile(try backlog.refresh.find_in(area))
+}
+
+// Whether the area has both credit and an update waiting.
+pub spec fn Pointer.has_a_say(self, backlog: Backlog) -> Bool {
+  @near is some(near) and @has_credit() and count_drawing_on(near, backlog.lineup.updates()) > 0
 }
 
 // If any update near the pointer can go first, what's chosen is near the pointer.
