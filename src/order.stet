@@ -1,9 +1,9 @@
-// Chooses which waiting update to send next.
+// Chooses which waiting update to send next, and how each new one is queued.
 
-import ./area { Area }
 import ./background { Background, has_free_outside }
 import ./backlog { Backlog }
 import ./choice { Choice, is_allowed }
+import ./intake { Form, Plan }
 import ./pointer { Pointer, favors }
 import ./relief { Relief }
 import ./round { Round, is_due }
@@ -17,7 +17,7 @@ import ./wire
 pub type Priority {
   pub pointer: Pointer,
   pub background: Background,
-  pub relief: Relief = :no_refresh,
+  relief: Relief = :no_refresh,
   pub readonly round: Round,
   pub readonly sweep: Sweep,
 }
@@ -170,10 +170,37 @@ fn Priority.count_sent(edit self, chosen: Choice, reason: Reason, backlog: Backl
   }
 }
 
-pub fn Priority.count_draw(edit self, drawn: Area) -> Serial {
+// Counts a draw, and says how to queue it. Returns none if the round is late, so that as a last
+// resort, a refresh brings up to date what the round hasn't.
+pub fn Priority.plan_draw(edit self, update: Update, backlog: Backlog) -> Plan? {
+  claim if result is some(plan) { plan.suits(update, backlog) }
+
   serial = @round.count_draw()
-  @background.count_draw(drawn, serial)
-  serial
+  @background.count_draw(update.area, serial)
+  form = if update.paint is :copy_from(_) { @plan_copy(update, backlog) } else { :as_drawn }
+  if @round.is_late() { return none }
+
+  // If draws could drop the last resort's tiles, they could hold those up as well.
+  drops_tiles = form is not :in_parts and not @sweep.is_last_resort
+  Plan { serial, form, hold: @round.hold, drops_tiles }
+}
+
+fn Priority.plan_copy(edit self, moved: Update, backlog: Backlog) -> Form {
+  claim if result is :as_drawn { backlog.refresh.allows(moved) }
+
+  if not backlog.refresh.holds_up(moved) {
+    // What touches a starved area goes as pixels all the same.
+    if @round.hold.starved() is some(starved) and moved.touches(starved) {
+      @background.count_copy_as_pixels()
+    }
+
+    return :as_drawn
+  }
+
+  @background.count_copy_as_pixels()
+  if not @relief.is_needed() { return :as_pixels }
+  @relief.count_copy_in_parts(backlog)
+  :in_parts
 }
 
 // Call this when a refresh replaces the backlog. After a late round, it's the last resort.

@@ -4,9 +4,9 @@
 import ./area { Area, Point, Rect }
 import ./backlog { Backlog, Limit }
 import ./grid { Grid, PieceSize }
+import ./intake
 import ./order { Priority }
 import ./outbox { Outbox }
-import ./parts { add_in_parts }
 import ./pick { Pick, can_go_on, can_send }
 import ./refresh { Refresh }
 import ./screen { Pixel, Screen, Side, pixel_at }
@@ -185,7 +185,7 @@ pub fn Queue.put(edit self, rect: Rect, pixels: [Pixel], stride: Size? = none) f
 
   area = area_on(@source, rect) else return
   if not is_block_for(area, pixels.size, stride) { fail Refused.wrong_pixel_count }
-  @draw(Update { area, paint: :block(rows_of(@source, area)) }, pixels, stride else area.width())
+  @draw(Update { area, paint: :block(Rows.of(@source, area)) }, pixels, stride else area.width())
 }
 
 // Copies part of the screen so that its top left corner is at `to`. The two places may overlap.
@@ -273,8 +273,7 @@ pub fn Queue.refresh(edit self) {
   claim identical(@outbox, old @outbox)
   claim never allocates
 
-  start_refresh(edit @backlog, edit @priority, is_asked_for: true)
-  @is_refresh_due = true
+  start_refresh(edit @backlog, edit @priority, edit @is_refresh_due, is_asked_for: true)
 }
 
 // Writes the next bytes for the viewer to the start of `out`, and returns their count. It fills
@@ -345,7 +344,7 @@ fn Queue.draw(edit self, update: Update, pixels: [Pixel] = [], stride: Size = 0)
 
   proved require update.is_on(@source.area())
   proved require if update.paint is :block(rows) {
-    rows == rows_of(@source, area) and (area.height() - 1) * stride + area.width() <= pixels.size
+    rows == Rows.of(@source, area) and (area.height() - 1) * stride + area.width() <= pixels.size
   }
 
   claim identical(@outbox, old @outbox) and @backlog.is_within_limits()
@@ -368,89 +367,12 @@ fn Queue.draw(edit self, update: Update, pixels: [Pixel] = [], stride: Size = 0)
 
   proof if @piece_size is none { @backlog.refresh.one_tile_is_all_or_nothing() }
   if @is_refresh_due and @piece_size is none { return }
-  drawn = Update { ..update, serial: @priority.count_draw(update.area) }
-  as_pixels = Update { ..drawn, paint: :block(rows_of(@source, drawn.area)) }
-  prove every x: Int {
-    every y: Int {
-      if area.has(x, y) {
-        origin(as_pixels, x, y).resolved(@source.pixels) == Origin.color(@source.at(x, y))
-      }
-    }
-  }
-
-  // The viewer can't copy what a refresh hasn't sent it yet.
-  is_held_up = @backlog.refresh.holds_up(drawn)
-  is_in_parts = is_held_up and @priority.relief.is_needed()
-  queued = if is_held_up and not is_in_parts { as_pixels } else { drawn }
-  if is_held_up { @priority.background.count_copy_as_pixels() }
-  if is_in_parts { @priority.relief.count_copy_in_parts(@backlog) }
-
-  // As a last resort, a refresh brings up to date what a late round hasn't.
-  is_queued = if @priority.round.is_late() {
-    false
-  } else if is_in_parts {
-    add_in_parts(edit @backlog, drawn, as_pixels, @source.pixels, @priority.round.hold)
+  if @priority.plan_draw(update, @backlog) is some(plan)
+      and intake.queue_draw(edit @backlog, update, @source, plan) {
+    // It may have dropped the last tiles of a refresh.
+    @is_refresh_due = @backlog.refresh.is_due()
   } else {
-    @backlog.add(queued, @source.pixels, @priority.round.hold)
-  }
-
-  if not is_queued {
-    start_refresh(edit @backlog, edit @priority)
-    @is_refresh_due = true
-    return
-  }
-
-  prove draws(@source, begun(@source, @outbox).whole, @backlog) by { cases is_in_parts }
-
-  // If draws could drop the last resort's tiles, they could hold those up as well. A copy in parts
-  // has left some of its area to them.
-  if not @priority.sweep.is_last_resort and not is_in_parts {
-    @backlog.drop_tiles_inside(update.area)
-  }
-
-  @is_refresh_due = @backlog.refresh.is_due()
-  if @priority.round.hold.starved() is some(starved) { @keep_clear(starved, queued) }
-}
-
-// Stops the update that was just drawn from holding up a starved area. What a copy reads from there
-// or draws there is replaced by its pixels. A fill or a block is split at the area's edge, since a
-// copy may still hold up the part that's outside.
-fn Queue.keep_clear(edit self, starved: Area, update: Update) {
-  proved require update.is_on(@source.area()) and shows_fill(@source, update)
-
-  claim identical(@outbox, old @outbox) and identical(@source, old @source)
-  claim if (old @backlog).is_within_limits() { @backlog.is_within_limits() }
-
-  if update.target_for(starved) is some(target) { @queue_again(target, update) }
-  inside = update.area.overlap_with(starved) else return
-  if update.paint is :copy_from(_) or inside != update.area { @queue_again(inside, update) }
-}
-
-// Queues part of the update that was just drawn by itself, with no need for a copy.
-fn Queue.queue_again(edit self, part: Area, update: Update) {
-  proved require update.is_on(@source.area()) and shows_fill(@source, update)
-  proved require update.area.contains(part)
-
-  claim identical(@outbox, old @outbox) and identical(@source, old @source)
-  claim if (old @backlog).is_within_limits() { @backlog.is_within_limits() }
-
-  // A refresh has just replaced the update.
-  if @backlog.is_empty() { return }
-  paint = if update.paint is :fill(_) { update.paint } else { :block(rows_of(@source, part)) }
-  if update.paint is :copy_from(_) { @priority.background.count_copy_as_pixels() }
-  again = Update { area: part, paint, serial: update.serial }
-
-  // It draws what the source already shows.
-  prove every x: Int {
-    every y: Int {
-      origin(again, x, y).resolved(@source.pixels)
-        == if part.has(x, y) { Origin.color(@source.at(x, y)) } else { :before(x, y) }
-    }
-  }
-
-  if not @backlog.add(again, @source.pixels, @priority.round.hold) {
-    start_refresh(edit @backlog, edit @priority)
-    @is_refresh_due = true
+    start_refresh(edit @backlog, edit @priority, edit @is_refresh_due, is_asked_for: false)
   }
 }
 
@@ -483,7 +405,7 @@ fn begin_tile(edit outbox: Outbox, edit backlog: Backlog, source: Screen, tile: 
   spec earlier = begun(source, outbox).whole
   area = backlog.refresh.area_of(tile)
   header = Header { area, kind: if area == source.area() { :refresh } else { :block } }
-  outbox.begin(header, rows_of(source, area), source.pixels)
+  outbox.begin(header, Rows.of(source, area), source.pixels)
   proof transcript.reading_a_whole_update(source.area(), outbox.given, header, outbox.unsent())
   prove every x: Int {
     every y: Int {
@@ -527,9 +449,16 @@ fn begin_pick(edit outbox: Outbox, edit backlog: Backlog, source: Screen, pick: 
   }
 }
 
-fn start_refresh(edit backlog: Backlog, edit priority: Priority, is_asked_for: Bool = false) {
+// This takes a queue's fields, since its claims don't hold while a draw is only on the source.
+fn start_refresh(
+  edit backlog: Backlog,
+  edit priority: Priority,
+  edit is_refresh_due: Bool,
+  is_asked_for: Bool,
+) {
   backlog.start_refresh()
   priority.count_refresh(is_asked_for)
+  is_refresh_due = true
 }
 
 // Returns none for a rectangle that's on the screen but has no pixels.
@@ -557,10 +486,6 @@ fn is_block_for(area: Area, pixel_count: Size, stride: Size?) -> Bool {
   step >= area.width() and i128(step) * (area.height() - 1) + area.width() <= pixel_count
 }
 
-fn rows_of(screen: Screen, area: Area) -> Rows {
-  Rows { start: area.top * screen.width + area.left, stride: u16(screen.width) }
-}
-
 spec fn is_on(screen: Screen, rect: Rect) -> Bool {
   0 <= rect.x <= rect.x + rect.width <= screen.width
     and 0 <= rect.y <= rect.y + rect.height <= screen.height
@@ -574,15 +499,6 @@ spec fn has_pixels_for(rect: Rect, count: Int, stride: Size?) -> Bool {
   if rect.width == 0 or rect.height == 0 { return true }
   step = stride else return count == rect.width * rect.height
   step >= rect.width and (rect.height - 1) * step + rect.width <= count
-}
-
-// If the update is a fill, its area has its color.
-spec fn shows_fill(screen: Screen, update: Update) -> Bool {
-  every x: Int {
-    every y: Int {
-      if update.paint is :fill(color) and update.area.has(x, y) { screen.at(x, y) == color }
-    }
-  }
 }
 
 // What has begun sending is whole updates that each fit in the outbox. Those, with the backlog,

@@ -1,7 +1,7 @@
 // An update that's waiting to be sent.
 
 import ./area { Area, Corner, pixels_in }
-import ./screen { Pixel, pixel_at }
+import ./screen { Pixel, Screen, pixel_at }
 import ./wire { Header }
 
 // Rows of pixels in a buffer. Each starts `stride` pixels after the one above it.
@@ -25,6 +25,11 @@ pub data Update { area: Area, paint: Paint, serial: Serial = 0 }
 
 // Returns an update that stands for an area, where its color doesn't matter.
 pub fn Update.fill_of(area: Area) -> Update { Update { area, paint: :fill(0) } }
+
+// Returns where an area's pixels are among a screen's.
+pub fn Rows.of(screen: Screen, area: Area) -> Rows {
+  Rows { start: area.top * screen.width + area.left, stride: u16(screen.width) }
+}
 
 // Returns one row of a block that's `width` pixels wide.
 pub fn Rows.row(self, buffer: [Pixel], row: Size, width: Size) -> [Pixel] {

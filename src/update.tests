@@ -1,5 +1,3 @@
-import ./screen { Screen }
-
 fn areas_within(width: Int, height: Int) -> List<Area> {
   var areas = List<Area>()
   for left in 0..width {
