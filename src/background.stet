@@ -7,7 +7,7 @@ import ./grid { Grid }
 import ./hold { Hold }
 import ./lineup { Lineup }
 import ./pick {
-  Pick, can_send, count_drawing_on, find_first_step, find_free, is_candidate, is_free,
+  Pick, can_send, count_drawing_on, find_first_step, find_free_candidate, is_candidate, is_free,
 }
 import ./share { Share }
 import ./stragglers { Stragglers }
@@ -251,7 +251,7 @@ fn find_free_outside(waiting: Lineup, grid: Grid, area: Area, background: Area) 
       }
     }
 
-    free = find_free(waiting, grid, side else continue) else continue
+    free = find_free_candidate(waiting, grid, side else continue) else continue
     if free.index < (oldest?.index else waiting.size) { oldest = free }
   }
 

@@ -6,12 +6,18 @@ import ./grid { Grid }
 import ./lineup { Lineup }
 import ./update { Update, present }
 
-// How many of the oldest updates in a turn's area are tried, and how many pieces of each. Each
-// takes a search of the backlog. Near the pointer, a `Search` tries them all.
+// An area's candidates are its oldest updates, and the first pieces of each. Each takes a search of
+// the backlog, so a turn only tries this many. Near the pointer, a `Search` tries everything.
 pub const max_candidates = 16
 
 // The part of the update at `index` that's on `area`.
 pub data Pick { index: Size, area: Area }
+
+pub fn Pick.whole(waiting: Lineup, index: Size) -> Pick {
+  require index < waiting.size
+
+  Pick { index, area: waiting.updates()[index].area }
+}
 
 // Returns an update that draws and reads where a pick does, and takes as many bytes.
 pub fn Pick.outline(self, waiting: Lineup) -> Update {
@@ -22,7 +28,7 @@ pub fn Pick.outline(self, waiting: Lineup) -> Update {
 }
 
 // Finds the first of the candidates in an area that can go first.
-pub fn find_free(waiting: Lineup, grid: Grid, area: Area) -> Pick? {
+pub fn find_free_candidate(waiting: Lineup, grid: Grid, area: Area) -> Pick? {
   spec updates = waiting.updates()
 
   claim if result is some(found) { can_send(waiting, grid, found) and found.area.overlaps(area) }
@@ -38,16 +44,22 @@ pub fn find_free(waiting: Lineup, grid: Grid, area: Area) -> Pick? {
     }
 
     index = try waiting.find_drawing_on(area, next)
-    if find_free_part(waiting, grid, index, area) is some(free) { return free }
+    if grid.cuts(waiting.updates()[index]) {
+      if find_candidate_piece(waiting, grid, index, area) is some(piece) { return piece }
+    } else if find_closest_blocker(waiting, Pick.whole(waiting, index)) is none {
+      return Pick.whole(waiting, index)
+    }
+
     next = index + 1
   }
 
   none
 }
 
-// Returns an update if it can go first, or one of its pieces in an area that can.
-pub fn find_free_part(waiting: Lineup, grid: Grid, index: Size, area: Area) -> Pick? {
+// Finds the first of a large block's candidate pieces in an area that can go first.
+pub fn find_candidate_piece(waiting: Lineup, grid: Grid, index: Size, area: Area) -> Pick? {
   proved require index < waiting.size and waiting.updates()[index].area.overlaps(area)
+  proved require grid.cuts(waiting.updates()[index])
 
   claim if result is some(found) {
     found.index == index and can_send(waiting, grid, found) and found.area.overlaps(area)
@@ -56,11 +68,6 @@ pub fn find_free_part(waiting: Lineup, grid: Grid, index: Size, area: Area) -> P
   }
 
   update = waiting.updates()[index]
-  if not grid.cuts(update) {
-    whole = Pick { index, area: update.area }
-    return if find_blocker(waiting, whole) is none { whole } else { none }
-  }
-
   wanted = try update.area.overlap_with(area)
   tiles = grid.tiles_under(wanted)
   for n in 0..min(tiles.pixel_count(), max_candidates) {
@@ -69,7 +76,7 @@ pub fn find_free_part(waiting: Lineup, grid: Grid, index: Size, area: Area) -> P
     (column, row) = (tiles.left + n % tiles.width(), tiles.top + n / tiles.width())
     pick = Pick { index, area: grid.piece(update.area, column, row) }
     prove pick.area.contains(grid.piece(wanted, column, row))
-    if has_room(waiting, pick) and find_blocker(waiting, pick) is none { return pick }
+    if has_room(waiting, pick) and find_closest_blocker(waiting, pick) is none { return pick }
   }
 
   none
@@ -83,7 +90,7 @@ pub fn find_first_step(waiting: Lineup, grid: Grid, wanted: Size, area: Area) ->
   claim result.index <= wanted and can_send(waiting, grid, result)
 
   var pick = first_part(waiting, grid, wanted, area)
-  while find_blocker(waiting, pick) is some(index) {
+  while find_closest_blocker(waiting, pick) is some(index) {
     decreases pick.index
 
     held = pick.outline(waiting)
@@ -112,7 +119,7 @@ fn first_part(waiting: Lineup, grid: Grid, index: Size, area: Area) -> Pick {
   claim if area == waiting.updates()[index].area { result.area.corner() == area.corner() }
 
   update = waiting.updates()[index]
-  if not grid.cuts(update) { return Pick { index, area: update.area } }
+  if not grid.cuts(update) { return Pick.whole(waiting, index) }
   tiles = grid.tiles_under(update.area.overlap_with(area) else update.area)
   Pick { index, area: grid.piece(update.area, tiles.left, tiles.top) }
 }
@@ -126,7 +133,7 @@ fn has_room(waiting: Lineup, pick: Pick) -> Bool {
 }
 
 // Finds the closest earlier update that a pick mustn't overtake.
-fn find_blocker(waiting: Lineup, pick: Pick) -> Size? {
+fn find_closest_blocker(waiting: Lineup, pick: Pick) -> Size? {
   require pick.index < waiting.size
 
   claim if result is some(found) { found < pick.index }

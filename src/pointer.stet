@@ -79,7 +79,7 @@ pub fn Pointer.choose(edit self, turn: Choice, backlog: Backlog) -> Choice? {
   (waiting, grid) = (backlog.lineup, backlog.refresh.grid)
   oldest = waiting.find_drawing_on(near, 0)
   if oldest is none and not backlog.refresh.is_due() { return none }
-  free = @search.find_free(waiting, grid, near)
+  free = @search.find_among_all(waiting, grid, near)
   if free is some(pick) and not grid.cuts(waiting.updates()[pick.index]) { return :queued(pick) }
 
   // Pieces take turns, or the first few of each frame would be all that a video ever showed.
@@ -135,7 +135,7 @@ fn find_any(backlog: Backlog, area: Area, edit search: Search) -> Choice? {
     is_allowed(found, backlog) and found.outline(backlog).area.overlaps(area)
   }
 
-  if search.find_free(backlog.lineup, backlog.refresh.grid, area) is some(pick) {
+  if search.find_among_all(backlog.lineup, backlog.refresh.grid, area) is some(pick) {
     return :queued(pick)
   }
 

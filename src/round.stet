@@ -8,7 +8,7 @@ import ./area { Area }
 import ./grid { Grid }
 import ./hold { Hold, Overdue }
 import ./lineup { Lineup }
-import ./pick { Pick, can_send, find_first_step, find_free }
+import ./pick { Pick, can_send, find_first_step, find_free_candidate }
 import ./turns { Turns }
 import ./update { Serial, Update }
 
@@ -114,7 +114,7 @@ pub fn Round.next_pick(edit self, waiting: Lineup, grid: Grid) -> Pick? {
   while @turns.current() is some(area) {
     decreases @turns.count_untried()
 
-    if find_free(waiting, grid, area) is some(free) { return free }
+    if find_free_candidate(waiting, grid, area) is some(free) { return free }
     @turns.put_off_current()
   }
 

@@ -5,22 +5,22 @@
 import ./area { Area }
 import ./grid { Grid }
 import ./lineup { Lineup }
-import ./pick { Pick, can_send, find_free_part, is_free }
-import ./update { Update }
+import ./pick { Pick, can_send, find_candidate_piece, is_free }
 
-// The places are kept by serial. They're only hints, so it doesn't matter if the line has moved.
-pub type Search { places: List<Size> } where places.size > 0
+// The hints are places in line, kept by serial. It doesn't matter if the line has moved since.
+pub type Search { hints: List<Size> } where hints.size > 0
 
 pub fn Search.new(size: Size) -> Search {
   proved require size > 0
 
-  Search { places: List.filled(size, Size(0)) }
+  Search { hints: List.filled(size, Size(0)) }
 }
 
-pub spec fn Search.capacity(self) -> Int { @places.size }
+pub spec fn Search.capacity(self) -> Int { @hints.size }
 
-// Finds the oldest update in an area that can go first, or has a piece there that can.
-pub fn Search.find_free(edit self, waiting: Lineup, grid: Grid, area: Area) -> Pick? {
+// Finds the oldest update in an area that can go first, or has a piece there that can. In a
+// backlog that's nearly full, most pieces have no room for their slices, so only a few are tried.
+pub fn Search.find_among_all(edit self, waiting: Lineup, grid: Grid, area: Area) -> Pick? {
   spec updates = waiting.updates()
 
   claim if result is some(found) { can_send(waiting, grid, found) and found.area.overlaps(area) }
@@ -37,13 +37,30 @@ pub fn Search.find_free(edit self, waiting: Lineup, grid: Grid, area: Area) -> P
     decreases waiting.size - next
 
     index = try waiting.find_drawing_on(area, next)
-    if @find_free_part(waiting, grid, index, area) is some(free) { return free }
+    if not grid.cuts(waiting.updates()[index]) {
+      whole = Pick.whole(waiting, index)
+      if @find_blocker_near_hint(waiting, whole) is none { return whole }
+    } else if waiting.room() >= 4 {
+      if @find_among_all_pieces(waiting, grid, index, area) is some(piece) { return piece }
+    } else if find_candidate_piece(waiting, grid, index, area) is some(piece) {
+      return piece
+    }
+
     next = index + 1
   }
 }
 
-fn Search.find_free_part(edit self, waiting: Lineup, grid: Grid, index: Size, area: Area) -> Pick? {
+// Finds the first of a large block's pieces in an area that can go first.
+fn Search.find_among_all_pieces(
+  edit self,
+  waiting: Lineup,
+  grid: Grid,
+  index: Size,
+  area: Area,
+) -> Pick? {
   proved require index < waiting.size and waiting.updates()[index].area.overlaps(area)
+  proved require grid.cuts(waiting.updates()[index])
+  proved require waiting.room() >= 4
 
   claim if result is some(found) {
     found.index == index and can_send(waiting, grid, found) and found.area.overlaps(area)
@@ -52,13 +69,6 @@ fn Search.find_free_part(edit self, waiting: Lineup, grid: Grid, index: Size, ar
   }
 
   update = waiting.updates()[index]
-  if not grid.cuts(update) {
-    whole = Pick { index, area: update.area }
-    return if @find_blocker(waiting, whole) is none { whole } else { none }
-  }
-
-  // Most pieces would have no room for their slices, so only a few are tried.
-  if waiting.room() < 4 { return find_free_part(waiting, grid, index, area) }
   wanted = try update.area.overlap_with(area)
   tiles = grid.tiles_under(wanted)
   for row in Int(tiles.top)..tiles.bottom {
@@ -69,7 +79,7 @@ fn Search.find_free_part(edit self, waiting: Lineup, grid: Grid, index: Size, ar
 
       pick = Pick { index, area: grid.piece(update.area, column, row) }
       prove pick.area.contains(grid.piece(wanted, column, row))
-      blocker = @find_blocker(waiting, pick) else return pick
+      blocker = waiting.updates()[@find_blocker_near_hint(waiting, pick) else return pick]
 
       // It holds up the pieces to the right as well, as far as it reaches.
       held = if blocker.source() is some(source) and source.overlaps(pick.area) {
@@ -85,34 +95,35 @@ fn Search.find_free_part(edit self, waiting: Lineup, grid: Grid, index: Size, ar
   none
 }
 
-// Finds an earlier update that a pick mustn't overtake.
-fn Search.find_blocker(edit self, waiting: Lineup, pick: Pick) -> Update? {
+// Finds an earlier update that a pick mustn't overtake, looking outward from where the last was.
+fn Search.find_blocker_near_hint(edit self, waiting: Lineup, pick: Pick) -> Size? {
   proved require pick.index < waiting.size
 
+  claim if result is some(found) { found < pick.index }
   claim (result is none) == every earlier in 0..pick.index {
     not waiting.updates()[earlier].conflicts(pick.outline(waiting))
   }
 
   held = pick.outline(waiting)
-  edit place = @places[Int(held.serial) % @places.size]
+  edit hint = @hints[Int(held.serial) % @hints.size]
 
   // It's usually where it was, or one place further forward.
-  for at in reverse max(place - 1, 0)..min(place + 1, pick.index) {
+  for at in reverse max(hint - 1, 0)..min(hint + 1, pick.index) {
     if waiting.updates()[at].conflicts(held) {
-      place = at
-      return waiting.updates()[at]
+      hint = at
+      return at
     }
   }
 
-  middle = min(place, pick.index)
+  middle = min(hint, pick.index)
   var reach: Size = 16
   loop {
     decreases pick.index - reach
 
     (from, to) = (max(middle - reach, 0), min(middle + reach, pick.index))
     if waiting.find_last_conflict(held, from, to) is some(found) {
-      place = found
-      return waiting.updates()[found]
+      hint = found
+      return found
     }
 
     if to - from == pick.index { return none }
