@@ -79,7 +79,8 @@ fn Search.find_among_all_pieces(
 
       pick = Pick { index, area: grid.piece(update.area, column, row) }
       prove pick.area.contains(grid.piece(wanted, column, row))
-      blocker = waiting.updates()[@find_blocker_near_hint(waiting, pick) else return pick]
+      place = @find_blocker_near_hint(waiting, pick) else return pick
+      blocker = waiting.updates()[place]
 
       // It holds up the pieces to the right as well, as far as it reaches.
       held = if blocker.source() is some(source) and source.overlaps(pick.area) {
@@ -96,7 +97,8 @@ fn Search.find_among_all_pieces(
 }
 
 // Finds an earlier update that a pick mustn't overtake, looking outward from where the last was.
-fn Search.find_blocker_near_hint(edit self, waiting: Lineup, pick: Pick) -> Size? {
+// It usually takes only a step, so a call would add a tenth to a search.
+inline fn Search.find_blocker_near_hint(edit self, waiting: Lineup, pick: Pick) -> Size? {
   proved require pick.index < waiting.size
 
   claim if result is some(found) { found < pick.index }
