@@ -126,7 +126,7 @@ pub fn Round.next_pick(edit self, waiting: Lineup, grid: Grid) -> Pick? {
 // the round is over. The first time that there is one, those turns become overdue.
 fn Round.find_overdue(edit self, waiting: Lineup, grid: Grid) -> (Size, Area)? {
   claim if result is some((found, _)) {
-    found < waiting.size
+    found < waiting.size and not (old self).is_over()
   } else {
     @turns.count() == (old @turns).count_untried()
   }
