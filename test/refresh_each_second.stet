@@ -2,13 +2,14 @@
 // picture shows under the pointer within half a second.
 
 import sendqueue { Point }
-import ./scenes { Scene, height, put, width }
+import ./desk { screen }
+import ./scenes { Scene }
 
 fn main() -> u8 {
   scene = Scene {
     title: "a refresh after each put",
-    draws: [put(0, 0, width, height), :refresh],
-    ticks_per_frame: 25,
+    draws: [:put(screen), :refresh],
+    period: 1s,
     limit: 15s,
   }
 

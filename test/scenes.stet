@@ -2,12 +2,10 @@
 // pixel that's drawn on may stand still on the viewer for long, and no refresh may become due
 // unless it's asked for.
 
-import sendqueue { Link, Options, PieceSize, Point, Queue, Rect, Viewer }
+import sendqueue { Options, PieceSize, Point, Rect }
+import ./desk { Desk, frame_time, rect, screen }
 
-pub const width = 1920
-pub const height = 1080
-const tick = 40ms
-const ticks = 1500
+const frames = 1500
 
 pub type Draw = fill(Rect) | put(Rect) | copy_rect(Rect, Point) | refresh
 
@@ -17,22 +15,19 @@ pub data Scene {
   piece_size: PieceSize? = 16_384,
   pointer: Point? = none,
   background: Rect? = none,
-  ticks_per_frame: Int = 1,
+
+  // How often the draws are repeated.
+  period: Duration = frame_time,
 
   // No pixel may stand still for this long.
   limit: Duration = 10s,
 }
 
-fn fill(x: Int, y: Int, across: Int, down: Int) -> Draw {
-  :fill(Rect { x, y, width: across, height: down })
-}
+fn fill(x: Int, y: Int, width: Int, height: Int) -> Draw { :fill(rect(x, y, width, height)) }
+pub fn put(x: Int, y: Int, width: Int, height: Int) -> Draw { :put(rect(x, y, width, height)) }
 
-pub fn put(x: Int, y: Int, across: Int, down: Int) -> Draw {
-  :put(Rect { x, y, width: across, height: down })
-}
-
-fn copy_rect(x: Int, y: Int, across: Int, down: Int, to: (Int, Int)) -> Draw {
-  :copy_rect(Rect { x, y, width: across, height: down }, Point { x: to.0, y: to.1 })
+fn copy_rect(x: Int, y: Int, width: Int, height: Int, to: (Int, Int)) -> Draw {
+  :copy_rect(rect(x, y, width, height), Point { x: to.0, y: to.1 })
 }
 
 // Cuts a picture into blocks, row by row.
@@ -55,76 +50,66 @@ pub fn blocks_of(picture: Rect, across: Int, down: Int) -> List<Rect> {
 // Returns where each row that's drawn on starts and ends among the screen's pixels.
 fn rows_of(draw: Draw) -> List<(Int, Int)> {
   target = match draw {
-    :fill(rect) | :put(rect) => rect
+    :fill(area) | :put(area) => area
     :copy_rect(from, to) => Rect { ..from, x: to.x, y: to.y }
     :refresh => return []
   }
 
   List.filled_by(target.height, row => {
-    start = (target.y + row) * width + target.x
+    start = (target.y + row) * screen.width + target.x
     (start, start + target.width)
   })
 }
 
+fn draw_once(edit desk: Desk, scene: Scene) {
+  for draw in scene.draws {
+    match draw {
+      :fill(area) => desk.fill(area)
+      :put(area) => desk.put(area)
+      :copy_rect(from, to) => desk.queue.copy_rect(from, to)
+      :refresh => desk.queue.refresh()
+    }
+
+    if desk.queue.is_refresh_due and not scene.draws.has(:refresh) {
+      panic("{scene.title}: a refresh became due after {desk.now}")
+    }
+  }
+}
+
 // Returns the longest that a pixel of the viewer stood still, of those that change on the source.
 fn longest_freeze(scene: Scene) -> Duration {
-  title = scene.title
-  var queue = Queue(width, height, Options { piece_size: scene.piece_size })
-  var viewer = Viewer(width, height), link = Link(1_250_000)
-  var shown = copy viewer.screen.pixels, changed_at = List.filled(width * height, u16(0))
-  var colors = List.filled(width * height, u32(0)), color: u32 = 0, longest = 0
+  var desk = Desk(Options { piece_size: scene.piece_size }), longest = 0
+  var shown = copy desk.viewer.screen.pixels, changed_at = List.filled(shown.size, u16(0))
   rows = scene.draws.flat_map(rows_of)
-  queue.move_pointer(scene.pointer)
-  queue.set_background(scene.background)
-  for now in 1..=ticks {
-    age = (now - 1) % scene.ticks_per_frame
-    for draw in scene.draws {
-      if age > 0 { break }
-      color += 1
-      match draw {
-        :fill(rect) => queue.fill(rect, color)
-        :put(rect) => {
-          colors[..rect.width * rect.height].fill(color)
-          queue.put(rect, colors[..rect.width * rect.height])
-        }
-        :copy_rect(from, to) => queue.copy_rect(from, to)
-        :refresh => queue.refresh()
-      }
-
-      if queue.is_refresh_due and not scene.draws.has(:refresh) {
-        panic("{title}: a refresh became due after {tick * now}")
-      }
+  desk.queue.move_pointer(scene.pointer)
+  desk.queue.set_background(scene.background)
+  for frame in 1..=frames {
+    if desk.is_time_for(scene.period) { draw_once(edit desk, scene) }
+    desk.run(frame_time)
+    if scene.pointer is some(at)
+        and desk.now.ms() % scene.period.ms() == 480
+        and not desk.shows(rect(at.x - 64, at.y - 64, 129, 129)) {
+      panic("{scene.title}: the pointer's area is late")
     }
 
-    _ = link.run(tick, edit queue, edit viewer)
-    if scene.pointer is some(at) and tick * (age + 1) == 480ms {
-      for y in at.y - 64..=at.y + 64 {
-        for x in at.x - 64..=at.x + 64 {
-          if viewer.screen.get(x, y) != queue.source.get(x, y) {
-            panic("{title}: the pointer's area is late")
-          }
-        }
-      }
-    }
-
+    pixels = desk.viewer.screen.pixels
     for (start, end) in rows {
-      if shown[start..end] == viewer.screen.pixels[start..end] { continue }
+      if shown[start..end] == pixels[start..end] { continue }
       for at in start..end {
-        if shown[at] == viewer.screen.pixels[at] { continue }
-        longest = max(longest, now - changed_at[at])
-        shown[at] = viewer.screen.pixels[at]
-        changed_at[at] = u16(now)
+        if shown[at] == pixels[at] { continue }
+        longest = max(longest, frame - changed_at[at])
+        shown[at] = pixels[at]
+        changed_at[at] = u16(frame)
       }
     }
   }
 
-  for at, pixel in queue.source.pixels {
-    if pixel != 0 { longest = max(longest, ticks - changed_at[at]) }
+  for at, pixel in desk.queue.source.pixels {
+    if pixel != 0 { longest = max(longest, frames - changed_at[at]) }
   }
 
-  _ = link.run(1h, edit queue, edit viewer)
-  if viewer.screen.pixels != queue.source.pixels { panic("{title}: the screens differ") }
-  tick * longest
+  desk.finish()
+  frame_time * longest
 }
 
 // Returns mirrored videos and scrolling logs, with their titles.

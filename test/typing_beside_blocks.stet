@@ -2,32 +2,25 @@
 // drawn as small blocks. Each key has to show within half a second, and no refresh may become due.
 
 import sendqueue { Rect }
-import ./desk { Desk, glyph, rect }
+import ./desk { Desk, frame_time, glyph, rect }
 import ./scenes { blocks_of }
 
 fn longest_wait(video: Rect, blocks: [Rect], length: Duration) -> Duration {
-  var desk = Desk(), typed = List<(Rect, Duration)>(), longest = 0s
+  var desk = Desk()
   desk.queue.set_background(video)
   while desk.now < length {
-    if desk.is_time_for(40ms) {
+    if desk.is_time_for(frame_time) {
       desk.put(video)
       for block in blocks { desk.put(block) }
     }
 
-    if desk.is_time_for(1s) {
-      key = glyph(1400 + 8 * desk.now.seconds(), 900)
-      desk.put(key)
-      typed.push((key, desk.now))
-    }
-
+    if desk.is_time_for(1s) { desk.type_key(glyph(1400 + 8 * desk.now.seconds(), 900)) }
     if desk.queue.is_refresh_due { panic("a refresh became due") }
     desk.run()
-    if typed.first() is some((_, time)) { longest = max(longest, desk.now - time) }
-    typed.retain(((key, _)) => not desk.shows(key))
   }
 
   desk.finish()
-  longest
+  desk.longest_wait
 }
 
 fn main() -> u8 {

@@ -1,18 +1,16 @@
 // Types a key where a video was copied to. It has to show within 100 ms, whenever that happens.
 
 import sendqueue { Point, Rect }
-import ./desk { Desk, glyph, rect }
+import ./desk { Desk, frame_time, glyph, rect }
 
 const video = rect(100, 100, 640, 360)
-const frame_time = 40ms
 const key = glyph(1500, 900)
 
 // Puts the key after the frame that was just drawn, and returns how long it takes to show. If
 // there's still a mirror, it's at `mirror`.
 fn wait_for_key(take desk: Desk, mirror: Point? = none) -> Duration {
-  start = desk.now
-  desk.put(key)
-  while not desk.shows(key) {
+  desk.type_key(key)
+  while not desk.unseen_keys.is_empty() {
     desk.run()
     if desk.is_time_for(frame_time) {
       desk.put(video)
@@ -21,7 +19,7 @@ fn wait_for_key(take desk: Desk, mirror: Point? = none) -> Duration {
   }
 
   desk.finish()
-  desk.now - start
+  desk.longest_wait
 }
 
 // Tries closing the mirror after each of frames 1 to 150.
