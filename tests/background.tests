@@ -3,14 +3,14 @@
 import random
 import ../sendqueue { Options, Point, Queue, Rect }
 import ./helpers { draw_on, rect, roomy, sent }
-import ./plain { Draw, overlap, random_draw, random_rect, touches }
-import ./wired { Wired, screen, small }
+import ./plain { Draw, random_draw, random_rect }
+import ./plain_order { in_plain_order }
+import ./wired { Wired, pieces, screen, small }
 
 const frame = rect(100, 100, 640, 360)
 const key = rect(1500, 900, 8, 16)
 const panel = rect(1000, 600, 200, 200)
 const whole = Options {}
-const pieces = Options { piece_size: 16_384 }
 
 fn with_background(options: Options) -> Wired {
   var wired = Wired(options)
@@ -416,33 +416,6 @@ fn type_beside_video(seed: u32) {
   _ = wired.finish()
 }
 
-// The plain version of the order, from the ticket and NOTES.md.
-fn is_outside(draw: Draw, background: Rect) -> Bool {
-  area = draw.target()
-  any y in area.y..area.y + area.height {
-    any x in area.x..area.x + area.width { not overlap(rect(x, y, 1, 1), background) }
-  }
-}
-
-fn waits_for(waiting: [Draw], index: Int) -> Int? {
-  draw = waiting[index]
-  waiting[..index].find_last_where(
-    other => touches(other, draw.target()) or touches(draw, other.target())
-  )
-}
-
-fn choose_plainly(waiting: [Draw], near: Rect, background: Rect) -> Int {
-  indexes = List.filled_by(waiting.size, index => index)
-  nearby = indexes.filter(index => overlap(waiting[index].target(), near))
-  outside = indexes.filter(index => is_outside(waiting[index], background))
-  favored = if nearby.is_empty() { outside } else { nearby }
-  if favored.first_where(index => waits_for(waiting, index) is none) is some(free) { return free }
-  painted = outside.first_where(index => waiting[index] is not :copy_rect(_, _))
-  var chosen = nearby.first() else painted else outside.first() else 0
-  while waits_for(waiting, chosen) is some(blocker) { chosen = blocker }
-  chosen
-}
-
 test "a backlog of up to 16 updates is sent in the order that a plain version chooses" (seed: u32) {
   check_order(seed)
 }
@@ -451,7 +424,7 @@ test "and what the pointer's area has released keeps its place" { check_order(41
 
 fn check_order(seed: u32) {
   var rng = random.new(seed), queue = Queue(20, 20, Options { ..roomy, pointer_radius: 1 })
-  var waiting = List<Draw>(), expected = List<Draw>()
+  var waiting = List<Draw>()
   for _ in 0..rng.below(30) {
     var drawn = copy queue
     draw_on(edit drawn, random_draw(edit rng, 20, 20))
@@ -462,11 +435,7 @@ fn check_order(seed: u32) {
 
   background = if rng.chance(0.5) { rect(2, 2, 16, 16) } else { random_rect(edit rng, 20, 20) }
   x = each(10, -10)
-  while not waiting.is_empty() {
-    expected.push(waiting.remove(choose_plainly(waiting, rect(x - 1, 9, 3, 3), background)))
-  }
-
   queue.set_background(background)
   queue.move_pointer(Point { x, y: 10 })
-  expect sent(edit queue) == expected
+  expect sent(edit queue) == in_plain_order(waiting, rect(x - 1, 9, 3, 3), background)
 }

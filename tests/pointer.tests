@@ -1,7 +1,8 @@
 import random
-import ../sendqueue { Options, Point, Queue, Rect }
+import ../sendqueue { Options, Point, Queue }
 import ./helpers { counting, drain, draw_on, parse, rect, roomy, send_up_to, sent }
-import ./plain { Draw, overlap, random_draw, touches }
+import ./plain { Draw, random_draw }
+import ./plain_order { in_plain_order }
 
 const options = Options { ..roomy, pointer_radius: 1 }
 const pointer = Point { x: 10, y: 10 }
@@ -106,33 +107,10 @@ test "when what a near update waits for is held up too, the whole chain goes ahe
   expect order_for([far, picture, first_hop, second_hop]) == [1, 2, 3, 0]
 }
 
-// The plain version of the order, from NOTES.md.
-fn waits_for(waiting: [Draw], index: Int) -> Int? {
-  draw = waiting[index]
-  waiting[..index].find_last_where(other => {
-    touches(other, draw.target()) or touches(draw, other.target())
-  })
-}
-
-fn choose_plainly(waiting: [Draw], favored: Rect) -> Int {
-  indexes = List.filled_by(waiting.size, index => index)
-  nearby = indexes.filter(index => overlap(waiting[index].target(), favored))
-  if nearby.first_where(index => waits_for(waiting, index) is none) is some(free) { return free }
-
-  var chosen = nearby.first() else 0
-  while waits_for(waiting, chosen) is some(blocker) { chosen = blocker }
-  chosen
-}
-
 test "a backlog is sent in the order that a plain version chooses" (seed: u32) {
   var rng = random.new(seed), queue = Queue(20, 20, Options { ..roomy, pointer_radius: 3 })
   for _ in 0..rng.below(30) { draw_on(edit queue, random_draw(edit rng, 20, 20)) }
-  var unfavored = copy queue, expected = List<Draw>()
-  var waiting = sent(edit unfavored)
-  while not waiting.is_empty() {
-    expected.push(waiting.remove(choose_plainly(waiting, rect(7, 7, 7, 7))))
-  }
-
+  var unfavored = copy queue
   queue.move_pointer(pointer)
-  expect sent(edit queue) == expected
+  expect sent(edit queue) == in_plain_order(sent(edit unfavored), near: rect(7, 7, 7, 7))
 }

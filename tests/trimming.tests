@@ -1,7 +1,8 @@
 import random
-import ../sendqueue { Options, PieceSize, Point, Queue, Viewer }
-import ./helpers { counting, drain, draw_on, rect, roomy, send_one, sent }
+import ../sendqueue { Options, PieceSize, Point, Queue }
+import ./helpers { counting, draw_on, rect, roomy, send_one, sent }
 import ./plain { Draw, random_draw }
+import ./wired { Wired }
 
 fn sent_for(draws: [Draw]) -> List<Draw> {
   var queue = Queue(8, 8, roomy)
@@ -80,40 +81,37 @@ test "the limits apply to what's left after trimming" {
 }
 
 test "too many slices become a refresh" {
-  var queue = Queue(40, 3, Options { max_updates: 10, max_bytes: 5000 }), viewer = Viewer(40, 3)
-  for x in 0..10 { queue.fill(rect(2 * x, 0, 1, 3), u32(x + 1)) }
-  queue.fill(rect(0, 1, 40, 1), 99)
-  expect queue.is_refresh_due
-  viewer.receive(drain(edit queue))
-  expect viewer.screen.pixels == queue.source.pixels
+  var wired = Wired(Options { max_updates: 10, max_bytes: 5000 }, 40, 3)
+  for x in 0..10 { wired.queue.fill(rect(2 * x, 0, 1, 3), u32(x + 1)) }
+  wired.queue.fill(rect(0, 1, 40, 1), 99)
+  expect wired.queue.is_refresh_due
+  _ = wired.finish()
 }
 
 test "so do slices that use up the spare slots partway through a trim" {
-  var queue = Queue(24, 12, Options { max_updates: 5, max_bytes: 5000 }), viewer = Viewer(24, 12)
-  queue.put(rect(0, 0, 12, 12), counting(1, 144))
+  var wired = Wired(Options { max_updates: 5, max_bytes: 5000 }, 24, 12)
+  wired.queue.put(rect(0, 0, 12, 12), counting(1, 144))
   for n in 0..2 {
-    queue.copy_rect(rect(4 + 3 * n, 1, 1, 10), Point { x: 12 + n, y: 2 })
-    queue.copy_rect(rect(1, 4 + 3 * n, 10, 1), Point { x: 12, y: n })
+    wired.queue.copy_rect(rect(4 + 3 * n, 1, 1, 10), Point { x: 12 + n, y: 2 })
+    wired.queue.copy_rect(rect(1, 4 + 3 * n, 10, 1), Point { x: 12, y: n })
   }
 
-  expect not queue.is_refresh_due
-  queue.fill(rect(1, 1, 10, 10), 999)
-  expect queue.is_refresh_due
-  viewer.receive(drain(edit queue))
-  expect viewer.screen.pixels == queue.source.pixels
+  expect not wired.queue.is_refresh_due
+  wired.queue.fill(rect(1, 1, 10, 10), 999)
+  expect wired.queue.is_refresh_due
+  _ = wired.finish()
 }
 
 test "the picture is right when copies cut an update into more slices than a region holds" {
-  var queue = Queue(41, 42, roomy), viewer = Viewer(41, 42)
-  queue.put(rect(0, 0, 41, 41), counting(1, 41 * 41))
+  var wired = Wired(roomy, 41, 42)
+  wired.queue.put(rect(0, 0, 41, 41), counting(1, 41 * 41))
   for n in 0..40 {
-    queue.copy_rect(rect(n, n * 7 % 40, 1, 1), Point { x: n, y: 41 })
+    wired.queue.copy_rect(rect(n, n * 7 % 40, 1, 1), Point { x: n, y: 41 })
   }
 
-  queue.fill(rect(0, 0, 41, 41), 0xffff)
-  expect not queue.is_refresh_due
-  viewer.receive(drain(edit queue))
-  expect viewer.screen.pixels == queue.source.pixels
+  wired.queue.fill(rect(0, 0, 41, 41), 0xffff)
+  expect not wired.queue.is_refresh_due
+  _ = wired.finish()
 }
 
 // The plain version of trimming. It keeps each update as a list of single pixels.

@@ -1,10 +1,10 @@
-// A queue with a piece size and its viewer, for the tests of pieces.
+// A queue that's wired to its viewer. It keeps what was sent, and checks the rules for every run.
 
 import ../sendqueue { Options, Point, Queue, Rect, Viewer }
 import ./helpers { counting, parse, rect, roomy, send_up_to }
 
 pub const screen = rect(0, 0, 1920, 1080)
-const pieces = Options { piece_size: 16_384 }
+pub const pieces = Options { piece_size: 16_384 }
 
 // Its tiles are 2 by 2.
 pub const small = Options { ..roomy, piece_size: 29, pointer_radius: 0 }
