@@ -1,9 +1,8 @@
 // A link that can't keep up must not leave part of the screen frozen for good.
 
-import random
 import ../sendqueue { Options, Point, Queue, Rect, Viewer }
 import ./helpers { counting, drain, draw_on, parse, rect, roomy, send_one, send_up_to, sent }
-import ./plain { Draw, overlap, random_draw, touches }
+import ./plain { Draw }
 
 test "two videos share a link that can only send one frame in three" {
   videos = [rect(0, 0, 2, 2), rect(4, 4, 2, 2)]
@@ -217,62 +216,4 @@ test "once its head start is used up, the pointer's area gets half of the link" 
   }
 
   expect parse(stream).map(draw => draw.target().y) == [0].repeat(20) + [1, 0].repeat(5)
-}
-
-// A scene is drawn over and over. After each of its draws, the link carries some bytes.
-data Beat { draw: Draw, bytes: Size }
-
-fn random_scene(edit rng: random.Rng) -> List<Beat> {
-  var scene = List.filled_by(rng.between(2, 7), _ => {
-    Beat {
-      draw: random_draw(edit rng, 5, 5),
-      bytes: if rng.chance(0.3) { rng.below(30) } else { 0 },
-    }
-  })
-
-  scene[0].bytes += rng.between(1, 20)
-  scene
-}
-
-// Returns the points that the scene draws on, but for those of a draw that may wait for a copy.
-fn points_clear_of_copies(scene: [Beat]) -> List<Point> {
-  draws = scene.map(beat => beat.draw)
-  copies = draws.filter(draw => draw is :copy_rect(_, _))
-  List.filled_by(25, i => Point { x: i % 5, y: i / 5 }).filter(point => {
-    over = draws.filter(draw => overlap(draw.target(), rect(point.x, point.y, 1, 1)))
-    not over.is_empty() and not over.any(draw => copies.any(moved => touches(moved, draw.target())))
-  })
-}
-
-fn in_color(draw: Draw, color: u32) -> Draw {
-  match draw {
-    :fill(area, _) => :fill(area, color)
-    :put(area, pixels) => :put(area, pixels.map(_ => color))
-    :copy_rect(_, _) => draw
-  }
-}
-
-test "whatever is drawn over and over, each part of the screen keeps being updated" (seed: u32) {
-  var rng = random.new(seed), frame: u32 = 0
-  var queue = Queue(5, 5, Options { max_bytes: 1000, pointer_radius: 0 }), viewer = Viewer(5, 5)
-  queue.move_pointer(each(none, some(Point { x: 2, y: 2 })))
-  scene = random_scene(edit rng)
-  watched = points_clear_of_copies(scene)
-
-  // That's the pointer's head start, and then at half of the link, time to send the whole screen
-  // twice for each of its pixels.
-  patience = 1000 + 2 * 2 * 25 * (13 + 4 * 25)
-  for _ in 0..10 {
-    seen = frame
-    var waited = 0
-    while watched.any(point => viewer.screen.pixels[point.y * 5 + point.x] <= seen) {
-      expect waited < patience
-      frame += 1
-      for beat in scene {
-        draw_on(edit queue, in_color(beat.draw, frame))
-        viewer.receive(send_up_to(edit queue, beat.bytes))
-        waited += beat.bytes
-      }
-    }
-  }
 }

@@ -106,6 +106,12 @@ test "no scene freezes any pixel under tight limits either" (seed: u32) {
   play_scene(edit session, edit rng, large_backlog: 0)
 }
 
+test "no scene freezes any pixel when the backlog holds about ten screens" (seed: u32) {
+  pointer = each(none, some(Point { x: 2, y: 2 }))
+  var rng = random.new(seed), session = Session(5, 5, Options { max_bytes: 1000 }, pointer)
+  play_scene(edit session, edit rng, large_backlog: 0)
+}
+
 test "nor do frames that are cut so that each adds only one column to what's been sent" {
   pointer = each(none, some(Point { x: 0, y: 0 }))
   var session = Session(200, 4, Options { max_bytes: 4000 }, pointer)
