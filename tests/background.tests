@@ -40,14 +40,14 @@ test "a background applies to what's already waiting, and replaces the last" {
   expect wired.finish() == [key, panel, frame]
 }
 
-test "with none, or a rectangle that has no pixels, nothing gives way any more" {
+test "a background of none, or one with no pixels, stops anything from giving way" {
   var wired = with_background(whole)
   draw_all_three(edit wired)
   wired.queue.set_background(each(none, some(rect(100, 100, 0, 360)), some(rect(1920, 0, 0, 0))))
   expect wired.finish() == [frame, key, panel]
 }
 
-test "an update that's only partly inside is an ordinary one" {
+test "an update that's only partly inside the background doesn't give way" {
   shifted = each(
     rect(99, 100, 640, 360),
     rect(101, 100, 640, 360),
@@ -60,7 +60,7 @@ test "an update that's only partly inside is an ordinary one" {
   expect wired.finish() == [shifted, key]
 }
 
-test "each piece is judged by itself" {
+test "each piece of a block gives way only if it's wholly inside the background" {
   var wired = with_background(pieces)
   for area in [rect(99, 100, 640, 360), key] { wired.put(area) }
   wired.carry(100_000)
@@ -111,7 +111,7 @@ test "what's near the pointer still comes first, also inside the background" {
   expect wired.finish() == areas.reversed()
 }
 
-test "so does what a near update is waiting for" {
+test "what a near update is waiting for comes first, also inside the background" {
   picture = rect(700, 400, 8, 16)
   var wired = with_background(whole)
   _ = wired.point_at(300, 300)
@@ -264,7 +264,7 @@ test "a key doesn't wait for the rest of a second video's frame once there's a n
   expect wired.finish().filter(area => area.y >= 6).find(dot) == if is_newer { 1 } else { 3 }
 }
 
-test "that's so in the second video's own turns too, which keep half of the link" {
+test "keys go ahead of a second video's own turns, which keep half of the link" {
   var wired = Wired(small, 8, 8)
   wired.queue.set_background(rect(0, 0, 8, 2))
   for area in [rect(0, 2, 8, 4), rect(0, 0, 8, 2)] { wired.put(area) }
@@ -286,7 +286,7 @@ test "an earlier update that has to wait doesn't keep a key behind the second vi
   expect wired.finish()[2] == dot
 }
 
-test "a second video that's drawn as small blocks keeps them all moving too" {
+test "a second video that's drawn as small blocks keeps them all moving" {
   var wired = playing()
   for _ in 0..16 {
     for x in 0..8 by 2 { wired.put(rect(x, 6, 2, 2)) }
@@ -363,7 +363,7 @@ test "a copy takes ahead the pieces that it reads" {
   expect wired.finish()[..3] == [rect(4, 4, 2, 2), rect(6, 4, 2, 2), rect(0, 7, 2, 1)]
 }
 
-test "but one that's made again with each frame doesn't, so the video keeps the whole link" {
+test "a copy that's made again with each frame takes no pieces ahead" {
   var wired = playing()
   for _ in 0..11 {
     wired.put(rect(0, 0, 8, 6))
@@ -387,7 +387,7 @@ test "whatever plays in the background, a key doesn't wait for a whole frame" (s
   type_beside_video(seed)
 }
 
-test "nor when every turn is one that a scroll under the pointer is waiting for" {
+test "a key doesn't wait for a frame when a scroll under the pointer is waiting for every turn" {
   type_beside_video(3078615217)
 }
 
@@ -420,7 +420,9 @@ test "a backlog of up to 16 updates is sent in the order that a plain version ch
   check_order(seed)
 }
 
-test "and what the pointer's area has released keeps its place" { check_order(411884740) }
+test "an update that the pointer's area has released keeps its place in the order" {
+  check_order(411884740)
+}
 
 fn check_order(seed: u32) {
   var rng = random.new(seed), queue = Queue(20, 20, Options { ..roomy, pointer_radius: 1 })

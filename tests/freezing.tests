@@ -97,9 +97,9 @@ fn play_with_room(seed: u32) {
 }
 
 test "no scene freezes any pixel, or needs a refresh not to" (seed: u32) { play_with_room(seed) }
-test "nor does one whose copies fill the backlog" { play_with_room(3450060635) }
+test "a scene whose copies fill the backlog freezes no pixel" { play_with_room(3450060635) }
 
-test "no scene freezes any pixel under tight limits either" (seed: u32) {
+test "no scene freezes any pixel under tight limits" (seed: u32) {
   var rng = random.new(seed)
   options = Options { max_updates: rng.below(20), max_bytes: rng.below(600) }
   var session = Session(6, 6, options, each(none, some(Point { x: 2, y: 2 })))
@@ -112,7 +112,7 @@ test "no scene freezes any pixel when the backlog holds about ten screens" (seed
   play_scene(edit session, edit rng, large_backlog: 0)
 }
 
-test "nor do frames that are cut so that each adds only one column to what's been sent" {
+test "frames that each add only a column to what's been sent freeze no pixel" {
   pointer = each(none, some(Point { x: 0, y: 0 }))
   var session = Session(200, 4, Options { max_bytes: 4000 }, pointer)
   for columns in 1..200 {
@@ -124,7 +124,7 @@ test "nor do frames that are cut so that each adds only one column to what's bee
   expect session.moments > 5
 }
 
-test "nor does drawing that never repeats" (seed: u32) {
+test "drawing that never repeats freezes no pixel" (seed: u32) {
   var rng = random.new(seed)
   options = Options { max_updates: rng.below(40), max_bytes: rng.below(1000) }
   var session = Session(8, 8, options, each(none, some(Point { x: 2, y: 2 })))
@@ -142,7 +142,7 @@ test "with pieces, no scene freezes any pixel, or needs a refresh not to" (seed:
   play_scene(edit session, edit rng, large_backlog: 2500)
 }
 
-test "nor with pieces under tight limits, however often a refresh is asked for" (seed: u32) {
+test "with pieces, tight limits and repeated refreshes freeze no pixel" (seed: u32) {
   play_with_refreshes(seed, has_background: false)
 }
 
@@ -171,7 +171,7 @@ fn play_with_refreshes(seed: u32, has_background: Bool) {
   }
 }
 
-test "nor when every refresh is dropped, by frames that each add only a column to what's been sent" {
+test "frames that drop every refresh, and each add only a column, freeze no pixel" {
   pointer = each(none, some(Point { x: 0, y: 0 }))
   is_refreshed = each(false, true)
   var session = Session(400, 2, Options { max_bytes: 4000, piece_size: 1613 }, pointer)
@@ -194,11 +194,11 @@ test "with a background, no scene freezes any pixel, or needs a refresh not to" 
   play_scene(edit session, edit rng, large_backlog: 2500)
 }
 
-test "nor under tight limits, refreshes and a background that keeps changing" (seed: u32) {
+test "tight limits, refreshes and a changing background freeze no pixel" (seed: u32) {
   play_with_refreshes(seed, has_background: true)
 }
 
-test "nor do frames in the background that each add only a column, beside a busy area" {
+test "background frames that each add only a column, beside a busy area, freeze no pixel" {
   pointer = each(none, some(Point { x: 0, y: 5 }))
   var session = Session(200, 6, Options { max_bytes: 6000 }, pointer)
   session.queue.set_background(rect(0, 0, 200, 4))

@@ -35,7 +35,7 @@ test "a key at the pointer doesn't wait for a log that has scrolled and has a ne
   expect_key_first(edit wired)
 }
 
-test "nor for one that has scrolled many times" {
+test "a key at the pointer doesn't wait for a log that has scrolled many times" {
   var wired = chat(Options { piece_size: 16_384 })
   wired.queue.set_background(each(none, some(rect(1400, 100, 400, 300))))
   for _ in 0..each(8, 40) {

@@ -9,26 +9,26 @@ test "whenever the queue drains, the viewer matches the source" (seed: u32) {
   check_session(seed, 1 + seed % 12, 1 + seed / 12 % 12)
 }
 
-test "that also holds on a screen with more strips than a footprint has bits" (seed: u32) {
+test "the viewer matches on a screen with more strips than a footprint has bits" (seed: u32) {
   (width, height) = each((1100, 2), (2, 1100))
   check_session(seed, width, height)
 }
 
-test "and on the widest and the tallest screens" {
+test "the viewer matches on the widest and the tallest screens" {
   (width, height) = each((0xffff, 1), (1, 0xffff))
   check_session(each(1, 2), width, height)
 }
 
-test "all of that holds with a piece size, and no update is larger" (seed: u32) {
+test "with a piece size, the viewer matches and no update is larger" (seed: u32) {
   check_session(seed, 1 + seed % 12, 1 + seed / 12 % 12, 17 + seed / 144 % each(16, 300))
 }
 
-test "and with pieces on the widest and the tallest screens" {
+test "with pieces, the viewer matches on the widest and the tallest screens" {
   (width, height) = each((0xffff, 1), (1, 0xffff))
   check_session(1, width, height, each(100, 16_384))
 }
 
-test "and with a background that keeps changing, with or without pieces" (seed: u32) {
+test "the viewer matches under a changing background, with or without pieces" (seed: u32) {
   piece_size: PieceSize? = each(none, some(17 + seed / 144 % 100))
   check_session(seed, 1 + seed % 12, 1 + seed / 12 % 12, piece_size, has_background: true)
 }

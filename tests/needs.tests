@@ -44,7 +44,7 @@ test "covering the end of a chain of copies frees all of it" {
   _ = wired.finish()
 }
 
-test "so does covering the end of a chain of 400, whether or not it goes back and forth" {
+test "covering the end of a chain of 400 copies frees it, even if it goes back and forth" {
   places = each(2, 401)
   var queue = Queue(401, 1, roomy)
   queue.put(rect(0, 0, 1, 1), [5])

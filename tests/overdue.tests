@@ -52,7 +52,7 @@ test "what a copy reads from a starved area is sent as pixels, and the rest as a
     == [:copy_rect(rect(2, 1, 1, 1), Point { x: 7, y: 6 }), :put(rect(6, 6, 1, 1), [33])]
 }
 
-test "so is what a copy draws there" {
+test "what a copy draws on a starved area is sent as pixels, and the rest as a copy" {
   var queue = starved()
   queue.copy_rect(rect(6, 6, 2, 1), Point { x: 1, y: 1 })
   draws = sent(edit queue)

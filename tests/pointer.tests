@@ -52,16 +52,7 @@ test "a near update that's free doesn't wait for one that's held up" {
   expect order_for([far, moved, near, :fill(rect(9, 9, 1, 1), 4)]) == [3, 1, 2, 0]
 }
 
-test "a near update doesn't interrupt one that has begun" {
-  var queue = Queue(20, 20, options)
-  queue.move_pointer(pointer)
-  draw_on(edit queue, far)
-  start = send_up_to(edit queue, 1)
-  draw_on(edit queue, near)
-  expect parse(start + drain(edit queue)) == [far, near]
-}
-
-test "nor does it wait for many that are" {
+test "a near update that's free doesn't wait for many that are held up" {
   held = each(15, 16, 17)
   moved = Draw.copy_rect(rect(0, 10, 20, 1), Point { x: 0, y: 19 })
   free = Draw.fill(rect(10, 11, 1, 1), 99)
@@ -71,6 +62,15 @@ test "nor does it wait for many that are" {
   for x in 0..held { queue.fill(rect(2 + x, 10, 1, 1), 1) }
   draw_on(edit queue, free)
   expect sent(edit queue)[0] == free
+}
+
+test "a near update doesn't interrupt one that has begun" {
+  var queue = Queue(20, 20, options)
+  queue.move_pointer(pointer)
+  draw_on(edit queue, far)
+  start = send_up_to(edit queue, 1)
+  draw_on(edit queue, near)
+  expect parse(start + drain(edit queue)) == [far, near]
 }
 
 test "by default, near means within 64 pixels" {

@@ -157,8 +157,7 @@ test "no draw drops the refresh that ends a late round, and it ends though drawi
   _ = wired.finish()
 }
 
-test "a refresh ends under a window that keeps scrolling, if the backlog has room for its pixels" {
-  // It needs room for the window and a few more lines, with their headers.
+test "a refresh ends under a window that keeps scrolling" {
   (height, max_bytes) = each((5, none), (8, some(2 * 269)))
   var wired = refreshing(Options { ..small, max_bytes })
   wired.queue.move_pointer(each(none, some(Point { x: 3, y: 6 })))

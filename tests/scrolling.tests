@@ -150,7 +150,7 @@ test "only a draw's second refresh makes copies go in parts, and only until the 
   expect (unsent, copies) == if interlude is :overflow { (387, 3) } else { (548, 0) }
 }
 
-test "the backlog then shares the link with the refresh, while it's more than half full" {
+test "after a copy in parts, a backlog over half of max_updates shares the link with the refresh" {
   var wired = refreshing(is_second: true)
   wired.queue.copy_rect(rect(0, 7, 1, 1), Point { x: 7, y: 0 })
   put_dots(edit wired, 13, per_row: 7)

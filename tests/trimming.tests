@@ -88,7 +88,7 @@ test "too many slices become a refresh" {
   _ = wired.finish()
 }
 
-test "so do slices that use up the spare slots partway through a trim" {
+test "slices that use up the spare places partway through a trim become a refresh" {
   var wired = Wired(Options { max_updates: 5, max_bytes: 5000 }, 24, 12)
   wired.queue.put(rect(0, 0, 12, 12), counting(1, 144))
   for n in 0..2 {
@@ -191,7 +191,7 @@ test "after any draw, nothing that's waiting would be sent only to be painted ov
   }
 }
 
-test "while the link runs, that still holds for fills, blocks and pieces" (seed: u32) {
+test "while the link runs, no fill, block or piece waits only to be painted over" (seed: u32) {
   piece_size = each(none, some(PieceSize(29)))
   var rng = random.new(seed), queue = Queue(8, 8, Options { ..roomy, piece_size })
   for _ in 0..60 {

@@ -37,7 +37,6 @@ fn hash_of_sessions(side: Int, piece_size: PieceSize?, has_copies: Bool) -> u32 
   hash
 }
 
-// With no copies and no background, the bytes are what they've always been.
 test hash_of_sessions {
   5, none, false  => 3850869500
   12, none, false => 1012416928
