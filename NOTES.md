@@ -3,7 +3,7 @@
 ## Rules that must always hold
 1. Once the queue drains, my screen matches the source pixel for pixel.
 2. I don't wait for covered pixels that no queued copy needs any more. The exceptions are a refresh, the copies that are kept (see "Kept copies"), and the limit of 64 rectangles.
-3. However long drawing and refreshing go on, no part of my screen stays frozen. README.md gives the bound.
+3. However long drawing and refreshing go on, no part of my screen stays frozen. README.md gives the bound, which a background doesn't change.
 4. What's near my pointer comes first, but only when that can't change the final picture. An update there that can safely go first does, however many others there have to wait. So with a piece size, a key at my pointer never waits for the whole of a far picture, unless a copy has to read the key's place first.
 5. An update that has begun sending is always finished, unchanged, before another begins. With a piece size, no update is larger than that, so it's only a piece that's finished, and the rest of its picture is still waiting.
 6. A backlog that gets too large becomes one full refresh.
