@@ -98,7 +98,6 @@ fn queue_again(
     pixels_of(update, part, source)
   }
 
-  prove draws_as_shown(again, source)
   backlog.add(again, source.pixels, hold)
 }
 

@@ -64,8 +64,9 @@ pub fn Outbox.begin(edit self, header: Header, rows: Rows?, pixels: [Pixel]) {
         }
       }
 
-      // This row ends inside the buffer, since the last one does.
       proof mul_monotonic(row + 1, header.area.height(), width)
+
+      // This row ends inside the buffer, since the last one does.
       prove end + pixel_size * width <= @buffer.size
       wire.encode_pixels(block.row(pixels, row, width), edit @buffer[end..end + pixel_size * width])
       end += pixel_size * width
