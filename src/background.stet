@@ -40,7 +40,7 @@ pub fn Background.new(capacity: Size) -> Background {
 }
 
 pub spec fn Background.capacity(self) -> Int { @outside_turns.capacity() }
-pub fn Background.has_credit(self) -> Bool { @outside_share.has_credit() }
+pub spec fn Background.has_credit(self) -> Bool { @outside_share.has_credit() }
 
 pub fn Background.move_to(edit self, area: Area?, backlog: Backlog) {
   proved require if area is some(background) { backlog.refresh.screen.contains(background) }
@@ -95,7 +95,7 @@ pub fn Background.contains(self, drawn: Area) -> Bool {
 pub fn Background.gives_way(self, turn: Choice, backlog: Backlog) -> Bool {
   turn is :queued(pick)
     and @contains(pick.area)
-    and @has_credit()
+    and @outside_share.may_move_ahead()
     and not backlog.refresh.is_due()
     and backlog.lineup.updates().any(update => not @contains(update.area))
 }
@@ -158,7 +158,7 @@ pub fn Background.find_ahead_of(edit self, turn: Choice, backlog: Backlog) -> Pi
   :queued(pick) = turn else return none
   if background.contains(pick.area) or backlog.refresh.is_due() { return none }
   (waiting, grid) = (backlog.lineup, backlog.refresh.grid)
-  if @straggler_share.has_credit()
+  if @straggler_share.may_move_ahead()
       and @find_straggler(waiting, grid, background, pick) is some(straggler) {
     @straggler_share.spend(straggler.outline(waiting).wire_size())
     return straggler

@@ -27,7 +27,7 @@ pub fn Lineup.new(capacity: Size) -> Lineup {
 }
 
 pub fn Lineup.updates(self) -> [Update] { @slots[@start..@start + @size] }
-pub fn Lineup.capacity(self) -> Size { @slots.size }
+pub spec fn Lineup.capacity(self) -> Int { @slots.size }
 pub fn Lineup.room(self) -> Size { @slots.size - @size }
 pub fn Lineup.clear(edit self) { @size = 0 }
 

@@ -33,7 +33,9 @@ type Reason =
   | kept_by_pointer
 
 pub fn Priority.new(backlog: Backlog, pointer_head_start: Size) -> Priority {
-  capacity = backlog.lineup.capacity()
+  proved require backlog.is_empty()
+
+  capacity = backlog.lineup.room()
   Priority {
     pointer: Pointer(pointer_head_start, backlog),
     background: Background(capacity),

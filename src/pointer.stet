@@ -24,7 +24,7 @@ pub fn Pointer.new(head_start: Size, backlog: Backlog) -> Pointer {
   Pointer { share: Share(head_start), unserved: Region(), search: Search(backlog.max_updates + 1) }
 }
 
-pub fn Pointer.has_credit(self) -> Bool { @share.has_credit() }
+pub spec fn Pointer.has_credit(self) -> Bool { @share.has_credit() }
 pub fn Pointer.count_refresh(edit self) { @refreshed = none }
 
 // Counts bytes that moved ahead for the pointer's sake.
@@ -74,7 +74,7 @@ pub fn Pointer.choose(edit self, turn: Choice, backlog: Backlog) -> Choice? {
   }
 
   near = try @near
-  if not @has_credit() { return none }
+  if not @share.may_move_ahead() { return none }
   if turn.outline(backlog).area.overlaps(near) { return turn }
   (waiting, grid) = (backlog.lineup, backlog.refresh.grid)
   oldest = waiting.find_drawing_on(near, 0)

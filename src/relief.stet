@@ -45,7 +45,7 @@ pub fn Relief.make_room(edit self, backlog: Backlog) -> Pick? {
   }
 
   if edit self is :sharing(share)
-      and share.has_credit()
+      and share.may_move_ahead()
       and backlog.refresh.is_due()
       and backlog.is_over_half_full() {
     oldest = pick.oldest(backlog.lineup, backlog.refresh.grid)

@@ -195,7 +195,7 @@ pub fn Round.mark_sent(edit self, sent: Update) {
 // Whether a pixel of a draw has a turn to come, in this round or the one that's about to begin. It
 // needs none if nothing is waiting to draw there.
 pub spec fn is_due(round: Round, waiting: [Update], x: Int, y: Int, serial: Serial) -> Bool {
-  if not round.is_over() {
+  if round.turns.count() > 0 {
     return round.turns.owes(x, y, serial) and is_drawn(waiting, x, y)
   }
 

@@ -12,7 +12,8 @@ pub type Share {
 }
 
 pub fn Share.new(head_start: Size) -> Share { Share { head_start, credit: head_start } }
-pub fn Share.has_credit(self) -> Bool { @credit > 0 }
+pub fn Share.may_move_ahead(self) -> Bool { @credit > 0 }
+pub spec fn Share.has_credit(self) -> Bool { @credit > 0 }
 pub spec fn Share.is_in_debt(self) -> Bool { @credit < 0 }
 
 // Gives back the whole head start.

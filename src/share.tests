@@ -1,7 +1,7 @@
 // Returns how many updates of 10 bytes can move ahead in a row.
 fn run_of(take share: Share) -> Int {
   var count = 0
-  while share.has_credit() {
+  while share.may_move_ahead() {
     share.spend(10)
     count += 1
   }

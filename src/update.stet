@@ -79,7 +79,11 @@ pub fn Update.reads(self, area: Area) -> Bool {
 }
 
 // A scroll is a copy that overlaps its own source.
-pub fn Update.is_scroll(self) -> Bool { @reads(@area) }
+pub fn Update.is_scroll(self) -> Bool {
+  claim result == (@source() is some(source) and source.overlaps(@area))
+
+  @reads(@area)
+}
 
 pub fn Update.touches(self, area: Area) -> Bool { @area.overlaps(area) or @reads(area) }
 
